@@ -1,3 +1,6 @@
+SHOW DB                           list the dictionaries
+SHOW INFO database                describe a dictionary
+SHOW SERVER                       describe the server
 OPTION MIME                       put a MIME header before each text
 CLIENT text                       say which client this is
 STATUS                            check that the server is up

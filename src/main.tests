@@ -1,10 +1,24 @@
 // These tests run the real main on a simulated network and clock.
-import server/scenarios { checkpoint, send_sigterm, write_bytes }
+import server/scenarios { checkpoint, send_sigterm, start, write_bytes }
 
 with scenarios
 
+const ancash: Str = embed "../sample/lists/ancash.txt"
+const ayacucho: Str = embed "../sample/lists/ayacucho.txt"
+const cusco: Str = embed "../sample/lists/cusco.txt"
+
+fn sample_files() -> List<(Str, [u8])> {
+  [
+    ("sample/lists/cusco.txt", cusco.bytes),
+    ("sample/lists/ancash.txt", ancash.bytes),
+    ("sample/lists/ayacucho.txt", ayacucho.bytes),
+  ]
+}
+
+const arguments: List<Text> = ["--listen", "127.0.0.1:8090", "--lexicon", "sample"]
+
 fn with_server(scenario: fn()) {
-  scenarios.run(main, settings: ["--listen", "127.0.0.1:8090"], scenario)
+  scenarios.run(main, settings: arguments.map(each => each[..]), files: sample_files(), scenario)
 }
 
 // Sends lines on the named connection, which stays open, and returns the replies without the
@@ -63,5 +77,42 @@ test "a shutdown tells an idle client, and doesn't wait for it" {
     expect since.exit_codes() == [0]
     expect checkpoint().at - since.at < 1000
     expect write_bytes("reader", "", 1s).bytes().starts_with("421 ")
+  })
+}
+
+test "dictionaries are listed by name, and each describes itself" {
+  with_server(() => {
+    expect send("reader", "SHOW DB") == """
+      110 3 databases present
+      ancash "Ancash Quechua, with long vowels doubled"
+      ayacucho "Ayacucho Quechua, in three-vowel spelling"
+      cusco "Cusco Quechua, in five-vowel spelling"
+      .
+      250 ok
+      """
+    expect send("reader", "show info Cusco") == """
+      112 database information follows
+      Cusco Quechua, in five-vowel spelling
+      Region: Cusco
+      Source: Cusco sample list
+
+      A few words that show how the server works. Not for citation.
+      .
+      250 ok
+      """
+    expect send("reader", "SHOW INFO lima").starts_with("550 ")
+    expect send("reader", "SHOW INFO").starts_with("501 ")
+    expect send("reader", "SHOW SERVER").starts_with("114 ")
+  })
+}
+
+test "a mistake in a word list stops the server from starting, and the log says where it is" {
+  var files = sample_files()
+  files.push(("sample/lists/puno.txt", "title: Puno\nregoin: Puno\n.\n".bytes))
+  scenarios.run(main, autostart: false, files: files, () => {
+    since = checkpoint()
+    start(arguments)
+    expect since.exit_codes() == [2]
+    expect since.was_logged("puno.txt") and since.was_logged("line 2")
   })
 }

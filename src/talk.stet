@@ -3,7 +3,9 @@ import codec
 import net
 import tasks
 import server/listener
-import ./command
+import ./command { Command }
+import ./lexicon { Lexicon }
+import ./queries
 import ./reply { Reply }
 import ./wire
 
@@ -17,13 +19,13 @@ const help: Str = embed "help.txt"
 
 pub const options: listener.Options = listener.Options { idle_timeout: 10m, shutdown_timeout: 4s }
 
-type Session { wants_mime: Bool = false }
+type Session { wants_mime: Bool = false, is_over: Bool = false }
 
-pub fn handle_connection(edit connection: listener.Connection) {
+pub fn handle_connection(edit connection: listener.Connection, lexicon: Lexicon) {
   message_id = "<{codec.hex(Random.bytes(8))}@quechua-dict>"
   connection.send("220 Quechua dictionary server <mime> {message_id}\r\n")
   var session = Session {}
-  loop {
+  while not session.is_over {
     connection.mark_idle()  // A shutdown doesn't wait for a connection that is between requests.
     line = connection.read_line(max_line_size) catch :too_long {
       connection.skip_line()
@@ -31,23 +33,30 @@ pub fn handle_connection(edit connection: listener.Connection) {
       continue
     }
 
-    request = command.parse(line) catch rejection {
-      connection.send("{rejection.status}\r\n")
-      continue
-    }
-
-    answer = match request {
-      :client => reply.status("250 ok")
-      :status => reply.status("210 up")
-      :help => reply.with_text("113 help text follows", help.trim_end())
-      :option_mime => {
-        session.wants_mime = true
-        reply.status("250 ok - using MIME headers")
-      }
-      :quit => return connection.send("221 bye\r\n")
+    answer = session.run(lexicon, command.parse(line)) catch rejection {
+      reply.status(rejection.status)
     }
 
     session.send(edit connection, answer)
+  }
+}
+
+fn Session.run(edit self, lexicon: Lexicon, request: Command) -> Reply {
+  match request {
+    :show_databases => queries.show_databases(lexicon)
+    :show_info(name) => queries.show_info(lexicon, name)
+    :show_server => queries.show_server()
+    :client => reply.status("250 ok")
+    :status => reply.status("210 up")
+    :help => reply.with_text("113 help text follows", help.trim_end())
+    :option_mime => {
+      @wants_mime = true
+      reply.status("250 ok - using MIME headers")
+    }
+    :quit => {
+      @is_over = true
+      reply.status("221 bye")
+    }
   }
 }
 

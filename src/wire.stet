@@ -40,6 +40,16 @@ pub fn frame(text: [u8]) -> List<u8> {
   framed
 }
 
+// Reads a line of a framed text, other than its closing period.
+pub fn unstuff(line: Str) -> Str {
+  claim result.bytes == unstuffed(line)
+
+  if line.starts_with("..") { line.trim_prefix(".") } else { line }
+}
+
+// Writes a word or a title as one of a reply's parameters.
+pub fn quote(text: Str) -> Text { "\"{text.replace("\\", "\\\\").replace("\"", "\\\"")}\"" }
+
 // A line as it's sent, up to its LF.
 spec fn sent(line: [u8]) -> [u8] { stuffed(line) + ['\r'] }
 

@@ -1,0 +1,55 @@
+// What the editors supply as files. It's read once, when the server starts.
+import ./record { Mistake, Record }
+
+const max_name_size = 40
+const max_title_chars = 200
+
+// One region's word list. DICT calls it a database.
+pub data Dictionary { name: Text, title: Text, region: Text, source: Text, about: Text }
+
+pub type Lexicon { pub readonly dictionaries: List<Dictionary> = [] }
+
+pub fn Lexicon.new() -> Lexicon { Lexicon {} }
+
+pub fn Lexicon.dictionary(self, name: Str) -> Dictionary? {
+  try @dictionaries.first_where(dictionary => dictionary.name.equals_no_case_ascii(name))
+}
+
+// Adds a word list, whose first record describes it.
+pub fn Lexicon.add_list(edit self, name: Str, contents: Str) {
+  if not is_valid_name(name) {
+    problem =
+      "a list's name has up to {max_name_size} of a-z, 0-9, - and _, and starts with a letter"
+    fail Mistake { line: 1, problem }
+  }
+
+  var described: Dictionary? = none
+  record.parse_file(contents, found => {
+    if described is none { described = parse_description(name, found) }
+  })
+
+  @dictionaries.push(described
+    else fail Mistake { line: 1, problem: "the list has no description" })
+}
+
+fn is_valid_name(name: Str) -> Bool {
+  name.size <= max_name_size
+    and name.get(0) is some('a'..='z')
+    and name.bytes.all(byte => byte is 'a'..='z' | '0'..='9' | '-' | '_')
+}
+
+fn parse_description(name: Str, found: Record) -> Dictionary {
+  found.allow_only(["title", "region", "source"])
+  title = found.required("title")
+  if title.value.char_count() > max_title_chars {
+    fail Mistake { line: title.line, problem: "the title has over {max_title_chars} characters" }
+  }
+
+  Dictionary {
+    name,
+    title: title.value,
+    region: found.required("region").value,
+    source: found.required("source").value,
+    about: found.text,
+  }
+}

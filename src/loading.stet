@@ -1,0 +1,28 @@
+// Reads the lexicon's folder.
+import io
+import server/config
+import ./lexicon { Lexicon }
+import ./record { Mistake }
+
+// Fails, with exit code 2, at the first file that's missing or has a mistake.
+pub fn load(folder: Path) -> Lexicon {
+  var loaded = Lexicon()
+  lists: Path = "{folder}/lists"
+  files = io.list_names(lists) catch e { fail config.exit_error(2, "{e}") }
+
+  // Dictionaries are in the order of their names, so that no region is put first by choice.
+  names = files.filter_map(file => file.strip_suffix(".txt")).sorted()
+  for name in names {
+    if name.starts_with(".") { continue }
+    parse_file("{lists}/{name}.txt", contents => loaded.add_list(name, contents))
+  }
+
+  loaded
+}
+
+fn parse_file<T: Owned>(file: Path, parse: fn(Str) -> T fails Mistake) -> T {
+  contents = io.read_text(file) catch e { fail config.exit_error(2, "{e}") }
+  parse(contents.trim_prefix("\u{feff}")) catch mistake {
+    fail config.exit_error(2, "{file}, line {mistake.line}: {mistake.problem}")
+  }
+}

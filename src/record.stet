@@ -1,0 +1,90 @@
+// A record is how editors write an entry, or a word list's description: `name: value` fields, a
+// blank line, and then a text.
+import unicode
+import ./wire
+
+// With a doubled period or a field's label, a line still fits RFC 2229's 1,024 characters.
+pub const max_line_chars = 1_000
+pub const max_size = 64 << 10
+
+// A mistake in something that an editor wrote. Lines are counted from 1.
+pub data Mistake { line: Int, problem: Text }
+
+pub data Field { line: Int, name: Text, value: Text }
+pub data Record { line: Int, fields: List<Field>, text: Text }
+
+// Fails if a line couldn't be sent to a client as it stands.
+pub fn check_line(line: Int, text: Str) {
+  if text.char_count() > max_line_chars {
+    fail Mistake { line, problem: "the line has over {max_line_chars} characters" }
+  }
+
+  if text.split('\t').any(part => part.has_controls()) {
+    fail Mistake { line, problem: "the line has a control character" }
+  }
+}
+
+// Reads one record, whose first line has the number `first`. Its text is kept exactly.
+pub fn parse(lines: [Str], first: Int) -> Record {
+  for at, line in lines { check_line(first + at, line) }
+  if lines.sum(line => line.size + 1) > max_size {
+    fail Mistake { line: first, problem: "the record has over {max_size} bytes" }
+  }
+
+  gap = lines.find_where(line => line.is_blank()) else lines.size
+  var fields = List<Field>()
+  for at, text in lines[..gap] {
+    line = first + at
+    (label, some(value)) = text.cut(':')
+      else fail Mistake { line, problem: "expected `name: value`, or a blank line before the text" }
+    name = label.trim().lower_ascii()
+    if fields.any(field => field.name == name) {
+      fail Mistake { line, problem: "the field is given twice" }
+    }
+
+    fields.push(Field { line, name, value: unicode.trim(value).replace("\t", " ") })
+  }
+
+  text = if gap < lines.size { lines[gap + 1..].join("\n") } else { "" }
+  Record { line: first, fields, text }
+}
+
+// Reads a file's records. Each is framed as it would be on the wire, so it ends at a line with only
+// a period. Blank lines and `#` comments may come between them.
+pub fn parse_file(contents: Str, add: fn(Record) fails Mistake) {
+  var lines = List<Str>(), first = 1
+  for at, line in contents.lines() {
+    if line == "." {
+      add(parse(lines, first))
+      lines.clear()
+      first = at + 2
+    } else if lines.is_empty() and (line.is_blank() or line.starts_with("#")) {
+      first = at + 2
+    } else {
+      lines.push(wire.unstuff(line))
+    }
+  }
+
+  if not lines.is_empty() {
+    fail Mistake {
+      line: first,
+      problem: "the record doesn't end with a line that has only a period",
+    }
+  }
+}
+
+// Fails if there's any other field, which is probably one of these misspelled.
+pub fn Record.allow_only(self, names: [Str]) {
+  if @fields.first_where(field => not names.has(field.name)) is some(field) {
+    fail Mistake { line: field.line, problem: "the fields here are {names.join(", ")}" }
+  }
+}
+
+// An empty field counts as missing.
+pub fn Record.optional(self, name: Str) -> Field? {
+  try @fields.first_where(field => field.name == name and not field.value.is_empty())
+}
+
+pub fn Record.required(self, name: Str) -> Field {
+  @optional(name) else fail Mistake { line: @line, problem: "`{name}:` is missing" }
+}
