@@ -1,6 +1,8 @@
 // Parses a command line (RFC 2229, sections 2.2 and 3).
+import ./words
 
 pub type Command =
+  | define(database: Text, word: Text)
   | show_databases
   | show_info(database: Text)
   | show_server
@@ -21,10 +23,16 @@ pub table Rejection | status: Str {
 pub fn parse(line: [u8]) -> Command fails Rejection {
   text = line.utf8() else fail Rejection.bad_parameters
   (verb, rest) = text.trim().cut_in(blanks)
-  parameters = (rest else "").words().list()
-  match verb.lower_ascii() {
+  name = verb.lower_ascii()
+  if name == "client" { return :client }  // The rest is free text, whose quotes needn't match.
+
+  parameters = split_parameters(rest else "")
+  match name {
+    "define" => {
+      [database, word] = parameters else fail Rejection.bad_parameters
+      :define(database, checked_word(word))
+    }
     "show" => parse_show(parameters)
-    "client" => :client
     "status" => alone(:status, parameters)
     "help" => alone(:help, parameters)
     "quit" => alone(:quit, parameters)
@@ -40,7 +48,43 @@ pub fn parse(line: [u8]) -> Command fails Rejection {
 
 const blanks = ascii_set(" \t")
 
-fn parse_show(parameters: [Str]) -> Command {
+// RFC 2229 has an apostrophe open a quotation anywhere. Here one that follows an unquoted character
+// is a letter, since Quechua writes its ejectives with it.
+fn split_parameters(text: Str) -> List<Text> {
+  var parameters = List<Text>(), rest = text.trim_start_chars(blanks)
+  while not rest.is_empty() {
+    var parameter = "", open_quote: Char? = none, follows_letter = false
+    while rest.next_char() is some(next) {
+      if next == '\\' {
+        parameter.push_char(rest.next_char() else fail Rejection.bad_parameters)
+        follows_letter = open_quote is none
+      } else if open_quote is some(quote) {
+        if next == quote { open_quote = none } else { parameter.push_char(next) }
+      } else if next is ' ' | '\t' {
+        break
+      } else if next == '"' or (next == '\'' and not follows_letter) {
+        open_quote = next
+        follows_letter = false
+      } else {
+        parameter.push_char(next)
+        follows_letter = true
+      }
+    }
+
+    if open_quote is not none { fail Rejection.bad_parameters }
+    parameters.push(parameter)
+    rest = rest.trim_start_chars(blanks)
+  }
+
+  parameters
+}
+
+fn checked_word(word: Str) -> Text {
+  if not words.is_valid(word) { fail Rejection.bad_parameters }
+  word
+}
+
+fn parse_show(parameters: [Text]) -> Command {
   subject = parameters.first() else fail Rejection.bad_parameters
   match (subject.lower_ascii(), parameters[1..]) {
     ("db" | "databases", []) => :show_databases
@@ -50,7 +94,7 @@ fn parse_show(parameters: [Str]) -> Command {
   }
 }
 
-fn alone(take command: Command, parameters: [Str]) -> Command {
+fn alone(take command: Command, parameters: [Text]) -> Command {
   if not parameters.is_empty() { fail Rejection.bad_parameters }
   command
 }

@@ -1,3 +1,4 @@
+DEFINE database word              look up a word
 SHOW DB                           list the dictionaries
 SHOW INFO database                describe a dictionary
 SHOW SERVER                       describe the server

@@ -1,4 +1,5 @@
 // What the editors supply as files. It's read once, when the server starts.
+import ./entries { Shelf }
 import ./record { Mistake, Record }
 
 const max_name_size = 40
@@ -7,7 +8,10 @@ const max_title_chars = 200
 // One region's word list. DICT calls it a database.
 pub data Dictionary { name: Text, title: Text, region: Text, source: Text, about: Text }
 
-pub type Lexicon { pub readonly dictionaries: List<Dictionary> = [] }
+pub type Lexicon {
+  pub readonly dictionaries: List<Dictionary> = [],
+  pub readonly listed: Shelf = Shelf(),
+}
 
 pub fn Lexicon.new() -> Lexicon { Lexicon {} }
 
@@ -15,7 +19,7 @@ pub fn Lexicon.dictionary(self, name: Str) -> Dictionary? {
   try @dictionaries.first_where(dictionary => dictionary.name.equals_no_case_ascii(name))
 }
 
-// Adds a word list, whose first record describes it.
+// Adds a word list, whose first record describes it, and whose others are entries.
 pub fn Lexicon.add_list(edit self, name: Str, contents: Str) {
   if not is_valid_name(name) {
     problem =
@@ -25,7 +29,11 @@ pub fn Lexicon.add_list(edit self, name: Str, contents: Str) {
 
   var described: Dictionary? = none
   record.parse_file(contents, found => {
-    if described is none { described = parse_description(name, found) }
+    if described is some(dictionary) {
+      _ = @listed.add(entries.parse(found, name, dictionary.source))
+    } else {
+      described = parse_description(name, found)
+    }
   })
 
   @dictionaries.push(described

@@ -116,3 +116,41 @@ test "a mistake in a word list stops the server from starting, and the log says 
     expect since.was_logged("puno.txt") and since.was_logged("line 2")
   })
 }
+
+// The first line of each definition that DEFINE returns, without its title.
+fn defined(request: Str) -> List<Text> {
+  headers = send("reader", "DEFINE {request}").lines().filter_map(line => line.strip_prefix("151 "))
+  headers.map(header => header.cut_text(" \"").0)
+}
+
+test "a definition keeps its spelling, names its source, and can have a line with only a period" {
+  with_server(() => {
+    expect send("reader", "DEFINE * CHIKU") == """
+      150 1 definitions retrieved
+      151 "chiku" ayacucho "Ayacucho Quechua, in three-vowel spelling"
+      chiku
+      punto; the period, which is written
+      ..
+      and ends a sentence
+
+      Source: Example of a line with only a period
+      Region: Ayacucho
+      .
+      250 ok
+      """
+    expect send("reader", "DEFINE * qosqo")
+      .contains("\nQosqo\nCusco\n\nSource: Cusco sample list\n")
+  })
+}
+
+test "DEFINE looks in one dictionary, in all, or up to the first that has the word" {
+  with_server(() => {
+    expect defined("cusco yaku") == []
+    expect defined("ayacucho yaku") == [`"yaku" ayacucho`]
+    expect defined("* yaku") == [`"yaku" ancash`, `"yaku" ayacucho`]
+    expect defined("! yaku") == [`"yaku" ancash`]
+    expect defined("! N\u{303}AN") == [`"ñan" cusco`]
+    expect send("reader", "DEFINE * xyz") == "552 no match"
+    expect send("reader", "DEFINE lima yaku").starts_with("550 ")
+  })
+}

@@ -1,8 +1,49 @@
 // The replies to the commands that only read. Nothing here waits.
 import ./command { Rejection }
-import ./lexicon { Lexicon }
-import ./reply { Reply }
+import ./entries { Entry }
+import ./lexicon { Dictionary, Lexicon }
+import ./reply { Part, Reply }
+import ./search
 import ./wire { quote }
+
+pub fn define(lexicon: Lexicon, database: Str, word: Str) -> Reply {
+  definitions = search_in(lexicon, database, dictionary => {
+    search.find(lexicon, dictionary.name, word).map(entry => definition(dictionary, entry))
+  })
+
+  if definitions.is_empty() { return reply.status("552 no match") }
+  reply.status("150 {definitions.size} definitions retrieved")
+    + definitions
+    + reply.status("250 ok")
+}
+
+// `*` stands for every dictionary, and `!` for the first in which anything is found.
+fn search_in<T: Copy + Owned>(
+  lexicon: Lexicon,
+  database: Str,
+  find: fn(Dictionary) -> List<T>,
+) -> List<T> {
+  if database is not "*" | "!" {
+    return find(lexicon.dictionary(database) else fail Rejection.unknown_database)
+  }
+
+  var found = List<T>()
+  for dictionary in lexicon.dictionaries {
+    found.append(find(dictionary))
+    if database == "!" and not found.is_empty() { break }
+  }
+
+  found
+}
+
+// What the server adds comes after the last blank line, so a client can tell it from the text.
+fn definition(dictionary: Dictionary, entry: Entry) -> Part {
+  notes = ["Source: {entry.source}", "Region: {dictionary.region}"]
+  Part {
+    status: "151 {quote(entry.headword)} {dictionary.name} {quote(dictionary.title)}",
+    text: "{entry.headword}\n{entry.text}\n\n{notes.join("\n")}",
+  }
+}
 
 pub fn show_databases(lexicon: Lexicon) -> Reply {
   if lexicon.dictionaries.is_empty() { return reply.status("554 no databases present") }

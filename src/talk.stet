@@ -43,6 +43,7 @@ pub fn handle_connection(edit connection: listener.Connection, lexicon: Lexicon)
 
 fn Session.run(edit self, lexicon: Lexicon, request: Command) -> Reply {
   match request {
+    :define(database, word) => queries.define(lexicon, database, word)
     :show_databases => queries.show_databases(lexicon)
     :show_info(name) => queries.show_info(lexicon, name)
     :show_server => queries.show_server()

@@ -1,0 +1,55 @@
+// Entries, and the index that finds them.
+import server/store
+import ./record { Field, Mistake, Record }
+import ./words
+
+// All of it is as the editor wrote it.
+pub data Entry { dictionary: Text, headword: Text, source: Text, text: Text }
+
+// The entry's own `source:` may be left out if there's a default.
+pub fn parse(found: Record, dictionary: Str, default_source: Str?) -> Entry {
+  found.allow_only(["word", "source"])
+  headword = parse_word(found.required("word"))
+  source: Text =
+    found.optional("source")?.value else default_source else found.required("source").value
+  if found.text.is_blank() {
+    fail Mistake { line: found.line, problem: "the definition is missing" }
+  }
+
+  Entry { dictionary, headword, source, text: found.text }
+}
+
+fn parse_word(field: Field) -> Text {
+  if not words.is_valid(field.value) {
+    fail Mistake { line: field.line, problem: "a word has 1 to {words.max_size} bytes" }
+  }
+
+  field.value
+}
+
+// Entries by their dictionary and the key of their headword.
+data Indexes { forms: store.Index<(Text, Text)> }
+
+Indexes is store.Indexes<Int, Entry> {
+  fn add_keys(edit self, _number: Int, entry: Entry) {
+    @forms.add((entry.dictionary, words.key(entry.headword)))
+  }
+}
+
+// Entries, numbered in the order that they were added.
+pub type Shelf {
+  entries: store.Table<Int, Entry, store.InMemory, Indexes> = store.Table(),
+  last_number: Int = 0,
+}
+
+pub fn Shelf.new() -> Shelf { Shelf {} }
+
+pub fn Shelf.add(edit self, take entry: Entry) -> Int {
+  @last_number += 1
+  @entries.insert(@last_number, entry)
+  @last_number
+}
+
+pub fn Shelf.with_form(self, dictionary: Str, key: Str) -> List<Entry> {
+  @entries.all_with_key(it => it.forms, (dictionary, key)).values()
+}
