@@ -1,9 +1,12 @@
 // Parses a command line (RFC 2229, sections 2.2 and 3).
+import ./search { Strategy }
 import ./words
 
 pub type Command =
   | define(database: Text, word: Text)
+  | match_word(database: Text, strategy: Strategy, word: Text)
   | show_databases
+  | show_strategies
   | show_info(database: Text)
   | show_server
   | client
@@ -18,6 +21,7 @@ pub table Rejection | status: Str {
   not_implemented   | "502 command not implemented"
   unknown_option    | "503 command parameter not implemented"
   unknown_database  | "550 invalid database, use \"SHOW DB\" for a list"
+  unknown_strategy  | "551 invalid strategy, use \"SHOW STRAT\" for a list"
 }
 
 pub fn parse(line: [u8]) -> Command fails Rejection {
@@ -31,6 +35,10 @@ pub fn parse(line: [u8]) -> Command fails Rejection {
     "define" => {
       [database, word] = parameters else fail Rejection.bad_parameters
       :define(database, checked_word(word))
+    }
+    "match" => {
+      [database, strategy, word] = parameters else fail Rejection.bad_parameters
+      :match_word(database, parse_strategy(strategy), checked_word(word))
     }
     "show" => parse_show(parameters)
     "status" => alone(:status, parameters)
@@ -84,10 +92,16 @@ fn checked_word(word: Str) -> Text {
   word
 }
 
+fn parse_strategy(name: Str) -> Strategy {
+  if name == "." { return search.default_strategy }
+  Strategy.from_name(name.lower_ascii()) else fail Rejection.unknown_strategy
+}
+
 fn parse_show(parameters: [Text]) -> Command {
   subject = parameters.first() else fail Rejection.bad_parameters
   match (subject.lower_ascii(), parameters[1..]) {
     ("db" | "databases", []) => :show_databases
+    ("strat" | "strategies", []) => :show_strategies
     ("info", [database]) => :show_info(database)
     ("server", []) => :show_server
     else => fail Rejection.bad_parameters

@@ -53,3 +53,10 @@ pub fn Shelf.add(edit self, take entry: Entry) -> Int {
 pub fn Shelf.with_form(self, dictionary: Str, key: Str) -> List<Entry> {
   @entries.all_with_key(it => it.forms, (dictionary, key)).values()
 }
+
+// Visits the entries in the order of their keys, for as long as `visit` returns true.
+pub fn Shelf.scan_prefix(self, dictionary: Str, prefix: Str, visit: fn(Entry) -> Bool) {
+  for row in @entries.all_by(it => it.forms).with_prefix((dictionary, prefix)) {
+    if not visit(row.value()) { return }
+  }
+}

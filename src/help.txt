@@ -1,4 +1,6 @@
 DEFINE database word              look up a word
+MATCH database strategy word      list the headwords that match
+SHOW STRAT                        list the strategies
 SHOW DB                           list the dictionaries
 SHOW INFO database                describe a dictionary
 SHOW SERVER                       describe the server

@@ -154,3 +154,25 @@ test "DEFINE looks in one dictionary, in all, or up to the first that has the wo
     expect send("reader", "DEFINE lima yaku").starts_with("550 ")
   })
 }
+
+// The lines of MATCH's list.
+fn matched(request: Str) -> List<Text> {
+  lines = send("reader", "MATCH {request}").lines().map(line => "{line}")
+  if lines == ["552 no match"] { return [] }
+  expect lines[0] == "152 {lines.size - 3} matches found" and lines.last_items(2) == [".", "250 ok"]
+  copy lines[1..lines.size - 2]
+}
+
+test "MATCH finds headwords exactly or by prefix" {
+  with_server(() => {
+    expect matched("* exact TANTA") == [`ayacucho "tanta"`, `cusco "tanta"`]
+    expect matched("* exact t’anta") == [`cusco "t'anta"`]
+    expect matched("cusco PREFIX t") == [`cusco "t'anta"`, `cusco "tanta"`, `cusco "thanta"`]
+    expect matched("! prefix was") == [`ayacucho "wasi"`, `ayacucho "wasichay"`]
+    expect matched("* exact was") == []
+    expect send("reader", "MATCH * soundex wasi").starts_with("551 ")
+    expect send("reader", "MATCH lima exact wasi").starts_with("550 ")
+    expect send("reader", "SHOW STRAT").lines().map(line => line.cut(' ').0)
+      == ["111", "exact", "prefix", ".", "250"]
+  })
+}

@@ -3,7 +3,7 @@ import ./command { Rejection }
 import ./entries { Entry }
 import ./lexicon { Dictionary, Lexicon }
 import ./reply { Part, Reply }
-import ./search
+import ./search { max_matches, Strategy }
 import ./wire { quote }
 
 pub fn define(lexicon: Lexicon, database: Str, word: Str) -> Reply {
@@ -15,6 +15,27 @@ pub fn define(lexicon: Lexicon, database: Str, word: Str) -> Reply {
   reply.status("150 {definitions.size} definitions retrieved")
     + definitions
     + reply.status("250 ok")
+}
+
+pub fn match_word(lexicon: Lexicon, database: Str, strategy: Strategy, word: Str) -> Reply {
+  var is_cut_short = false
+  lines = search_in(lexicon, database, dictionary => {
+    headwords = search.headwords(lexicon, dictionary.name, strategy, word)
+    if headwords.size > max_matches { is_cut_short = true }
+    headwords.first_items(max_matches).map(headword => "{dictionary.name} {quote(headword)}")
+  })
+
+  if lines.is_empty() { return reply.status("552 no match") }
+  ending = if is_cut_short {
+    "250 ok, but cut to {max_matches} for each dictionary"
+  } else {
+    "250 ok"
+  }
+
+  [
+    Part { status: "152 {lines.size} matches found", text: lines.join("\n") },
+    Part { status: ending },
+  ]
 }
 
 // `*` stands for every dictionary, and `!` for the first in which anything is found.
@@ -49,6 +70,11 @@ pub fn show_databases(lexicon: Lexicon) -> Reply {
   if lexicon.dictionaries.is_empty() { return reply.status("554 no databases present") }
   lines = lexicon.dictionaries.map(dictionary => "{dictionary.name} {quote(dictionary.title)}")
   reply.with_text("110 {lines.size} databases present", lines.join("\n"))
+}
+
+pub fn show_strategies() -> Reply {
+  lines = Strategy.all.map(strategy => "{strategy.name} {quote(strategy.description)}")
+  reply.with_text("111 {lines.size} strategies available", lines.join("\n"))
 }
 
 pub fn show_info(lexicon: Lexicon, name: Str) -> Reply {

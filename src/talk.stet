@@ -44,6 +44,8 @@ pub fn handle_connection(edit connection: listener.Connection, lexicon: Lexicon)
 fn Session.run(edit self, lexicon: Lexicon, request: Command) -> Reply {
   match request {
     :define(database, word) => queries.define(lexicon, database, word)
+    :match_word(database, strategy, word) => queries.match_word(lexicon, database, strategy, word)
+    :show_strategies => queries.show_strategies()
     :show_databases => queries.show_databases(lexicon)
     :show_info(name) => queries.show_info(lexicon, name)
     :show_server => queries.show_server()

@@ -1,0 +1,17 @@
+fn add_numbered_words(edit lexicon: Lexicon, name: Str, count: Size) {
+  records = List.filled_by(count, number => "word: a{number}\n\ntext\n.\n")
+  lexicon.add_list(name, "title: T\nregion: R\nsource: S\n.\n{records.join("")}")
+}
+
+test "a list of matches that's cut short says so, and still has every dictionary" {
+  var lexicon = Lexicon()
+  add_numbered_words(edit lexicon, "full", max_matches)
+  add_numbered_words(edit lexicon, "full-too", max_matches + 1)
+  add_numbered_words(edit lexicon, "small", 1)
+  expect match_word(lexicon, "full", :prefix, "a").map(part => part.status)
+    == ["152 2000 matches found", "250 ok"]
+  expect match_word(lexicon, "*", :prefix, "a").map(part => part.status)
+    == ["152 4001 matches found", "250 ok, but cut to 2000 for each dictionary"]
+}
+
+expect show_databases(Lexicon()) == reply.status("554 no databases present")
