@@ -1,6 +1,7 @@
 // What the editors supply as files. It's read once, when the server starts.
 import ./entries { Shelf }
 import ./record { Mistake, Record }
+import ./spellings { Spellings }
 
 const max_name_size = 40
 const max_title_chars = 200
@@ -9,11 +10,12 @@ const max_title_chars = 200
 pub data Dictionary { name: Text, title: Text, region: Text, source: Text, about: Text }
 
 pub type Lexicon {
+  pub readonly spellings: Spellings,
   pub readonly dictionaries: List<Dictionary> = [],
   pub readonly listed: Shelf = Shelf(),
 }
 
-pub fn Lexicon.new() -> Lexicon { Lexicon {} }
+pub fn Lexicon.new(take spellings: Spellings) -> Lexicon { Lexicon { spellings } }
 
 pub fn Lexicon.dictionary(self, name: Str) -> Dictionary? {
   try @dictionaries.first_where(dictionary => dictionary.name.equals_no_case_ascii(name))

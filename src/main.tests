@@ -3,12 +3,14 @@ import server/scenarios { checkpoint, send_sigterm, start, write_bytes }
 
 with scenarios
 
+const spellings: Str = embed "../sample/spellings.txt"
 const ancash: Str = embed "../sample/lists/ancash.txt"
 const ayacucho: Str = embed "../sample/lists/ayacucho.txt"
 const cusco: Str = embed "../sample/lists/cusco.txt"
 
 fn sample_files() -> List<(Str, [u8])> {
   [
+    ("sample/spellings.txt", spellings.bytes),
     ("sample/lists/cusco.txt", cusco.bytes),
     ("sample/lists/ancash.txt", ancash.bytes),
     ("sample/lists/ayacucho.txt", ayacucho.bytes),

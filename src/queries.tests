@@ -1,10 +1,14 @@
+import ./spellings
+
+fn empty_lexicon() -> Lexicon { Lexicon(spellings.parse("")) }
+
 fn add_numbered_words(edit lexicon: Lexicon, name: Str, count: Size) {
   records = List.filled_by(count, number => "word: a{number}\n\ntext\n.\n")
   lexicon.add_list(name, "title: T\nregion: R\nsource: S\n.\n{records.join("")}")
 }
 
 test "a list of matches that's cut short says so, and still has every dictionary" {
-  var lexicon = Lexicon()
+  var lexicon = empty_lexicon()
   add_numbered_words(edit lexicon, "full", max_matches)
   add_numbered_words(edit lexicon, "full-too", max_matches + 1)
   add_numbered_words(edit lexicon, "small", 1)
@@ -14,4 +18,4 @@ test "a list of matches that's cut short says so, and still has every dictionary
     == ["152 4001 matches found", "250 ok, but cut to 2000 for each dictionary"]
 }
 
-expect show_databases(Lexicon()) == reply.status("554 no databases present")
+expect show_databases(empty_lexicon()) == reply.status("554 no databases present")
