@@ -60,3 +60,8 @@ pub fn Shelf.scan_prefix(self, dictionary: Str, prefix: Str, visit: fn(Entry) ->
     if not visit(row.value()) { return }
   }
 }
+
+pub fn Shelf.has_prefix(self, dictionary: Str, prefix: Str) -> Bool {
+  var rows = @entries.all_by(it => it.forms).with_prefix((dictionary, prefix))
+  rows.next() is not none
+}

@@ -137,6 +137,8 @@ test "a definition keeps its spelling, names its source, and can have a line wit
 
       Source: Example of a line with only a period
       Region: Ayacucho
+      Match: chiku
+        chiku: the headword
       .
       250 ok
       """
@@ -175,6 +177,30 @@ test "MATCH finds headwords exactly or by prefix" {
     expect send("reader", "MATCH * soundex wasi").starts_with("551 ")
     expect send("reader", "MATCH lima exact wasi").starts_with("550 ")
     expect send("reader", "SHOW STRAT").lines().map(line => line.cut(' ').0)
-      == ["111", "exact", "prefix", ".", "250"]
+      == ["111", "exact", "prefix", "spelling", ".", "250"]
+  })
+}
+
+test "a word is found across spellings, the closest first, and each swap is explained" {
+  with_server(() => {
+    expect matched("* spelling alqo") == [`ancash "allqu"`, `ayacucho "allqu"`, `cusco "alqo"`]
+    expect matched("* spelling allqu") == matched("* spelling alqo")
+    expect matched("cusco . thanta") == [`cusco "thanta"`, `cusco "t'anta"`, `cusco "tanta"`]
+    expect matched("* spelling killa") == [`ayacucho "killa"`]
+    expect send("reader", "DEFINE cusco Ccusccu") == """
+      150 1 definitions retrieved
+      151 "Qosqo" cusco "Cusco Quechua, in five-vowel spelling"
+      Qosqo
+      Cusco
+
+      Source: Cusco sample list
+      Region: Cusco
+      Match: ccusccu
+        ccusccu ~ qosqo: the headword
+          cc ~ q: plain, aspirated or ejective q, or its Spanish-based spelling
+          u ~ o: three- and five-vowel conventions
+      .
+      250 ok
+      """
   })
 }

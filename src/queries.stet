@@ -1,14 +1,14 @@
 // The replies to the commands that only read. Nothing here waits.
 import ./command { Rejection }
-import ./entries { Entry }
+import ./explaining
 import ./lexicon { Dictionary, Lexicon }
 import ./reply { Part, Reply }
-import ./search { max_matches, Strategy }
+import ./search { Hit, max_matches, Strategy }
 import ./wire { quote }
 
 pub fn define(lexicon: Lexicon, database: Str, word: Str) -> Reply {
   definitions = search_in(lexicon, database, dictionary => {
-    search.find(lexicon, dictionary.name, word).map(entry => definition(dictionary, entry))
+    search.find(lexicon, dictionary.name, word).map(hit => definition(lexicon, dictionary, hit))
   })
 
   if definitions.is_empty() { return reply.status("552 no match") }
@@ -58,8 +58,10 @@ fn search_in<T: Copy + Owned>(
 }
 
 // What the server adds comes after the last blank line, so a client can tell it from the text.
-fn definition(dictionary: Dictionary, entry: Entry) -> Part {
-  notes = ["Source: {entry.source}", "Region: {dictionary.region}"]
+fn definition(lexicon: Lexicon, dictionary: Dictionary, hit: Hit) -> Part {
+  entry = hit.entry
+  var notes: List<Text> = ["Source: {entry.source}", "Region: {dictionary.region}"]
+  notes.append(explaining.explain(lexicon.spellings, hit.steps))
   Part {
     status: "151 {quote(entry.headword)} {dictionary.name} {quote(dictionary.title)}",
     text: "{entry.headword}\n{entry.text}\n\n{notes.join("\n")}",

@@ -68,6 +68,19 @@ pub fn Spellings.relate(self, written: Str, listed: Str) -> List<Step>? {
   steps
 }
 
+// Each start of the word, as its size, with each listed text that it might be related to.
+// `is_listed` says whether anything that's listed begins with a text. This misses nothing, but it
+// pays no attention to letters, so `relate` has the last word.
+pub fn Spellings.candidates(self, word: Str, is_listed: fn(Str) -> Bool) -> List<(Size, Text)> {
+  var found = List<(Size, Text)>()
+  for end, arrivals in @explore(word, (_, respelled) => is_listed(respelled)) {
+    if end == 0 { continue }
+    for respelled, _ in arrivals { found.push((end, respelled)) }
+  }
+
+  found
+}
+
 // For each offset in a key, whether it's between letters. The longest letter that fits is taken.
 fn Spellings.letter_edges(self, key: Str) -> List<Bool> {
   var edges = List.filled(key.size + 1, false), at = 0
