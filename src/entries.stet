@@ -3,20 +3,43 @@ import server/store
 import ./record { Field, Mistake, Record }
 import ./words
 
-// All of it is as the editor wrote it.
-pub data Entry { dictionary: Text, headword: Text, source: Text, text: Text }
+// The headword, root, source and text are as the editor wrote them.
+pub data Entry {
+  dictionary: Text,
+  headword: Text,
+  root: Text,  // What suffixes attach to. A verb's headword is usually its root and -y.
+  class: Text,
+  source: Text,
+  text: Text,
+}
 
 // The entry's own `source:` may be left out if there's a default.
-pub fn parse(found: Record, dictionary: Str, default_source: Str?) -> Entry {
-  found.allow_only(["word", "source"])
+pub fn parse(found: Record, classes: [Text], dictionary: Str, default_source: Str?) -> Entry {
+  found.allow_only(["word", "root", "class", "source"])
   headword = parse_word(found.required("word"))
+  root = if found.optional("root") is some(field) { parse_root(field) } else { headword }
+  class = parse_class(found.required("class"), classes)
   source: Text =
     found.optional("source")?.value else default_source else found.required("source").value
   if found.text.is_blank() {
     fail Mistake { line: found.line, problem: "the definition is missing" }
   }
 
-  Entry { dictionary, headword, source, text: found.text }
+  Entry { dictionary, headword, root, class, source, text: found.text }
+}
+
+// Grammars write a root with a hyphen, which isn't part of it.
+fn parse_root(field: Field) -> Text {
+  parse_word(Field { ..field, value: field.value.trim_suffix("-") })
+}
+
+fn parse_class(field: Field, classes: [Text]) -> Text {
+  class = words.key(field.value)
+  if not classes.has(class) {
+    fail Mistake { line: field.line, problem: "the class isn't in the table of suffixes" }
+  }
+
+  class
 }
 
 fn parse_word(field: Field) -> Text {

@@ -4,10 +4,14 @@ import server/config
 import ./lexicon { Lexicon }
 import ./record { Mistake }
 import ./spellings
+import ./suffixes
 
 // Fails, with exit code 2, at the first file that's missing or has a mistake.
 pub fn load(folder: Path) -> Lexicon {
-  var loaded = Lexicon(parse_file("{folder}/spellings.txt", spellings.parse))
+  var loaded = Lexicon(
+    parse_file("{folder}/spellings.txt", spellings.parse),
+    parse_file("{folder}/suffixes.txt", suffixes.parse),
+  )
   lists: Path = "{folder}/lists"
   files = io.list_names(lists) catch e { fail config.exit_error(2, "{e}") }
 

@@ -4,6 +4,7 @@ import server/scenarios { checkpoint, send_sigterm, start, write_bytes }
 with scenarios
 
 const spellings: Str = embed "../sample/spellings.txt"
+const suffixes: Str = embed "../sample/suffixes.txt"
 const ancash: Str = embed "../sample/lists/ancash.txt"
 const ayacucho: Str = embed "../sample/lists/ayacucho.txt"
 const cusco: Str = embed "../sample/lists/cusco.txt"
@@ -11,6 +12,7 @@ const cusco: Str = embed "../sample/lists/cusco.txt"
 fn sample_files() -> List<(Str, [u8])> {
   [
     ("sample/spellings.txt", spellings.bytes),
+    ("sample/suffixes.txt", suffixes.bytes),
     ("sample/lists/cusco.txt", cusco.bytes),
     ("sample/lists/ancash.txt", ancash.bytes),
     ("sample/lists/ayacucho.txt", ayacucho.bytes),

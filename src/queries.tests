@@ -1,9 +1,12 @@
 import ./spellings
+import ./suffixes
 
-fn empty_lexicon() -> Lexicon { Lexicon(spellings.parse("")) }
+fn empty_lexicon() -> Lexicon {
+  Lexicon(spellings.parse(""), suffixes.parse("classes | noun"))
+}
 
 fn add_numbered_words(edit lexicon: Lexicon, name: Str, count: Size) {
-  records = List.filled_by(count, number => "word: a{number}\n\ntext\n.\n")
+  records = List.filled_by(count, number => "word: a{number}\nclass: noun\n\ntext\n.\n")
   lexicon.add_list(name, "title: T\nregion: R\nsource: S\n.\n{records.join("")}")
 }
 

@@ -1,0 +1,18 @@
+fn entry_of(lines: Str, default_source: Str? = "The list") -> Entry {
+  parse(record.parse(lines.lines(), 1), ["noun", "verb"], "cusco", default_source)
+}
+
+test "an entry's root and source have defaults" {
+  plain = entry_of("word: Wasi\nclass: Noun\n\nhouse")
+  expect (plain.root, plain.class, plain.source) == ("Wasi", "noun", "The list")
+  verb = entry_of("word: mikhuy\nroot: mikhu-\nclass: verb\nsource: Ana\n\nto eat")
+  expect (verb.root, verb.source) == ("mikhu", "Ana")
+}
+
+test "an entry needs a word, a known class, a source and a definition" {
+  expect entry_of("class: noun\n\nhouse") fails Mistake { line: 1, .. }
+  expect entry_of("word: wasi\nclass: nuon\n\nhouse") fails Mistake { line: 2, .. }
+  expect entry_of("word: wasi\nclass: noun\nroot: -\n\nhouse") fails Mistake { line: 3, .. }
+  expect entry_of("word: wasi\nclass: noun\n\nhouse", none) fails Mistake { line: 1, .. }
+  expect entry_of("word: wasi\nclass: noun\n\n \n") fails Mistake { line: 1, .. }
+}
