@@ -16,6 +16,8 @@ pub data Step { written: Text, listed: Text }
 
 pub fn Step.is_swap(self) -> Bool { @written != @listed }
 
+pub fn count_swaps(steps: [Step]) -> Int { steps.count(step => step.is_swap()) }
+
 pub fn parse(contents: Str) -> Spellings {
   var table = Spellings {}
   for row in rows.parse(contents) {

@@ -1,0 +1,51 @@
+fn small_grammar() -> Grammar {
+  Grammar {
+    spellings: spellings.parse("swap | i e | vowels"),
+    suffixes: suffixes.parse("""
+      classes | noun verb
+      suffix | 1 | kuna | noun | noun |       | plural
+      suffix | 2 | pi   | noun | noun |       | in
+      suffix | 3 | mi   | noun | noun | not i | witnessed
+      suffix | 4 | nki  | verb | verb |       | you
+      """),
+  }
+}
+
+// Each part is written as "written=listed". The first is the base, and the others are suffixes.
+fn is_accepted(word: Str, parts: [Str]) -> Bool {
+  grammar = small_grammar()
+  pieces = parts[1..].map(part => {
+    steps = steps_of(part)
+    form = part.cut('=').1 else part
+    made_up = Suffix { ..grammar.suffixes.all[0], form }
+    Frozen.of(Piece {
+      suffix: grammar.suffixes.all.first_where(each => each.form == form) else made_up,
+      steps,
+    })
+  })
+
+  lexeme = Lexeme { headword: "wasiy", root: "wasi", class: "noun" }
+  verify(grammar, lexeme, word, Proposal { base: steps_of(parts[0]), pieces }) is not none
+}
+
+fn steps_of(part: Str) -> List<Step> {
+  (left, right) = (part.cut('=').0, part.cut('=').1 else part)
+  List.filled_by(left.size, at => Step { written: left[at..at + 1], listed: right[at..at + 1] })
+}
+
+test "a right breakdown is accepted" {
+  expect is_accepted("wasekunape", ["wase=wasi", "kuna", "pe=pi"])
+  expect is_accepted("wasiy", ["wasiy"]) and is_accepted("wasi", ["wasi"])
+}
+
+test "a wrong breakdown is refused" {
+  expect not is_accepted("wasikunapi", ["wasi", "kuna"])        // Part of the word is left over.
+  expect not is_accepted("simipi", ["simi", "pi"])              // It's another entry.
+  expect not is_accepted("wasiypi", ["wasiy", "pi"])            // The headword isn't the root.
+  expect not is_accepted("wasipa", ["wasi", "pa=pi"])           // The swap isn't listed.
+  expect not is_accepted("wasita", ["wasi", "ta"])              // The suffix isn't listed.
+  expect not is_accepted("wasipikuna", ["wasi", "pi", "kuna"])  // They're out of order.
+  expect not is_accepted("wasipipi", ["wasi", "pi", "pi"])      // One is repeated.
+  expect not is_accepted("wasinki", ["wasi", "nki"])            // It's for verbs.
+  expect not is_accepted("wasimi", ["wasi", "mi"])              // It doesn't follow an i.
+}
