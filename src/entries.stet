@@ -1,5 +1,6 @@
 // Entries, and the index that finds them.
 import server/store
+import ./breakdowns { Lexeme }
 import ./record { Field, Mistake, Record }
 import ./words
 
@@ -11,6 +12,10 @@ pub data Entry {
   class: Text,
   source: Text,
   text: Text,
+}
+
+pub fn Entry.lexeme(self) -> Lexeme {
+  Lexeme { headword: words.key(@headword), root: words.key(@root), class: @class }
 }
 
 // The entry's own `source:` may be left out if there's a default.
@@ -50,12 +55,14 @@ fn parse_word(field: Field) -> Text {
   field.value
 }
 
-// Entries by their dictionary and the key of their headword.
+// Entries by their dictionary and a form, which is the key of their headword or their root.
 data Indexes { forms: store.Index<(Text, Text)> }
 
 Indexes is store.Indexes<Int, Entry> {
   fn add_keys(edit self, _number: Int, entry: Entry) {
-    @forms.add((entry.dictionary, words.key(entry.headword)))
+    lexeme = entry.lexeme()
+    @forms.add((entry.dictionary, lexeme.headword))
+    if lexeme.root != lexeme.headword { @forms.add((entry.dictionary, lexeme.root)) }
   }
 }
 
@@ -73,11 +80,11 @@ pub fn Shelf.add(edit self, take entry: Entry) -> Int {
   @last_number
 }
 
-pub fn Shelf.with_form(self, dictionary: Str, key: Str) -> List<Entry> {
-  @entries.all_with_key(it => it.forms, (dictionary, key)).values()
+pub fn Shelf.with_form(self, dictionary: Str, key: Str) -> List<(Int, Entry)> {
+  @entries.all_with_key(it => it.forms, (dictionary, key)).to_list()
 }
 
-// Visits the entries in the order of their keys, for as long as `visit` returns true.
+// Visits the entries in the order of their forms, for as long as `visit` returns true.
 pub fn Shelf.scan_prefix(self, dictionary: Str, prefix: Str, visit: fn(Entry) -> Bool) {
   for row in @entries.all_by(it => it.forms).with_prefix((dictionary, prefix)) {
     if not visit(row.value()) { return }

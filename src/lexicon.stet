@@ -1,8 +1,7 @@
 // What the editors supply as files. It's read once, when the server starts.
+import ./breakdowns { Grammar }
 import ./entries { Shelf }
 import ./record { Mistake, Record }
-import ./spellings { Spellings }
-import ./suffixes { Suffixes }
 
 const max_name_size = 40
 const max_title_chars = 200
@@ -11,15 +10,12 @@ const max_title_chars = 200
 pub data Dictionary { name: Text, title: Text, region: Text, source: Text, about: Text }
 
 pub type Lexicon {
-  pub readonly spellings: Spellings,
-  pub readonly suffixes: Suffixes,
+  pub readonly grammar: Grammar,
   pub readonly dictionaries: List<Dictionary> = [],
   pub readonly listed: Shelf = Shelf(),
 }
 
-pub fn Lexicon.new(take spellings: Spellings, take suffixes: Suffixes) -> Lexicon {
-  Lexicon { spellings, suffixes }
-}
+pub fn Lexicon.new(take grammar: Grammar) -> Lexicon { Lexicon { grammar } }
 
 pub fn Lexicon.dictionary(self, name: Str) -> Dictionary? {
   try @dictionaries.first_where(dictionary => dictionary.name.equals_no_case_ascii(name))
@@ -36,7 +32,7 @@ pub fn Lexicon.add_list(edit self, name: Str, contents: Str) {
   var described: Dictionary? = none
   record.parse_file(contents, found => {
     if described is some(dictionary) {
-      _ = @listed.add(entries.parse(found, @suffixes.classes, name, dictionary.source))
+      _ = @listed.add(entries.parse(found, @grammar.suffixes.classes, name, dictionary.source))
     } else {
       described = parse_description(name, found)
     }

@@ -1,6 +1,7 @@
 // Reads the lexicon's folder.
 import io
 import server/config
+import ./breakdowns { Grammar }
 import ./lexicon { Lexicon }
 import ./record { Mistake }
 import ./spellings
@@ -8,10 +9,11 @@ import ./suffixes
 
 // Fails, with exit code 2, at the first file that's missing or has a mistake.
 pub fn load(folder: Path) -> Lexicon {
-  var loaded = Lexicon(
-    parse_file("{folder}/spellings.txt", spellings.parse),
-    parse_file("{folder}/suffixes.txt", suffixes.parse),
-  )
+  var loaded = Lexicon(Grammar {
+    spellings: parse_file("{folder}/spellings.txt", spellings.parse),
+    suffixes: parse_file("{folder}/suffixes.txt", suffixes.parse),
+  })
+
   lists: Path = "{folder}/lists"
   files = io.list_names(lists) catch e { fail config.exit_error(2, "{e}") }
 

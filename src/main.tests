@@ -179,7 +179,7 @@ test "MATCH finds headwords exactly or by prefix" {
     expect send("reader", "MATCH * soundex wasi").starts_with("551 ")
     expect send("reader", "MATCH lima exact wasi").starts_with("550 ")
     expect send("reader", "SHOW STRAT").lines().map(line => line.cut(' ').0)
-      == ["111", "exact", "prefix", "spelling", ".", "250"]
+      == ["111", "exact", "prefix", "spelling", "root", ".", "250"]
   })
 }
 
@@ -204,5 +204,27 @@ test "a word is found across spellings, the closest first, and each swap is expl
       .
       250 ok
       """
+  })
+}
+
+test "a root is found beneath its suffixes in every region, and each piece is explained" {
+  with_server(() => {
+    expect matched("* root mikuchkanki") == [`ancash "mikuy"`, `ayacucho "mikuy"`, `cusco "mikhuy"`]
+    expect matched("* . mikhushanki") == matched("* root mikuchkanki")
+    expect matched("* spelling mikuchkanki") == []
+    expect matched("ayacucho root wasichay") == [`ayacucho "wasichay"`, `ayacucho "wasi"`]
+    expect matched("cusco exact mikhu") == [] and matched("cusco root mikhu") == [`cusco "mikhuy"`]
+    expect send("reader", "DEFINE cusco huasiykicunapi").ends_with("""
+      Match: huasi-yki-cuna-pi
+        huasi ~ wasi: the headword
+          hu ~ w: Spanish-based spelling of w
+        -yki: your
+        -cuna ~ -kuna: plural
+          c ~ k: plain, aspirated or ejective k, or its Spanish-based spelling
+        -pi: in, at
+      .
+      250 ok
+      """)
+    expect send("reader", "DEFINE cusco mikuni").contains("\n  miku ~ mikhu: the root\n")
   })
 }

@@ -5,10 +5,12 @@ import ./lexicon { Dictionary, Lexicon }
 import ./reply { Part, Reply }
 import ./search { Hit, max_matches, Strategy }
 import ./wire { quote }
+import ./words
 
 pub fn define(lexicon: Lexicon, database: Str, word: Str) -> Reply {
   definitions = search_in(lexicon, database, dictionary => {
-    search.find(lexicon, dictionary.name, word).map(hit => definition(lexicon, dictionary, hit))
+    search.find(lexicon, dictionary.name, words.key(word))
+      .map(hit => definition(lexicon, dictionary, hit))
   })
 
   if definitions.is_empty() { return reply.status("552 no match") }
@@ -20,7 +22,7 @@ pub fn define(lexicon: Lexicon, database: Str, word: Str) -> Reply {
 pub fn match_word(lexicon: Lexicon, database: Str, strategy: Strategy, word: Str) -> Reply {
   var is_cut_short = false
   lines = search_in(lexicon, database, dictionary => {
-    headwords = search.headwords(lexicon, dictionary.name, strategy, word)
+    headwords = search.headwords(lexicon, dictionary.name, strategy, words.key(word))
     if headwords.size > max_matches { is_cut_short = true }
     headwords.first_items(max_matches).map(headword => "{dictionary.name} {quote(headword)}")
   })
@@ -61,7 +63,7 @@ fn search_in<T: Copy + Owned>(
 fn definition(lexicon: Lexicon, dictionary: Dictionary, hit: Hit) -> Part {
   entry = hit.entry
   var notes: List<Text> = ["Source: {entry.source}", "Region: {dictionary.region}"]
-  notes.append(explaining.explain(lexicon.spellings, hit.steps))
+  notes.append(explaining.explain(lexicon.grammar.spellings, entry.lexeme(), hit.breakdowns))
   Part {
     status: "151 {quote(entry.headword)} {dictionary.name} {quote(dictionary.title)}",
     text: "{entry.headword}\n{entry.text}\n\n{notes.join("\n")}",

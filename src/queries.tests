@@ -1,8 +1,9 @@
+import ./breakdowns { Grammar }
 import ./spellings
 import ./suffixes
 
 fn empty_lexicon() -> Lexicon {
-  Lexicon(spellings.parse(""), suffixes.parse("classes | noun"))
+  Lexicon(Grammar { spellings: spellings.parse(""), suffixes: suffixes.parse("classes | noun") })
 }
 
 fn add_numbered_words(edit lexicon: Lexicon, name: Str, count: Size) {
