@@ -85,9 +85,9 @@ pub fn Shelf.with_form(self, dictionary: Str, key: Str) -> List<(Int, Entry)> {
 }
 
 // Visits the entries in the order of their forms, for as long as `visit` returns true.
-pub fn Shelf.scan_prefix(self, dictionary: Str, prefix: Str, visit: fn(Entry) -> Bool) {
+pub fn Shelf.scan_prefix(self, dictionary: Str, prefix: Str, visit: fn(Int, Entry) -> Bool) {
   for row in @entries.all_by(it => it.forms).with_prefix((dictionary, prefix)) {
-    if not visit(row.value()) { return }
+    if not visit(row.key(), row.value()) { return }
   }
 }
 

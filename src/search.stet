@@ -17,23 +17,26 @@ pub table Strategy | description: Str {
 
 pub const default_strategy: Strategy = :root
 
-pub data Hit { entry: Entry, breakdowns: List<Breakdown> }
+pub data Hit { number: Int, entry: Entry, breakdowns: List<Breakdown> }
 
 // Every entry from which the word can be made, with the closest first.
 pub fn find(lexicon: Lexicon, dictionary: Str, key: Str) -> List<Hit> {
-  candidates =
-    lexicon.grammar.spellings.candidates(key, start => lexicon.listed.has_prefix(dictionary, start))
   var hits = List<Hit>(), tried = Set<Int>()
-  for (_, form) in candidates {
+  for (_, form) in candidates(lexicon, dictionary, key) {
     for (number, entry) in lexicon.listed.with_form(dictionary, form) {
       if not tried.add(number) { continue }
       found = peeling.breakdowns_of(lexicon.grammar, entry.lexeme(), key)
-      if not found.is_empty() { hits.push(Hit { entry, breakdowns: found }) }
+      if not found.is_empty() { hits.push(Hit { number, entry, breakdowns: found }) }
     }
   }
 
   hits.sort_by(hit => (hit.breakdowns[0].parts.rank(), hit.entry.headword[..]))
   hits
+}
+
+// Each start of the word, as its size, with each start of a form that it might be a spelling of.
+pub fn candidates(lexicon: Lexicon, dictionary: Str, key: Str) -> List<(Size, Text)> {
+  lexicon.grammar.spellings.candidates(key, start => lexicon.listed.has_prefix(dictionary, start))
 }
 
 // The different headwords that match. If there are over `max_matches`, some may be left out, but
@@ -62,7 +65,7 @@ fn headwords_where(
 
 fn with_prefix(lexicon: Lexicon, dictionary: Str, prefix: Str) -> List<Text> {
   var found = Set<Text>()
-  lexicon.listed.scan_prefix(dictionary, prefix, entry => {
+  lexicon.listed.scan_prefix(dictionary, prefix, (_, entry) => {
     // The index has roots too.
     if words.key(entry.headword).starts_with(prefix) { _ = found.add(entry.headword) }
     found.size <= max_matches

@@ -1,44 +1,4 @@
-import ./breakdowns { Grammar }
-import ./spellings
-import ./suffixes
-
-type Letter = a | b | c | h
-
-fn spell(first: Letter, rest: [Letter], max_size: Size) -> Text {
-  first.name + rest.first_items(max_size - 1).map(letter => letter.name).join("")
-}
-
-data Sketch { first: Letter, rest: List<Letter>, root: Letter? }
-
-// A tiny alphabet, so that generated words often meet.
-fn lexicon_of(sketches: [Sketch]) -> Lexicon {
-  var lexicon = Lexicon(Grammar {
-    spellings: spellings.parse("letters | ch\nswap | b c ch | one\nswap | a aa h | two"),
-    suffixes: suffixes.parse(
-      "classes | noun\nsuffix | 1 | a ba | noun | noun | | x\nsuffix | 2 | h c | noun | noun | | y"
-    ),
-  })
-
-  var list = "title: T\nregion: R\nsource: S\n.\n"
-  for at, sketch in sketches {
-    root = sketch.root.map(letter => letter.name) else ""
-    list.add("word: {spell(sketch.first, sketch.rest, 3)}\nroot: {root}\nclass: noun\n\n{at}\n.\n")
-  }
-
-  lexicon.add_list("list", list)
-  lexicon.add_list("other", list)
-  lexicon
-}
-
-fn all_entries(lexicon: Lexicon) -> List<Entry> {
-  var found = List<Entry>()
-  lexicon.listed.scan_prefix("list", "", entry => {
-    found.push_unique(entry)
-    true
-  })
-
-  found
-}
+import ./tiny_lexicon { all_entries, Letter, lexicon_of, Sketch, spell }
 
 test "the index finds just what trying every entry does" (
   sketches: List<Sketch>,

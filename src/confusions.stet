@@ -1,0 +1,48 @@
+// Two entries could be confused if looking up either headword would also find the other.
+import ./breakdowns { Breakdown, Grammar, Lexeme }
+import ./entries { Entry }
+import ./lexicon { Lexicon }
+import ./peeling
+import ./search
+
+pub type Direction = new_finds_existing | existing_finds_new
+
+pub data Confusion { existing: Entry, direction: Direction, breakdown: Breakdown }
+
+pub fn between(grammar: Grammar, new: Lexeme, existing: Entry) -> Confusion? {
+  other = existing.lexeme()
+  if peeling.breakdowns_of(grammar, other, new.headword).first() is some(breakdown) {
+    return Confusion { existing, direction: :new_finds_existing, breakdown }
+  }
+
+  breakdown = try peeling.breakdowns_of(grammar, new, other.headword).first()
+  Confusion { existing, direction: :existing_finds_new, breakdown }
+}
+
+// Every entry in a dictionary that the new one could be confused with, with the closest first.
+pub fn find(lexicon: Lexicon, dictionary: Str, new: Lexeme) -> List<Confusion> {
+  var found = List<Confusion>(), tried = Set<Int>()
+  for hit in search.find(lexicon, dictionary, new.headword) {
+    _ = tried.add(hit.number)
+    found.push(Confusion {
+      existing: hit.entry,
+      direction: :new_finds_existing,
+      breakdown: hit.breakdowns[0],
+    })
+  }
+
+  // Any other has to begin with a spelling of the new root.
+  for (end, start) in search.candidates(lexicon, dictionary, new.root) {
+    if end < new.root.size { continue }
+    lexicon.listed.scan_prefix(dictionary, start, (number, entry) => {
+      if tried.add(number) and between(lexicon.grammar, new, entry) is some(confusion) {
+        found.push(confusion)
+      }
+
+      true
+    })
+  }
+
+  found.sort_by(confusion => (confusion.breakdown.parts.rank(), confusion.existing.headword[..]))
+  found
+}
