@@ -14,12 +14,19 @@ pub type Command =
   | help
   | quit
   | option_mime
+  | sign_in(token: Text)
+  | editing(EditorCommand)
+
+pub type EditorCommand = enter(database: Text)
 
 pub table Rejection | status: Str {
+  unavailable       | "420 server temporarily unavailable"
   unknown_command   | "500 syntax error, command not recognized"
   bad_parameters    | "501 syntax error, illegal parameters"
   not_implemented   | "502 command not implemented"
   unknown_option    | "503 command parameter not implemented"
+  not_an_editor     | "530 access denied, use \"XEDIT token\" first"
+  wrong_token       | "531 access denied"
   unknown_database  | "550 invalid database, use \"SHOW DB\" for a list"
   unknown_strategy  | "551 invalid strategy, use \"SHOW STRAT\" for a list"
 }
@@ -29,6 +36,11 @@ pub fn parse(line: [u8]) -> Command fails Rejection {
   (verb, rest) = text.trim().cut_in(blanks)
   name = verb.lower_ascii()
   if name == "client" { return :client }  // The rest is free text, whose quotes needn't match.
+
+  // A bad name is refused after the entry has been read, in case the client has already sent it.
+  if name == "xentry" {
+    return :editing(:enter(one_parameter(rest else "") catch _ { "" }))
+  }
 
   parameters = split_parameters(rest else "")
   match name {
@@ -49,6 +61,7 @@ pub fn parse(line: [u8]) -> Command fails Rejection {
       if option.lower_ascii() != "mime" { fail Rejection.unknown_option }
       :option_mime
     }
+    "xedit" => :sign_in(one_parameter(rest else ""))
     "auth" | "saslauth" | "saslresp" => fail Rejection.not_implemented
     else => fail Rejection.unknown_command
   }
@@ -85,6 +98,11 @@ fn split_parameters(text: Str) -> List<Text> {
   }
 
   parameters
+}
+
+fn one_parameter(text: Str) -> Text {
+  [parameter] = split_parameters(text) else fail Rejection.bad_parameters
+  parameter
 }
 
 fn checked_word(word: Str) -> Text {

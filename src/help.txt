@@ -9,3 +9,6 @@ CLIENT text                       say which client this is
 STATUS                            check that the server is up
 HELP                              show this text
 QUIT                              close the connection
+
+XEDIT token                       enter editor mode, which has these commands:
+XENTRY database                   send an entry, and see what it could be confused with

@@ -19,7 +19,15 @@ fn sample_files() -> List<(Str, [u8])> {
   ]
 }
 
-const arguments: List<Text> = ["--listen", "127.0.0.1:8090", "--lexicon", "sample"]
+const token = "0123456789abcdef"
+
+const arguments: List<Text> = [
+  "--listen",
+  "127.0.0.1:8090",
+  "--lexicon",
+  "sample",
+  "EDITORS=ana:{token},beto:{token}-2",
+]
 
 fn with_server(scenario: fn()) {
   scenarios.run(main, settings: arguments.map(each => each[..]), files: sample_files(), scenario)
@@ -37,7 +45,7 @@ fn send(connection: Str, lines: Str) -> Text {
 test "the server greets a client, and closes the connection after QUIT" {
   with_server(() => {
     greeting = write_bytes("reader", "", 1s).bytes()
-    expect greeting.starts_with("220 Quechua dictionary server <mime> <")
+    expect greeting.starts_with("220 Quechua dictionary server <mime.xedit> <")
     expect greeting.ends_with("@quechua-dict>\r\n")
 
     farewell = write_bytes("reader", "client Ana's program\r\nQuit\r\nSTATUS\r\n", 1s)
@@ -69,7 +77,7 @@ test "OPTION MIME puts a header before each text, for that client alone" {
       """)
 
     plain = send("other", "HELP")
-    expect plain.ends_with("close the connection\n.\n250 ok") and not plain.contains("Content-Type")
+    expect plain.ends_with("\n.\n250 ok") and not plain.contains("Content-Type")
   })
 }
 
@@ -226,5 +234,83 @@ test "a root is found beneath its suffixes in every region, and each piece is ex
       250 ok
       """)
     expect send("reader", "DEFINE cusco mikuni").contains("\n  miku ~ mikhu: the root\n")
+  })
+}
+
+// ## Editor mode
+
+fn sign_in(connection: Str) {
+  expect send(connection, "XEDIT {token}") == "230 editor mode"
+}
+
+const go_ahead = "380 send the entry, and end with a line that has only a period\n"
+
+// Sends a noun for the Cusco list, and returns its preview.
+fn enter(connection: Str, word: Str, text: Str = "a meaning") -> Text {
+  lines = "XENTRY cusco\nword: {word}\nclass: noun\nsource: Ana's notebook\n\n{text}\n."
+  send(connection, lines).trim_prefix(go_ahead)
+}
+
+test "editor mode takes a token, and is for that connection alone" {
+  with_server(() => {
+    sign_in("ana")
+    expect send("reader", "XENTRY cusco").starts_with("530 ")
+    refusal = write_bytes("reader", "XEDIT guess\r\nSTATUS\r\n", 1s)
+    expect refusal.bytes() == "531 access denied\r\n" and refusal.is_closed()
+  })
+}
+
+test "with no editors set, nobody can edit" {
+  scenarios.run(main, autostart: false, files: sample_files(), () => {
+    start(arguments.filter(argument => not argument.starts_with("EDITORS=")))
+    expect send("ana", "XEDIT {token}") == "531 access denied"
+  })
+}
+
+test "a preview says which entries a new one could be confused with, and why" {
+  with_server(() => {
+    sign_in("ana")
+    expect enter("ana", "inti") == "280 no entry could be confused with it"
+    expect enter("ana", "cha").starts_with("280 ")
+    expect enter("ana", "kella") == """
+      180 1 entries could be confused with it
+      ayacucho "killa" "luna, mes; moon, month"
+        Looking up kella would also find this entry.
+        Match: kella
+          kella ~ killa: the headword
+            e ~ i: three- and five-vowel conventions
+      .
+      250 ok
+      """
+    expect enter("ana", "t'an").contains("""
+      cusco "t'anta" "pan; bread"
+        Looking up t'anta would also find the new entry.
+        Match: t'an-ta
+          t'an: the headword
+          -ta: object
+      """)
+    expect matched("* exact kella") == []
+  })
+}
+
+test "a bad entry is refused at its end, and none of its lines is run as a command" {
+  with_server(() => {
+    sign_in("ana")
+    expect send("ana", "XENTRY cusco\nword: a\nclass: noun\n\nQUIT\n.")
+      == "{go_ahead}580 line 1: `source:` is missing"
+    for name in ["lima", "*", "", "a b", "\"a"] {
+      expect send("ana", "XENTRY {name}\nQUIT\n.")
+        == go_ahead + "550 invalid database, use \"SHOW DB\" for a list"
+    }
+
+    expect enter("ana", "a", "{"x".repeat(7_000)}\nQUIT")
+      == "580 line 5: the line is too long, or isn't UTF-8"
+    expect enter("ana", "a", "{"x".repeat(1_001)}\nQUIT")
+      == "580 line 5: the line has over 1000 characters"
+    expect enter("ana", "a", "{"x".repeat(999)}\n".repeat(70) + "QUIT")
+      == "580 line 70: the entry has over 65536 bytes"
+    not_utf8 = write_bytes("ana", concat(["XENTRY cusco\r\n", [0xf1], "\r\nQUIT\r\n.\r\n"]), 1s)
+    expect not_utf8.bytes().ends_with("580 line 1: the line is too long, or isn't UTF-8\r\n")
+    expect send("ana", "STATUS") == "210 up"
   })
 }

@@ -2,38 +2,45 @@
 import codec
 import net
 import tasks
+import server/config
 import server/listener
-import ./command { Command }
+import ./command { Command, Rejection }
+import ./editing { Editor }
 import ./lexicon { Lexicon }
 import ./queries
 import ./reply { Reply }
 import ./wire
-
-// RFC 2229 allows a line 1,024 characters, and tells a server to make room for 6,144 bytes.
-const max_line_size = 6_144
 
 const mime_header =
   "Content-Type: text/plain; charset=utf-8\r\n" + "Content-Transfer-Encoding: 8bit\r\n\r\n"
 
 const help: Str = embed "help.txt"
 
-pub const options: listener.Options = listener.Options { idle_timeout: 10m, shutdown_timeout: 4s }
+pub const options: listener.Options = listener.Options {
+  idle_timeout: 10m,
+  evict_when_full: :any_idle,
+  shutdown_timeout: 4s,
+}
 
-type Session { wants_mime: Bool = false, is_over: Bool = false }
+// What every connection is given.
+pub data Setup { lexicon: Lexicon, editors: config.Tokens }
 
-pub fn handle_connection(edit connection: listener.Connection, lexicon: Lexicon) {
+type Session { editor: Editor? = none, wants_mime: Bool = false, is_over: Bool = false }
+
+pub fn handle_connection(edit connection: listener.Connection, setup: Setup) {
   message_id = "<{codec.hex(Random.bytes(8))}@quechua-dict>"
-  connection.send("220 Quechua dictionary server <mime> {message_id}\r\n")
+  connection.send("220 Quechua dictionary server <mime.xedit> {message_id}\r\n")
   var session = Session {}
   while not session.is_over {
     connection.mark_idle()  // A shutdown doesn't wait for a connection that is between requests.
-    line = connection.read_line(max_line_size) catch :too_long {
+    line = connection.read_line(wire.max_line_size) catch :too_long {
       connection.skip_line()
       connection.send("500 line too long\r\n")
       continue
     }
 
-    answer = session.run(lexicon, command.parse(line)) catch rejection {
+    answer = session.run(edit connection, setup, command.parse(line)) catch Rejection(rejection) {
+      if rejection is :wrong_token | :unavailable { session.is_over = true }
       reply.status(rejection.status)
     }
 
@@ -41,7 +48,13 @@ pub fn handle_connection(edit connection: listener.Connection, lexicon: Lexicon)
   }
 }
 
-fn Session.run(edit self, lexicon: Lexicon, request: Command) -> Reply {
+fn Session.run(
+  edit self,
+  edit connection: listener.Connection,
+  setup: Setup,
+  request: Command,
+) -> Reply {
+  lexicon = setup.lexicon
   match request {
     :define(database, word) => queries.define(lexicon, database, word)
     :match_word(database, strategy, word) => queries.match_word(lexicon, database, strategy, word)
@@ -55,6 +68,14 @@ fn Session.run(edit self, lexicon: Lexicon, request: Command) -> Reply {
     :option_mime => {
       @wants_mime = true
       reply.status("250 ok - using MIME headers")
+    }
+    :sign_in(token) => {
+      @editor = editing.sign_in(edit connection, setup.editors, token)
+      reply.status("230 editor mode")
+    }
+    :editing(edit_request) => {
+      edit editor = @editor else fail Rejection.not_an_editor
+      editor.run(edit connection, lexicon, edit_request)
     }
     :quit => {
       @is_over = true

@@ -1,6 +1,9 @@
 // How DICT frames a text (RFC 2229, section 2.4.3). A line with only a period ends the text, so a
 // period that begins any of its own lines is doubled.
 
+// RFC 2229 allows a line 1,024 characters, and tells a server to make room for 6,144 bytes.
+pub const max_line_size = 6_144
+
 spec fn stuffed(line: [u8]) -> [u8] {
   if line.starts_with(".") { ['.'] + line } else { line }
 }

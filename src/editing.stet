@@ -1,0 +1,88 @@
+// Editor mode, which this server adds to DICT. Its reply codes are in RFC 2229's private x8z range.
+import cores
+import server/auth_throttle
+import server/config
+import server/listener
+import ./command { EditorCommand, Rejection }
+import ./drafts
+import ./entries { Entry }
+import ./lexicon { Lexicon }
+import ./record { Mistake }
+import ./reply { Reply }
+import ./wire
+
+// One connection's editor mode. Only `sign_in` creates it.
+pub type Editor { name: Text }
+
+pub fn sign_in(edit connection: listener.Connection, tokens: config.Tokens, token: Str) -> Editor {
+  match auth_throttle.verify_token_text(connection.socket, token, tokens) {
+    :valid(name) => {
+      // Writing an entry takes time, and losing the connection would lose the draft.
+      connection.idle_timeout = 1h
+      connection.evict_when_full = :never
+      Editor { name }
+    }
+    :invalid => fail Rejection.wrong_token
+    :try_later => fail Rejection.unavailable
+  }
+}
+
+pub fn Editor.run(
+  edit self,
+  edit connection: listener.Connection,
+  lexicon: Lexicon,
+  request: EditorCommand,
+) -> Reply {
+  match request {
+    :enter(database) => {
+      entry = receive_entry(edit connection, lexicon, database) catch Mistake(mistake) {
+        return reply.status("580 line {mistake.line}: {mistake.problem}")
+      }
+
+      cores.compute(() => drafts.preview(lexicon, entry)) else fail Rejection.unavailable
+    }
+  }
+}
+
+// Nothing is refused until the closing period, so that an entry's lines are never run as commands.
+fn receive_entry(edit connection: listener.Connection, lexicon: Lexicon, database: Str) -> Entry {
+  connection.send("380 send the entry, and end with a line that has only a period\r\n")
+  lines = receive_lines(edit connection)
+  dictionary = lexicon.dictionary(database) else fail Rejection.unknown_database
+  found = record.parse(lines.map(line => wire.unstuff(line)), 1)
+
+  // The list's own source isn't a default here, since this entry didn't come from it.
+  entries.parse(found, lexicon.grammar.suffixes.classes, dictionary.name, default_source: none)
+}
+
+fn receive_lines(edit connection: listener.Connection) -> List<Text> {
+  var lines = List<Text>(), size = 0
+  loop {
+    line = receive_line(edit connection)
+    if line == "." { return lines }
+    size += (line.map(text => wire.unstuff(text).size) else 0) + 1
+    if line is some(text) and size <= record.max_size {
+      lines.push(text)
+      continue
+    }
+
+    while receive_line(edit connection) != "." {}
+    problem = if line is none {
+      "the line is too long, or isn't UTF-8"
+    } else {
+      "the entry has over {record.max_size} bytes"
+    }
+
+    fail Mistake { line: lines.size + 1, problem }
+  }
+}
+
+// Returns none if the line is too long, or isn't UTF-8.
+fn receive_line(edit connection: listener.Connection) -> Text? {
+  line = connection.read_line(wire.max_line_size) catch :too_long {
+    connection.skip_line()
+    return none
+  }
+
+  line.into_text()
+}
