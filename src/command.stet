@@ -17,10 +17,12 @@ pub type Command =
   | sign_in(token: Text)
   | editing(EditorCommand)
 
-pub type EditorCommand = enter(database: Text)
+pub type EditorCommand = enter(database: Text) | preview | save
 
 pub table Rejection | status: Str {
   unavailable       | "420 server temporarily unavailable"
+  not_saved         | "480 nothing was changed, try again later"
+  maybe_saved       | "481 the change may have been saved, look it up before you try again"
   unknown_command   | "500 syntax error, command not recognized"
   bad_parameters    | "501 syntax error, illegal parameters"
   not_implemented   | "502 command not implemented"
@@ -29,6 +31,8 @@ pub table Rejection | status: Str {
   wrong_token       | "531 access denied"
   unknown_database  | "550 invalid database, use \"SHOW DB\" for a list"
   unknown_strategy  | "551 invalid strategy, use \"SHOW STRAT\" for a list"
+  no_draft          | "581 there is no entry, use \"XENTRY database\" first"
+  stale_preview     | "582 not saved, as a similar entry is new, use \"XPREVIEW\" to see it"
 }
 
 pub fn parse(line: [u8]) -> Command fails Rejection {
@@ -62,6 +66,8 @@ pub fn parse(line: [u8]) -> Command fails Rejection {
       :option_mime
     }
     "xedit" => :sign_in(one_parameter(rest else ""))
+    "xpreview" => alone(:editing(:preview), parameters)
+    "xsave" => alone(:editing(:save), parameters)
     "auth" | "saslauth" | "saslresp" => fail Rejection.not_implemented
     else => fail Rejection.unknown_command
   }

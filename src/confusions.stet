@@ -1,7 +1,7 @@
 // Two entries could be confused if looking up either headword would also find the other.
 import ./breakdowns { Breakdown, Grammar, Lexeme }
 import ./entries { Entry }
-import ./lexicon { Lexicon }
+import ./library { EntryId, Library }
 import ./peeling
 import ./search
 
@@ -20,10 +20,10 @@ pub fn between(grammar: Grammar, new: Lexeme, existing: Entry) -> Confusion? {
 }
 
 // Every entry in a dictionary that the new one could be confused with, with the closest first.
-pub fn find(lexicon: Lexicon, dictionary: Str, new: Lexeme) -> List<Confusion> {
-  var found = List<Confusion>(), tried = Set<Int>()
-  for hit in search.find(lexicon, dictionary, new.headword) {
-    _ = tried.add(hit.number)
+pub fn find(library: Library, dictionary: Str, new: Lexeme) -> List<Confusion> {
+  var found = List<Confusion>(), tried = Set<EntryId>()
+  for hit in search.find(library, dictionary, new.headword) {
+    _ = tried.add(hit.id)
     found.push(Confusion {
       existing: hit.entry,
       direction: :new_finds_existing,
@@ -32,10 +32,10 @@ pub fn find(lexicon: Lexicon, dictionary: Str, new: Lexeme) -> List<Confusion> {
   }
 
   // Any other has to begin with a spelling of the new root.
-  for (end, start) in search.candidates(lexicon, dictionary, new.root) {
+  for (end, start) in search.candidates(library, dictionary, new.root) {
     if end < new.root.size { continue }
-    lexicon.listed.scan_prefix(dictionary, start, (number, entry) => {
-      if tried.add(number) and between(lexicon.grammar, new, entry) is some(confusion) {
+    library.scan_prefix(dictionary, start, (id, entry) => {
+      if tried.add(id) and between(library.lexicon.grammar, new, entry) is some(confusion) {
         found.push(confusion)
       }
 

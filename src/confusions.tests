@@ -1,7 +1,7 @@
-import ./tiny_lexicon { all_entries, lexicon_of, Sketch }
+import ./tiny_lexicon { Sketch, Tiny, tiny_of }
 
-fn lookup_finds(lexicon: Lexicon, word: Str, entry: Entry) -> Bool {
-  search.find(lexicon, "list", word).any(hit => hit.entry == entry)
+fn lookup_finds(tiny: Tiny, word: Str, entry: Entry) -> Bool {
+  search.find(tiny.library(), "list", word).any(hit => hit.entry == entry)
 }
 
 test "the preview has just the entries that lookups would mix up with the new one" (
@@ -9,17 +9,18 @@ test "the preview has just the entries that lookups would mix up with the new on
   sketch: Sketch,
 ) {
   existing = sketches.first_items(12)
-  before = lexicon_of(existing)
-  after = lexicon_of(existing + [sketch])
-  new = all_entries(after).first_where(entry => entry.text == "{existing.size}")
-    else panic("it was added")
-  mixed_up = all_entries(before).filter(entry => {
+  before = tiny_of(existing)
+  after = tiny_of(existing + [sketch])
+  new = after.all[existing.size]
+  mixed_up = before.all.filter(entry => {
     lookup_finds(after, new.headword, entry) or lookup_finds(after, entry.headword, new)
   })
 
-  expect find(before, "list", new.lexeme()).map(confusion => confusion.existing.text).sorted()
+  expect find(before.library(), "list", new.lexeme())
+      .map(confusion => confusion.existing.text)
+      .sorted()
     == mixed_up.map(entry => entry.text).sorted()
-  expect all_entries(before)
-      .filter(entry => between(before.grammar, new.lexeme(), entry) is not none)
-    == mixed_up
+  expect before.all.filter(
+    entry => between(before.lexicon.grammar, new.lexeme(), entry) is not none
+  ) == mixed_up
 }

@@ -1,19 +1,37 @@
 // An editor's new entry, and the preview of what it could be confused with.
+import ./breakdowns { Grammar }
 import ./confusions { Confusion }
-import ./entries { Entry }
+import ./entries { Entry, Shelf }
 import ./explaining
-import ./lexicon { Lexicon }
+import ./library { Library }
 import ./reply { Reply }
 import ./wire { quote }
 
 // Enough of a definition to tell two entries with one headword apart.
 const max_gloss_chars = 60
 
-pub fn preview(lexicon: Lexicon, entry: Entry) -> Reply {
+// Only `preview` creates one, so an entry can't be saved without a preview.
+pub type Draft { pub readonly entry: Entry, last_number_seen: Int }
+
+pub fn preview(library: Library, entry: Entry) -> (Draft, Reply) {
+  (Draft { entry, last_number_seen: library.added.last_number }, list_confusions(library, entry))
+}
+
+// Returns the entry's number, or none if the preview lacks something that has been added since.
+pub fn Draft.save(self, grammar: Grammar, edit added: Shelf) -> Int? {
+  lexeme = @entry.lexeme()
+  is_stale = added.any_after(
+    @last_number_seen,
+    later => confusions.between(grammar, lexeme, later) is not none,
+  )
+  if is_stale { none } else { added.add(@entry) }
+}
+
+fn list_confusions(library: Library, entry: Entry) -> Reply {
   var blocks = List<Text>()
-  for dictionary in lexicon.dictionaries {
-    for confusion in confusions.find(lexicon, dictionary.name, entry.lexeme()) {
-      blocks.push(describe(lexicon, entry, confusion))
+  for dictionary in library.lexicon.dictionaries {
+    for confusion in confusions.find(library, dictionary.name, entry.lexeme()) {
+      blocks.push(describe(library, entry, confusion))
     }
   }
 
@@ -24,7 +42,7 @@ pub fn preview(lexicon: Lexicon, entry: Entry) -> Reply {
   reply.with_text("180 {blocks.size} entries could be confused with it", blocks.join("\n"))
 }
 
-fn describe(lexicon: Lexicon, new: Entry, confusion: Confusion) -> Text {
+fn describe(library: Library, new: Entry, confusion: Confusion) -> Text {
   existing = confusion.existing
   gloss = existing.text.trim().cut('\n').0.first_chars(max_gloss_chars)
   (warning, found) = match confusion.direction {
@@ -34,6 +52,7 @@ fn describe(lexicon: Lexicon, new: Entry, confusion: Confusion) -> Text {
       ("Looking up {existing.headword} would also find the new entry.", new.lexeme())
   }
 
-  details = [warning] + explaining.explain(lexicon.grammar.spellings, found, [confusion.breakdown])
+  details =
+    [warning] + explaining.explain(library.lexicon.grammar.spellings, found, [confusion.breakdown])
   "{existing.dictionary} {quote(existing.headword)} {quote(gloss)}\n  {details.join("\n  ")}"
 }

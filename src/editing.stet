@@ -1,18 +1,22 @@
 // Editor mode, which this server adds to DICT. Its reply codes are in RFC 2229's private x8z range.
 import cores
+import error
 import server/auth_throttle
 import server/config
 import server/listener
+import server/rules
 import ./command { EditorCommand, Rejection }
-import ./drafts
+import ./drafts { Draft }
 import ./entries { Entry }
 import ./lexicon { Lexicon }
+import ./library { Library }
 import ./record { Mistake }
 import ./reply { Reply }
+import ./state { database }
 import ./wire
 
 // One connection's editor mode. Only `sign_in` creates it.
-pub type Editor { name: Text }
+pub type Editor { name: Text, draft: Draft? = none }
 
 pub fn sign_in(edit connection: listener.Connection, tokens: config.Tokens, token: Str) -> Editor {
   match auth_throttle.verify_token_text(connection.socket, token, tokens) {
@@ -34,21 +38,55 @@ pub fn Editor.run(
   request: EditorCommand,
 ) -> Reply {
   match request {
-    :enter(database) => {
-      entry = receive_entry(edit connection, lexicon, database) catch Mistake(mistake) {
+    :enter(name) => {
+      @draft = none  // If this entry is refused, an XSAVE mustn't save the one before.
+      entry = receive_entry(edit connection, lexicon, name) catch Mistake(mistake) {
         return reply.status("580 line {mistake.line}: {mistake.problem}")
       }
 
-      cores.compute(() => drafts.preview(lexicon, entry)) else fail Rejection.unavailable
+      @preview(lexicon, entry)
     }
+    :preview => @preview(lexicon, @draft?.entry else fail Rejection.no_draft)
+    :save => @save(lexicon)
   }
 }
 
+fn Editor.preview(edit self, lexicon: Lexicon, entry: Entry) -> Reply {
+  saved = database.state()
+  (draft, answer) = cores.compute(
+    () => drafts.preview(Library { lexicon, added: saved.added }, entry)
+  ) else fail Rejection.unavailable
+  @draft = draft
+  answer
+}
+
+// The draft is kept after a failure. If it was saved after all, a second XSAVE finds its preview
+// stale, so it isn't saved twice.
+fn Editor.save(edit self, lexicon: Lexicon) -> Reply {
+  draft = @draft else fail Rejection.no_draft
+  outcome = database.change(
+    rules.no_caller(),
+    (state, _) => draft.save(lexicon.grammar, edit state.added),
+  ) catch e {
+    fail report(e)
+  }
+
+  number = outcome else fail Rejection.stale_preview
+  Log.line("{@name} added entry {number}")
+  @draft = none
+  reply.status("281 saved as entry {number}")
+}
+
+fn report(failure: error.Error) -> Rejection {
+  Log.line("can't save a change: {failure}")
+  if failure.had_no_effect() { :not_saved } else { :maybe_saved }
+}
+
 // Nothing is refused until the closing period, so that an entry's lines are never run as commands.
-fn receive_entry(edit connection: listener.Connection, lexicon: Lexicon, database: Str) -> Entry {
+fn receive_entry(edit connection: listener.Connection, lexicon: Lexicon, name: Str) -> Entry {
   connection.send("380 send the entry, and end with a line that has only a period\r\n")
   lines = receive_lines(edit connection)
-  dictionary = lexicon.dictionary(database) else fail Rejection.unknown_database
+  dictionary = lexicon.dictionary(name) else fail Rejection.unknown_database
   found = record.parse(lines.map(line => wire.unstuff(line)), 1)
 
   // The list's own source isn't a default here, since this entry didn't come from it.

@@ -69,8 +69,10 @@ Indexes is store.Indexes<Int, Entry> {
 // Entries, numbered in the order that they were added.
 pub type Shelf {
   entries: store.Table<Int, Entry, store.InMemory, Indexes> = store.Table(),
-  last_number: Int = 0,
+  pub readonly last_number: Int = 0,
 }
+
+pub Shelf is store.Tables
 
 pub fn Shelf.new() -> Shelf { Shelf {} }
 
@@ -78,6 +80,15 @@ pub fn Shelf.add(edit self, take entry: Entry) -> Int {
   @last_number += 1
   @entries.insert(@last_number, entry)
   @last_number
+}
+
+// Whether any entry whose number is over `number` passes a test.
+pub fn Shelf.any_after(self, number: Int, test: fn(Entry) -> Bool) -> Bool {
+  for row in @entries.all().after(number) {
+    if test(row.value()) { return true }
+  }
+
+  false
 }
 
 pub fn Shelf.with_form(self, dictionary: Str, key: Str) -> List<(Int, Entry)> {

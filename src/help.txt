@@ -12,3 +12,5 @@ QUIT                              close the connection
 
 XEDIT token                       enter editor mode, which has these commands:
 XENTRY database                   send an entry, and see what it could be confused with
+XPREVIEW                          see that again, as it is now
+XSAVE                             save the entry

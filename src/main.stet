@@ -1,23 +1,29 @@
-// quechua-dict --listen HOST:PORT --lexicon DIR
+// quechua-dict --listen HOST:PORT --lexicon DIR [--data DIR]
 //
 // A DICT server for Quechua word lists. README.md describes the commands. EDITORS has the editors'
 // tokens, as `name:token,name:token`.
 import cli
 import net
 import settings
+import system
 import tasks
 import server/config
 import server/listener
+import server/saved_state
 import ./loading
+import ./state { database }
 import ./talk
 
 data Options is cli.Cli {
   listen: net.Address,  // where clients connect (DICT's usual port is 2628)
   lexicon: cli.File,    // the folder with the editors' tables and word lists
+  data: cli.File?,      // the folder in which added entries are saved (data by default)
 }
 
-// The exit code is 2 for a bad option or a mistake in the lexicon, and 1 for any other failure.
+// The exit code is 2 for a bad option or a mistake in the lexicon, 3 if the data is in use, 4 if
+// it's damaged, and 1 for any other failure.
 fn main() {
+  system.private_file_modes()  // so that this machine's other users can't read what it saves
   options = cli.read<Options>("quechua-dict")
   setup = talk.Setup {
     lexicon: loading.load(options.lexicon.path()),
@@ -28,7 +34,13 @@ fn main() {
     },
   }
 
-  address = options.listen
+  data: Path = options.data?.path() else "data"
+  with saved_state.Store = database.open_in(data, saved_state.Options {}) {
+    database.upkeep().run(() => serve(options.listen, setup))
+  }
+}
+
+fn serve(address: net.Address, setup: talk.Setup) {
   has_listened = listener.serve(
     address.host,
     address.port,

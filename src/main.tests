@@ -1,5 +1,8 @@
 // These tests run the real main on a simulated network and clock.
-import server/scenarios { checkpoint, send_sigterm, start, write_bytes }
+import tasks
+import server/scenarios {
+  checkpoint, close, power_loss, send_sigterm, set_disk_fault, start, write_bytes,
+}
 
 with scenarios
 
@@ -312,5 +315,94 @@ test "a bad entry is refused at its end, and none of its lines is run as a comma
     not_utf8 = write_bytes("ana", concat(["XENTRY cusco\r\n", [0xf1], "\r\nQUIT\r\n.\r\n"]), 1s)
     expect not_utf8.bytes().ends_with("580 line 1: the line is too long, or isn't UTF-8\r\n")
     expect send("ana", "STATUS") == "210 up"
+  })
+}
+
+test "a saved entry is found like any other, as it was written, even after a power failure" {
+  with_server(() => {
+    sign_in("ana")
+    expect enter("ana", "Q’ente", "  picaflor\n..\n...\n\n.5 g\t").starts_with("280 ")
+    expect send("ana", "XSAVE") == "281 saved as entry 1"
+    expect send("ana", "XSAVE").starts_with("581 ")
+
+    power_loss()
+    start([])
+    expect matched("* prefix q'e") == [`cusco "Q’ente"`]
+    expect send("reader", "DEFINE * qintikuna").contains("""
+      Q’ente
+        picaflor
+      ..
+      ...
+
+      ..5 g\t
+
+      Source: Ana's notebook
+      Region: Cusco
+      Added entry: 1
+      Match: qinti-kuna
+      """)
+  })
+}
+
+test "only an editor's latest whole entry can be saved" {
+  with_server(() => {
+    sign_in("ana")
+    expect send("ana", "XSAVE").starts_with("581 ") and send("ana", "XPREVIEW").starts_with("581 ")
+    expect enter("ana", "inti").starts_with("280 ")
+    expect send("reader", "XSAVE").starts_with("530 ")
+    expect enter("ana", "inti", "").starts_with("580 ")
+    expect send("ana", "XSAVE").starts_with("581 ")
+
+    _ = send("ana", "XENTRY cusco\nword: inti\nclass: noun\nsource: Ana\n\nsun")
+    close("ana")
+    expect matched("* exact inti") == []
+  })
+}
+
+test "of editors who save similar words at once, the later has to see the earlier first" {
+  with_server(() => {
+    simulate(only: [], () => {
+      words = ["inti", "ente", "nina"]
+      for word in words {
+        sign_in(word)
+        expect enter(word, word).starts_with("280 ")
+      }
+
+      codes = tasks.map(words, word => "{send(word, "XSAVE").first_bytes(3)}")
+      expect codes[..2].sorted() == ["281", "582"] and codes[2] == "281"
+
+      (earlier, later) = if codes[0] == "281" { ("inti", "ente") } else { ("ente", "inti") }
+      expect send(later, "XSAVE").starts_with("582 ")
+      expect send(later, "XPREVIEW").contains("\ncusco \"{earlier}\" ")
+      expect send(later, "XSAVE") == "281 saved as entry 3"
+    })
+  })
+}
+
+test "an entry that can't be saved isn't shown, and its draft is kept" {
+  with_server(() => {
+    sign_in("ana")
+    _ = enter("ana", "inti")
+    set_disk_fault(:full)
+    expect send("ana", "XSAVE").starts_with("480 ")
+    expect matched("* exact inti") == []
+
+    set_disk_fault(:ok)
+    expect send("ana", "XSAVE") == "281 saved as entry 1"
+  })
+}
+
+// This runs many times, with a crash, a power loss or a disk fault at each step of the save.
+test "whatever fails, the reply to XSAVE tells the truth" {
+  with_server(() => {
+    sign_in("ana")
+    _ = enter("ana", "inti")
+    answer = simulate(() => send("ana", "XSAVE"))
+
+    power_loss()
+    start([])
+    found = defined("* inti")
+    expect found == [`"inti" cusco`] or (found == [] and not answer.starts_with("281 "))
+    if answer.starts_with("480 ") { expect found == [] }
   })
 }

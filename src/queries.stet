@@ -2,15 +2,16 @@
 import ./command { Rejection }
 import ./explaining
 import ./lexicon { Dictionary, Lexicon }
+import ./library { Library }
 import ./reply { Part, Reply }
 import ./search { Hit, max_matches, Strategy }
 import ./wire { quote }
 import ./words
 
-pub fn define(lexicon: Lexicon, database: Str, word: Str) -> Reply {
-  definitions = search_in(lexicon, database, dictionary => {
-    search.find(lexicon, dictionary.name, words.key(word))
-      .map(hit => definition(lexicon, dictionary, hit))
+pub fn define(library: Library, database: Str, word: Str) -> Reply {
+  definitions = search_in(library.lexicon, database, dictionary => {
+    search.find(library, dictionary.name, words.key(word))
+      .map(hit => definition(library.lexicon, dictionary, hit))
   })
 
   if definitions.is_empty() { return reply.status("552 no match") }
@@ -19,10 +20,10 @@ pub fn define(lexicon: Lexicon, database: Str, word: Str) -> Reply {
     + reply.status("250 ok")
 }
 
-pub fn match_word(lexicon: Lexicon, database: Str, strategy: Strategy, word: Str) -> Reply {
+pub fn match_word(library: Library, database: Str, strategy: Strategy, word: Str) -> Reply {
   var is_cut_short = false
-  lines = search_in(lexicon, database, dictionary => {
-    headwords = search.headwords(lexicon, dictionary.name, strategy, words.key(word))
+  lines = search_in(library.lexicon, database, dictionary => {
+    headwords = search.headwords(library, dictionary.name, strategy, words.key(word))
     if headwords.size > max_matches { is_cut_short = true }
     headwords.first_items(max_matches).map(headword => "{dictionary.name} {quote(headword)}")
   })
@@ -63,6 +64,7 @@ fn search_in<T: Copy + Owned>(
 fn definition(lexicon: Lexicon, dictionary: Dictionary, hit: Hit) -> Part {
   entry = hit.entry
   var notes: List<Text> = ["Source: {entry.source}", "Region: {dictionary.region}"]
+  if hit.id is :added(number) { notes.push("Added entry: {number}") }
   notes.append(explaining.explain(lexicon.grammar.spellings, entry.lexeme(), hit.breakdowns))
   Part {
     status: "151 {quote(entry.headword)} {dictionary.name} {quote(dictionary.title)}",

@@ -1,4 +1,5 @@
 import ./breakdowns { Grammar }
+import ./entries { Shelf }
 import ./spellings
 import ./suffixes
 
@@ -16,9 +17,11 @@ test "a list of matches that's cut short says so, and still has every dictionary
   add_numbered_words(edit lexicon, "full", max_matches)
   add_numbered_words(edit lexicon, "full-too", max_matches + 1)
   add_numbered_words(edit lexicon, "small", 1)
-  expect match_word(lexicon, "full", :prefix, "a").map(part => part.status)
+  added = Shelf()
+  library = Library { lexicon, added }
+  expect match_word(library, "full", :prefix, "a").map(part => part.status)
     == ["152 2000 matches found", "250 ok"]
-  expect match_word(lexicon, "*", :prefix, "a").map(part => part.status)
+  expect match_word(library, "*", :prefix, "a").map(part => part.status)
     == ["152 4001 matches found", "250 ok, but cut to 2000 for each dictionary"]
 }
 

@@ -1,5 +1,6 @@
 // Handles one connection: reads each command, and sends its reply.
 import codec
+import cores
 import net
 import tasks
 import server/config
@@ -7,8 +8,10 @@ import server/listener
 import ./command { Command, Rejection }
 import ./editing { Editor }
 import ./lexicon { Lexicon }
+import ./library { Library }
 import ./queries
 import ./reply { Reply }
+import ./state { database }
 import ./wire
 
 const mime_header =
@@ -56,8 +59,9 @@ fn Session.run(
 ) -> Reply {
   lexicon = setup.lexicon
   match request {
-    :define(database, word) => queries.define(lexicon, database, word)
-    :match_word(database, strategy, word) => queries.match_word(lexicon, database, strategy, word)
+    :define(name, word) => look_up(lexicon, library => queries.define(library, name, word))
+    :match_word(name, strategy, word) =>
+      look_up(lexicon, library => queries.match_word(library, name, strategy, word))
     :show_strategies => queries.show_strategies()
     :show_databases => queries.show_databases(lexicon)
     :show_info(name) => queries.show_info(lexicon, name)
@@ -82,6 +86,13 @@ fn Session.run(
       reply.status("221 bye")
     }
   }
+}
+
+// Runs a query on the entries that are saved now. Other clients are served during a long one.
+fn look_up(lexicon: Lexicon, query: pure fn(Library) -> Reply fails Rejection) -> Reply {
+  saved = database.state()
+  cores.compute(() => query(Library { lexicon, added: saved.added }))
+    else fail Rejection.unavailable
 }
 
 fn Session.send(self, edit connection: listener.Connection, answer: Reply) {

@@ -1,7 +1,8 @@
 // Generated word lists, for the tests that compare a search with trying every entry.
 import ./breakdowns { Grammar }
-import ./entries { Entry }
+import ./entries { Entry, Shelf }
 import ./lexicon { Lexicon }
+import ./library { Library }
 import ./spellings
 import ./suffixes
 
@@ -11,10 +12,14 @@ pub fn spell(first: Letter, rest: [Letter], max_size: Size) -> Text {
   first.name + rest.first_items(max_size - 1).map(letter => letter.name).join("")
 }
 
-pub data Sketch { first: Letter, rest: List<Letter>, root: Letter? }
+pub data Sketch { first: Letter, rest: List<Letter>, root: Letter?, is_added: Bool }
+
+pub data Tiny { lexicon: Lexicon, added: Shelf, all: List<Entry> }
+
+pub fn Tiny.library(self) -> Library { Library { lexicon: @lexicon, added: @added } }
 
 // A tiny alphabet, so that generated words often meet.
-pub fn lexicon_of(sketches: [Sketch]) -> Lexicon {
+pub fn tiny_of(sketches: [Sketch]) -> Tiny {
   var lexicon = Lexicon(Grammar {
     spellings: spellings.parse("letters | ch\nswap | b c ch | one\nswap | a aa h | two"),
     suffixes: suffixes.parse(
@@ -22,23 +27,20 @@ pub fn lexicon_of(sketches: [Sketch]) -> Lexicon {
     ),
   })
 
-  var list = "title: T\nregion: R\nsource: S\n.\n"
+  var list = "title: T\nregion: R\nsource: S\n.\n", added = Shelf(), all = List<Entry>()
   for at, sketch in sketches {
-    root = sketch.root.map(letter => letter.name) else ""
-    list.add("word: {spell(sketch.first, sketch.rest, 3)}\nroot: {root}\nclass: noun\n\n{at}\n.\n")
+    headword = spell(sketch.first, sketch.rest, 3)
+    root: Text = sketch.root.map(letter => letter.name) else headword
+    entry = Entry { dictionary: "list", headword, root, class: "noun", source: "S", text: "{at}" }
+    all.push(entry)
+    if sketch.is_added {
+      _ = added.add(entry)
+    } else {
+      list.add("word: {headword}\nroot: {root}\nclass: noun\n\n{at}\n.\n")
+    }
   }
 
   lexicon.add_list("list", list)
   lexicon.add_list("other", list)
-  lexicon
-}
-
-pub fn all_entries(lexicon: Lexicon) -> List<Entry> {
-  var found = List<Entry>()
-  lexicon.listed.scan_prefix("list", "", (_, entry) => {
-    found.push_unique(entry)
-    true
-  })
-
-  found
+  Tiny { lexicon, added, all }
 }

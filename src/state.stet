@@ -1,0 +1,17 @@
+// The entries that editors have added, which are all that the server saves.
+import server/saved_state
+import server/store
+import ./entries { Shelf }
+
+pub data State { added: Shelf = Shelf() }
+
+pub State is store.Tables
+
+pub const database = saved_state.Database<State>.new()
+
+pub State is saved_state.Stored {
+  fn rules(before: State, after: State, edit tx: saved_state.Tx) {
+    // A draft relies on this to find what was added after its preview.
+    tx.guard_rule("numbers never go back", after.added.last_number >= before.added.last_number)
+  }
+}
