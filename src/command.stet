@@ -17,7 +17,7 @@ pub type Command =
   | sign_in(token: Text)
   | editing(EditorCommand)
 
-pub type EditorCommand = enter(database: Text) | preview | save
+pub type EditorCommand = enter(database: Text) | preview | save | remove(number: Int)
 
 pub table Rejection | status: Str {
   unavailable       | "420 server temporarily unavailable"
@@ -33,6 +33,7 @@ pub table Rejection | status: Str {
   unknown_strategy  | "551 invalid strategy, use \"SHOW STRAT\" for a list"
   no_draft          | "581 there is no entry, use \"XENTRY database\" first"
   stale_preview     | "582 not saved, as a similar entry is new, use \"XPREVIEW\" to see it"
+  unknown_entry     | "583 no added entry has that number"
 }
 
 pub fn parse(line: [u8]) -> Command fails Rejection {
@@ -68,6 +69,10 @@ pub fn parse(line: [u8]) -> Command fails Rejection {
     "xedit" => :sign_in(one_parameter(rest else ""))
     "xpreview" => alone(:editing(:preview), parameters)
     "xsave" => alone(:editing(:save), parameters)
+    "xremove" => {
+      number = one_parameter(rest else "").to_int() else fail Rejection.bad_parameters
+      :editing(:remove(number))
+    }
     "auth" | "saslauth" | "saslresp" => fail Rejection.not_implemented
     else => fail Rejection.unknown_command
   }

@@ -48,6 +48,7 @@ pub fn Editor.run(
     }
     :preview => @preview(lexicon, @draft?.entry else fail Rejection.no_draft)
     :save => @save(lexicon)
+    :remove(number) => @remove(number)
   }
 }
 
@@ -75,6 +76,16 @@ fn Editor.save(edit self, lexicon: Lexicon) -> Reply {
   Log.line("{@name} added entry {number}")
   @draft = none
   reply.status("281 saved as entry {number}")
+}
+
+fn Editor.remove(self, number: Int) -> Reply {
+  was_there = database.change(rules.no_caller(), (state, _) => state.added.remove(number)) catch e {
+    fail report(e)
+  }
+
+  if not was_there { fail Rejection.unknown_entry }
+  Log.line("{@name} removed entry {number}")
+  reply.status("282 removed entry {number}")
 }
 
 fn report(failure: error.Error) -> Rejection {

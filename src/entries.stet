@@ -82,6 +82,13 @@ pub fn Shelf.add(edit self, take entry: Entry) -> Int {
   @last_number
 }
 
+// Returns false if there's no such entry. Its number is never used again.
+pub fn Shelf.remove(edit self, number: Int) -> Bool {
+  if not @entries.has(number) { return false }
+  @entries.remove(number)
+  true
+}
+
 // Whether any entry whose number is over `number` passes a test.
 pub fn Shelf.any_after(self, number: Int, test: fn(Entry) -> Bool) -> Bool {
   for row in @entries.all().after(number) {

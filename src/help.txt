@@ -14,3 +14,4 @@ XEDIT token                       enter editor mode, which has these commands:
 XENTRY database                   send an entry, and see what it could be confused with
 XPREVIEW                          see that again, as it is now
 XSAVE                             save the entry
+XREMOVE number                    remove an entry that was added with XSAVE

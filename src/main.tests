@@ -406,3 +406,23 @@ test "whatever fails, the reply to XSAVE tells the truth" {
     if answer.starts_with("480 ") { expect found == [] }
   })
 }
+
+test "an editor can remove an added entry, and its number isn't used again" {
+  with_server(() => {
+    sign_in("ana")
+    _ = enter("ana", "inti")
+    expect send("ana", "XSAVE") == "281 saved as entry 1"
+    expect send("reader", "XREMOVE 1").starts_with("530 ")
+    expect send("ana", "XREMOVE one").starts_with("501 ")
+    expect send("ana", "XREMOVE 2").starts_with("583 ")
+    expect send("ana", "XREMOVE 1") == "282 removed entry 1"
+
+    close("reader")
+    power_loss()
+    start([])
+    expect matched("* root intita") == []
+    sign_in("beto")
+    expect enter("beto", "inti").starts_with("280 ")
+    expect send("beto", "XSAVE") == "281 saved as entry 2"
+  })
+}
