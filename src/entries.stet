@@ -89,6 +89,15 @@ pub fn Shelf.remove(edit self, number: Int) -> Bool {
   true
 }
 
+pub fn Shelf.numbers_where(self, test: fn(Entry) -> Bool) -> List<Int> {
+  var numbers = List<Int>()
+  for row in @entries.all() {
+    if test(row.value()) { numbers.push(row.key()) }
+  }
+
+  numbers
+}
+
 // Whether any entry whose number is over `number` passes a test.
 pub fn Shelf.any_after(self, number: Int, test: fn(Entry) -> Bool) -> Bool {
   for row in @entries.all().after(number) {

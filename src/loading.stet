@@ -2,6 +2,7 @@
 import io
 import server/config
 import ./breakdowns { Grammar }
+import ./entries { Shelf }
 import ./lexicon { Lexicon }
 import ./record { Mistake }
 import ./spellings
@@ -25,6 +26,18 @@ pub fn load(folder: Path) -> Lexicon {
   }
 
   loaded
+}
+
+// The files may have changed since these entries were added. The entries are kept either way, so
+// putting a list or a class back restores them.
+pub fn warn_of_stranded_entries(loaded: Lexicon, added: Shelf) {
+  for number in added.numbers_where(entry => loaded.dictionary(entry.dictionary) is none) {
+    Log.line("added entry {number} can't be found, since its word list is gone")
+  }
+
+  for number in added.numbers_where(entry => not loaded.grammar.suffixes.classes.has(entry.class)) {
+    Log.line("added entry {number} takes no suffixes, since its class is gone")
+  }
 }
 
 fn parse_file<T: Owned>(file: Path, parse: fn(Str) -> T fails Mistake) -> T {

@@ -36,6 +36,7 @@ fn main() {
 
   data: Path = options.data?.path() else "data"
   with saved_state.Store = database.open_in(data, saved_state.Options {}) {
+    loading.warn_of_stranded_entries(setup.lexicon, database.state().added)
     database.upkeep().run(() => serve(options.listen, setup))
   }
 }

@@ -426,3 +426,23 @@ test "an editor can remove an added entry, and its number isn't used again" {
     expect send("beto", "XSAVE") == "281 saved as entry 2"
   })
 }
+
+test "an added entry follows new tables, and outlasts its word list" {
+  with_server(() => {
+    sign_in("ana")
+    _ = enter("ana", "inti")
+    expect send("ana", "XSAVE") == "281 saved as entry 1"
+
+    scenarios.remove_file("sample/lists/cusco.txt")
+    scenarios.write_file("sample/suffixes.txt", "classes | noun verb")
+    since = checkpoint()
+    start([])
+    expect since.was_logged("added entry 1 can't be found")
+    expect send("before", "DEFINE * inti") == "552 no match"
+
+    scenarios.write_file("sample/lists/cusco.txt", cusco)
+    scenarios.write_file("sample/spellings.txt", "swap | nt nd | voiced after n in the north")
+    start([])
+    expect defined("* indi") == [`"inti" cusco`]
+  })
+}
