@@ -1,0 +1,136 @@
+#!/usr/bin/env python3
+"""Runs the built server on real sockets, with large word lists, the largest inputs and many clients.
+
+PROGRAM is the server's path, and PORT is a free port. WORDS sets the size of each of the four lists.
+"""
+import os
+import random
+import shutil
+import socket
+import subprocess
+import time
+from concurrent.futures import ThreadPoolExecutor
+from pathlib import Path
+
+PORT = int(os.environ["PORT"])
+WORDS = int(os.environ.get("WORDS", 25_000))
+TOKEN = "0123456789abcdef"
+SAMPLE = Path(__file__).resolve().parent.parent / "sample"
+
+
+class Client:
+    """Reads replies as RFC 2229 tells a client to."""
+
+    def __init__(self):
+        self.socket = socket.create_connection(("127.0.0.1", PORT), timeout=120)
+        self.input = self.socket.makefile("rb")
+        assert self.line().startswith("220 ")
+
+    def line(self):
+        line = self.input.readline().decode()
+        assert line.endswith("\r\n") and len(line) <= 1024, line
+        return line[:-2]
+
+    def ask(self, *lines):
+        """Returns the last status line, and the lines of each text."""
+        self.socket.sendall("".join(line + "\r\n" for line in lines).encode())
+        texts = []
+        while (status := self.line()).startswith("1"):
+            if not status.startswith("150 "):
+                lines = iter(self.line, ".")
+                texts.append([line[1:] if line.startswith("..") else line for line in lines])
+        return status, texts
+
+    def enter(self, word, text):
+        assert self.ask("XENTRY cusco")[0].startswith("380 ")
+        stuffed = ["." + line if line.startswith(".") else line for line in text]
+        return self.ask(f"word: {word}", "class: noun", "source: Ana", "", *stuffed, ".")
+
+
+def timed(label, work):
+    start = time.monotonic()
+    result = work()
+    print(f"{label}: {time.monotonic() - start:.3f} s")
+    return result
+
+
+def write_lexicon():
+    """Adds lists of made-up words to the sample, and returns those words."""
+    shutil.copytree(SAMPLE, "lexicon")
+    rng = random.Random(1)
+    consonants = "p t t' ch k kh k' q qh q' s h m n ñ l ll r w y".split()
+    syllables = [c + v + end for c in consonants for v in "aaiueo" for end in ["", "", "", "n", "s"]]
+    words = []
+    for number in range(4):
+        made = ["".join(rng.choices(syllables, k=rng.randint(2, 4))) for _ in range(WORDS)]
+        entries = "".join(f"word: {word}\nclass: noun\n\nmeaning of {word}\n.\n" for word in made)
+        description = "title: Made up\nregion: Nowhere\nsource: A generator\n.\n"
+        Path(f"lexicon/lists/large-{number}.txt").write_text(description + entries, "utf-8")
+        words += made
+    return words
+
+
+def start():
+    command = [os.environ["PROGRAM"], "--listen", f"127.0.0.1:{PORT}", "--lexicon", "lexicon"]
+    environment = {**os.environ, "EDITORS": f"ana:{TOKEN}"}
+    server = subprocess.Popen(command, env=environment, stdout=subprocess.PIPE)
+    assert server.stdout.readline().startswith(b"listening")
+    return server
+
+
+def look_up_inflected(words):
+    client = Client()
+    for word in words:
+        status, texts = client.ask(f"DEFINE * {word}chaykikunamantapas")
+        assert status == "250 ok" and any(text[0] == word for text in texts), word
+
+
+def check_reading(words):
+    batches = [words[at * 10 : at * 10 + 10] for at in range(100)]
+    with ThreadPoolExecutor(100) as pool:
+        timed("1,000 lookups by 100 clients", lambda: list(pool.map(look_up_inflected, batches)))
+
+    client = Client()
+    for word in ["c" * 200, "cu" * 100, "qana" * 50, "ñ" * 100]:
+        timed(f"DEFINE {word[:4]}...", lambda: client.ask(f"DEFINE * {word}"))
+    status, [matches] = timed("widest prefix", lambda: client.ask("MATCH * prefix k"))
+    assert status.startswith("250 ok, but cut") and len(matches) > 8_000
+    assert client.ask("x" * 5_000_000)[0] == "500 line too long"
+
+    # A client that this project didn't write.
+    if shutil.which("curl") and " dict " in subprocess.check_output(["curl", "-V"], text=True):
+        url = f"dict://127.0.0.1:{PORT}/d:t'antakuna:cusco"
+        assert b"Match: t'anta-kuna" in subprocess.check_output(["curl", "-s", "--noproxy", "*", url])
+
+
+def save_largest_entry(word, text):
+    editor = Client()
+    assert editor.ask(f"XEDIT {TOKEN}")[0] == "230 editor mode"
+
+    # One letter, with many spellings, is the start of the most words.
+    status, [preview] = timed("widest preview", lambda: editor.enter("c", ["a letter"]))
+    assert status == "250 ok" and preview
+    assert editor.enter(word, text)[0].startswith("280 ")
+    assert editor.ask("XSAVE")[0] == "281 saved as entry 1"
+
+
+def main():
+    words = write_lexicon()
+    word, text = "z" * 200, [".", "..", "." * 1_000, "", "ñ" * 1_000] + ["x" * 1_000] * 62
+    server = timed("start", start)
+    try:
+        check_reading(words)
+        save_largest_entry(word, text)
+        server.kill()
+        server.wait()
+
+        server = start()
+        _, [definition] = Client().ask(f"DEFINE cusco {word}")
+        assert definition[: len(text) + 3] == [word, *text, "", "Source: Ana"]
+        server.terminate()
+        assert server.wait(30) == 0
+    finally:
+        server.kill()
+
+
+main()
