@@ -43,25 +43,23 @@ pub fn candidates(library: Library, dictionary: Str, key: Str) -> List<(Size, Te
 // the result still has over that many.
 pub fn headwords(library: Library, dictionary: Str, strategy: Strategy, key: Str) -> List<Text> {
   match strategy {
-    :exact => headwords_where(library, dictionary, key, headword => headword == key)
+    :exact => {
+      listed = library.with_form(dictionary, key).map(((_, entry)) => entry.headword)
+      distinct(listed).filter(headword => words.key(headword) == key)  // The index has roots too.
+    }
     :prefix => with_prefix(library, dictionary, key)
-    :spelling => headwords_where(library, dictionary, key, headword => {
-      library.lexicon.grammar.spellings.relate(key, headword) is not none
+    :spelling => headwords_found(library, dictionary, key).filter(headword => {
+      library.lexicon.grammar.spellings.relate(key, words.key(headword)) is not none
     })
-    :root => headwords_where(library, dictionary, key, _ => true)
+    :root => headwords_found(library, dictionary, key)
   }
 }
 
-// Those of `find`'s headwords whose keys pass a test.
-fn headwords_where(
-  library: Library,
-  dictionary: Str,
-  key: Str,
-  test: fn(Str) -> Bool,
-) -> List<Text> {
-  found = find(library, dictionary, key).map(hit => hit.entry.headword)
-  Set.of(found).filter(headword => test(words.key(headword))).keys()
+fn headwords_found(library: Library, dictionary: Str, key: Str) -> List<Text> {
+  distinct(find(library, dictionary, key).map(hit => hit.entry.headword))
 }
+
+fn distinct(texts: [Text]) -> List<Text> { Set.of(texts).keys() }
 
 fn with_prefix(library: Library, dictionary: Str, prefix: Str) -> List<Text> {
   var found = Set<Text>()

@@ -96,6 +96,7 @@ fn look_up(lexicon: Lexicon, query: pure fn(Library) -> Reply fails Rejection) -
 }
 
 fn Session.send(self, edit connection: listener.Connection, answer: Reply) {
+  connection.reserve_memory(2 * answer.sum(part => part.status.size + (part.text?.size else 0)))
   var bytes = List<u8>()
   for part in answer {
     bytes.extend("{part.status}\r\n")
