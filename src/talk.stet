@@ -3,8 +3,10 @@ import codec
 import cores
 import net
 import tasks
+import server/auth_throttle
 import server/config
 import server/listener
+import server/saved_state
 import ./command { Command, Rejection }
 import ./editing { Editor }
 import ./lexicon { Lexicon }
@@ -31,6 +33,9 @@ pub data Setup { lexicon: Lexicon, editors: config.Tokens }
 type Session { editor: Editor? = none, wants_mime: Bool = false, is_over: Bool = false }
 
 pub fn handle_connection(edit connection: listener.Connection, setup: Setup) {
+  // Nothing is changed for a client until it has given an editor's token.
+  claim before saved_state.Database.change { auth_throttle.verify_token_text returned :valid(_) }
+
   message_id = "<{codec.hex(Random.bytes(8))}@quechua-dict>"
   connection.send("220 Quechua dictionary server <mime.xedit> {message_id}\r\n")
   var session = Session {}
