@@ -13,3 +13,18 @@
 5. Only an editor can change a dictionary.
 6. My entry isn't saved until I've been shown every word that it could be confused with.
 7. An entry that I was told is saved is still there after a crash.
+
+## Other rules
+- Words are compared without regard to case, how an accent is encoded, the shape of an apostrophe or extra spaces. A breakdown shows the word in that form. Accents count, unless the table relates them.
+- Dictionaries are always in the order of their names, which is also the order that `!` tries. Within one, the fewest swaps come first, and then the fewest suffixes.
+- What the server adds to a definition comes after its last blank line.
+- A root is found on its own too, so `mikhu` finds `mikhuy`. The tables can't say that a word is incomplete.
+- `MATCH` lists up to 2,000 headwords from each dictionary, and its 250 line says if there were more.
+- A word has up to 200 bytes, a line of a file or an entry 1,000 characters, and an entry 64 KB. A title has up to 200 characters, and a table's note or meaning 400. Tab is the only control character allowed.
+- A list's name is its file's, without `.txt`, and has to be in lower case. Other files in lists/ are ignored.
+- An added entry has to name its own source. A preview only warns, so an editor may save an entry that could be confused, or a second one with the same headword.
+- A connection has one unsaved entry, which the next `XENTRY` or the end of the connection discards.
+- Any editor can remove any added entry. An entry from a file is changed by editing the file and restarting.
+- If an added entry's list or class is taken out of the files, the entry is kept, and the log warns of it at startup.
+- An unknown command gets 500 and the connection stays open, as DICT clients expect. `AUTH` and `SASLAUTH` get 502.
+- A silent reader is disconnected after ten minutes, or sooner if the server is full, and a silent editor after an hour.

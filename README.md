@@ -1,3 +1,74 @@
 # Quechua dictionary server
 
-A DICT server (RFC 2229) that finds Quechua entries across regional spellings and beneath chains of suffixes.
+A DICT server (RFC 2229) that finds Quechua entries across regional spellings and beneath chains of suffixes, and explains each match. Editors supply the tables and word lists as text files, and can add entries over the same connection.
+
+    stet build
+    EDITORS=ana:replace-with-a-random-token tmp/main --listen 127.0.0.1:2628 --lexicon sample --data data
+
+`--lexicon` is the editors' folder, and `--data` is where added entries are saved. Without `EDITORS` (`name:token,name:token`), nobody can edit. DICT isn't encrypted, so editors should connect through a tunnel. The words and tables in sample/ only show the formats, and no linguist has reviewed them.
+
+## Looking up a word
+Any DICT client works:
+
+    $ curl -s dict://127.0.0.1:2628/d:huasiykicunapi:cusco
+    ...
+    151 "wasi" cusco "Cusco Quechua, in five-vowel spelling"
+    wasi
+    casa; house
+
+    Source: Cusco sample list
+    Region: Cusco
+    Match: huasi-yki-cuna-pi
+      huasi ~ wasi: the headword
+        hu ~ w: Spanish-based spelling of w
+      -yki: your
+      -cuna ~ -kuna: plural
+        c ~ k: plain, aspirated or ejective k, or its Spanish-based spelling
+      -pi: in, at
+    .
+
+`DEFINE` looks across spellings and beneath suffixes, and gives each entry's five best breakdowns. `MATCH` lists just the headwords, by the strategy `exact`, `prefix`, `spelling` or `root`. The default, `.`, is `root`, which finds what `DEFINE` does. `HELP` lists the other commands.
+
+## Editor mode
+Send these lines, for instance by `curl -s telnet://127.0.0.1:2628`:
+
+    XEDIT replace-with-a-random-token
+    XENTRY cusco
+    word: k'illa
+    class: noun
+    source: Ana's notebook
+
+    cicatriz; scar
+    .
+    XSAVE
+    QUIT
+
+| Command | Replies |
+|-|-|
+| `XEDIT token` | 230, or 531 and the connection closes |
+| `XENTRY database` | 380, and after the entry, its preview: 280 if it can't be confused with anything, or 180 with the entries and the reasons, and then 250. 580 names a line with a mistake |
+| `XPREVIEW` | The preview again, as it is now. 581 if there's no entry |
+| `XSAVE` | 281 with the entry's number. 582 if a similar entry was added after the preview, so see `XPREVIEW` first |
+| `XREMOVE number` | 282, or 583 if no added entry has that number |
+
+Outside editor mode these get 530. If the disk fails, 480 means that nothing changed, and 481 that it may have.
+
+## The editors' files
+They're in UTF-8, and are read at startup. A mistake stops the server, with its file and line. Each is best learned from its sample.
+
+- **[spellings.txt](sample/spellings.txt)** has rows of spellings that may stand for each other, and the letters, such as ch, that a swap mustn't split. Rows work in both directions and aren't chained, so `c k` and `c q` don't relate k to q.
+- **[suffixes.txt](sample/suffixes.txt)** gives each suffix a slot, its forms, the classes it attaches to, the class it makes, and optionally how the piece before must end, as the editors spell it. Slots have to rise along a word, so list a suffix twice if it can come in two places.
+- **[lists/NAME.txt](sample/lists/ayacucho.txt)** is one dictionary. It has records like the entry above. The first gives the list's `title`, `region` and `source`. Each of the others has a `word` and a `class`, a `root` if suffixes attach to something other than the word, and a `source` if that isn't the list's.
+
+In a file, as on the wire, a line with only a period ends a record, so write `..` for a line of the text that is only a period.
+
+## What's proved, checked and tested
+**Proved:**
+- When a text is framed for sending, none of its lines is taken for its end, and undoing the doubled period gives each line back. That includes a line that's only a period. The path from a file or an editor to that framing is only tested.
+- A connection changes nothing until it has given an editor's token.
+
+**Checked for every breakdown, before it's offered.** The check is proved to pass only a breakdown whose pieces join up to the word that was asked for (ignoring case and the like, as NOTES.md says), that starts from the entry, that uses listed swaps and suffixes, and whose suffixes are in slot order and fit their classes. The check also covers endings, but that part is only tested.
+
+**Only tested:** everything else. Relating spellings in both directions, finding every entry and its best breakdowns, and the preview's completeness are compared with slow versions on generated words. Saving is tested with simulated crashes, disk faults and editors who act at once. Reading the files and commands, and the wording of replies, are tested by examples.
+
+With 100,000 entries, the server starts in under a second, takes about 60 MB, and looks up a long word in about a millisecond. A million entries take about ten times as much of each.
