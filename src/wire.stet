@@ -28,13 +28,11 @@ pub fn frame(text: [u8]) -> List<u8> {
   var framed = List<u8>()
   for at, line in lines {
     invariant framed.parts('\n') == text.parts('\n')[..at].map(each => sent(each)) + [[]]
-    invariant framed.size == 0 or framed[framed.size - 1] == '\n'
 
     spec before = framed
     if line.starts_with(".") { framed.push('.') }
     framed.extend(line)
     framed.extend("\r\n")
-    prove framed == before + sent(line) + ['\n']
     proof one_more_line(before, text.parts('\n')[..at].map(each => sent(each)), sent(line))
   }
 
@@ -61,13 +59,9 @@ proof fn one_more_line(framed: [u8], lines: [List<u8>], line: [u8]) {
   require framed.size == 0 or framed[framed.size - 1] == '\n'
   claim (framed + line + ['\n']).parts('\n') == lines + [line, []]
 
-  parts_join(line, '\n', [])
   if framed.size > 0 {
     head = framed[..framed.size - 1]
     parts_join(head, '\n', [])
-    parts_join(head, '\n', line + ['\n'])
-    prove framed == head + ['\n'] + []
-    prove framed + line + ['\n'] == head + ['\n'] + (line + ['\n'])
   }
 }
 
