@@ -1,9 +1,7 @@
 # Notes
 
 ## Open questions
-- **Who may edit?** The spec doesn't say. Editor mode takes a token that the operator issues, and reading is open to anyone.
-- **What makes two words confusable?** Here, that looking up either headword would also find the other entry, by spelling or by suffixes, in any dictionary. Typing mistakes that the tables don't describe aren't counted.
-- **Is an apostrophe a quote?** RFC 2229 says so, but `t'anta` is how Quechua is written. Here an apostrophe inside an unquoted word is a letter.
+None.
 
 ## Rules that always hold
 1. Every breakdown that I'm offered rebuilds the word that I asked for, using only the editors' spellings and suffixes, in their order.
@@ -15,6 +13,9 @@
 7. An entry that I was told is saved is still there after a crash.
 
 ## Other rules
+- Editors sign in with a token that the operator issues, and anyone may read.
+- Two entries could be confused when looking up either headword would also find the other, by spelling or by suffixes, in any dictionary. Typing mistakes that the tables don't describe aren't counted.
+- An apostrophe inside an unquoted word is a letter, as in `t'anta`, though RFC 2229 makes it a quote.
 - Words are compared without regard to case, how an accent is encoded, the shape of an apostrophe or extra spaces. A breakdown shows the word in that form. Accents count, unless the table relates them.
 - Dictionaries are always in the order of their names, which is also the order that `!` tries. Within one, the fewest swaps come first, and then the fewest suffixes.
 - What the server adds to a definition comes after its last blank line.
