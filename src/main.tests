@@ -38,9 +38,10 @@ fn with_server(scenario: fn()) {
 
 // Sends lines on the named connection, which stays open, and returns the replies without the
 // greeting. Both are written with LF here, and with CR LF on the wire.
-fn send(connection: Str, lines: Str) -> Text {
-  request = "{lines}\n".replace("\n", "\r\n")
-  received = write_bytes(connection, request, 10s).bytes().utf8_lossy()
+fn send(connection: Str, lines: [u8]) -> Text {
+  request = concat([lines, "\n"]).replace("\n", "\r\n")
+  received =
+    write_bytes(connection, request, 10s).bytes().into_text() else panic("the reply isn't UTF-8")
   expect received.count("\n") == received.count("\r\n")
   received.lines().filter(line => not line.starts_with("220 ")).join("\n")
 }
@@ -132,11 +133,13 @@ test "a mistake in a word list stops the server from starting, and the log says 
   })
 }
 
-// The first line of each definition that DEFINE returns, without its title.
-fn defined(request: Str) -> List<Text> {
-  headers = send("reader", "DEFINE {request}").lines().filter_map(line => line.strip_prefix("151 "))
+// The first line of each definition in a reply, without its title.
+fn headwords_in(answer: Str) -> List<Text> {
+  headers = answer.lines().filter_map(line => line.strip_prefix("151 "))
   headers.map(header => header.cut_text(" \"").0)
 }
+
+fn defined(request: Str) -> List<Text> { headwords_in(send("reader", "DEFINE {request}")) }
 
 test "a definition keeps its spelling, names its source, and can have a line with only a period" {
   with_server(() => {
@@ -249,9 +252,9 @@ fn sign_in(connection: Str) {
 const go_ahead = "380 send the entry, and end with a line that has only a period\n"
 
 // Sends a noun for the Cusco list, and returns its preview.
-fn enter(connection: Str, word: Str, text: Str = "a meaning") -> Text {
-  lines = "XENTRY cusco\nword: {word}\nclass: noun\nsource: Ana's notebook\n\n{text}\n."
-  send(connection, lines).trim_prefix(go_ahead)
+fn enter(connection: Str, word: Str, text: [u8] = "a meaning") -> Text {
+  head = "XENTRY cusco\nword: {word}\nclass: noun\nsource: Ana's notebook\n\n"
+  send(connection, concat([head, text, "\n."])).trim_prefix(go_ahead)
 }
 
 test "editor mode takes a token, and is for that connection alone" {
@@ -444,5 +447,53 @@ test "an added entry follows new tables, and outlasts its word list" {
     scenarios.write_file("sample/spellings.txt", "swap | nt nd | voiced after n in the north")
     start([])
     expect defined("* indi") == [`"inti" cusco`]
+  })
+}
+
+// ## Quotes and escapes
+
+// Here %C3 stands for one byte, in hexadecimal.
+fn raw(text: Str) -> List<u8> { text.bytes.percent_decode() else panic("not hexadecimal") }
+
+test "a word is found when its bytes are escaped one by one, as curl sends them" {
+  with_server(() => {
+    plain = send("reader", "DEFINE cusco ñan")
+    expect plain.starts_with("150 1 definitions retrieved\n") and plain.contains("\ncamino; road\n")
+    for word in [`\%C3\%B1an`, `"\%C3\%B1an"`, `%C3\%B1an`, `\ñan`] {
+      expect send("reader", raw("DEFINE cusco {word}")) == plain
+    }
+
+    expect send("reader", raw(`MATCH cusco prefix \%C3\%B1`))
+      == "152 1 matches found\ncusco \"ñan\"\n.\n250 ok"
+
+    bread = send("reader", raw(`DEFINE cusco t\%E2\%80\%99anta`))
+    expect bread.starts_with("150 3 definitions retrieved\n")
+    expect headwords_in(bread) == [`"t'anta" cusco`, `"tanta" cusco`, `"thanta" cusco`]
+
+    road = send("reader", raw(`DEFINE cusco \%C3\%91anniykim`))
+    expect headwords_in(road) == [`"ñan" cusco`] and road.contains("\nMatch: ñan-ni-yki-m\n")
+  })
+}
+
+test "a word's size and encoding are checked without its backslashes" {
+  with_server(() => {
+    expect send("reader", raw("DEFINE cusco " + `\%C3\%B1`.repeat(100))) == "552 no match"
+    for word in [`\%C3\%B1`.repeat(101), `\%C3an`, `\%FF`, `%C3\\%B1an`] {
+      expect send("reader", raw("DEFINE cusco {word}")) == "501 syntax error, illegal parameters"
+    }
+
+    expect send("reader", "STATUS") == "210 up"
+  })
+}
+
+test "the lines of an entry keep their backslashes" {
+  with_server(() => {
+    sign_in("ana")
+    _ = enter("ana", "ñawi", `ojo \ eye`)
+    expect send("ana", "XSAVE") == "281 saved as entry 1"
+    eye = send("ana", raw(`DEFINE cusco \%C3\%B1awi`))
+    expect headwords_in(eye) == [`"ñawi" cusco`] and eye.lines().has(`ojo \ eye`)
+    expect enter("ana", "ñawi", raw(`ojo \%C3\%B1 eye`))
+      == "580 line 5: the line is too long, or isn't UTF-8"
   })
 }

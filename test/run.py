@@ -99,8 +99,16 @@ def check_reading(words):
 
     # A client that this project didn't write.
     if shutil.which("curl") and " dict " in subprocess.check_output(["curl", "-V"], text=True):
-        url = f"dict://127.0.0.1:{PORT}/d:t'antakuna:cusco"
-        assert b"Match: t'anta-kuna" in subprocess.check_output(["curl", "-s", "--noproxy", "*", url])
+        for path, line in [
+            ("d:t'antakuna:cusco", "Match: t'anta-kuna"),
+            ("d:t’anta:cusco", "pan; bread"),
+            ("d:ñan:cusco", "camino; road"),
+            ("d:%C3%B1an:cusco", "camino; road"),
+            ("m:ñ:cusco:prefix", 'cusco "ñan"'),
+        ]:
+            url = f"dict://127.0.0.1:{PORT}/{path}".encode()
+            answer = subprocess.check_output(["curl", "-s", "--noproxy", "*", url]).decode()
+            assert line in answer.splitlines(), (path, answer)
 
 
 def save_largest_entry(word, text):
