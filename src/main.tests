@@ -486,6 +486,14 @@ test "a word's size and encoding are checked without its backslashes" {
   })
 }
 
+test "a line may end with an escaped space" {
+  with_server(() => {
+    quoted = send("reader", `DEFINE cusco "wasi "`)
+    expect headwords_in(quoted) == [`"wasi" cusco`]
+    expect send("reader", `DEFINE cusco wasi\ `) == quoted
+  })
+}
+
 test "the lines of an entry keep their backslashes" {
   with_server(() => {
     sign_in("ana")

@@ -104,6 +104,7 @@ def check_reading(words):
             ("d:t’anta:cusco", "pan; bread"),
             ("d:ñan:cusco", "camino; road"),
             ("d:%C3%B1an:cusco", "camino; road"),
+            ("d:wasi%20:cusco", "casa; house"),
             ("m:ñ:cusco:prefix", 'cusco "ñan"'),
         ]:
             url = f"dict://127.0.0.1:{PORT}/{path}".encode()
