@@ -26,6 +26,23 @@ test "a missing, extra, empty or unfinished word is refused" {
   expect parse(concat(["DEFINE * ", [0xf1]])) fails :bad_parameters
 }
 
+test "space around a command is ignored, unless it's escaped" {
+  expect parse("\r STATUS\r \u{c}") == :status
+  expect word_in("DEFINE * a\u{c}\t \r") == "a"
+  expect word_in(`DEFINE * a\\ `) == `a\`
+}
+
+test "CLIENT and XENTRY put up with an unfinished parameter, but no command with one that isn't UTF-8" {
+  for rest in [`"ñ`, `'ñ`, `ñ\`] {
+    expect parse("CLIENT {rest}") == :client
+    expect parse("XENTRY {rest}") == :editing(:enter(""))
+  }
+
+  for start in ["", "HELLO ", "AUTH ", "CLIENT ", `CLIENT "`, "XENTRY ", `XENTRY a "`] {
+    expect parse(concat([start, [0xff]])) fails :bad_parameters
+  }
+}
+
 test "whatever the server quotes can be sent back to it" (first: Text, second: Text) {
   expect split_parameters("{wire.quote(first)} {wire.quote(second)}") == [first, second]
 }

@@ -505,3 +505,19 @@ test "the lines of an entry keep their backslashes" {
       == "580 line 5: the line is too long, or isn't UTF-8"
   })
 }
+
+const fragments: [Str] = ["a", "ñ", "%C3", "%B1", "%E2%80", "%FF", `\`, `"`, "'", " "]
+
+// `send` fails on a reply that isn't.
+test "every reply is UTF-8, whatever is sent" (picks: List<u8>) {
+  junk = raw(picks.first_items(8).map(pick => fragments[pick % fragments.size]).join(""))
+  with_server(() => {
+    sign_in("ana")
+    for start in ["", "DEFINE * ", "MATCH * prefix ", "SHOW INFO ", "CLIENT ", "XREMOVE "] {
+      expect send("ana", concat([start, junk, "\nSTATUS"])).ends_with("\n210 up")
+    }
+
+    _ = enter("ana", "inti", junk)
+    expect send("ana", "XSAVE\nDEFINE cusco inti\nSTATUS").ends_with("\n210 up")
+  })
+}
