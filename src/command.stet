@@ -37,17 +37,18 @@ pub table Rejection | status: Str {
 }
 
 pub fn parse(line: [u8]) -> Command fails Rejection {
-  text = line.utf8() else fail Rejection.bad_parameters
-  (verb, rest) = text.trim().cut_in(blanks)
+  start = line.trim_start()
+  verb = start.trim_end().cut_in(blanks).0.utf8() else fail Rejection.bad_parameters
   name = verb.lower_ascii()
+  given = split_parameters(start[verb.size..])
   if name == "client" { return :client }  // The rest is free text, whose quotes needn't match.
 
   // A bad name is refused after the entry has been read, in case the client has already sent it.
   if name == "xentry" {
-    return :editing(:enter(one_parameter(rest else "") catch _ { "" }))
+    return :editing(:enter(if given is some([database]) { database } else { "" }))
   }
 
-  parameters = split_parameters(rest else "")
+  parameters = given else fail Rejection.bad_parameters
   match name {
     "define" => {
       [database, word] = parameters else fail Rejection.bad_parameters
@@ -66,11 +67,11 @@ pub fn parse(line: [u8]) -> Command fails Rejection {
       if option.lower_ascii() != "mime" { fail Rejection.unknown_option }
       :option_mime
     }
-    "xedit" => :sign_in(one_parameter(rest else ""))
+    "xedit" => :sign_in(one_parameter(parameters))
     "xpreview" => alone(:editing(:preview), parameters)
     "xsave" => alone(:editing(:save), parameters)
     "xremove" => {
-      number = one_parameter(rest else "").to_int() else fail Rejection.bad_parameters
+      number = one_parameter(parameters).to_int() else fail Rejection.bad_parameters
       :editing(:remove(number))
     }
     "auth" | "saslauth" | "saslresp" => fail Rejection.not_implemented
@@ -80,39 +81,48 @@ pub fn parse(line: [u8]) -> Command fails Rejection {
 
 const blanks = ascii_set(" \t")
 
+// Returns none if the last parameter ends inside a quotation or an escape, and fails if any isn't
+// UTF-8. A client may escape each byte of a character, so a parameter is only text once it's whole.
+//
 // RFC 2229 has an apostrophe open a quotation anywhere. Here one that follows an unquoted character
 // is a letter, since Quechua writes its ejectives with it.
-fn split_parameters(text: Str) -> List<Text> {
-  var parameters = List<Text>(), rest = text.trim_start_chars(blanks)
-  while not rest.is_empty() {
-    var parameter = "", open_quote: Char? = none, follows_letter = false
-    while rest.next_char() is some(next) {
-      if next == '\\' {
-        parameter.push_char(rest.next_char() else fail Rejection.bad_parameters)
+fn split_parameters(bytes: [u8]) -> List<Text>? {
+  end = bytes.trim_end().size  // Only an escape reads past this, for a space that belongs to it.
+  var parameters = List<Text>(), at = bytes.skip(0, blanks)
+  while at < end {
+    var parameter = List<u8>(), open_quote: u8? = none, is_escaped = false, follows_letter = false
+    while at < end or (is_escaped and at < bytes.size) {
+      next = bytes[at]
+      at += 1
+      if is_escaped {
+        parameter.push(next)
+        is_escaped = false
         follows_letter = open_quote is none
+      } else if next == '\\' {
+        is_escaped = true
       } else if open_quote is some(quote) {
-        if next == quote { open_quote = none } else { parameter.push_char(next) }
-      } else if next is ' ' | '\t' {
+        if next == quote { open_quote = none } else { parameter.push(next) }
+      } else if blanks.has(next) {
         break
       } else if next == '"' or (next == '\'' and not follows_letter) {
         open_quote = next
         follows_letter = false
       } else {
-        parameter.push_char(next)
+        parameter.push(next)
         follows_letter = true
       }
     }
 
-    if open_quote is not none { fail Rejection.bad_parameters }
-    parameters.push(parameter)
-    rest = rest.trim_start_chars(blanks)
+    parameters.push(parameter.into_text() else fail Rejection.bad_parameters)
+    if is_escaped or open_quote is not none { return none }
+    at = bytes.skip(at, blanks)
   }
 
   parameters
 }
 
-fn one_parameter(text: Str) -> Text {
-  [parameter] = split_parameters(text) else fail Rejection.bad_parameters
+fn one_parameter(parameters: [Text]) -> Text {
+  [parameter] = parameters else fail Rejection.bad_parameters
   parameter
 }
 
