@@ -11,11 +11,15 @@ None.
 5. Only an editor can change a dictionary.
 6. My entry isn't saved until I've been shown every word that it could be confused with.
 7. An entry that I was told is saved is still there after a crash.
+8. I get the same answer for a word however my client quotes or escapes it.
+9. Every reply is UTF-8, whatever I send.
 
 ## Other rules
 - Editors sign in with a token that the operator issues, and anyone may read.
 - Two entries could be confused when looking up either headword would also find the other, by spelling or by suffixes, in any dictionary. Typing mistakes that the tables don't describe aren't counted.
 - An apostrophe inside an unquoted word is a letter, as in `t'anta`, though RFC 2229 makes it a quote.
+- In every command, a backslash may come before any byte of a parameter, inside quotes or not. A parameter that isn't UTF-8 without its quotes and backslashes gets 501, and the connection stays open. The lines of an entry aren't parameters, so their backslashes stay as written.
+- A command's line has up to 6,144 bytes as it's sent, and a longer one gets 500. A word's limit doesn't count the quotes and backslashes that it's sent with.
 - Words are compared without regard to case, how an accent is encoded, the shape of an apostrophe or extra spaces. A breakdown shows the word in that form. Accents count, unless the table relates them.
 - Dictionaries are always in the order of their names, which is also the order that `!` tries. Within one, the fewest swaps come first, and then the fewest suffixes.
 - What the server adds to a definition comes after its last blank line.

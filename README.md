@@ -69,6 +69,6 @@ In a file, as on the wire, a line with only a period ends a record, so write `..
 
 **Checked for every breakdown, before it's offered.** The check is proved to pass only a breakdown whose pieces join up to the word that was asked for (ignoring case and the like, as NOTES.md says), that starts from the entry, that uses listed swaps and suffixes, and whose suffixes are in slot order and fit their classes. The check also covers endings, but that part is only tested.
 
-**Only tested:** everything else. Relating spellings in both directions, finding every entry and its best breakdowns, and the preview's completeness are compared with slow versions on generated words. Saving is tested with simulated crashes, disk faults and editors who act at once. Reading the files and commands, and the wording of replies, are tested by examples.
+**Only tested:** everything else. Relating spellings in both directions, finding every entry and its best breakdowns, and the preview's completeness are compared with slow versions on generated words. Saving is tested with simulated crashes, disk faults and editors who act at once. That a parameter means the same however it's quoted or escaped, and that replies are UTF-8, are tested on generated bytes. Reading the files, the rest of reading commands, and the wording of replies, are tested by examples.
 
 With 100,000 entries, the server starts in under a second, takes about 60 MB, and looks up a long word in about a millisecond. A million entries take about ten times as much of each.
