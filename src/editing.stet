@@ -47,7 +47,10 @@ pub fn Editor.run(
       @preview(lexicon, entry)
     }
     :preview => @preview(lexicon, @draft?.entry else fail Rejection.no_draft)
-    :save => @save(lexicon)
+    :save => {
+      connection.flush()  // If XSAVE came along with the entry, its preview is still held back.
+      @save(lexicon)
+    }
     :remove(number) => @remove(number)
   }
 }

@@ -410,6 +410,16 @@ test "whatever fails, the reply to XSAVE tells the truth" {
   })
 }
 
+// The server holds replies back while it has more commands to read.
+test "an editor who doesn't wait for the preview is still sent it before the entry is saved" {
+  with_server(() => {
+    sign_in("ana")
+    set_disk_fault(:slow(20s))
+    early = send("ana", "XENTRY cusco\nword: kella\nclass: noun\nsource: Ana\n\nmoon\n.\nXSAVE")
+    expect early.contains("\nayacucho \"killa\" ") and early.ends_with("\n.\n250 ok")
+  })
+}
+
 test "an editor can remove an added entry, and its number isn't used again" {
   with_server(() => {
     sign_in("ana")
