@@ -1,6 +1,6 @@
 // A breakdown says how a word is made from an entry. Only `verify` creates one, so whatever a
 // search proposes, a caller is never offered one that's wrong.
-import ./spellings { Spellings, Step }
+import ./spellings { as_listed, as_written, listed, Spellings, Step, written }
 import ./suffixes { Stem, Suffix, Suffixes }
 
 pub data Grammar { spellings: Spellings, suffixes: Suffixes }
@@ -24,43 +24,13 @@ pub fn Proposal.rank(self) -> (Int, Int) { (@swaps(), @pieces.size) }
 pub type Breakdown { pub readonly parts: Proposal }
 
 pub fn verify(grammar: Grammar, lexeme: Lexeme, word: Str, parts: Proposal) -> Breakdown? {
+  // Every proposal that rebuilds the word under the editors' rules is accepted, and no other.
+  claim (result is not none) == rebuilds(grammar, lexeme, word, parts)
   claim if result is some(breakdown) { breakdown.parts == parts }
 
-  // Put back together, the parts are the word that was asked for.
-  claim if result is not none {
-    as_written(parts.base) + parts.pieces.flat_map(piece => as_written(piece.steps)) == word.bytes
-  }
-
-  // It starts with this entry, and goes on with suffixes from the table.
-  claim if result is not none {
-    as_listed(parts.base) == lexeme.root.bytes
-      or (parts.pieces.size == 0 and as_listed(parts.base) == lexeme.headword.bytes)
-  }
-
-  claim if result is not none {
-    every piece in parts.pieces {
-      grammar.suffixes.all.has(piece.suffix) and as_listed(piece.steps) == piece.suffix.form.bytes
-    }
-  }
-
-  // Every difference in spelling is in one row of the table.
-  claim if result is not none {
-    is_by_the_table(grammar.spellings, parts.base)
-      and every piece in parts.pieces { is_by_the_table(grammar.spellings, piece.steps) }
-  }
-
-  // No suffix comes twice or out of order, or on a class of word that it isn't for.
-  claim if result is not none {
-    every i in 0..parts.pieces.size {
-      parts.pieces[i].suffix.attaches_to.has(
-        if i == 0 { lexeme.class } else { parts.pieces[i - 1].suffix.makes }
-      ) and (i == 0 or parts.pieces[i - 1].suffix.slot < parts.pieces[i].suffix.slot)
-    }
-  }
-
-  if written(parts.base) + parts.pieces.flat_map(piece => written(piece.steps)) != word.bytes {
-    return none
-  }
+  var rebuilt = written(parts.base)
+  for piece in parts.pieces { rebuilt.add(written(piece.steps)) }
+  if rebuilt != word { return none }
 
   is_on_entry = spells(grammar.spellings, parts.base, lexeme.root)
     or (parts.pieces.is_empty() and spells(grammar.spellings, parts.base, lexeme.headword))
@@ -81,21 +51,104 @@ pub fn stem_after(lexeme: Lexeme, pieces: [Frozen<Piece>]) -> Stem {
   last.suffix.stem()
 }
 
-fn written(steps: [Step]) -> List<u8> { steps.flat_map(step => copy step.written.bytes) }
-
 fn spells(table: Spellings, steps: [Step], form: Str) -> Bool {
-  steps.flat_map(step => copy step.listed.bytes) == form.bytes
+  claim result == is_spelling_of(table, steps, form)
+
+  listed(steps) == form
     and steps.all(step => not step.is_swap() or table.group_for(step) is not none)
+    and swaps_whole_letters(table, steps)
 }
 
-spec fn as_written(steps: [Step]) -> [u8] { steps.flat_map(step => step.written.bytes) }
+fn swaps_whole_letters(table: Spellings, steps: [Step]) -> Bool {
+  claim result == splits_no_letter(table, steps)
 
-spec fn as_listed(steps: [Step]) -> [u8] { steps.flat_map(step => step.listed.bytes) }
+  if not steps.any(step => step.is_swap()) { return true }
+  written_edges = table.letter_edges(written(steps))
+  listed_edges = table.letter_edges(listed(steps))
+  var start = 0, listed_start = 0
+  for at, step in steps {
+    invariant start == as_written(steps[..at]).size and listed_start == as_listed(steps[..at]).size
+    invariant every i in 0..at {
+      if steps[i].written != steps[i].listed {
+        is_between_letters(table, steps, i) and is_between_letters(table, steps, i + 1)
+      }
+    }
 
+    (end, listed_end) = (start + step.written.size, listed_start + step.listed.size)
+    is_whole = written_edges[start]
+      and written_edges[end]
+      and listed_edges[listed_start]
+      and listed_edges[listed_end]
+    if step.is_swap() and not is_whole { return false }
+    (start, listed_start) = (end, listed_end)
+  }
+
+  true
+}
+
+// ## The editors' rules, as the claims state them
+
+pub spec fn rebuilds(grammar: Grammar, lexeme: Lexeme, word: [u8], parts: Proposal) -> Bool {
+  // Put back together, the parts are the word that was asked for.
+  is_the_word =
+    as_written(parts.base) + parts.pieces.flat_map(piece => as_written(piece.steps)) == word
+
+  // It starts with this entry, and goes on with suffixes from the table.
+  starts_with_entry = is_spelling_of(grammar.spellings, parts.base, lexeme.root)
+    or (parts.pieces.size == 0 and is_spelling_of(grammar.spellings, parts.base, lexeme.headword))
+  has_listed_suffixes = every piece in parts.pieces {
+    grammar.suffixes.all.has(piece.suffix)
+      and is_spelling_of(grammar.spellings, piece.steps, piece.suffix.form)
+  }
+
+  // Each suffix fits what comes just before it.
+  is_in_order = every i in 0..parts.pieces.size {
+    if i == 0 {
+      fits_after(parts.pieces[i].suffix, 0, lexeme.class, lexeme.root)
+    } else {
+      before = parts.pieces[i - 1].suffix
+      fits_after(parts.pieces[i].suffix, before.slot, before.makes, before.form)
+    }
+  }
+
+  is_the_word and starts_with_entry and has_listed_suffixes and is_in_order
+}
+
+// No suffix comes twice or out of order, on a class of word that it isn't for, or after an ending
+// that it can't follow.
+spec fn fits_after(suffix: Suffix, slot: Int, class: Text, form: [u8]) -> Bool {
+  slot < suffix.slot and suffix.attaches_to.has(class) and match suffix.after {
+    :anything => true
+    :one_of(endings) => any ending in endings { form.ends_with(ending) }
+    :none_of(endings) => every ending in endings { not form.ends_with(ending) }
+  }
+}
+
+spec fn is_spelling_of(table: Spellings, steps: [Step], form: [u8]) -> Bool {
+  as_listed(steps) == form and is_by_the_table(table, steps) and splits_no_letter(table, steps)
+}
+
+// Every difference in spelling is in one row of the table.
 spec fn is_by_the_table(table: Spellings, steps: [Step]) -> Bool {
   every step in steps {
     step.written == step.listed or any row in table.groups {
       row.spellings.has(step.written) and row.spellings.has(step.listed)
     }
   }
+}
+
+// Every swap begins and ends between letters, in both spellings.
+spec fn splits_no_letter(table: Spellings, steps: [Step]) -> Bool {
+  every i in 0..steps.size {
+    if steps[i].written != steps[i].listed {
+      is_between_letters(table, steps, i) and is_between_letters(table, steps, i + 1)
+    }
+  }
+}
+
+spec fn is_between_letters(table: Spellings, steps: [Step], done: Int) -> Bool {
+  require 0 <= done <= steps.size
+
+  table.is_edge(as_written(steps), as_written(steps[..done]).size)
+    and table.is_edge(as_listed(steps), as_listed(steps[..done]).size)
 }

@@ -1,12 +1,17 @@
 fn small_grammar() -> Grammar {
   Grammar {
-    spellings: spellings.parse("swap | i e | vowels"),
+    spellings: spellings.parse(
+      "letters | ch sh\nswap | i e | vowels\nswap | c k s | stops\nswap | h j | aitches\nswap | s sh | hisses"
+    ),
     suffixes: suffixes.parse("""
       classes | noun verb
       suffix | 1 | kuna | noun | noun |       | plural
       suffix | 2 | pi   | noun | noun |       | in
       suffix | 3 | mi   | noun | noun | not i | witnessed
       suffix | 4 | nki  | verb | verb |       | you
+      suffix | 5 | m    | noun | noun | a i   | witnessed
+      suffix | 6 | cha  | noun | noun |       | little
+      suffix | 7 | kha  | noun | noun |       | made up
       """),
   }
 }
@@ -48,4 +53,16 @@ test "a wrong breakdown is refused" {
   expect not is_accepted("wasipipi", ["wasi", "pi", "pi"])      // One is repeated.
   expect not is_accepted("wasinki", ["wasi", "nki"])            // It's for verbs.
   expect not is_accepted("wasimi", ["wasi", "mi"])              // It doesn't follow an i.
+}
+
+test "an ending is that of the piece just before, as the editors spell it" {
+  expect is_accepted("wasem", ["wase=wasi", "m"]) and not is_accepted("wasemi", ["wase=wasi", "mi"])
+  expect is_accepted("wasikunami", ["wasi", "kuna", "mi"])
+}
+
+test "a swap that takes part of a letter is refused, in either spelling" {
+  expect is_accepted("wacikja", ["waci=wasi", "kja=kha"])
+  expect not is_accepted("wasicha", ["wasi", "cha=kha"])
+  expect not is_accepted("wasikha", ["wasi", "kha=cha"])
+  expect not is_accepted("wasicja", ["wasi", "cja=cha"])
 }

@@ -2,7 +2,7 @@
 // editors' is on the right.
 import ./breakdowns { Breakdown, Lexeme }
 import ./peeling { max_breakdowns }
-import ./spellings { Spellings, Step }
+import ./spellings { listed, Spellings, Step, written }
 
 pub fn explain(table: Spellings, lexeme: Lexeme, found: [Breakdown]) -> List<Text> {
   var lines = List<Text>()
@@ -36,10 +36,6 @@ fn explain_part(table: Spellings, hyphen: Str, steps: [Step], meaning: Str) -> L
 
   lines
 }
-
-fn written(steps: [Step]) -> Text { steps.map(step => step.written).join("") }
-
-fn listed(steps: [Step]) -> Text { steps.map(step => step.listed).join("") }
 
 fn pair(left: Str, right: Str) -> Text {
   if left == right { left } else { "{left} ~ {right}" }

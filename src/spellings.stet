@@ -18,6 +18,26 @@ pub fn Step.is_swap(self) -> Bool { @written != @listed }
 
 pub fn count_swaps(steps: [Step]) -> Int { steps.count(step => step.is_swap()) }
 
+pub fn written(steps: [Step]) -> Text {
+  claim result.bytes == as_written(steps)
+
+  var text = ""
+  for step in steps { text.add(step.written) }
+  text
+}
+
+pub fn listed(steps: [Step]) -> Text {
+  claim result.bytes == as_listed(steps)
+
+  var text = ""
+  for step in steps { text.add(step.listed) }
+  text
+}
+
+pub spec fn as_written(steps: [Step]) -> [u8] { steps.flat_map(step => step.written.bytes) }
+
+pub spec fn as_listed(steps: [Step]) -> [u8] { steps.flat_map(step => step.listed.bytes) }
+
 pub fn parse(contents: Str) -> Spellings {
   var table = Spellings {}
   for row in rows.parse(contents) {
@@ -84,20 +104,76 @@ pub fn Spellings.candidates(self, word: Str, is_listed: fn(Str) -> Bool) -> List
 }
 
 // For each offset in a key, whether it's between letters. The longest letter that fits is taken.
-fn Spellings.letter_edges(self, key: Str) -> List<Bool> {
+pub fn Spellings.letter_edges(self, key: Str) -> List<Bool> {
+  claim result.size == key.size + 1
+  claim every at in 0..=key.size { result[at] == @is_edge(key, at) }
+
   var edges = List.filled(key.size + 1, false), at = 0
   edges[0] = true
   while at < key.size {
-    var size = key[at..].first_chars(1).size
-    for letter in @letters {
-      if letter.size > size and key[at..].starts_with(letter) { size = letter.size }
-    }
+    invariant 0 <= at <= key.size and edges.size == key.size + 1
+    invariant every i in 0..=key.size { edges[i] == (i <= at and @is_edge(key, i)) }
+    invariant every i in at..=key.size { @is_edge(key, i) == @letters_lead(key, at, i) }
 
-    at += size
+    at += @first_letter_size(key[at..])
     edges[at] = true
   }
 
   edges
+}
+
+fn Spellings.first_letter_size(self, rest: Str) -> Size {
+  claim if rest.size > 0 { result == longest_fit(@letters, rest) }
+
+  var size = first_char(rest).size
+  for at, letter in @letters {
+    invariant if rest.size > 0 { size == longest_fit(@letters[..at], rest) }
+
+    if letter.size > size and rest.starts_with(letter) { size = letter.size }
+  }
+
+  size
+}
+
+fn first_char(text: Str) -> Str {
+  claim if text.size > 0 { result.bytes == text.bytes[..char_size(text)] }
+
+  text.first_chars(1)
+}
+
+// Whether reading a key letter by letter, from its start, stops at this offset.
+pub spec fn Spellings.is_edge(self, key: [u8], at: Int) -> Bool { @letters_lead(key, 0, at) }
+
+spec fn Spellings.letters_lead(self, key: [u8], start: Int, end: Int) -> Bool {
+  decreases key.size - start
+
+  if start < 0 or start >= end or start >= key.size { return start == end }
+  @letters_lead(key, start + longest_fit(@letters, key[start..]), end)
+}
+
+// The size of the longest of these letters that a text begins with, or else of its first character.
+spec fn longest_fit(letters: [Text], text: [u8]) -> Int {
+  require text.size > 0
+  claim char_size(text) <= result <= text.size
+  claim every letter in letters {
+    if text.starts_with(letter) { letter.size <= result }
+  }
+
+  claim result == char_size(text) or any letter in letters { letter.bytes == text[..result] }
+
+  last = letters.last() else return char_size(text)
+  max(
+    longest_fit(letters[..letters.size - 1], text),
+    if text.starts_with(last) { last.size } else { 0 },
+  )
+}
+
+spec fn char_size(text: [u8]) -> Int {
+  require text.size > 0
+  decreases text.size
+  claim 1 <= result <= text.size
+
+  if text.is_boundary(1) { 1 } else { 1 + char_size(text[1..]) }
 }
 
 // The last step of the best way to some respelling, and how many swaps that way has in all.
