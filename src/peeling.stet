@@ -6,6 +6,8 @@ pub const max_breakdowns = 5
 
 // The best come first. If there are over `max_breakdowns`, the result has just one more than that.
 pub fn breakdowns_of(grammar: Grammar, lexeme: Lexeme, word: Str) -> List<Breakdown> {
+  claim every found in result { breakdowns.rebuilds(grammar, lexeme, word, found.parts) }
+
   var proposals = on_root(grammar, lexeme, word)
   if lexeme.headword != lexeme.root
       and grammar.spellings.relate(word, lexeme.headword) is some(base) {

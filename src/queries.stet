@@ -9,6 +9,19 @@ import ./wire { quote }
 import ./words
 
 pub fn define(library: Library, database: Str, word: Str) -> Reply {
+  // Each text that's sent is of an entry that the search found for this very word.
+  claim if succeeds {
+    every part in result {
+      if part.text is some(text) {
+        any dictionary in library.lexicon.dictionaries {
+          any hit in search.find(library, dictionary.name, words.key(word)) {
+            tells_of(library.lexicon, hit, text)
+          }
+        }
+      }
+    }
+  }
+
   definitions = search_in(library.lexicon, database, dictionary => {
     search.find(library, dictionary.name, words.key(word))
       .map(hit => definition(library.lexicon, dictionary, hit))
@@ -42,7 +55,7 @@ pub fn match_word(library: Library, database: Str, strategy: Strategy, word: Str
 }
 
 // `*` stands for every dictionary, and `!` for the first in which anything is found.
-fn search_in<T: Copy + Owned>(
+inline fn search_in<T: Copy + Owned>(
   lexicon: Lexicon,
   database: Str,
   find: fn(Dictionary) -> List<T>,
@@ -62,14 +75,22 @@ fn search_in<T: Copy + Owned>(
 
 // What the server adds comes after the last blank line, so a client can tell it from the text.
 fn definition(lexicon: Lexicon, dictionary: Dictionary, hit: Hit) -> Part {
+  claim result.text is some(text) and tells_of(lexicon, hit, text)
+
   entry = hit.entry
-  var notes: List<Text> = ["Source: {entry.source}", "Region: {dictionary.region}"]
-  if hit.id is :added(number) { notes.push("Added entry: {number}") }
-  notes.append(explaining.explain(lexicon.grammar.spellings, entry.lexeme(), hit.breakdowns))
-  Part {
-    status: "151 {quote(entry.headword)} {dictionary.name} {quote(dictionary.title)}",
-    text: "{entry.headword}\n{entry.text}\n\n{notes.join("\n")}",
-  }
+  var text =
+    "{entry.headword}\n{entry.text}\n\nSource: {entry.source}\nRegion: {dictionary.region}\n"
+  if hit.id is :added(number) { text.add("Added entry: {number}\n") }
+  text.add(explaining.explain(lexicon.grammar.spellings, entry.lexeme(), hit.breakdowns).join("\n"))
+  Part { status: "151 {quote(entry.headword)} {dictionary.name} {quote(dictionary.title)}", text }
+}
+
+// The text begins with the entry's own spelling, lines and source, and ends with the explanation.
+spec fn tells_of(lexicon: Lexicon, hit: Hit, text: [u8]) -> Bool {
+  entry = hit.entry
+  explanation = explaining.explanation(lexicon.grammar.spellings, entry.lexeme(), hit.breakdowns)
+  text.starts_with("{entry.headword}\n{entry.text}\n\nSource: {entry.source}\n")
+    and text.ends_with("\n".bytes + explanation.join("\n"))
 }
 
 pub fn show_databases(lexicon: Lexicon) -> Reply {

@@ -26,3 +26,20 @@ test "a list of matches that's cut short says so, and still has every dictionary
 }
 
 expect show_databases(empty_lexicon()) == reply.status("554 no databases present")
+
+test "five breakdowns are explained, and the reader is told if there are more" {
+  count = each(5, 6)
+  rows = List.filled_by(count, at => "suffix | 1 | n | noun | noun | | reading {at}")
+  var lexicon = Lexicon(Grammar {
+    spellings: spellings.parse(""),
+    suffixes: suffixes.parse("classes | noun\n{rows.join("\n")}"),
+  })
+
+  add_numbered_words(edit lexicon, "list", 1)
+  added = Shelf()
+  text = define(Library { lexicon, added }, "list", "a0n")[1].text else panic("no definition")
+  expect text.count("\nMatch: a0-n\n") == 5
+  expect text.ends_with(
+    if count == 5 { "-n: reading 4" } else { "\nThere are other breakdowns too." }
+  )
+}

@@ -1,5 +1,5 @@
 // Finds the entries that a word leads to. A word is passed here as its key.
-import ./breakdowns { Breakdown }
+import ./breakdowns { Breakdown, Grammar }
 import ./entries { Entry }
 import ./library { EntryId, Library }
 import ./peeling
@@ -19,8 +19,17 @@ pub const default_strategy: Strategy = :root
 
 pub data Hit { id: EntryId, entry: Entry, breakdowns: List<Breakdown> }
 
+// The hit has a breakdown, and each rebuilds this word from the hit's own entry.
+pub spec fn Hit.is_for(self, grammar: Grammar, key: [u8]) -> Bool {
+  @breakdowns.size > 0 and every found in @breakdowns {
+    breakdowns.rebuilds(grammar, @entry.lexeme(), key, found.parts)
+  }
+}
+
 // Every entry from which the word can be made, with the closest first.
 pub fn find(library: Library, dictionary: Str, key: Str) -> List<Hit> {
+  claim every hit in result { hit.is_for(library.lexicon.grammar, key) }
+
   var hits = List<Hit>(), tried = Set<EntryId>()
   for (_, form) in candidates(library, dictionary, key) {
     for (id, entry) in library.with_form(dictionary, form) {
