@@ -25,6 +25,10 @@ pub fn Row.mistake(self, problem: Str) -> Mistake { Mistake { line: @line, probl
 
 // The keys of a cell's spellings, which have spaces between them.
 pub fn Row.spellings(self, cell: Str) -> List<Text> {
+  claim if succeeds {
+    every key in result { key.size > 0 }
+  }
+
   var keys = List<Text>()
   for word in unicode.words(cell) {
     if not words.is_valid(word) { fail @mistake("a spelling has 1 to {words.max_size} bytes") }
