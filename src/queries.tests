@@ -1,5 +1,6 @@
 import ./breakdowns { Grammar }
-import ./entries { Shelf }
+import ./drawn_lexicon { Reading, Tables, Word }
+import ./entries { Entry, Shelf }
 import ./spellings
 import ./suffixes
 
@@ -42,4 +43,119 @@ test "five breakdowns are explained, and the reader is told if there are more" {
   expect text.ends_with(
     if count == 5 { "-n: reading 4" } else { "\nThere are other breakdowns too." }
   )
+}
+
+// ## Against the model, with drawn tables
+
+// The two sides of "a ~ b", or one word twice.
+fn sides(pair: Str) -> (Text, Text) {
+  (left, right) = pair.cut_text(" ~ ")
+  (left.trim_prefix("-"), (right else left).trim_prefix("-"))
+}
+
+fn position_in(note: Str) -> Size {
+  Size.of((note.cut(' ').1 else "").to_int() else -1) else panic("the note names no row")
+}
+
+// Reads one breakdown's lines back as a reader would, from just after its "Match: ".
+fn reading_in(tables: Tables, entry: Entry, block: Str) -> Reading {
+  var parts = List<(Text, Text)>(), rows = List<Size>(), swaps = 0
+  for explained in block.replace("\n    ", "\t").split_text("\n  ").list()[1..] {
+    lines = explained.split('\t').list()
+    (pair, some(meaning)) = lines[0].cut_text(": ") else panic("a part has no meaning")
+    (asked, listed) = sides(pair)
+    if parts.is_empty() {
+      expect meaning == if listed == entry.headword { "the headword" } else { "the root" }
+    } else {
+      rows.push(position_in(meaning))
+    }
+
+    // The swaps that are shown are in the rows that they name, and are enough to relate the two.
+    var shown = Tables { ..tables, swaps: [] }
+    for line in lines[1..] {
+      (swap, some(note)) = line.cut_text(": ") else panic("a swap has no note")
+      (left, right) = sides(swap)
+      row = tables.swaps[position_in(note)]
+      expect row.spellings().has(left) and row.spellings().has(right)
+      expect left != right and asked.contains(left) and listed.contains(right)
+      if not shown.swaps.has(row) { shown.swaps.push(row) }
+    }
+
+    swaps += shown.fewest_swaps(asked, listed) else panic("a swap isn't explained")
+    parts.push((asked, listed))
+  }
+
+  expect block.cut('\n').0 == parts.map(part => part.0).join("-")
+  Reading { parts, rows, swaps }
+}
+
+fn rank(reading: Reading) -> (Int, Int) { (reading.swaps, reading.rows.size) }
+
+fn expect_model_answer(tables: Tables, library: Library, all: [Entry], word: Str) {
+  texts = define(library, "list", word).filter_map(part => copy part.text)
+  numbers = texts.map(text => "{text.lines()[1]}")
+  expect numbers.sorted() == all.filter(entry => tables.finds(word, entry)).map(entry => entry.text)
+  for at, text in texts {
+    entry = all.first_where(each => each.text == numbers[at]) else panic("an unknown entry")
+    expected = tables.readings(entry, word)
+    blocks = text.trim_suffix("\nThere are other breakdowns too.").split_text("\nMatch: ").list()
+    shown = blocks[1..].map(block => reading_in(tables, entry, block))
+    expect shown.all(reading => expected.has(reading) and shown.count(each => each == reading) == 1)
+    expect shown.map(rank) == expected.map(rank).sorted().first_items(5)
+    expect text.ends_with("too.") == (expected.size > 5)
+  }
+}
+
+type Words = List<(Word, Bool)> where 1 <= it.size <= 4
+
+test "DEFINE gives every entry that the tables lead to, and explains its best breakdowns" (
+  tables: Tables,
+  drawn: Words,
+  picks: [u8; 4],
+) {
+  var all = List<Entry>(), listed = List<Entry>(), added = Shelf()
+  for at, (word, is_added) in drawn {
+    entry = word.entry("list", "{at}")
+    all.push(entry)
+    if is_added { _ = added.add(entry) } else { listed.push(entry) }
+  }
+
+  lexicon = tables.lexicon(["list"], listed)
+  library = Library { lexicon, added }
+
+  // A root takes up to three suffixes, which may not fit it, and each stage is respelled too.
+  var word = copy all[0].root, words = [all[0].headword].map(each => copy each)
+  for pick in picks {
+    words.append([word, tables.respelled(word, pick)])
+    if not tables.suffixes.is_empty() {
+      word.add(tables.suffixes[pick % tables.suffixes.size].form.text())
+    }
+  }
+
+  for each in Set.of(words) { expect_model_answer(tables, library, all, each) }
+}
+
+fn is_matched(library: Library, strategy: Strategy, word: Str, entry: Entry) -> Bool {
+  listed = match_word(library, entry.dictionary, strategy, word)[0].text else ""
+  listed.lines().has("{entry.dictionary} \"{entry.headword}\"")
+}
+
+test "if my spelling finds yours, yours finds mine, whatever the table" (
+  tables: Tables,
+  word: Word,
+  picks: (u8, u8),
+) {
+  mine = word.entry("mine", "0")
+  once = tables.respelled(mine.headword, picks.0)
+  for headword in [once, tables.respelled(once, picks.1)] {
+    yours = Entry { ..mine, dictionary: "yours", headword, root: headword }
+    lexicon = tables.lexicon(["mine", "yours"], [mine, yours])
+    added = Shelf()
+    library = Library { lexicon, added }
+    are_related = tables.fewest_swaps(mine.headword, yours.headword) is not none
+    for (asked, entry) in [(mine.headword, yours), (yours.headword, mine)] {
+      expect is_matched(library, :spelling, asked, entry) == are_related
+      expect is_matched(library, :root, asked, entry) == (are_related or tables.finds(asked, entry))
+    }
+  }
 }

@@ -1,0 +1,188 @@
+// Drawn tables and entries, and a slow model of what they allow. The model reads the drawn values
+// themselves, and shares no code with the parsers or the search.
+import ./breakdowns { Grammar }
+import ./entries { Entry }
+import ./lexicon { Lexicon }
+import ./spellings
+import ./suffixes
+
+// With so few characters, the rows, letters and words often overlap.
+pub table Character | text: Str {
+  a                 | "a"
+  c                 | "c"
+  h                 | "h"
+  enye              | "ñ"
+}
+
+pub data Form { first: Character, second: Character? }
+
+pub fn Form.text(self) -> Text { @first.text + (@second.map(second => second.text) else "") }
+
+pub type Class = noun | verb
+pub type Ending = free | after(Form) | not_after(Form)
+pub type Slot = Int where 1 <= it <= 3
+
+pub data SwapRow { one: Form, other: Form, third: Form? }
+pub data SuffixRow { slot: Slot, form: Form, attaches_to: Class?, makes: Class, ending: Ending }
+
+pub type Letters = List<(Character, Form)> where it.size <= 3
+pub type SwapRows = List<SwapRow> where it.size <= 4
+pub type SuffixRows = List<SuffixRow> where it.size <= 6
+
+pub data Tables { letters: Letters, swaps: SwapRows, suffixes: SuffixRows }
+
+// A headword may be its root, its root and an ending, or another word altogether.
+pub type Headword = bare | ending_in(Character) | irregular(Form)
+
+pub data Word { start: Form, end: Character?, headword: Headword, class: Class }
+
+pub fn Word.entry(self, dictionary: Str, text: Str) -> Entry {
+  root = @start.text() + (@end.map(end => end.text) else "")
+  headword: Text = match @headword {
+    :bare => root
+    :ending_in(last) => root + last.text
+    :irregular(form) => form.text()
+  }
+
+  Entry { dictionary, headword, root, class: @class.name, source: "S", text }
+}
+
+// ## As the editors would write them
+
+// Each row's note is its position, as in "swap 0" or "suffix 2".
+pub fn Tables.lexicon(self, names: [Str], listed: [Entry]) -> Lexicon {
+  var swap_file = "letters | {@letter_list().join(" ")}\n", suffix_file = "classes | noun verb\n"
+  for at, row in @swaps {
+    if row.spellings().size > 1 {
+      swap_file.add("swap | {row.spellings().join(" ")} | swap {at}\n")
+    }
+  }
+
+  for at, row in @suffixes {
+    classes = row.attaches_to.map(class => class.name) else "noun verb"
+    after: Text = match row.ending {
+      :free => ""
+      :after(form) => form.text()
+      :not_after(form) => "not {form.text()}"
+    }
+
+    suffix_file.add(
+      "suffix | {row.slot} | -{row.form.text()} | {classes} | {row.makes.name} | {after} | suffix {at}\n"
+    )
+  }
+
+  var lexicon = Lexicon(Grammar {
+    spellings: spellings.parse(swap_file),
+    suffixes: suffixes.parse(suffix_file),
+  })
+
+  for name in names {
+    records = listed.filter(entry => entry.dictionary == name).map(entry => {
+      "word: {entry.headword}\nroot: {entry.root}\nclass: {entry.class}\n\n{entry.text}\n.\n"
+    })
+
+    lexicon.add_list(name, "title: T\nregion: R\nsource: S\n.\n{records.join("")}")
+  }
+
+  lexicon
+}
+
+fn Tables.letter_list(self) -> List<Text> {
+  @letters.map(((first, rest)) => first.text + rest.text())
+}
+
+pub fn SwapRow.spellings(self) -> List<Text> {
+  Set.of([@one, @other, @third else @one].map(form => form.text())).keys()
+}
+
+// Makes one swap that the table has, if the pick finds a place for it. It may split a letter.
+pub fn Tables.respelled(self, word: Str, pick: u8) -> Text {
+  var ways: List<Text> = []
+  for row in @swaps {
+    for from in row.spellings() {
+      (before, some(after)) = word.cut_text(from) else continue
+      for to in row.spellings() { ways.push("{before}{to}{after}") }
+    }
+  }
+
+  if ways.is_empty() { word } else { ways[pick % ways.size] }
+}
+
+// ## The model
+
+// Cuts off the longest letter each time.
+fn Tables.letters_of(self, word: Str) -> List<Text> {
+  if word.is_empty() { return [] }
+  sizes = @letter_list().filter(letter => word.starts_with(letter)).map(letter => letter.size)
+  size = sizes.max() else word.first_chars(1).size
+  ["{word[..size]}"] + @letters_of(word[size..])
+}
+
+// Tries every way to cut both words into runs of whole letters.
+fn Tables.fewest_swaps_in(self, left: [Text], right: [Text]) -> Int? {
+  if left.is_empty() and right.is_empty() { return 0 }
+  var counts = List<Int>()
+  for i in 1..=left.size {
+    for j in 1..=right.size {
+      (a, b) = (left[..i].join(""), right[..j].join(""))
+      is_allowed = a == b or @swaps.any(row => row.spellings().has(a) and row.spellings().has(b))
+      if is_allowed and @fewest_swaps_in(left[i..], right[j..]) is some(rest) {
+        counts.push(rest + if a == b { 0 } else { 1 })
+      }
+    }
+  }
+
+  counts.min()
+}
+
+pub fn Tables.fewest_swaps(self, left: Str, right: Str) -> Int? {
+  // No spelling has over two characters, so this only saves time.
+  if left.char_count() > 2 * right.char_count() { return none }
+  @fewest_swaps_in(@letters_of(left), @letters_of(right))
+}
+
+// A way to make a word. Each part is as it was asked for and as it's listed, and `rows` has the
+// positions of its suffixes in the table.
+pub data Reading { parts: List<(Text, Text)>, rows: List<Size>, swaps: Int }
+
+// Every way to make the word from the entry, found by trying each row at each cut.
+pub fn Tables.readings(self, entry: Entry, word: Str) -> List<Reading> {
+  var found = @readings_from(entry.root, 0, entry.class, word)
+  if entry.headword != entry.root and @fewest_swaps(word, entry.headword) is some(swaps) {
+    found.push(Reading { parts: [(word, entry.headword)], rows: [], swaps })
+  }
+
+  found
+}
+
+fn Tables.readings_from(self, form: Str, slot: Int, class: Str, word: Str) -> List<Reading> {
+  var found = List<Reading>()
+  for count in 1..=word.char_count() {
+    start = word.first_chars(count)
+    swaps = @fewest_swaps(start, form) else continue
+    part: (Text, Text) = (start, form)
+    if start == word { found.push(Reading { parts: [part], rows: [], swaps }) }
+    for at, row in @suffixes {
+      fits = slot < row.slot
+        and (row.attaches_to.map(each => each.name) else class) == class
+        and match row.ending {
+          :free => true
+          :after(ending) => form.ends_with(ending.text())
+          :not_after(ending) => not form.ends_with(ending.text())
+        }
+
+      if not fits { continue }
+      for rest in @readings_from(row.form.text(), row.slot, row.makes.name, word[start.size..]) {
+        found.push(Reading {
+          parts: [part] + rest.parts,
+          rows: [at] + rest.rows,
+          swaps: swaps + rest.swaps,
+        })
+      }
+    }
+  }
+
+  found
+}
+
+pub fn Tables.finds(self, word: Str, entry: Entry) -> Bool { not @readings(entry, word).is_empty() }
