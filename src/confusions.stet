@@ -10,6 +10,10 @@ pub type Direction = new_finds_existing | existing_finds_new
 pub data Confusion { existing: Entry, direction: Direction, breakdown: Breakdown }
 
 pub fn between(grammar: Grammar, new: Lexeme, existing: Entry) -> Confusion? {
+  claim (result is not none)
+    == (peeling.breakdowns_of(grammar, existing.lexeme(), new.headword).size > 0
+      or peeling.breakdowns_of(grammar, new, existing.lexeme().headword).size > 0)
+
   other = existing.lexeme()
   if peeling.breakdowns_of(grammar, other, new.headword).first() is some(breakdown) {
     return Confusion { existing, direction: :new_finds_existing, breakdown }

@@ -19,6 +19,33 @@ pub fn preview(library: Library, entry: Entry) -> (Draft, Reply) {
 
 // Returns the entry's number, or none if the preview lacks something that has been added since.
 pub fn Draft.save(self, grammar: Grammar, edit added: Shelf) -> Int? {
+  // It's refused just when an entry that it could be confused with is newer than its preview.
+  claim (result is none) == any number: Int {
+    number > @last_number_seen
+      and (old added).entry(number) is some(later)
+      and confusions.between(grammar, @entry.lexeme(), later) is not none
+  }
+
+  // So nothing that it could be confused with has slipped in since the shelf was previewed.
+  claim every previewed: Shelf {
+    if result is not none
+        and previewed.last_number == @last_number_seen
+        and (old added).follows(previewed) {
+      every number: Int {
+        if (old added).entry(number) is some(other)
+            and confusions.between(grammar, @entry.lexeme(), other) is not none {
+          previewed.entry(number) == other
+        }
+      }
+    }
+  }
+
+  // What's saved is the entry that was previewed, and nothing else changes.
+  claim if result is some(number) { added.entry(number) == @entry }
+  claim every other: Int {
+    result == other or added.entry(other) == (old added).entry(other)
+  }
+
   lexeme = @entry.lexeme()
   is_stale = added.any_after(
     @last_number_seen,

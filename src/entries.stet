@@ -76,7 +76,12 @@ pub Shelf is store.Tables
 
 pub fn Shelf.new() -> Shelf { Shelf {} }
 
+pub spec fn Shelf.entry(self, number: Int) -> Entry? { @entries.row(number) }
+
 pub fn Shelf.add(edit self, take entry: Entry) -> Int {
+  claim result == @last_number and result == old @last_number + 1 and @entry(result) == old entry
+  claim every other: Int { other == result or @entry(other) == (old self).entry(other) }
+
   @last_number += 1
   @entries.insert(@last_number, entry)
   @last_number
@@ -87,6 +92,29 @@ pub fn Shelf.remove(edit self, number: Int) -> Bool {
   if not @entries.has(number) { return false }
   @entries.remove(number)
   true
+}
+
+// Whether each entry that this change has added or edited is under a number that's new.
+pub fn Shelf.only_adds_after(self, before: Shelf) -> Bool {
+  @entries.all_changes(
+    before.entries,
+    (number, _, now) => now is none or number > before.last_number,
+  )
+}
+
+// Under a number that was used by the time of `earlier`, there's the same entry as then, or none.
+pub spec fn Shelf.follows(self, earlier: Shelf) -> Bool {
+  @last_number >= earlier.last_number and every number: Int {
+    number > earlier.last_number
+      or @entry(number) is none
+      or @entry(number) == earlier.entry(number)
+  }
+}
+
+// State's rules say that each change keeps this, so it holds after any number of changes.
+pub proof fn still_follows(first: Shelf, second: Shelf, third: Shelf) {
+  require second.follows(first), third.follows(second)
+  claim third.follows(first)
 }
 
 pub fn Shelf.numbers_where(self, test: fn(Entry) -> Bool) -> List<Int> {
@@ -100,7 +128,12 @@ pub fn Shelf.numbers_where(self, test: fn(Entry) -> Bool) -> List<Int> {
 
 // Whether any entry whose number is over `number` passes a test.
 pub fn Shelf.any_after(self, number: Int, test: fn(Entry) -> Bool) -> Bool {
+  claim result == any later: Int {
+    later > number and @entry(later) is some(entry) and test(entry)
+  }
+
   for row in @entries.all().after(number) {
+    prove row.key() > number and @entry(row.key()) == row.value()
     if test(row.value()) { return true }
   }
 

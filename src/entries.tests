@@ -16,3 +16,20 @@ test "an entry needs a word, a known class, a source and a definition" {
   expect entry_of("word: wasi\nclass: noun\n\nhouse", none) fails Mistake { line: 1, .. }
   expect entry_of("word: wasi\nclass: noun\n\n \n") fails Mistake { line: 1, .. }
 }
+
+test "a change may add or remove an entry, but not put one under a number that has been used" {
+  (house, road) =
+    (entry_of("word: wasi\nclass: noun\n\nhouse"), entry_of("word: ñan\nclass: noun\n\nroad"))
+  var before = Shelf()
+  _ = before.add(house)
+  _ = before.remove(before.add(road))
+
+  var fair = copy before
+  _ = fair.add(road)
+  _ = fair.remove(1)
+  expect fair.only_adds_after(before)
+
+  var edited = copy before
+  edited.entries.put(each(1, 2), road)
+  expect not edited.only_adds_after(before)
+}

@@ -460,6 +460,93 @@ test "an added entry follows new tables, and outlasts its word list" {
   })
 }
 
+// ## Several editors, against a plain list
+
+// inti and ente are spellings of one word, and intita is that word with a suffix.
+type NewWord = inti | ente | intita | nina
+type Who = ana | beto | carmen
+type Move = enter(NewWord) | enter_badly | preview | save | remove_oldest | hang_up | crash
+type Moves = List<(Who, Move)> where it.size <= 20
+
+fn are_confusable(one: NewWord, other: NewWord) -> Bool { (one == :nina) == (other == :nina) }
+
+// An entry's text is the number of the move that entered it, which tells it from any other.
+data ModelEntry { word: NewWord, text: Text }
+data ModelDraft { entry: ModelEntry, shown: List<ModelEntry> }
+
+// Expects a preview to list just the saved entries that are confusable, and returns the draft.
+fn previewed(preview: Str, entry: ModelEntry, saved: [(Int, ModelEntry)]) -> ModelDraft {
+  shown = saved.map(row => row.1).filter(other => are_confusable(entry.word, other.word))
+  expect preview.starts_with(if shown.is_empty() { "280 " } else { "180 {shown.size} entries " })
+  expect shown.all(other => preview.lines().has("cusco \"{other.word.name}\" \"{other.text}\""))
+  ModelDraft { entry, shown }
+}
+
+test "an entry is saved just when its editor has been shown all that it could be confused with" (
+  first_words: [NewWord; 3],
+  moves: Moves,
+) {
+  with_server(() => {
+    var saved = List<(Int, ModelEntry)>(), drafts = Map<Who, ModelDraft>(), last_number = 0
+    for who in Who.all { sign_in(who.name) }
+
+    // Everyone starts with a draft and ends by saving, so that previews are often stale.
+    opening = Who.all.map(who => (who, Move.enter(first_words[Int(who)])))
+    for at, (who, move) in opening + moves + Who.all.map(who => (who, Move.save)) {
+      match move {
+        :enter(word) => {
+          entry = ModelEntry { word, text: "{at}" }
+          drafts[who] = previewed(enter(who.name, word.name, entry.text), entry, saved)
+        }
+        :enter_badly => {
+          expect enter(who.name, "inti", "").starts_with("580 ")
+          _ = drafts.swap_remove(who)
+        }
+        :preview | :save if not drafts.has(who) => expect send(
+          who.name,
+          if move is :save { "XSAVE" } else { "XPREVIEW" },
+        ).starts_with("581 ")
+        :preview => drafts[who] = previewed(send(who.name, "XPREVIEW"), drafts[who].entry, saved)
+        :save => {
+          draft = copy drafts[who]
+          answer = send(who.name, "XSAVE")
+          if saved.any(
+            ((_, other)) => are_confusable(draft.entry.word, other.word)
+              and not draft.shown.has(other)
+          ) {
+            expect answer.starts_with("582 ")
+            continue
+          }
+
+          last_number += 1
+          expect answer == "281 saved as entry {last_number}"
+          saved.push((last_number, draft.entry))
+          _ = drafts.swap_remove(who)
+        }
+        :remove_oldest => if not saved.is_empty() {
+          expect send(who.name, "XREMOVE {saved.remove(0).0}").starts_with("282 ")
+        }
+        :hang_up => {
+          close(who.name)
+          sign_in(who.name)
+          _ = drafts.swap_remove(who)
+        }
+        :crash => {
+          for each in Who.all { close(each.name) }
+          power_loss()
+          start([])
+          for each in Who.all { sign_in(each.name) }
+          drafts.clear()
+        }
+      }
+    }
+
+    found = send("reader", "DEFINE cusco intita\nDEFINE cusco nina")
+    expect headwords_in(found).size == saved.size
+    expect saved.all(((_, entry)) => found.contains("\n{entry.word.name}\n{entry.text}\n\n"))
+  })
+}
+
 // ## Quotes and escapes
 
 // Here %C3 stands for one byte, in hexadecimal.
