@@ -9,10 +9,22 @@ pub type Direction = new_finds_existing | existing_finds_new
 
 pub data Confusion { existing: Entry, direction: Direction, breakdown: Breakdown }
 
+// Its breakdown makes one of the two headwords from the other entry.
+pub spec fn Confusion.is_with(self, grammar: Grammar, new: Lexeme) -> Bool {
+  other = @existing.lexeme()
+  match @direction {
+    :new_finds_existing => breakdowns.rebuilds(grammar, other, new.headword, @breakdown.parts)
+    :existing_finds_new => breakdowns.rebuilds(grammar, new, other.headword, @breakdown.parts)
+  }
+}
+
 pub fn between(grammar: Grammar, new: Lexeme, existing: Entry) -> Confusion? {
   claim (result is not none)
     == (peeling.breakdowns_of(grammar, existing.lexeme(), new.headword).size > 0
       or peeling.breakdowns_of(grammar, new, existing.lexeme().headword).size > 0)
+  claim if result is some(confusion) {
+    confusion.existing == existing and confusion.is_with(grammar, new)
+  }
 
   other = existing.lexeme()
   if peeling.breakdowns_of(grammar, other, new.headword).first() is some(breakdown) {
@@ -25,8 +37,12 @@ pub fn between(grammar: Grammar, new: Lexeme, existing: Entry) -> Confusion? {
 
 // Every entry in a dictionary that the new one could be confused with, with the closest first.
 pub fn find(library: Library, dictionary: Str, new: Lexeme) -> List<Confusion> {
+  claim every confusion in result { confusion.is_with(library.lexicon.grammar, new) }
+
   var found = List<Confusion>(), tried = Set<EntryId>()
   for hit in search.find(library, dictionary, new.headword) {
+    invariant every confusion in found { confusion.is_with(library.lexicon.grammar, new) }
+
     _ = tried.add(hit.id)
     found.push(Confusion {
       existing: hit.entry,
@@ -37,8 +53,12 @@ pub fn find(library: Library, dictionary: Str, new: Lexeme) -> List<Confusion> {
 
   // Any other has to begin with a spelling of the new root.
   for (end, start) in search.candidates(library, dictionary, new.root) {
+    invariant every confusion in found { confusion.is_with(library.lexicon.grammar, new) }
+
     if end < new.root.size { continue }
     library.scan_prefix(dictionary, start, (id, entry) => {
+      invariant every confusion in found { confusion.is_with(library.lexicon.grammar, new) }
+
       if tried.add(id) and between(library.lexicon.grammar, new, entry) is some(confusion) {
         found.push(confusion)
       }

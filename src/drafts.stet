@@ -14,6 +14,15 @@ const max_gloss_chars = 60
 pub type Draft { pub readonly entry: Entry, last_number_seen: Int }
 
 pub fn preview(library: Library, entry: Entry) -> (Draft, Reply) {
+  claim result.0.entry == entry and result.0.last_number_seen == library.added.last_number
+
+  // The reply leaves out nothing that was found, in any dictionary.
+  claim every dictionary in library.lexicon.dictionaries {
+    every confusion in confusions.find(library, dictionary.name, entry.lexeme()) {
+      shows(result.1, library.lexicon.grammar, entry, confusion)
+    }
+  }
+
   (Draft { entry, last_number_seen: library.added.last_number }, list_confusions(library, entry))
 }
 
@@ -56,12 +65,19 @@ pub fn Draft.save(self, grammar: Grammar, edit added: Shelf) -> Int? {
 
 fn list_confusions(library: Library, entry: Entry) -> Reply {
   var blocks = List<Text>()
-  for dictionary in library.lexicon.dictionaries {
+  for at, dictionary in library.lexicon.dictionaries {
+    invariant every done in library.lexicon.dictionaries[..at] {
+      every confusion in confusions.find(library, done.name, entry.lexeme()) {
+        any block in blocks { tells_of(block, library.lexicon.grammar, entry, confusion) }
+      }
+    }
+
     for confusion in confusions.find(library, dictionary.name, entry.lexeme()) {
       blocks.push(describe(library, entry, confusion))
     }
   }
 
+  proof are_in_joined(blocks)
   if blocks.is_empty() {
     return reply.status("280 no entry could be confused with it")
   }
@@ -70,6 +86,8 @@ fn list_confusions(library: Library, entry: Entry) -> Reply {
 }
 
 fn describe(library: Library, new: Entry, confusion: Confusion) -> Text {
+  claim tells_of(result, library.lexicon.grammar, new, confusion)
+
   existing = confusion.existing
   gloss = existing.text.trim().cut('\n').0.first_chars(max_gloss_chars)
   (warning, found) = match confusion.direction {
@@ -79,7 +97,30 @@ fn describe(library: Library, new: Entry, confusion: Confusion) -> Text {
       ("Looking up {existing.headword} would also find the new entry.", new.lexeme())
   }
 
-  details =
-    [warning] + explaining.explain(library.lexicon.grammar.spellings, found, [confusion.breakdown])
-  "{existing.dictionary} {quote(existing.headword)} {quote(gloss)}\n  {details.join("\n  ")}"
+  heading = "{existing.dictionary} {quote(existing.headword)} {quote(gloss)}"
+  details = explaining.explain(library.lexicon.grammar.spellings, found, [confusion.breakdown])
+  "{heading}\n  {warning}\n  {details.join("\n  ")}"
+}
+
+// ## What an editor is shown, as the claims state it
+
+spec fn shows(answer: Reply, grammar: Grammar, new: Entry, confusion: Confusion) -> Bool {
+  answer.first()?.text is some(text) and any block: Text {
+    text.contains(block) and tells_of(block, grammar, new, confusion)
+  }
+}
+
+// The block begins by naming the existing entry, and ends by explaining the breakdown.
+spec fn tells_of(block: [u8], grammar: Grammar, new: Entry, confusion: Confusion) -> Bool {
+  existing = confusion.existing
+  found = if confusion.direction is :new_finds_existing { existing } else { new }
+  explanation = explaining.explanation(grammar.spellings, found.lexeme(), [confusion.breakdown])
+  block.starts_with("{existing.dictionary} {quote(existing.headword)} ")
+    and block.ends_with(explanation.join("\n  "))
+}
+
+proof fn are_in_joined(blocks: [Text]) {
+  claim every block in blocks { blocks.join("\n").contains(block) }
+
+  if blocks.size > 0 { are_in_joined(blocks[..blocks.size - 1]) }
 }

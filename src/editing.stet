@@ -16,7 +16,7 @@ import ./state { database }
 import ./wire
 
 // One connection's editor mode. Only `sign_in` creates it.
-pub type Editor { name: Text, draft: Draft? = none }
+pub type Editor { name: Text, pub readonly draft: Draft? = none }
 
 pub fn sign_in(edit connection: listener.Connection, tokens: config.Tokens, token: Str) -> Editor {
   match auth_throttle.verify_token_text(connection.socket, token, tokens) {
@@ -37,6 +37,11 @@ pub fn Editor.run(
   lexicon: Lexicon,
   request: EditorCommand,
 ) -> Reply {
+  // No reply is still held back when a draft is saved.
+  claim before Editor.save {
+    listener.Connection.flush returned _ and listener.Connection.send never called
+  }
+
   match request {
     :enter(name) => {
       @draft = none  // If this entry is refused, an XSAVE mustn't save the one before.
@@ -67,6 +72,10 @@ fn Editor.preview(edit self, lexicon: Lexicon, entry: Entry) -> Reply {
 // The draft is kept after a failure. If it was saved after all, a second XSAVE finds its preview
 // stale, so it isn't saved twice.
 fn Editor.save(edit self, lexicon: Lexicon) -> Reply {
+  claim before Draft.save(saved, grammar, _) {
+    old @draft == saved and identical(grammar, lexicon.grammar)
+  }
+
   draft = @draft else fail Rejection.no_draft
   outcome = database.change(
     rules.no_caller(),

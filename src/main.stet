@@ -10,9 +10,18 @@ import tasks
 import server/config
 import server/listener
 import server/saved_state
+import ./drafts
+import ./editing
+import ./entries
 import ./loading
 import ./state { database }
 import ./talk
+
+// There's no way round the claims on a connection: only it makes a change, and only a previewed
+// draft adds an entry that isn't in a file.
+claim never uses saved_state.Database.change except [talk.handle_connection]
+claim never uses drafts.Draft.save except [editing.Editor.save]
+claim never uses entries.Shelf.add except [drafts.Draft.save, loading.load]
 
 data Options is cli.Cli {
   listen: net.Address,  // where clients connect (DICT's usual port is 2628)

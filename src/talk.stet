@@ -8,6 +8,7 @@ import server/config
 import server/listener
 import server/saved_state
 import ./command { Command, Rejection }
+import ./drafts { Draft }
 import ./editing { Editor }
 import ./lexicon { Lexicon }
 import ./library { Library }
@@ -36,10 +37,17 @@ pub fn handle_connection(edit connection: listener.Connection, setup: Setup) {
   // Nothing is changed for a client until it has given an editor's token.
   claim before saved_state.Database.change { auth_throttle.verify_token_text returned :valid(_) }
 
+  // A draft is only saved after the reply that came with it from `preview` has been sent.
+  claim before Editor.save(editor, _) {
+    if editor.draft is some(draft) { was_previewed(draft) }
+  }
+
   message_id = "<{codec.hex(Random.bytes(8))}@quechua-dict>"
   connection.send("220 Quechua dictionary server <mime.xedit> {message_id}\r\n")
   var session = Session {}
   while not session.is_over {
+    invariant if session.editor?.draft is some(draft) { was_previewed(draft) }
+
     connection.mark_idle()  // A shutdown doesn't wait for a connection that is between requests.
     line = connection.read_line(wire.max_line_size) catch :too_long {
       connection.skip_line()
@@ -53,6 +61,12 @@ pub fn handle_connection(edit connection: listener.Connection, setup: Setup) {
     }
 
     session.send(edit connection, answer)
+  }
+}
+
+spec fn was_previewed(draft: Draft) -> Bool {
+  any drafts.preview(_, _) returned made {
+    made.0 == draft and any Session.send(_, _, answer) returned _ { answer == made.1 }
   }
 }
 
