@@ -1,7 +1,8 @@
 // These tests run the real main on a simulated network and clock.
 import tasks
+import unicode
 import server/scenarios {
-  checkpoint, close, power_loss, send_sigterm, set_disk_fault, start, write_bytes,
+  checkpoint, close, kill, power_loss, send_sigterm, set_disk_fault, start, write_bytes,
 }
 
 with scenarios
@@ -544,6 +545,133 @@ test "an entry is saved just when its editor has been shown all that it could be
     found = send("reader", "DEFINE cusco intita\nDEFINE cusco nina")
     expect headwords_in(found).size == saved.size
     expect saved.all(((_, entry)) => found.contains("\n{entry.word.name}\n{entry.text}\n\n"))
+  })
+}
+
+// ## From a file or an editor to the reader
+
+// What a file, the protocol or Unicode's tidying might take for something else.
+const awkward: [Str] = [
+  ".",
+  "..",
+  " ",
+  "\t",
+  "#",
+  "word: x",
+  "Source: x",
+  "250 ok",
+  `\`,
+  `"`,
+  "-",
+  "’",
+  "Ñ",
+  "n\u{303}",
+  "\u{a0}",
+  "\u{feff}",
+  "\u{2028}",
+]
+
+type Scrap = awkward(u8) | other(Text)
+type Scraps = List<Scrap> where it.size <= 3
+type Lines = List<Scraps> where it.size <= 6
+type Restart = after_kill | after_power_loss | after_shutdown
+
+// Control characters are left out, since an entry that has one is refused.
+fn line_of(scraps: [Scrap]) -> Text {
+  var line = ""
+  for scrap in scraps {
+    match scrap {
+      :awkward(pick) => line.add(awkward[pick % awkward.size])
+      :other(text) => for letter in text.first_chars(12).chars {
+        if not "{letter}".has_controls() { line.push_char(letter) }
+      }
+    }
+  }
+
+  line
+}
+
+// A field's value is one line, with no space around it.
+fn value_of(scraps: [Scrap]) -> Text {
+  value = line_of(scraps).replace("\t", " ")
+  if value.is_blank() { "." } else { unicode.trim(value) }
+}
+
+// Reads the texts of DEFINE's reply as RFC 2229 tells a client to.
+fn texts_for(word: Str) -> List<List<Text>> {
+  request = "DEFINE * \"{word.replace(`\`, `\\`).replace(`"`, `\"`)}\"\r\nQUIT\r\n"
+  received = write_bytes("client", request, 10s).bytes().into_text() else panic("not UTF-8")
+  close("client")
+  var texts = List<List<Text>>(), statuses = List<Text>(), is_in_text = false
+  for line in received.split_text("\r\n") {
+    if not is_in_text {
+      statuses.push(line.first_bytes(3))
+      is_in_text = line.starts_with("151 ")
+      if is_in_text { texts.push([]) }
+    } else if line == "." {
+      is_in_text = false
+    } else {
+      texts[texts.size - 1].push(if line.starts_with("..") { line[1..] } else { line })
+    }
+  }
+
+  expect statuses.join(" ") == "220 150 {"151 ".repeat(texts.size)}250 221 "
+  texts
+}
+
+test "any definition reaches the reader as it was written, from a file or through a save" (
+  headword: Scraps,
+  source: Scraps,
+  drawn: Lines,
+  has_crlf: Bool,
+  restart: Restart,
+) {
+  (word, credit) = (value_of(headword), value_of(source))
+  var lines = drawn.map(scraps => line_of(scraps))
+  if lines.all(line => line.is_blank()) { lines.insert(lines.size / 2, ".") }
+
+  head: List<Text> = ["word: {word}", "class: noun", "source: {credit}", ""]
+  record =
+    head + lines.map(line => if line.starts_with(".") { ".{line}" } else { copy line }) + ["."]
+  line_end = if has_crlf { "\r\n" } else { "\n" }
+  list = "title: T\nregion: R\nsource: S\n.\n{record.join(line_end)}"
+  files: List<(Str, [u8])> = [
+    ("sample/spellings.txt", spellings.bytes),
+    ("sample/suffixes.txt", suffixes.bytes),
+    ("sample/lists/drawn.txt", list.bytes),
+  ]
+  scenarios.run(main, settings: arguments.map(each => each[..]), files: files, () => {
+    sign_in("ana")
+    request = "XENTRY drawn{line_end}{record.join(line_end)}{line_end}XSAVE{line_end}"
+    expect write_bytes("ana", request, 10s).bytes().ends_with("\r\n281 saved as entry 1\r\n")
+    before = texts_for(word)
+    expect before.size == 2  // One is from the file, and the other was just saved.
+    for text in before {
+      // What the server adds comes after the last blank line.
+      gap = text.find_last_where(line => line.is_blank()) else panic("no blank line")
+      expect text[..gap] == [word] + lines
+      expect text[gap..gap + 3] == ["", "Source: {credit}", "Region: R"]
+    }
+
+    match restart {
+      :after_kill => kill()
+      :after_power_loss => power_loss()
+      :after_shutdown => send_sigterm()
+    }
+
+    start([])
+    expect texts_for(word) == before
+  })
+}
+
+test "an entry with a control character is refused, and not altered" {
+  with_server(() => {
+    sign_in("ana")
+    for control in ["\r", "\u{0}", "\u{b}", "\u{c}", "\u{1b}", "\u{7f}", "\u{85}"] {
+      for line in ["{control}a", "a{control}", ".{control}"] {
+        expect enter("ana", "inti", line) == "580 line 5: the line has a control character"
+      }
+    }
   })
 }
 
