@@ -20,6 +20,19 @@ pub fn Entry.lexeme(self) -> Lexeme {
 
 // The entry's own `source:` may be left out if there's a default.
 pub fn parse(found: Record, classes: [Text], dictionary: Str, default_source: Str?) -> Entry {
+  // The entry has the record's own text, spelling and source, with nothing tidied.
+  claim if succeeds {
+    result.text == found.text and found.gives("word", result.headword)
+  }
+
+  claim if succeeds {
+    if found.fields.any(field => field.name == "source" and field.value.size > 0) {
+      found.gives("source", result.source)
+    } else {
+      default_source is some(source) and result.source == source
+    }
+  }
+
   found.allow_only(["word", "root", "class", "source"])
   headword = parse_word(found.required("word"))
   root = if found.optional("root") is some(field) { parse_root(field) } else { headword }

@@ -26,6 +26,15 @@ pub fn check_line(line: Int, text: Str) {
 
 // Reads one record, whose first line has the number `first`. Its text is kept exactly.
 pub fn parse(lines: [Str], first: Int) -> Record {
+  // The text is all that follows the first blank line.
+  claim if succeeds {
+    every gap in 0..lines.size {
+      if lines[gap].is_blank() and not lines[..gap].any(line => line.is_blank()) {
+        result.text.bytes == lines[gap + 1..].join("\n")
+      }
+    }
+  }
+
   for at, line in lines { check_line(first + at, line) }
   if lines.sum(line => line.size + 1) > max_size {
     fail Mistake { line: first, problem: "the record has over {max_size} bytes" }
@@ -87,4 +96,8 @@ pub fn Record.optional(self, name: Str) -> Field? {
 
 pub fn Record.required(self, name: Str) -> Field {
   @optional(name) else fail Mistake { line: @line, problem: "`{name}:` is missing" }
+}
+
+pub spec fn Record.gives(self, name: Str, value: Text) -> Bool {
+  any field in @fields { field.name == name and field.value == value }
 }

@@ -13,7 +13,7 @@ import ./editing { Editor }
 import ./lexicon { Lexicon }
 import ./library { Library }
 import ./queries
-import ./reply { Reply }
+import ./reply { Part, Reply }
 import ./state { database }
 import ./wire
 
@@ -115,9 +115,17 @@ fn look_up(lexicon: Lexicon, query: pure fn(Library) -> Reply fails Rejection) -
 }
 
 fn Session.send(self, edit connection: listener.Connection, answer: Reply) {
+  // The whole reply is sent, with each of its texts framed, and nothing else is.
+  claim if succeeds { listener.Connection.send.calls.size == 1 }
+  claim before listener.Connection.send(_, sent) {
+    sent == answer.flat_map(part => on_the_wire(part, @wants_mime))
+  }
+
   connection.reserve_memory(2 * answer.sum(part => part.status.size + (part.text?.size else 0)))
   var bytes = List<u8>()
-  for part in answer {
+  for at, part in answer {
+    invariant bytes == answer[..at].flat_map(each => on_the_wire(each, @wants_mime))
+
     bytes.extend("{part.status}\r\n")
     if part.text is some(text) {
       if @wants_mime { bytes.extend(mime_header) }
@@ -126,6 +134,12 @@ fn Session.send(self, edit connection: listener.Connection, answer: Reply) {
   }
 
   connection.send(bytes)
+}
+
+spec fn on_the_wire(part: Part, wants_mime: Bool) -> [u8] {
+  status = part.status.bytes + "\r\n".bytes
+  text = part.text else return status
+  status + (if wants_mime { mime_header.bytes } else { [] }) + wire.framed_text(text)
 }
 
 pub fn send_goodbye(socket: net.Conn, reason: listener.EndReason) {

@@ -23,11 +23,13 @@ pub proof fn every_line_survives(line: [u8]) {
 pub fn frame(text: [u8]) -> List<u8> {
   // The peer receives exactly the text's lines, and then the closing period.
   claim result.parts('\n') == text.parts('\n').map(line => sent(line)) + [['.', '\r'], []]
+  claim result == framed_text(text)
 
   lines = text.split('\n').list()
   var framed = List<u8>()
   for at, line in lines {
     invariant framed.parts('\n') == text.parts('\n')[..at].map(each => sent(each)) + [[]]
+    invariant framed == text.parts('\n')[..at].flat_map(each => sent(each) + ['\n'])
 
     spec before = framed
     if line.starts_with(".") { framed.push('.') }
@@ -50,6 +52,10 @@ pub fn unstuff(line: Str) -> Str {
 
 // Writes a word or a title as one of a reply's parameters.
 pub fn quote(text: Str) -> Text { "\"{text.replace("\\", "\\\\").replace("\"", "\\\"")}\"" }
+
+pub spec fn framed_text(text: [u8]) -> [u8] {
+  text.parts('\n').flat_map(line => sent(line) + ['\n']) + ".\r\n".bytes
+}
 
 // A line as it's sent, up to its LF.
 spec fn sent(line: [u8]) -> [u8] { stuffed(line) + ['\r'] }
