@@ -411,6 +411,37 @@ test "whatever fails, the reply to XSAVE tells the truth" {
   })
 }
 
+test "whatever fails, trying XSAVE again doesn't save an entry twice, or lose an earlier one" {
+  with_server(() => {
+    sign_in("ana")
+    _ = enter("ana", "nina")
+    expect send("ana", "XSAVE") == "281 saved as entry 1"
+    _ = enter("ana", "inti")
+    answers = simulate(() => send("ana", "XSAVE\nXSAVE"))
+
+    power_loss()
+    start([])
+    expect defined("* nina") == [`"nina" cusco`]
+    found = defined("* inti")
+    expect found == [`"inti" cusco`] or (found == [] and not answers.contains("281 "))
+  })
+}
+
+test "whatever fails, the reply to XREMOVE tells the truth" {
+  with_server(() => {
+    sign_in("ana")
+    _ = enter("ana", "inti")
+    expect send("ana", "XSAVE") == "281 saved as entry 1"
+    answer = simulate(() => send("ana", "XREMOVE 1"))
+
+    power_loss()
+    start([])
+    found = defined("* inti")
+    expect found == [] or (found == [`"inti" cusco`] and not answer.starts_with("282 "))
+    if answer.starts_with("480 ") { expect found != [] }
+  })
+}
+
 // The server holds replies back while it has more commands to read.
 test "an editor who doesn't wait for the preview is still sent it before the entry is saved" {
   with_server(() => {
