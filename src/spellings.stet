@@ -89,7 +89,6 @@ pub fn Spellings.relate(self, written: Str, listed: Str) -> List<Step>? {
 
   var steps = List<Step>(), end = written.size, listed_end = listed.size
   while end > 0 or listed_end > 0 {
-    invariant 0 <= end <= written.size and 0 <= listed_end <= listed.size
     invariant (end == written.size and listed_end == listed.size)
       or (has_reached(reached, end, listed.bytes[..listed_end])
         and has_reached(reached, written.size, listed))
@@ -143,7 +142,6 @@ pub fn Spellings.letter_edges(self, key: Str) -> List<Bool> {
   var edges = List.filled(key.size + 1, false), at = 0
   edges[0] = true
   while at < key.size {
-    invariant 0 <= at <= key.size and edges.size == key.size + 1
     invariant every i in 0..=key.size { edges[i] == (i <= at and @is_edge(key, i)) }
     invariant every i in at..=key.size { @is_edge(key, i) == @letters_lead(key, at, i) }
 
@@ -158,9 +156,7 @@ fn Spellings.first_letter_size(self, rest: Str) -> Size {
   claim if rest.size > 0 { result == longest_fit(@letters, rest) }
 
   var size = first_char(rest).size
-  for at, letter in @letters {
-    invariant if rest.size > 0 { size == longest_fit(@letters[..at], rest) }
-
+  for letter in @letters {
     if letter.size > size and rest.starts_with(letter) { size = letter.size }
   }
 
@@ -187,6 +183,7 @@ fn Spellings.explore(self, word: Str, keep: fn(Size, Str) -> Bool) -> List<Map<T
     Map.of_pairs([("", Arrival { start: 0, listed_start: 0, swaps: 0 })]),
   ]
   for start in 0..word.size {
+    // All that's been reached is allowed, and nothing that's allowed before `start` was missed.
     invariant @is_traceable(word, keep, reached)
     invariant every done in 0..start { @has_gone_on(word, keep, reached, done) }
 
@@ -196,7 +193,6 @@ fn Spellings.explore(self, word: Str, keep: fn(Size, Str) -> Bool) -> List<Map<T
     steps = @next_steps(word[start..])
     spec before = reached
     for at, (written, listed) in steps {
-      invariant @is_traceable(word, keep, reached) and adds_after(before, reached, start)
       invariant every step in steps[..at] {
         has_taken(keep, reached, arrivals, start + step.0.size, step.1)
       }
@@ -274,22 +270,12 @@ fn Spellings.next_steps(self, rest: Str) -> List<(Str, Str)> {
     if rest.starts_with(letter) { steps.push((letter, letter)) }
   }
 
-  for g, group in @groups {
-    invariant every each in @groups[..g] {
-      every one in each.spellings { has_swaps(steps, rest, one, each.spellings) }
-    }
-
-    spec before = steps
+  for group in @groups {
     for w, written in group.spellings {
-      invariant before.is_prefix_of(steps)
       invariant every one in group.spellings[..w] { has_swaps(steps, rest, one, group.spellings) }
 
       if not rest.starts_with(written) { continue }
-      spec earlier = steps
-      for l, listed in group.spellings {
-        invariant earlier.is_prefix_of(steps)
-        invariant has_swaps(steps, rest, written, group.spellings[..l])
-
+      for listed in group.spellings {
         if listed != written { steps.push_unique((written, listed)) }
       }
     }

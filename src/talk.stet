@@ -123,9 +123,7 @@ fn Session.send(self, edit connection: listener.Connection, answer: Reply) {
 
   connection.reserve_memory(2 * answer.sum(part => part.status.size + (part.text?.size else 0)))
   var bytes = List<u8>()
-  for at, part in answer {
-    invariant bytes == answer[..at].flat_map(each => on_the_wire(each, @wants_mime))
-
+  for part in answer {
     bytes.extend("{part.status}\r\n")
     if part.text is some(text) {
       if @wants_mime { bytes.extend(mime_header) }

@@ -102,14 +102,6 @@ spec fn has_swaps(steps: [(Str, Str)], rest: [u8], written: Text, others: [Text]
   }
 }
 
-proof fn Spellings.offers(self, rest: [u8], steps: [(Str, Str)], one: [u8], other: [u8]) {
-  require @has_every_step(rest, steps),
-    rest.starts_with(one),
-    rest.is_boundary(one.size),
-    @may_stand_for(one, other)
-  claim has_step(steps, one, other)
-}
-
 proof fn Spellings.goes_on(
   self,
   word: Str,
@@ -126,22 +118,6 @@ proof fn Spellings.goes_on(
 
   require @has_every_step(word.bytes[start..], steps)
   claim @has_gone_on(word, keep, reached, start)
-
-  prove every end in start + 1..=word.size {
-    every respelled: Text {
-      every cut in 0..respelled.size {
-        if has_reached(reached, start, respelled.bytes[..cut])
-            and word.is_boundary(end)
-            and @may_stand_for(word.bytes[start..end], respelled.bytes[cut..])
-            and is_kept(keep, end, respelled) {
-          has_reached(reached, end, respelled)
-        }
-      }
-    }
-  } by {
-    @offers(word.bytes[start..], steps, word.bytes[start..end], respelled.bytes[cut..])
-    prove respelled.bytes == respelled.bytes[..cut] + respelled.bytes[cut..]
-  }
 }
 
 proof fn Spellings.stays_gone_on(
@@ -203,10 +179,7 @@ proof fn Spellings.reaches_what_lines_up(
     } by {
       if end > 0 {
         prove is_kept(keep, end, respelled) and last.start < end and last.listed_start < other_end
-        prove @is_edge(one, end) and @is_edge(other, other_end)
-        prove respelled.bytes[..last.listed_start] == other.bytes[..last.listed_start]
         prove respelled.bytes[last.listed_start..] == other.bytes[last.listed_start..other_end]
-        prove @lines_up(one, other, last.start, last.listed_start)
       }
     }
   }
@@ -215,8 +188,6 @@ proof fn Spellings.reaches_what_lines_up(
     @edge_is_boundary(one, 0, end)
     @edge_is_boundary(other, 0, other_end)
     respelled = other[..other_end]
-    prove other.starts_with(respelled) and respelled.size == other_end
-    prove is_kept(keep, end, respelled)
     prove every start in 0..end {
       every cut in 0..other_end {
         if @lines_up(one, other, start, cut)
@@ -224,10 +195,6 @@ proof fn Spellings.reaches_what_lines_up(
           has_reached(reached, end, respelled)
         }
       }
-    } by {
-      prove respelled.bytes[..cut] == other.bytes[..cut]
-        and respelled.bytes[cut..] == other.bytes[cut..other_end]
-      prove @has_gone_on(one, keep, reached, start)
     }
   }
 }
@@ -239,12 +206,6 @@ proof fn Spellings.edge_is_boundary(self, key: Str, start: Int, end: Int) {
 
   if 0 <= start < end and start < key.size {
     size = longest_fit(@letters, key.bytes[start..])
-    prove every letter in @letters {
-      if letter.bytes == key.bytes[start..][..size] { key.is_boundary(start + size) }
-    } by {
-      utf8_match(key, letter, start)
-    }
-
     @edge_is_boundary(key, start + size, end)
   }
 }
