@@ -1,7 +1,7 @@
 # Notes
 
 ## Open questions
-None.
+- Should a line of a file that begins with `...` keep all three periods? Today it loses one, since files are framed as the wire is, and an editor who doesn't know that would see rule 3 broken. Taking a period only from lines that have nothing else would avoid most of that, but would change any list that already writes `..5` for `.5`. So it's left as it is, and README.md says so.
 
 ## Rules that always hold
 1. Every breakdown that I'm offered rebuilds the word that I asked for, using only the editors' spellings and suffixes, in their order.
@@ -21,6 +21,8 @@ None.
 - In every command, a backslash may come before any byte of a parameter, inside quotes or not. A parameter that isn't UTF-8 without its quotes and backslashes gets 501, and the connection stays open. The lines of an entry aren't parameters, so their backslashes stay as written.
 - A command's line has up to 6,144 bytes as it's sent, and a longer one gets 500. A word's limit doesn't count the quotes and backslashes that it's sent with.
 - Words are compared without regard to case, how an accent is encoded, the shape of an apostrophe or extra spaces. A breakdown shows the word in that form. Accents count, unless the table relates them.
+- Letters are read within each piece of a word, so a root and a suffix may meet in what looks like one letter, as in `juc-hina`. A suffix's ending is compared by characters, so a piece that ends in `ch` ends in `h`.
+- A field, such as a headword or a source, loses the space around it, and a tab inside it becomes a space. A definition's lines keep both.
 - Dictionaries are always in the order of their names, which is also the order that `!` tries. Within one, the fewest swaps come first, and then the fewest suffixes.
 - What the server adds to a definition comes after its last blank line.
 - A root is found on its own too, so `mikhu` finds `mikhuy`. The tables can't say that a word is incomplete.
@@ -28,7 +30,8 @@ None.
 - A word has up to 200 bytes, a line of a file or an entry 1,000 characters, and an entry 64 KB. A title has up to 200 characters, and a table's note or meaning 400. Tab is the only control character allowed.
 - A list's name is its file's, without `.txt`, and has to be in lower case. Other files in lists/ are ignored.
 - An added entry has to name its own source. A preview only warns, so an editor may save an entry that could be confused, or a second one with the same headword.
-- A connection has one unsaved entry, which the next `XENTRY` or the end of the connection discards.
+- A connection has one unsaved entry, which the next `XENTRY` or `XEDIT`, or the end of the connection, discards.
+- An editor needn't wait for the preview before sending `XSAVE`. The preview is still sent before the entry is saved.
 - Any editor can remove any added entry. An entry from a file is changed by editing the file and restarting.
 - If an added entry's list or class is taken out of the files, the entry is kept, and the log warns of it at startup.
 - An unknown command gets 500 and the connection stays open, as DICT clients expect. `AUTH` and `SASLAUTH` get 502.

@@ -60,15 +60,28 @@ They're in UTF-8, and are read at startup. A mistake stops the server, with its 
 - **[suffixes.txt](sample/suffixes.txt)** gives each suffix a slot, its forms, the classes it attaches to, the class it makes, and optionally how the piece before must end, as the editors spell it. Slots have to rise along a word, so list a suffix twice if it can come in two places.
 - **[lists/NAME.txt](sample/lists/ayacucho.txt)** is one dictionary. It has records like the entry above. The first gives the list's `title`, `region` and `source`. Each of the others has a `word` and a `class`, a `root` if suffixes attach to something other than the word, and a `source` if that isn't the list's.
 
-In a file, as on the wire, a line with only a period ends a record, so write `..` for a line of the text that is only a period.
+In a file, as on the wire, a line with only a period ends a record, so write `..` for a line of the text that is only a period. Any line that begins with two periods loses one, so write `....` to begin a line with `...`.
 
 ## What's proved, checked and tested
+"The word" here is the word with its case and the like ignored, as NOTES.md says. That step is only tested. The proofs take Stet's store and listener on trust, and don't rule out a panic.
+
+**Checked for every breakdown, before it's offered.** The check is proved to pass every breakdown that keeps these rules, and no other:
+- Its pieces join up to the word that was asked for, and it starts from the entry.
+- Its swaps and suffixes are listed, and no swap takes part of a letter, in either spelling.
+- Each suffix is in slot order, and fits the class and the ending before it.
+
 **Proved:**
-- When a text is framed for sending, none of its lines is taken for its end, and undoing the doubled period gives each line back. That includes a line that's only a period. The path from a file or an editor to that framing is only tested.
-- A connection changes nothing until it has given an editor's token.
+- **Explanations.** Each definition that `DEFINE` builds ends with the explanation of just those breakdowns, up to five, that passed the check for that entry and that word. Without its hyphens, a `Match:` line is the word. A preview's explanations are of checked breakdowns too. That the search misses no entry, and puts the best breakdowns first, is only tested.
+- **Spellings.** Under any table, two spellings are related exactly when its rows line them up, letter by letter. So if mine is related to yours, yours is related to mine. That a lookup reaches every related entry through the index is only tested.
+- **Definitions.** An entry gets all the lines after its record's first blank line, and the values of the record's `word` and `source`, or else the default source. A definition begins with that headword, text and source. Every text in a reply is framed so that none of its lines is taken for its end, and undoing a doubled period gives each line back. Cutting a file or an editor's input into records and fields, the disk, and the hand-over from each of these steps to the next are only tested.
+- **Previews.** A preview names and explains every entry that the search for confusions found, in every dictionary. An entry is only saved after that whole reply has been sent, and what's saved is the entry that was previewed. The save is turned down as stale exactly when a confusable entry has been added since, and no change can slip an entry in under an older number. That the search finds every confusion, before or after the preview, is only tested. The server can't know that the editor has read it.
+- **Editors.** A connection changes nothing until it has given an editor's token, and nothing else in the server makes a change.
 
-**Checked for every breakdown, before it's offered.** The check is proved to pass only a breakdown whose pieces join up to the word that was asked for (ignoring case and the like, as NOTES.md says), that starts from the entry, that uses listed swaps and suffixes, and whose suffixes are in slot order and fit their classes. The check also covers endings, but that part is only tested.
-
-**Only tested:** everything else. Relating spellings in both directions, finding every entry and its best breakdowns, and the preview's completeness are compared with slow versions on generated words. Saving is tested with simulated crashes, disk faults and editors who act at once. That a parameter means the same however it's quoted or escaped, and that replies are UTF-8, are tested on generated bytes. Reading the files, the rest of reading commands, and the wording of replies, are tested by examples.
+**Only tested:** everything else.
+- Which entries `DEFINE` finds, its explanations, and `MATCH` in both directions are compared with a separate slow model, on generated tables and words. The index and the preview are compared with trying every entry.
+- Generated definitions, headwords and sources go from a file, and from an editor through a save and a restart, to a reader who has to get them back unchanged.
+- Three editors make generated moves, which are compared with a plain list. Saving and removing are tested with simulated crashes and disk faults, and saving with editors who act at once.
+- That a parameter means the same however it's quoted or escaped, and that replies are UTF-8, are tested on generated bytes.
+- Mistakes in the files, the rest of reading commands, and the wording of other replies are tested by examples.
 
 With 100,000 entries, the server starts in under a second, takes about 60 MB, and looks up a long word in about a millisecond. A million entries take about ten times as much of each.
