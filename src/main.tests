@@ -363,6 +363,28 @@ test "only an editor's latest whole entry can be saved" {
   })
 }
 
+test "an XSAVE after a refused XENTRY doesn't save the entry before it" {
+  with_server(() => {
+    sign_in("ana")
+    expect enter("ana", "kella").starts_with("180 ")
+
+    // This is áncash, from a terminal that's set to Latin-1.
+    answers = send("ana", raw("XENTRY %E1ncash\nword: inti\nclass: noun\nsource: Ana\n\nsun\n."))
+    expect answers.starts_with("501 ")
+    expect send("ana", "XSAVE").starts_with("581 ")
+    expect matched("* exact kella") == []
+  })
+}
+
+test "an entry that's cut short by a period that wasn't doubled isn't saved" {
+  with_server(() => {
+    sign_in("ana")
+    _ = enter("ana", "inti", "the period is written\n.\nand ends a sentence")
+    expect send("ana", "XSAVE").starts_with("581 ")
+    expect matched("* exact inti") == []
+  })
+}
+
 test "of editors who save similar words at once, the later has to see the earlier first" {
   with_server(() => {
     simulate(only: [], () => {
