@@ -13,6 +13,7 @@
 7. An entry that I was told is saved is still there after a crash.
 8. I get the same answer for a word however my client quotes or escapes it.
 9. Every reply is UTF-8, whatever I send.
+10. `XSAVE` saves the whole of the last entry that I sent, or nothing.
 
 ## Other rules
 - Editors sign in with a token that the operator issues, and anyone may read.
@@ -30,7 +31,7 @@
 - A word has up to 200 bytes, a line of a file or an entry 1,000 characters, and an entry 64 KB. A title has up to 200 characters, and a table's note or meaning 400. Tab is the only control character allowed.
 - A list's name is its file's, without `.txt`, and has to be in lower case. Other files in lists/ are ignored.
 - An added entry has to name its own source. A preview only warns, so an editor may save an entry that could be confused, or a second one with the same headword.
-- A connection has one unsaved entry, which the next `XENTRY` or `XEDIT`, or the end of the connection, discards.
+- A connection has one unsaved entry. It's discarded by the next `XENTRY`, even one that's refused, by signing in again, and by the end of the connection. A lone period where a command was expected discards it too, since that shows that an entry wasn't read whole.
 - An editor needn't wait for the preview before sending `XSAVE`. The preview is still sent before the entry is saved.
 - Any editor can remove any added entry. An entry from a file is changed by editing the file and restarting.
 - If an added entry's list or class is taken out of the files, the entry is kept, and the log warns of it at startup.

@@ -51,7 +51,7 @@ Send these lines, for instance by `curl -s telnet://127.0.0.1:2628`:
 | `XSAVE` | 281 with the entry's number. 582 if a similar entry was added after the preview, so see `XPREVIEW` first |
 | `XREMOVE number` | 282, or 583 if no added entry has that number |
 
-Outside editor mode these get 530. If the disk fails, 480 means that nothing changed, and 481 that it may have.
+Double a period that begins a line of an entry, since a line with only a period ends it. Outside editor mode these commands get 530. If the disk fails, 480 means that nothing changed, and 481 that it may have.
 
 ## The editors' files
 They're in UTF-8, and are read at startup. A mistake stops the server, with its file and line. Each is best learned from its sample.

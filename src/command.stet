@@ -79,6 +79,11 @@ pub fn parse(line: [u8]) -> Command fails Rejection {
   }
 }
 
+// Whether a line begins or ends an entry, even if it can't be parsed.
+pub fn frames_entry(line: [u8]) -> Bool {
+  line == "." or line.trim().cut_in(blanks).0.equals_no_case_ascii("xentry")
+}
+
 const blanks = ascii_set(" \t")
 
 // Returns none if the last parameter ends inside a quotation or an escape, and fails if any isn't

@@ -44,7 +44,7 @@ pub fn Editor.run(
 
   match request {
     :enter(name) => {
-      @draft = none  // If this entry is refused, an XSAVE mustn't save the one before.
+      @discard()  // If this entry is refused, an XSAVE mustn't save the one before.
       entry = receive_entry(edit connection, lexicon, name) catch Mistake(mistake) {
         return reply.status("580 line {mistake.line}: {mistake.problem}")
       }
@@ -59,6 +59,8 @@ pub fn Editor.run(
     :remove(number) => @remove(number)
   }
 }
+
+pub fn Editor.discard(edit self) { @draft = none }
 
 fn Editor.preview(edit self, lexicon: Lexicon, entry: Entry) -> Reply {
   saved = database.state()

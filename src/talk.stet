@@ -57,6 +57,9 @@ pub fn handle_connection(edit connection: listener.Connection, setup: Setup) {
 
     answer = session.run(edit connection, setup, command.parse(line)) catch Rejection(rejection) {
       if rejection is :wrong_token | :unavailable { session.is_over = true }
+
+      // An entry was sent and not read whole, so the draft is an earlier one, or just a part of it.
+      if command.frames_entry(line) and edit session.editor is some(editor) { editor.discard() }
       reply.status(rejection.status)
     }
 
