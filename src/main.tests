@@ -134,6 +134,20 @@ test "a mistake in a word list stops the server from starting, and the log says 
   })
 }
 
+test "the log warns of an entry that's taken for part of the one before it" {
+  // The first entry's period has a space after it.
+  list = "title: T\nregion: R\nsource: S\n.\nword: inti\nclass: noun\n\nsun\n. \n\n"
+    + "word: nina\nclass: noun\nsource: Ana\n\nfire\n.\n"
+  var files = sample_files()
+  files.push(("sample/lists/puno.txt", list.bytes))
+  scenarios.run(main, autostart: false, files: files, () => {
+    since = checkpoint()
+    start(arguments)
+    expect since.was_logged("puno.txt") and since.was_logged("line 11: this looks like an entry")
+    expect defined("puno inti") == [`"inti" puno`]
+  })
+}
+
 // The first line of each definition in a reply, without its title.
 fn headwords_in(answer: Str) -> List<Text> {
   headers = answer.lines().filter_map(line => line.strip_prefix("151 "))
