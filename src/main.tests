@@ -853,3 +853,46 @@ test "whatever slip an entry is sent with, XSAVE saves all of that entry or noth
     }
   })
 }
+
+// ## Slips in a word list
+
+table Closing  | line: Str {
+  period       | ".\n"
+  forgotten    | ""
+  space_after  | ". \n"
+  space_before | " .\n"
+  doubled      | "..\n"
+}
+
+// `before` closes the record before this one.
+data Layout { before: Closing, has_gap: Bool, is_class_first: Bool, is_shouted: Bool }
+
+test "however a list's records are closed, each entry is found, or the log names its line" (
+  layouts: [Layout; 3],
+) {
+  var list = "title: T\nregion: R\nsource: S\n\nAbout it\n", word_lines = List<Size>()
+  for at, layout in layouts {
+    list.add(layout.before.line)
+    if layout.has_gap { list.add("\n") }
+    if layout.is_class_first { list.add("class: noun\n") }
+    list.add(if layout.is_shouted { " WORD :z{at}\n" } else { "word: z{at}\n" })
+    word_lines.push(list.count("\n"))
+    if not layout.is_class_first { list.add("class: noun\n") }
+    list.add("\nword: this line is just a part of the definition\n")
+  }
+
+  list.add(".\n")
+  var files = sample_files()
+  files.push(("sample/lists/puno.txt", list.bytes))
+  scenarios.run(main, autostart: false, files: files, () => {
+    since = checkpoint()
+    start(arguments)
+    var lost = List<Size>()
+    for at, line in word_lines {
+      if matched("puno exact z{at}").is_empty() { lost.push(line) }
+    }
+
+    expect lost.all(line => since.was_logged("line {line}: "))
+    expect since.was_logged("puno.txt") == not lost.is_empty()
+  })
+}
