@@ -81,7 +81,7 @@ pub fn Tables.lexicon(self, names: [Str], listed: [Entry]) -> Lexicon {
       "word: {entry.headword}\nroot: {entry.root}\nclass: {entry.class}\n\n{entry.text}\n.\n"
     })
 
-    lexicon.add_list(name, "title: T\nregion: R\nsource: S\n.\n{records.join("")}")
+    _ = lexicon.add_list(name, "title: T\nregion: R\nsource: S\n.\n{records.join("")}")
   }
 
   lexicon

@@ -46,6 +46,14 @@ pub fn parse(found: Record, classes: [Text], dictionary: Str, default_source: St
   Entry { dictionary, headword, root, class, source, text: found.text }
 }
 
+// The `word:` line of each entry that seems to be inside this record's text, as one is when the
+// period before it is missing.
+pub fn lines_swallowed_by(found: Record) -> List<Int> {
+  found.fields_in_text()
+    .filter(fields => fields.any(field => field.name == "class"))
+    .filter_map(fields => fields.last_where(field => field.name == "word")?.line)
+}
+
 // Grammars write a root with a hyphen, which isn't part of it.
 fn parse_root(field: Field) -> Text {
   parse_word(Field { ..field, value: field.value.trim_suffix("-") })

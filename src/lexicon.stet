@@ -21,16 +21,18 @@ pub fn Lexicon.dictionary(self, name: Str) -> Dictionary? {
   try @dictionaries.first_where(dictionary => dictionary.name.equals_no_case_ascii(name))
 }
 
-// Adds a word list, whose first record describes it, and whose others are entries.
-pub fn Lexicon.add_list(edit self, name: Str, contents: Str) {
+// Adds a word list, whose first record describes it, and whose others are entries. Returns the
+// lines that seem to begin an entry, but were read as text.
+pub fn Lexicon.add_list(edit self, name: Str, contents: Str) -> List<Int> {
   if not is_valid_name(name) {
     problem =
       "a list's name has up to {max_name_size} of a-z, 0-9, - and _, and starts with a letter"
     fail Mistake { line: 1, problem }
   }
 
-  var described: Dictionary? = none
+  var described: Dictionary? = none, swallowed = List<Int>()
   record.parse_file(contents, found => {
+    swallowed.append(entries.lines_swallowed_by(found))
     if described is some(dictionary) {
       _ = @listed.add(entries.parse(found, @grammar.suffixes.classes, name, dictionary.source))
     } else {
@@ -40,6 +42,7 @@ pub fn Lexicon.add_list(edit self, name: Str, contents: Str) {
 
   @dictionaries.push(described
     else fail Mistake { line: 1, problem: "the list has no description" })
+  swallowed
 }
 
 fn is_valid_name(name: Str) -> Bool {

@@ -46,7 +46,7 @@ pub fn parse(lines: [Str], first: Int) -> Record {
     line = first + at
     (label, some(value)) = text.cut(':')
       else fail Mistake { line, problem: "expected `name: value`, or a blank line before the text" }
-    name = label.trim().lower_ascii()
+    name = field_name(label)
     if fields.any(field => field.name == name) {
       fail Mistake { line, problem: "the field is given twice" }
     }
@@ -57,6 +57,8 @@ pub fn parse(lines: [Str], first: Int) -> Record {
   text = if gap < lines.size { lines[gap + 1..].join("\n") } else { "" }
   Record { line: first, fields, text }
 }
+
+fn field_name(label: Str) -> Text { label.trim().lower_ascii() }
 
 // Reads a file's records. Each is framed as it would be on the wire, so it ends at a line with only
 // a period. Blank lines and `#` comments may come between them.
@@ -87,6 +89,19 @@ pub fn Record.allow_only(self, names: [Str]) {
   if @fields.first_where(field => not names.has(field.name)) is some(field) {
     fail Mistake { line: field.line, problem: "the fields here are {names.join(", ")}" }
   }
+}
+
+// The lines of the text that look like fields, paragraph by paragraph.
+pub fn Record.fields_in_text(self) -> List<List<Field>> {
+  first = @line + @fields.size + 1
+  var paragraphs: List<List<Field>> = [[]]
+  for at, text in @text.split('\n').list() {
+    if text.is_blank() { paragraphs.push([]) }
+    (label, some(value)) = text.cut(':') else continue
+    paragraphs[paragraphs.size - 1].push(Field { line: first + at, name: field_name(label), value })
+  }
+
+  paragraphs
 }
 
 // An empty field counts as missing.
