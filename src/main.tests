@@ -258,6 +258,27 @@ test "a root is found beneath its suffixes in every region, and each piece is ex
   })
 }
 
+test "an ending and a headword may be written with a hyphen, as a suffix and a root may" {
+  rows = suffixes
+    + "suffix | 95 | -ri | noun | noun | not -kuna | and\nsuffix | 95 | -taq | noun | noun | -kuna | but"
+  list = "title: T\nregion: R\nsource: S\n.\nword: puñu-\nclass: verb\n\nto sleep\n.\n"
+  files: List<(Str, [u8])> = [
+    ("sample/spellings.txt", spellings.bytes),
+    ("sample/suffixes.txt", rows.bytes),
+    ("sample/lists/cusco.txt", cusco.bytes),
+    ("sample/lists/puno.txt", list.bytes),
+  ]
+  (word, expected) = each(
+    ("wasikunari", List<Text>()),
+    ("wasikunataq", [`"wasi" cusco`]),
+    ("puñuni", [`"puñu-" puno`]),
+    ("puñu-", [`"puñu-" puno`]),
+  )
+  scenarios.run(main, settings: arguments.map(each => each[..]), files: files, () => {
+    expect defined("* {word}") == expected
+  })
+}
+
 // ## Editor mode
 
 fn sign_in(connection: Str) {
