@@ -29,10 +29,13 @@ pub type Letters = List<(Character, Form)> where it.size <= 3
 pub type SwapRows = List<SwapRow> where it.size <= 4
 pub type SuffixRows = List<SuffixRow> where it.size <= 6
 
-pub data Tables { letters: Letters, swaps: SwapRows, suffixes: SuffixRows }
+// Whether the editors write each of these with a hyphen, which the model knows nothing of.
+pub data Hyphens { on_forms: Bool, on_endings: Bool, on_roots: Bool }
 
-// A headword may be its root, its root and an ending, or another word altogether.
-pub type Headword = bare | ending_in(Character) | irregular(Form)
+pub data Tables { letters: Letters, swaps: SwapRows, suffixes: SuffixRows, hyphens: Hyphens }
+
+// A headword may be its root, its root and a hyphen or an ending, or another word altogether.
+pub type Headword = bare | hyphenated | ending_in(Character) | irregular(Form)
 
 pub data Word { start: Form, end: Character?, headword: Headword, class: Class }
 
@@ -40,6 +43,7 @@ pub fn Word.entry(self, dictionary: Str, text: Str) -> Entry {
   root = @start.text() + (@end.map(end => end.text) else "")
   headword: Text = match @headword {
     :bare => root
+    :hyphenated => root + "-"
     :ending_in(last) => root + last.text
     :irregular(form) => form.text()
   }
@@ -62,12 +66,13 @@ pub fn Tables.lexicon(self, names: [Str], listed: [Entry]) -> Lexicon {
     classes = row.attaches_to.map(class => class.name) else "noun verb"
     after: Text = match row.ending {
       :free => ""
-      :after(form) => form.text()
-      :not_after(form) => "not {form.text()}"
+      :after(form) => hyphen(@hyphens.on_endings) + form.text()
+      :not_after(form) => "not {hyphen(@hyphens.on_endings)}{form.text()}"
     }
 
+    written = hyphen(@hyphens.on_forms) + row.form.text()
     suffix_file.add(
-      "suffix | {row.slot} | -{row.form.text()} | {classes} | {row.makes.name} | {after} | suffix {at}\n"
+      "suffix | {row.slot} | {written} | {classes} | {row.makes.name} | {after} | suffix {at}\n"
     )
   }
 
@@ -78,7 +83,9 @@ pub fn Tables.lexicon(self, names: [Str], listed: [Entry]) -> Lexicon {
 
   for name in names {
     records = listed.filter(entry => entry.dictionary == name).map(entry => {
-      "word: {entry.headword}\nroot: {entry.root}\nclass: {entry.class}\n\n{entry.text}\n.\n"
+      is_plain = entry.headword == entry.root or entry.headword == "{entry.root}-"
+      root = if is_plain { "" } else { "root: {entry.root}{hyphen(@hyphens.on_roots)}\n" }
+      "word: {entry.headword}\n{root}class: {entry.class}\n\n{entry.text}\n.\n"
     })
 
     _ = lexicon.add_list(name, "title: T\nregion: R\nsource: S\n.\n{records.join("")}")
@@ -86,6 +93,8 @@ pub fn Tables.lexicon(self, names: [Str], listed: [Entry]) -> Lexicon {
 
   lexicon
 }
+
+fn hyphen(is_written: Bool) -> Str { if is_written { "-" } else { "" } }
 
 fn Tables.letter_list(self) -> List<Text> {
   @letters.map(((first, rest)) => first.text + rest.text())
