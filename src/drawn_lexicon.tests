@@ -94,7 +94,9 @@ pub fn Tables.lexicon(self, names: [Str], listed: [Entry]) -> Lexicon {
   lexicon
 }
 
-fn hyphen(is_written: Bool) -> Str { if is_written { "-" } else { "" } }
+fn hyphen(is_written: Bool) -> Str {
+  if is_written { "-" } else { "" }
+}
 
 fn Tables.letter_list(self) -> List<Text> {
   @letters.map(((first, rest)) => first.text + rest.text())

@@ -4,7 +4,7 @@ import ./breakdowns { Lexeme }
 import ./record { Field, Mistake, Record }
 import ./words
 
-// The headword, root, source and text are as the editor wrote them.
+// The headword, source and text are as the editor wrote them, and so is the root, less its hyphen.
 pub data Entry {
   dictionary: Text,
   headword: Text,
@@ -35,7 +35,7 @@ pub fn parse(found: Record, classes: [Text], dictionary: Str, default_source: St
 
   found.allow_only(["word", "root", "class", "source"])
   headword = parse_word(found.required("word"))
-  root = if found.optional("root") is some(field) { parse_root(field) } else { headword }
+  root = if found.optional("root") is some(field) { parse_root(field) } else { root_of(headword) }
   class = parse_class(found.required("class"), classes)
   source: Text =
     found.optional("source")?.value else default_source else found.required("source").value
@@ -57,6 +57,11 @@ pub fn lines_swallowed_by(found: Record) -> List<Int> {
 // Grammars write a root with a hyphen, which isn't part of it.
 fn parse_root(field: Field) -> Text {
   parse_word(Field { ..field, value: field.value.trim_suffix("-") })
+}
+
+// A headword may be written as a root is, unless it's just a hyphen.
+fn root_of(headword: Str) -> Text {
+  if headword == "-" { headword } else { headword.trim_suffix("-") }
 }
 
 fn parse_class(field: Field, classes: [Text]) -> Text {

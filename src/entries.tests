@@ -7,6 +7,8 @@ test "an entry's root and source have defaults" {
   expect (plain.root, plain.class, plain.source) == ("Wasi", "noun", "The list")
   verb = entry_of("word: mikhuy\nroot: mikhu-\nclass: verb\nsource: Ana\n\nto eat")
   expect (verb.root, verb.source) == ("mikhu", "Ana")
+  expect entry_of("word: puñu-\nclass: verb\n\nto sleep").root == "puñu"
+  expect entry_of("word: -\nclass: noun\n\nthe hyphen").root == "-"
 }
 
 test "an entry needs a word, a known class, a source and a definition" {

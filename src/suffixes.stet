@@ -52,7 +52,7 @@ pub fn parse(contents: Str) -> Suffixes {
         for form in row.spellings(forms) {
           table.add(Suffix {
             slot: parse_slot(row, slot),
-            form: parse_form(row, form),
+            form: without_hyphen(row, form),
             attaches_to: table.known_classes(row, attaches_to),
             makes: made,
             after: parse_after(row, after),
@@ -94,15 +94,16 @@ fn parse_slot(row: Row, cell: Str) -> Int {
   fail row.mistake("a slot is a whole number, from 1 up")
 }
 
-// Grammars write a suffix with a hyphen, which isn't part of it.
-fn parse_form(row: Row, form: Str) -> Text {
-  if form == "-" { fail row.mistake("the suffix has no form") }
+// Grammars write a suffix or an ending with a hyphen, which isn't part of it.
+fn without_hyphen(row: Row, form: Str) -> Text {
+  if form == "-" { fail row.mistake("a hyphen needs letters after it") }
   form.trim_prefix("-")
 }
 
 fn parse_after(row: Row, cell: Str) -> After {
-  endings = row.spellings(cell)
-  match endings[..] {
+  written = row.spellings(cell)
+  endings = written.map(ending => without_hyphen(row, ending))
+  match written[..] {
     [] => :anything
     ["not"] => fail row.mistake("`not` needs the endings that are ruled out")
     ["not", ..] => :none_of(copy endings[1..])

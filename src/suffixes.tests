@@ -38,6 +38,7 @@ test "a mistake in the table names its line" {
     "suffix | 1 | ta | | noun | | object",
     "suffix | 1 | ta | noun | noun verb | | object",
     "suffix | 1 | ta | noun | noun | not | object",
+    "suffix | 1 | ta | noun | noun | - | object",
     "suffix | 1 | ta | noun | noun | |",
     "suffix | 1 | ta | noun | noun | object",
   )
