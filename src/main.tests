@@ -212,6 +212,14 @@ test "MATCH finds headwords exactly or by prefix" {
   })
 }
 
+test "an ejective is found in capitals, and with any shape of apostrophe" {
+  with_server(() => {
+    for word in ["tꞌanta", "TꞋANTA", "t＇anta", "t′anta", "t‛anta"] {
+      expect matched("cusco exact {word}") == [`cusco "t'anta"`]
+    }
+  })
+}
+
 test "a word is found across spellings, the closest first, and each swap is explained" {
   with_server(() => {
     expect matched("* spelling alqo") == [`ancash "allqu"`, `ayacucho "allqu"`, `cusco "alqo"`]
