@@ -21,7 +21,7 @@
 - An apostrophe inside an unquoted word is a letter, as in `t'anta`, though RFC 2229 makes it a quote.
 - In every command, a backslash may come before any byte of a parameter, inside quotes or not. A parameter that isn't UTF-8 without its quotes and backslashes gets 501, and the connection stays open. The lines of an entry aren't parameters, so their backslashes stay as written.
 - A command's line has up to 6,144 bytes as it's sent, and a longer one gets 500. A word's limit doesn't count the quotes and backslashes that it's sent with.
-- Words are compared without regard to case, how an accent is encoded, the shape of an apostrophe or extra spaces. A breakdown shows the word in that form. Accents count, unless the table relates them.
+- Words are compared without regard to case, how an accent is encoded, the shape of an apostrophe or extra spaces. The shapes are ``' ’ ‘ ‛ ʼ ʻ ´ ` ꞌ ′ ＇``. A breakdown shows the word in that form. Accents count, unless the table relates them.
 - Letters are read within each piece of a word, so a root and a suffix may meet in what looks like one letter, as in `juc-hina`. A suffix's ending is compared by characters, so a piece that ends in `ch` ends in `h`.
 - A hyphen before a suffix or an ending, or after a root, isn't part of it. A headword such as `puñu-` keeps its hyphen, and its root is `puñu` unless another is given.
 - A field, such as a headword or a source, loses the space around it, and a tab inside it becomes a space. A definition's lines keep both.

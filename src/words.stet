@@ -7,12 +7,18 @@ pub const max_size = 200
 
 // Ignores case, how an accent is encoded, the shape of an apostrophe and extra spaces.
 pub fn key(word: Str) -> Text {
+  // Apostrophes come after case and accents, since some have a capital or a second encoding.
+  folded = unicode.fold_simple(unicode.nfd(unicode.words(word).list().join(" ")))
   var plain = ""
-  for letter in unicode.words(word).list().join(" ").chars {
-    plain.push_char(if letter is '’' | '‘' | 'ʼ' | 'ʻ' | '´' | '`' | 'ꞌ' { '\'' } else { letter })
+  for letter in folded.chars {
+    plain.push_char(if is_apostrophe(letter) { '\'' } else { letter })
   }
 
-  unicode.nfc(unicode.fold_simple(unicode.nfd(plain)))
+  unicode.nfc(plain)
+}
+
+fn is_apostrophe(letter: Char) -> Bool {
+  letter is '’' | '‘' | '‛' | 'ʼ' | 'ʻ' | '´' | '`' | 'ꞌ' | '′' | '＇'
 }
 
 pub fn is_valid(word: Str) -> Bool {
