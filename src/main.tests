@@ -134,6 +134,19 @@ test "a mistake in a word list stops the server from starting, and the log says 
   })
 }
 
+test "a file that isn't UTF-8 stops the server, and the log names the line" {
+  name = each("spellings.txt", "suffixes.txt", "lists/cusco.txt")
+  var files = sample_files().filter(file => file.0 != "sample/{name}")
+  (path, latin1) = ("sample/{name}", raw("# ñan\r\n\r\n# %F1an\r\n# %F1awi\r\n"))
+  files.push((path, latin1))
+  scenarios.run(main, autostart: false, files: files, () => {
+    since = checkpoint()
+    start(arguments)
+    expect since.exit_codes() == [2]
+    expect since.was_logged(name) and since.was_logged("line 3: ")
+  })
+}
+
 test "the log warns of an entry that's taken for part of the one before it" {
   // The first entry's period has a space after it.
   list = "title: T\nregion: R\nsource: S\n.\nword: inti\nclass: noun\n\nsun\n. \n\n"
