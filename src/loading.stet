@@ -48,8 +48,15 @@ pub fn warn_of_stranded_entries(loaded: Lexicon, added: Shelf) {
 }
 
 fn parse_file<T: Owned>(file: Path, parse: fn(Str) -> T fails Mistake) -> T {
-  contents = io.read_text(file) catch e { fail config.exit_error(2, "{e}") }
-  parse(contents.trim_prefix("\u{feff}")) catch mistake {
+  contents = io.read(file) catch e { fail config.exit_error(2, "{e}") }
+  parse(decode(contents)) catch mistake {
     fail config.exit_error(2, "{file}, line {mistake.line}: {mistake.problem}")
   }
+}
+
+fn decode(contents: [u8]) -> Str {
+  if contents.utf8() is some(text) { return text.trim_prefix("\u{feff}") }
+  at = contents.find_invalid_utf8() else panic("what isn't UTF-8 has a first bad byte")
+  line = contents[..at].count(byte => byte == '\n') + 1
+  fail Mistake { line, problem: "the line isn't UTF-8" }
 }
