@@ -63,7 +63,7 @@ They're in UTF-8, and are read at startup. A mistake stops the server, with its 
 In a file, as on the wire, a line with only a period ends a record, so write `..` for a line of the text that is only a period. Any line that begins with two periods loses one, so write `....` to begin a line with `...`. If a record's period is missing, or has a space beside it, the next entry becomes part of its text, and the log names that entry's line at startup.
 
 ## What's proved, checked and tested
-"The word" here is the word with its case and the like ignored, as NOTES.md says. That step is only tested. The proofs take Stet's store and listener on trust, and don't rule out a panic.
+"The word" here is the word with its case and the like ignored, as NOTES.md says. That step is only tested, and so is reading the editors' tables, so the proofs are about the tables as the server read them. They take Stet's store and listener on trust, and don't rule out a panic.
 
 **Checked for every breakdown, before it's offered.** The check is proved to pass every breakdown that keeps these rules, and no other:
 - Its pieces join up to the word that was asked for, and it starts from the entry.
@@ -71,17 +71,18 @@ In a file, as on the wire, a line with only a period ends a record, so write `..
 - Each suffix is in slot order, and fits the class and the ending before it.
 
 **Proved:**
-- **Explanations.** Each definition that `DEFINE` builds ends with the explanation of just those breakdowns, up to five, that passed the check for that entry and that word. Without its hyphens, a `Match:` line is the word. A preview's explanations are of checked breakdowns too. That the search misses no entry, and puts the best breakdowns first, is only tested.
+- **Explanations.** Each definition that `DEFINE` builds ends with the explanation of just those breakdowns, up to five, that passed the check for that entry and that word. Without its hyphens, a `Match:` line is the word. A preview's explanations are of checked breakdowns too. That no entry is left out, that each is from the dictionary that was asked for and names its region, and that the best breakdowns come first, are only tested.
 - **Spellings.** Under any table, two spellings are related exactly when its rows line them up, letter by letter. So if mine is related to yours, yours is related to mine. That a lookup reaches every related entry through the index is only tested.
 - **Definitions.** An entry gets all the lines after its record's first blank line, and the values of the record's `word` and `source`, or else the default source. A definition begins with that headword, text and source. Every text in a reply is framed so that none of its lines is taken for its end, and undoing a doubled period gives each line back. Cutting a file or an editor's input into records and fields, the disk, and the hand-over from each of these steps to the next are only tested.
-- **Previews.** A preview names and explains every entry that the search for confusions found, in every dictionary. An entry is only saved after that whole reply has been sent, and what's saved is the entry that was previewed. The save is turned down as stale exactly when a confusable entry has been added since, and no change can slip an entry in under an older number. That the search finds every confusion, before or after the preview, is only tested. The server can't know that the editor has read it.
-- **Editors.** A connection changes nothing until it has given an editor's token, and nothing else in the server makes a change.
+- **Previews.** A preview names and explains every entry that the search for confusions found, in every dictionary. An entry is only saved after that whole reply has been sent, and what's saved is the entry that was previewed. The save is turned down as stale exactly when a confusable entry has been added since, and no change can slip an entry in under an older number. That the search finds every confusion, before or after the preview, is only tested. So is that the entry is the last one that the editor sent, and is whole. The server can't know that the editor has read the preview.
+- **Editors.** A connection changes nothing until a token has passed the check, and nothing else in the server makes a change. That the check is of the client's token against `EDITORS` is only tested.
 
 **Only tested:** everything else.
 - Which entries `DEFINE` finds, its explanations, and `MATCH` in both directions are compared with a separate slow model, on generated tables and words. The index and the preview are compared with trying every entry.
 - Generated definitions, headwords and sources go from a file, and from an editor through a save and a restart, to a reader who has to get them back unchanged.
 - Three editors make generated moves, which are compared with a plain list. Saving and removing are tested with simulated crashes and disk faults, and saving with editors who act at once.
 - That a parameter means the same however it's quoted or escaped, and that replies are UTF-8, are tested on generated bytes.
-- Mistakes in the files, the rest of reading commands, and the wording of other replies are tested by examples.
+- Generated slips in sending an entry mustn't save the wrong one, and generated slips in closing a list's records mustn't lose an entry without a warning.
+- Other mistakes in the files, the rest of reading commands, and the wording of other replies are tested by examples.
 
 With 100,000 entries, the server starts in under a second, takes about 60 MB, and looks up a long word in about a millisecond. A million entries take about ten times as much of each.
