@@ -191,7 +191,7 @@ test "a definition keeps its spelling, names its source, and can have a line wit
   })
 }
 
-test "DEFINE looks in one dictionary, in all, or up to the first that has the word" {
+test "DEFINE looks in one dictionary, in all, or in just one that has the word" {
   with_server(() => {
     expect defined("cusco yaku") == []
     expect defined("ayacucho yaku") == [`"yaku" ayacucho`]
@@ -222,6 +222,17 @@ test "MATCH finds headwords exactly or by prefix" {
     expect send("reader", "MATCH lima exact wasi").starts_with("550 ")
     expect send("reader", "SHOW STRAT").lines().map(line => line.cut(' ').0)
       == ["111", "exact", "prefix", "spelling", "root", ".", "250"]
+  })
+}
+
+test "`!` chooses the dictionary with the closest match, and the first of those that tie" {
+  with_server(() => {
+    expect defined("! thanta") == [`"thanta" cusco`, `"t'anta" cusco`, `"tanta" cusco`]
+    expect matched("! . mikhuni") == [`cusco "mikhuy"`]
+    expect matched("! spelling simi") == [`ayacucho "simi"`]
+    expect defined("! yaku") == [`"yaku" ancash`]
+    expect defined("! allqo") == [`"allqu" ancash`]
+    expect matched("! prefix t") == [`ancash "tsaki"`]
   })
 }
 
