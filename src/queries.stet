@@ -22,6 +22,21 @@ pub fn define(library: Library, database: Str, word: Str) -> Reply {
     }
   }
 
+  // Whatever match any dictionary has, `!` gives one that's at least as close.
+  claim if succeeds and database == "!" {
+    every dictionary in library.lexicon.dictionaries {
+      every hit in search.find(library, dictionary.name, words.key(word)) {
+        any chosen in library.lexicon.dictionaries {
+          any given in search.find(library, chosen.name, words.key(word)) {
+            given.rank() <= hit.rank() and any part in result {
+              part.text is some(text) and tells_of(library.lexicon, given, text)
+            }
+          }
+        }
+      }
+    }
+  }
+
   definitions = search_in(library.lexicon, database, dictionary => {
     search.find(library, dictionary.name, words.key(word))
       .map(hit => definition(library.lexicon, dictionary, hit))

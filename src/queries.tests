@@ -159,3 +159,70 @@ test "if my spelling finds yours, yours finds mine, whatever the table" (
     }
   }
 }
+
+// ## Choosing a dictionary with `!`
+
+type Region = first | second | third
+
+// `headword` and `root` pick from a family of words, so that the regions often compete.
+data Relative { region: Region, headword: u8, root: u8?, is_added: Bool }
+
+// The swaps and suffixes of each way in which the strategy matches the entry, by the model.
+fn model_ranks(tables: Tables, strategy: Strategy, word: Str, entry: Entry) -> List<(Int, Int)> {
+  match strategy {
+    :exact => if entry.headword == word { [(0, 0)] } else { [] }
+    :prefix => if entry.headword.starts_with(word) { [(0, 0)] } else { [] }
+    :spelling => if tables.fewest_swaps(word, entry.headword) is some(n) { [(n, 0)] } else { [] }
+    :root => tables.readings(entry, word).map(rank)
+  }
+}
+
+// If nothing matches, any region will do.
+fn model_choice(tables: Tables, strategy: Strategy, word: Str, all: [Entry]) -> Text {
+  ranked = all.flat_map(entry => {
+    model_ranks(tables, strategy, word, entry).map(each => (each, copy entry.dictionary))
+  })
+
+  ranked.min().map(best => copy best.1) else "first"
+}
+
+test "`!` answers just as the dictionary with the closest match does, whatever the tables" (
+  tables: Tables,
+  base: Word,
+  picks: [u8; 3],
+  relatives: [Relative; 5],
+) {
+  model = base.entry("", "")
+  var word = copy model.root, family = List<Text>()
+  for pick in picks {
+    family.append([word, tables.respelled(word, pick)])
+    if not tables.suffixes.is_empty() {
+      word.add(tables.suffixes[pick % tables.suffixes.size].form.text())
+    }
+  }
+
+  var all = List<Entry>(), listed = List<Entry>(), added = Shelf()
+  for at, relative in relatives {
+    entry = Entry {
+      ..model,
+      dictionary: relative.region.name,
+      headword: family[relative.headword % family.size],
+      root: family[(relative.root else relative.headword) % family.size],
+      text: "{at}",
+    }
+
+    all.push(entry)
+    if relative.is_added { _ = added.add(entry) } else { listed.push(entry) }
+  }
+
+  lexicon = tables.lexicon(["first", "second", "third"], listed)
+  library = Library { lexicon, added }
+  for asked in Set.of(family) {
+    expect define(library, "!", asked)
+      == define(library, model_choice(tables, :root, asked, all), asked)
+    for strategy in Strategy.all {
+      expect match_word(library, "!", strategy, asked)
+        == match_word(library, model_choice(tables, strategy, asked, all), strategy, asked)
+    }
+  }
+}

@@ -19,6 +19,9 @@ pub const default_strategy: Strategy = :root
 
 pub data Hit { id: EntryId, entry: Entry, breakdowns: List<Breakdown> }
 
+// That of its best breakdown.
+pub fn Hit.rank(self) -> (Int, Int) { @breakdowns[0].parts.rank() }
+
 // The hit has a breakdown, and each rebuilds this word from the hit's own entry.
 pub spec fn Hit.is_for(self, grammar: Grammar, key: [u8]) -> Bool {
   @breakdowns.size > 0 and every found in @breakdowns {
@@ -39,7 +42,7 @@ pub fn find(library: Library, dictionary: Str, key: Str) -> List<Hit> {
     }
   }
 
-  hits.sort_by(hit => (hit.breakdowns[0].parts.rank(), hit.entry.headword[..]))
+  hits.sort_by(hit => (hit.rank(), hit.entry.headword[..]))
   hits
 }
 
