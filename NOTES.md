@@ -2,7 +2,6 @@
 
 ## Open questions
 - Should a line of a file that begins with `...` keep all three periods? Today it loses one, since files are framed as the wire is, and an editor who doesn't know that would see rule 3 broken. Taking a period only from lines that have nothing else would avoid most of that, but would change any list that already writes `..5` for `.5`. So it's left as it is, and README.md says so.
-- Should `!` prefer the dictionary with the closest match? Today it stops at the first that has any, as RFC 2229 describes, which favors regions whose names come early. It's also curl's default, so `d:thanta` gives only Ayacucho's `tanta` (bread), and not Cusco's own `thanta` (worn out).
 - Should an `XSAVE` that's sent before its preview arrives be refused, if the preview has warnings? Today it saves, so an editor who sends everything at once, as README.md's example does, never gets to act on a warning. The alternative is a code in the preview that `XSAVE` has to repeat, which would break such scripts.
 - Should text that looks like another entry, with `word:` and `class:` lines, be refused? It usually means that a closing period is missing. Today a file gets a warning in the log, and editor mode gets none, so two entries that are sent that way are saved as one. Refusing it would rule out a definition that really has such lines.
 - Should invisible characters, such as a soft hyphen or a zero-width space pasted from a PDF, be ignored or refused? Today they're letters, so `wasi` with one isn't found by `wasi`, and its preview warns of nothing. One alone even passes for a headword or a source.
@@ -20,6 +19,7 @@
 8. I get the same answer for a word however my client quotes or escapes it.
 9. Every reply is UTF-8, whatever I send.
 10. `XSAVE` saves the whole of the last entry that I sent, or nothing.
+11. `!` never gives me one region's looser match when another region has a closer one.
 
 ## Other rules
 - Editors sign in with a token that the operator issues, and anyone may read.
@@ -31,7 +31,7 @@
 - Letters are read within each piece of a word, so a root and a suffix may meet in what looks like one letter, as in `juc-hina`. A suffix's ending is compared by characters, so a piece that ends in `ch` ends in `h`.
 - A hyphen before a suffix or an ending, or after a root, isn't part of it. A headword such as `puñu-` keeps its hyphen, and its root is `puñu` unless another is given.
 - A field, such as a headword or a source, loses the space around it, and a tab inside it becomes a space. A definition's lines keep both.
-- Dictionaries are always in the order of their names, which is also the order that `!` tries. Within one, the fewest swaps come first, and then the fewest suffixes.
+- Dictionaries are always in the order of their names. Within one, the fewest swaps come first, and then the fewest suffixes.
 - What the server adds to a definition comes after its last blank line.
 - A root is found on its own too, so `mikhu` finds `mikhuy`. The tables can't say that a word is incomplete.
 - `MATCH` lists up to 2,000 headwords from each dictionary, and its 250 line says if there were more.

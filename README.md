@@ -29,6 +29,8 @@ Any DICT client works:
 
 `DEFINE` looks across spellings and beneath suffixes, and gives each entry's five best breakdowns. `MATCH` lists just the headwords, by the strategy `exact`, `prefix`, `spelling` or `root`. The default, `.`, is `root`, which finds what `DEFINE` does. `HELP` lists the other commands.
 
+In place of a dictionary's name, `*` asks all of them. `!`, which is curl's default, gives all the matches of the one dictionary that has the closest match: the fewest swaps, and then the fewest suffixes, with a tie going to the first name. By `spelling`, only the swaps between the word and the headword count. This differs from RFC 2229, where `!` stops at the first dictionary with any match, so that a region would win by its name. `exact` and `prefix` still do that.
+
 ## Editor mode
 Send these lines, for instance by `curl -s telnet://127.0.0.1:2628`:
 
@@ -72,13 +74,14 @@ In a file, as on the wire, a line with only a period ends a record, so write `..
 
 **Proved:**
 - **Explanations.** Each definition that `DEFINE` builds ends with the explanation of just those breakdowns, up to five, that passed the check for that entry and that word. Without its hyphens, a `Match:` line is the word. A preview's explanations are of checked breakdowns too. That no entry is left out, that each is from the dictionary that was asked for and names its region, and that the best breakdowns come first, are only tested.
+- **`!`.** Whatever match the search finds in any dictionary, `DEFINE !` gives one that's at least as close. That it gives all of one dictionary's matches and no others, that a tie goes to the first name, that a match is judged by its best breakdown, and all of `MATCH !`, are only tested.
 - **Spellings.** Under any table, two spellings are related exactly when its rows line them up, letter by letter. So if mine is related to yours, yours is related to mine. That a lookup reaches every related entry through the index is only tested.
 - **Definitions.** An entry gets all the lines after its record's first blank line, and the values of the record's `word` and `source`, or else the default source. A definition begins with that headword, text and source. Every text in a reply is framed so that none of its lines is taken for its end, and undoing a doubled period gives each line back. Cutting a file or an editor's input into records and fields, the disk, and the hand-over from each of these steps to the next are only tested.
 - **Previews.** A preview names and explains every entry that the search for confusions found, in every dictionary. An entry is only saved after that whole reply has been sent, and what's saved is the entry that was previewed. The save is turned down as stale exactly when a confusable entry has been added since, and no change can slip an entry in under an older number. That the search finds every confusion, before or after the preview, is only tested. So is that the entry is the last one that the editor sent, and is whole. The server can't know that the editor has read the preview.
 - **Editors.** A connection changes nothing until a token has passed the check, and nothing else in the server makes a change. That the check is of the client's token against `EDITORS` is only tested.
 
 **Only tested:** everything else.
-- Which entries `DEFINE` finds, its explanations, and `MATCH` in both directions are compared with a separate slow model, on generated tables and words. The index and the preview are compared with trying every entry.
+- Which entries `DEFINE` finds, its explanations, `MATCH` in both directions, and which dictionary `!` chooses are compared with a separate slow model, on generated tables and words. The index and the preview are compared with trying every entry.
 - Generated definitions, headwords and sources go from a file, and from an editor through a save and a restart, to a reader who has to get them back unchanged.
 - Three editors make generated moves, which are compared with a plain list. Saving and removing are tested with simulated crashes and disk faults, and saving with editors who act at once.
 - That a parameter means the same however it's quoted or escaped, and that replies are UTF-8, are tested on generated bytes.

@@ -18,8 +18,16 @@ pub fn Proposal.swaps(self) -> Int {
   spellings.count_swaps(@base) + @pieces.sum(piece => spellings.count_swaps(piece.steps))
 }
 
-// Lower is better.
-pub fn Proposal.rank(self) -> (Int, Int) { (@swaps(), @pieces.size) }
+// How close a match is: its swaps, and then its suffixes. Lower is better.
+pub type Rank = (Int, Int)
+
+pub const best_rank: Rank = (0, 0)
+
+pub fn Proposal.rank(self) -> Rank {
+  claim best_rank <= result
+
+  (@swaps(), @pieces.size)
+}
 
 pub type Breakdown { pub readonly parts: Proposal }
 

@@ -1,4 +1,5 @@
 // The replies to the commands that only read. Nothing here waits.
+import ./breakdowns { best_rank, Rank }
 import ./command { Rejection }
 import ./explaining
 import ./lexicon { Dictionary, Lexicon }
@@ -27,20 +28,39 @@ pub fn define(library: Library, database: Str, word: Str) -> Reply {
     every dictionary in library.lexicon.dictionaries {
       every hit in search.find(library, dictionary.name, words.key(word)) {
         any chosen in library.lexicon.dictionaries {
-          any given in search.find(library, chosen.name, words.key(word)) {
-            given.rank() <= hit.rank() and any part in result {
-              part.text is some(text) and tells_of(library.lexicon, given, text)
-            }
-          }
+          gives_match(library, chosen, words.key(word), result, hit.rank)
         }
       }
     }
   }
 
-  definitions = search_in(library.lexicon, database, dictionary => {
-    search.find(library, dictionary.name, words.key(word))
-      .map(hit => definition(library.lexicon, dictionary, hit))
-  })
+  key = words.key(word)
+  lists =
+    search_in(library.lexicon, database, dictionary => definitions_in(library, dictionary, key))
+  definitions = lists.flat_map(parts => parts)
+  prove every list in lists {
+    every part in list {
+      any dictionary in library.lexicon.dictionaries { is_found_in(library, dictionary, key, part) }
+    }
+  }
+
+  prove every part in definitions {
+    any dictionary in library.lexicon.dictionaries { is_found_in(library, dictionary, key, part) }
+  }
+
+  prove every dictionary in library.lexicon.dictionaries {
+    every hit in search.find(library, dictionary.name, key) { best_rank <= hit.rank }
+  }
+
+  prove if database == "!" {
+    every dictionary in library.lexicon.dictionaries {
+      every hit in search.find(library, dictionary.name, key) {
+        any chosen in library.lexicon.dictionaries {
+          gives_match(library, chosen, key, lists[0], hit.rank)
+        }
+      }
+    }
+  }
 
   if definitions.is_empty() { return reply.status("552 no match") }
   reply.status("150 {definitions.size} definitions retrieved")
@@ -48,16 +68,35 @@ pub fn define(library: Library, database: Str, word: Str) -> Reply {
     + reply.status("250 ok")
 }
 
+fn definitions_in(library: Library, dictionary: Dictionary, key: Str) -> Found<Part> {
+  claim every part in result.items { is_found_in(library, dictionary, key, part) }
+  claim every hit in search.find(library, dictionary.name, key) {
+    result.closest is some(rank) and best_rank <= rank <= hit.rank
+  }
+
+  claim if result.closest is some(rank) {
+    gives_match(library, dictionary, key, result.items, rank)
+  }
+
+  hits = search.find(library, dictionary.name, key)
+  Found {
+    items: hits.map(hit => definition(library.lexicon, dictionary, hit)),
+    closest: hits.map(hit => hit.rank).min(),
+  }
+}
+
 pub fn match_word(library: Library, database: Str, strategy: Strategy, word: Str) -> Reply {
-  var is_cut_short = false
-  lines = search_in(library.lexicon, database, dictionary => {
-    headwords = search.headwords(library, dictionary.name, strategy, words.key(word))
-    if headwords.size > max_matches { is_cut_short = true }
-    headwords.first_items(max_matches).map(headword => "{dictionary.name} {quote(headword)}")
+  lists = search_in(library.lexicon, database, dictionary => {
+    matches = search.matches(library, dictionary.name, strategy, words.key(word))
+    Found {
+      items: matches.map(each => "{dictionary.name} {quote(each.headword)}"),
+      closest: matches.map(each => each.rank).min(),
+    }
   })
 
+  lines = lists.flat_map(list => copy list.first_items(max_matches))
   if lines.is_empty() { return reply.status("552 no match") }
-  ending = if is_cut_short {
+  ending = if lists.any(list => list.size > max_matches) {
     "250 ok, but cut to {max_matches} for each dictionary"
   } else {
     "250 ok"
@@ -69,23 +108,46 @@ pub fn match_word(library: Library, database: Str, strategy: Strategy, word: Str
   ]
 }
 
-// `*` stands for every dictionary, and `!` for the first in which anything is found.
+// What one dictionary has for a word, and the rank of its closest match, if it has any.
+data Found<T> { items: List<T>, closest: Rank? }
+
+// Returns a list for each dictionary that answers. `*` stands for every dictionary, and `!` for the
+// first of those that have the closest match.
 inline fn search_in<T: Copy + Owned>(
   lexicon: Lexicon,
   database: Str,
-  find: fn(Dictionary) -> List<T>,
-) -> List<T> {
+  find: pure fn(Dictionary) -> Found<T>,
+) -> List<List<T>> {
   if database is not "*" | "!" {
-    return find(lexicon.dictionary(database) else fail Rejection.unknown_database)
+    return [find(lexicon.dictionary(database) else fail Rejection.unknown_database).items]
   }
 
-  var found = List<T>()
-  for dictionary in lexicon.dictionaries {
-    found.append(find(dictionary))
-    if database == "!" and not found.is_empty() { break }
+  if database == "*" {
+    return lexicon.dictionaries.map(dictionary => find(dictionary).items)
   }
 
-  found
+  var best = Found<T> { items: [], closest: none }
+  for at, dictionary in lexicon.dictionaries {
+    invariant (best.closest is none and best.items.is_empty())
+      or any done in lexicon.dictionaries[..at] { identical(best, find(done)) }
+
+    // Each search so far has returned, which the prover doesn't take for granted.
+    invariant every done in lexicon.dictionaries[..at] {
+      not (if find(done) returns _ { false })
+    }
+
+    invariant every done in lexicon.dictionaries[..at] {
+      if find(done).closest is some(other) { best.closest is some(rank) and rank <= other }
+    }
+
+    found = find(dictionary)
+    rank = found.closest else continue
+    if best.closest is some(to_beat) and to_beat <= rank { continue }
+    best = found
+    if rank == best_rank { break }
+  }
+
+  [best.items]
 }
 
 // What the server adds comes after the last blank line, so a client can tell it from the text.
@@ -106,6 +168,27 @@ spec fn tells_of(lexicon: Lexicon, hit: Hit, text: [u8]) -> Bool {
   explanation = explaining.explanation(lexicon.grammar.spellings, entry.lexeme(), hit.breakdowns)
   text.starts_with("{entry.headword}\n{entry.text}\n\nSource: {entry.source}\n")
     and text.ends_with("\n".bytes + explanation.join("\n"))
+}
+
+spec fn is_found_in(library: Library, dictionary: Dictionary, key: Str, part: Part) -> Bool {
+  part.text is some(text) and any hit in search.find(library, dictionary.name, key) {
+    tells_of(library.lexicon, hit, text)
+  }
+}
+
+// One of the parts defines a match of this dictionary's that's at least as close as `rank`.
+spec fn gives_match(
+  library: Library,
+  dictionary: Dictionary,
+  key: Str,
+  parts: [Part],
+  rank: Rank,
+) -> Bool {
+  any hit in search.find(library, dictionary.name, key) {
+    hit.rank <= rank and any part in parts {
+      part.text is some(text) and tells_of(library.lexicon, hit, text)
+    }
+  }
 }
 
 pub fn show_databases(lexicon: Lexicon) -> Reply {

@@ -226,3 +226,39 @@ test "`!` answers just as the dictionary with the closest match does, whatever t
     }
   }
 }
+
+// The records have no class or text yet.
+fn lexicon_with(first: [Text], second: [Text]) -> Lexicon {
+  var lexicon = Lexicon(Grammar {
+    spellings: spellings.parse("swap | i e | vowels"),
+    suffixes: suffixes.parse("classes | noun\nsuffix | 1 | n | noun | noun | | his"),
+  })
+
+  for (name, heads) in [("first", first), ("second", second)] {
+    records = heads.map(head => "{head}\nclass: noun\n\ntext\n.\n")
+    _ = lexicon.add_list(name, "title: T\nregion: R\nsource: S\n.\n{records.join("")}")
+  }
+
+  lexicon
+}
+
+test "a swap is further than a suffix, and by `spelling` only the headword's swaps count" {
+  added = Shelf()
+  lexicon = lexicon_with(["word: een\nroot: iin", "word: ei"], ["word: ein", "word: i"])
+  library = Library { lexicon, added }
+  expect match_word(library, "!", :root, "iin")[0].text == "first \"een\"\nfirst \"ei\""
+  expect match_word(library, "!", :spelling, "iin")[0].text == "second \"ein\""
+
+  other = lexicon_with(["word: en"], ["word: i"])
+  expect match_word(Library { lexicon: other, added }, "!", :root, "in")[0].text == "second \"i\""
+}
+
+test "`!` only says that its list was cut if the chosen dictionary's was" {
+  added = Shelf()
+  lexicon = lexicon_with(List.filled_by(max_matches + 1, n => "word: a{n}\nroot: i"), ["word: e"])
+  library = Library { lexicon, added }
+  expect match_word(library, "!", :root, "e").map(part => part.status)
+    == ["152 1 matches found", "250 ok"]
+  expect match_word(library, "!", :root, "i").map(part => part.status)
+    == ["152 2000 matches found", "250 ok, but cut to 2000 for each dictionary"]
+}

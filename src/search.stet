@@ -1,8 +1,9 @@
 // Finds the entries that a word leads to. A word is passed here as its key.
-import ./breakdowns { Breakdown, Grammar }
+import ./breakdowns { best_rank, Breakdown, Grammar, Rank }
 import ./entries { Entry }
 import ./library { EntryId, Library }
 import ./peeling
+import ./spellings
 import ./words
 
 // For each dictionary, so that one region's words can't crowd out another's.
@@ -17,10 +18,8 @@ pub table Strategy | description: Str {
 
 pub const default_strategy: Strategy = :root
 
-pub data Hit { id: EntryId, entry: Entry, breakdowns: List<Breakdown> }
-
-// That of its best breakdown.
-pub fn Hit.rank(self) -> (Int, Int) { @breakdowns[0].parts.rank() }
+// `rank` is that of the first breakdown, which is the best.
+pub data Hit { id: EntryId, entry: Entry, breakdowns: List<Breakdown>, rank: Rank }
 
 // The hit has a breakdown, and each rebuilds this word from the hit's own entry.
 pub spec fn Hit.is_for(self, grammar: Grammar, key: [u8]) -> Bool {
@@ -32,17 +31,28 @@ pub spec fn Hit.is_for(self, grammar: Grammar, key: [u8]) -> Bool {
 // Every entry from which the word can be made, with the closest first.
 pub fn find(library: Library, dictionary: Str, key: Str) -> List<Hit> {
   claim every hit in result { hit.is_for(library.lexicon.grammar, key) }
+  claim every hit in result {
+    best_rank <= hit.rank and hit.rank == hit.breakdowns[0].parts.rank()
+  }
 
   var hits = List<Hit>(), tried = Set<EntryId>()
   for (_, form) in candidates(library, dictionary, key) {
+    invariant every hit in hits { hit.is_for(library.lexicon.grammar, key) }
+
     for (id, entry) in library.with_form(dictionary, form) {
+      invariant every hit in hits { hit.is_for(library.lexicon.grammar, key) }
+      invariant every hit in hits {
+        best_rank <= hit.rank and hit.rank == hit.breakdowns[0].parts.rank()
+      }
+
       if not tried.add(id) { continue }
       found = peeling.breakdowns_of(library.lexicon.grammar, entry.lexeme(), key)
-      if not found.is_empty() { hits.push(Hit { id, entry, breakdowns: found }) }
+      best = found.first() else continue
+      hits.push(Hit { id, entry, breakdowns: found, rank: best.parts.rank() })
     }
   }
 
-  hits.sort_by(hit => (hit.rank(), hit.entry.headword[..]))
+  hits.sort_by(hit => (hit.rank, hit.entry.headword[..]))
   hits
 }
 
@@ -51,24 +61,37 @@ pub fn candidates(library: Library, dictionary: Str, key: Str) -> List<(Size, Te
   library.lexicon.grammar.spellings.candidates(key, start => library.has_prefix(dictionary, start))
 }
 
+// `exact` and `prefix` have no degrees, so all of their matches have the best rank.
+pub data Match { headword: Text, rank: Rank = best_rank }
+
 // The different headwords that match. If there are over `max_matches`, some may be left out, but
 // the result still has over that many.
-pub fn headwords(library: Library, dictionary: Str, strategy: Strategy, key: Str) -> List<Text> {
+pub fn matches(library: Library, dictionary: Str, strategy: Strategy, key: Str) -> List<Match> {
   match strategy {
     :exact => {
       listed = library.with_form(dictionary, key).map(((_, entry)) => entry.headword)
-      distinct(listed).filter(headword => words.key(headword) == key)  // The index has roots too.
+      distinct(listed)
+        .filter(headword => words.key(headword) == key)  // The index has roots too.
+        .map(headword => Match { headword })
     }
-    :prefix => with_prefix(library, dictionary, key)
-    :spelling => headwords_found(library, dictionary, key).filter(headword => {
-      library.lexicon.grammar.spellings.relate(key, words.key(headword)) is not none
+    :prefix => with_prefix(library, dictionary, key).map(headword => Match { headword })
+    :spelling => by_root(library, dictionary, key).filter_map(found => {
+      steps = try library.lexicon.grammar.spellings.relate(key, words.key(found.headword))
+      Match { ..found, rank: (spellings.count_swaps(steps), 0) }
     })
-    :root => headwords_found(library, dictionary, key)
+    :root => by_root(library, dictionary, key)
   }
 }
 
-fn headwords_found(library: Library, dictionary: Str, key: Str) -> List<Text> {
-  distinct(find(library, dictionary, key).map(hit => hit.entry.headword))
+// Of the entries that share a headword, the closest comes first, and gives the rank.
+fn by_root(library: Library, dictionary: Str, key: Str) -> List<Match> {
+  var found = List<Match>(), seen = Set<Text>()
+  for hit in find(library, dictionary, key) {
+    headword = hit.entry.headword
+    if seen.add(headword) { found.push(Match { headword, rank: hit.rank }) }
+  }
+
+  found
 }
 
 fn distinct(texts: [Text]) -> List<Text> { Set.of(texts).keys() }

@@ -1,5 +1,9 @@
 import ./tiny_lexicon { Letter, Sketch, spell, tiny_of }
 
+fn headwords(library: Library, dictionary: Str, strategy: Strategy, key: Str) -> List<Text> {
+  matches(library, dictionary, strategy, key).map(found => found.headword)
+}
+
 test "the index finds just what trying every entry does" (
   sketches: List<Sketch>,
   first: Letter,
