@@ -147,17 +147,18 @@ test "a file that isn't UTF-8 stops the server, and the log names the line" {
   })
 }
 
-test "the log warns of an entry that's taken for part of the one before it" {
-  // The first entry's period has a space after it.
-  list = "title: T\nregion: R\nsource: S\n.\nword: inti\nclass: noun\n\nsun\n. \n\n"
-    + "word: nina\nclass: noun\nsource: Ana\n\nfire\n.\n"
-  var files = sample_files()
-  files.push(("sample/lists/puno.txt", list.bytes))
+test "an entry that would be taken for part of the one before it stops the server" {
+  // The period after the first entry is missing, or has a space after it.
+  list = cusco.replace("casa; house\n.\n", each("casa; house\n", "casa; house\n. \n"))
+  line = list.cut_text("word: simi").0.count("\n") + 1
+  var files = sample_files().filter(file => file.0 != "sample/lists/cusco.txt")
+  files.push(("sample/lists/cusco.txt", list.bytes))
   scenarios.run(main, autostart: false, files: files, () => {
     since = checkpoint()
     start(arguments)
-    expect since.was_logged("puno.txt") and since.was_logged("line 11: this looks like an entry")
-    expect defined("puno inti") == [`"inti" puno`]
+    expect since.exit_codes() == [2]
+    expect since.was_logged("cusco.txt")
+    expect since.was_logged("line {line}: this looks like an entry")
   })
 }
 
@@ -449,6 +450,21 @@ test "an entry that's cut short by a period that wasn't doubled isn't saved" {
     _ = enter("ana", "inti", "the period is written\n.\nand ends a sentence")
     expect send("ana", "XSAVE").starts_with("581 ")
     expect matched("* exact inti") == []
+  })
+}
+
+test "two entries with no period between them are refused, and neither is saved" {
+  with_server(() => {
+    sign_in("ana")
+    nina = "word: nina\nclass: noun\nsource: A\n\nfuego\n"
+    rumi = "word: rumi\nclass: noun\nsource: B\n\npiedra\n"
+    expect send("ana", "XENTRY cusco\n{nina}\n{rumi}.").starts_with("{go_ahead}580 line 7: ")
+    expect send("ana", "XSAVE").starts_with("581 ")
+    expect send("ana", "DEFINE * nina") == "552 no match"
+
+    expect enter("ana", "nina", "word: from Aymara").starts_with("280 ")
+    expect enter("ana", "nina", "word: from Aymara\n\nclass: of fire").starts_with("280 ")
+    expect send("ana", "XSAVE") == "281 saved as entry 1"
   })
 }
 
