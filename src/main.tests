@@ -923,7 +923,7 @@ test "whatever slip an entry is sent with, XSAVE saves all of that entry or noth
   })
 }
 
-// ## Slips in a word list
+// ## Slips in closing a record
 
 table Closing  | line: Str {
   period       | ".\n"
@@ -936,18 +936,27 @@ table Closing  | line: Str {
 // `before` closes the record before this one.
 data Layout { before: Closing, has_gap: Bool, is_class_first: Bool, is_shouted: Bool }
 
-test "however a list's records are closed, each entry is found, or the log names its line" (
+// Adds an entry, and returns the line that has its word.
+fn Layout.write(self, edit lines: Text, word: Str) -> Int {
+  lines.add(@before.line)
+  if @has_gap { lines.add("\n") }
+  if @is_class_first { lines.add("class: noun\n") }
+  lines.add(if @is_shouted { " WORD :{word}\n" } else { "word: {word}\n" })
+  word_line = lines.count("\n")
+  if not @is_class_first { lines.add("class: noun\n") }
+  lines.add("\nword: this line is just a part of the definition\n")
+  word_line
+}
+
+test "however a list's records are closed, each entry is found, or the first slip stops the server" (
   layouts: [Layout; 3],
 ) {
-  var list = "title: T\nregion: R\nsource: S\n\nAbout it\n", word_lines = List<Size>()
-  for at, layout in layouts {
-    list.add(layout.before.line)
-    if layout.has_gap { list.add("\n") }
-    if layout.is_class_first { list.add("class: noun\n") }
-    list.add(if layout.is_shouted { " WORD :z{at}\n" } else { "word: z{at}\n" })
-    word_lines.push(list.count("\n"))
-    if not layout.is_class_first { list.add("class: noun\n") }
-    list.add("\nword: this line is just a part of the definition\n")
+  // Leaving out the later entries makes a sound list likelier.
+  drawn = layouts[..each(1, 2, 3)]
+  var list = "title: T\nregion: R\nsource: S\n\nAbout it\n", slips = List<Int>()
+  for at, layout in drawn {
+    line = layout.write(edit list, "z{at}")
+    if layout.before is not :period { slips.push(line) }
   }
 
   list.add(".\n")
@@ -956,12 +965,29 @@ test "however a list's records are closed, each entry is found, or the log names
   scenarios.run(main, autostart: false, files: files, () => {
     since = checkpoint()
     start(arguments)
-    var lost = List<Size>()
-    for at, line in word_lines {
-      if matched("puno exact z{at}").is_empty() { lost.push(line) }
+    if slips.first() is some(line) {
+      expect since.exit_codes() == [2]
+      expect since.was_logged("puno.txt") and since.was_logged("line {line}: ")
+    } else {
+      expect matched("puno prefix z") == List.filled_by(drawn.size, at => "puno \"z{at}\"")
+      expect not since.was_logged("puno.txt")
     }
+  })
+}
 
-    expect lost.all(line => since.was_logged("line {line}: "))
-    expect since.was_logged("puno.txt") == not lost.is_empty()
+test "however an editor fails to close an entry, the next one is named, and nothing is saved" (
+  layouts: [Layout; 2],
+) {
+  var entry = "word: inti\nclass: noun\nsource: Ana\n\nsun\n", slips = List<Int>()
+  for layout in layouts {
+    before = if layout.before is :period { Closing.forgotten } else { layout.before }
+    slips.push(Layout { ..layout, before }.write(edit entry, "rumi"))
+  }
+
+  with_server(() => {
+    sign_in("ana")
+    expect enter("ana", "nina", "abandoned").starts_with("280 ")
+    expect send("ana", "XENTRY cusco\n{entry}.").starts_with("{go_ahead}580 line {slips[0]}: ")
+    expect send("ana", "XSAVE").starts_with("581 ")
   })
 }
