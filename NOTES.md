@@ -3,7 +3,6 @@
 ## Open questions
 - Should a line of a file that begins with `...` keep all three periods? Today it loses one, since files are framed as the wire is, and an editor who doesn't know that would see rule 3 broken. Taking a period only from lines that have nothing else would avoid most of that, but would change any list that already writes `..5` for `.5`. So it's left as it is, and README.md says so.
 - Should an `XSAVE` that's sent before its preview arrives be refused, if the preview has warnings? Today it saves, so an editor who sends everything at once, as README.md's example does, never gets to act on a warning. The alternative is a code in the preview that `XSAVE` has to repeat, which would break such scripts.
-- Should text that looks like another entry, with `word:` and `class:` lines, be refused? It usually means that a closing period is missing. Today a file gets a warning in the log, and editor mode gets none, so two entries that are sent that way are saved as one. Refusing it would rule out a definition that really has such lines.
 - Should invisible characters, such as a soft hyphen or a zero-width space pasted from a PDF, be ignored or refused? Today they're letters, so `wasi` with one isn't found by `wasi`, and its preview warns of nothing. One alone even passes for a headword or a source.
 - Should a refused `XENTRY` line still read its entry? Today, after 500, 501 or 530, the lines of a client that didn't wait for 380 are run as commands, so a line that says `quit` closes the connection. Reading them would leave a client that does wait with no reply.
 - Should a suffix's ending be compared by whole letters? Today a suffix that needs `h` is also offered after `ch`.

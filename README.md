@@ -62,7 +62,9 @@ They're in UTF-8, and are read at startup. A mistake stops the server, with its 
 - **[suffixes.txt](sample/suffixes.txt)** gives each suffix a slot, its forms, the classes it attaches to, the class it makes, and optionally how the piece before must end, as the editors spell it. Slots have to rise along a word, so list a suffix twice if it can come in two places.
 - **[lists/NAME.txt](sample/lists/ayacucho.txt)** is one dictionary. It has records like the entry above. The first gives the list's `title`, `region` and `source`. Each of the others has a `word` and a `class`, a `root` if suffixes attach to something other than the word, and a `source` if that isn't the list's.
 
-In a file, as on the wire, a line with only a period ends a record, so write `..` for a line of the text that is only a period. Any line that begins with two periods loses one, so write `....` to begin a line with `...`. If a record's period is missing, or has a space beside it, the next entry becomes part of its text, and the log names that entry's line at startup.
+In a file, as on the wire, a line with only a period ends a record, so write `..` for a line of the text that is only a period. Any line that begins with two periods loses one, so write `....` to begin a line with `...`.
+
+No paragraph of a text may have both a `word:` line and a `class:` line, since that's how the next entry looks when a period is missing, or has a space beside it. In a file that's a mistake, and an editor gets 580. Both name the `word:` line. If a text really needs the two, put a blank line between them.
 
 ## What's proved, checked and tested
 "The word" here is the word with its case and the like ignored, as NOTES.md says. That step is only tested, and so is reading the editors' tables, so the proofs are about the tables as the server read them. They take Stet's store and listener on trust, and don't rule out a panic.
@@ -85,7 +87,7 @@ In a file, as on the wire, a line with only a period ends a record, so write `..
 - Generated definitions, headwords and sources go from a file, and from an editor through a save and a restart, to a reader who has to get them back unchanged.
 - Three editors make generated moves, which are compared with a plain list. Saving and removing are tested with simulated crashes and disk faults, and saving with editors who act at once.
 - That a parameter means the same however it's quoted or escaped, and that replies are UTF-8, are tested on generated bytes.
-- Generated slips in sending an entry mustn't save the wrong one, and generated slips in closing a list's records mustn't lose an entry without a warning.
+- Generated slips in sending an entry mustn't save the wrong one, and generated slips in closing a record, in a list or by an editor, have to be refused by their line.
 - Other mistakes in the files, the rest of reading commands, and the wording of other replies are tested by examples.
 
 With 100,000 entries, the server starts in under a second, takes about 60 MB, and looks up a long word in about a millisecond. A million entries take about ten times as much of each.

@@ -88,7 +88,7 @@ pub fn Tables.lexicon(self, names: [Str], listed: [Entry]) -> Lexicon {
       "word: {entry.headword}\n{root}class: {entry.class}\n\n{entry.text}\n.\n"
     })
 
-    _ = lexicon.add_list(name, "title: T\nregion: R\nsource: S\n.\n{records.join("")}")
+    lexicon.add_list(name, "title: T\nregion: R\nsource: S\n.\n{records.join("")}")
   }
 
   lexicon

@@ -43,15 +43,20 @@ pub fn parse(found: Record, classes: [Text], dictionary: Str, default_source: St
     fail Mistake { line: found.line, problem: "the definition is missing" }
   }
 
+  check_no_entry_in_text(found)
   Entry { dictionary, headword, root, class, source, text: found.text }
 }
 
-// The `word:` line of each entry that seems to be inside this record's text, as one is when the
-// period before it is missing.
-pub fn lines_swallowed_by(found: Record) -> List<Int> {
-  found.fields_in_text()
-    .filter(fields => fields.any(field => field.name == "class"))
-    .filter_map(fields => fields.last_where(field => field.name == "word")?.line)
+// Fails if another entry seems to be inside this record's text, as one is when the period before it
+// is missing.
+pub fn check_no_entry_in_text(found: Record) {
+  for fields in found.fields_in_text() {
+    word = fields.last_where(field => field.name == "word") else continue
+    if fields.any(field => field.name == "class") {
+      problem = "this looks like an entry, but no period ends the text before it"
+      fail Mistake { line: word.line, problem }
+    }
+  }
 }
 
 // Grammars write a root with a hyphen, which isn't part of it.

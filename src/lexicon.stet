@@ -21,28 +21,26 @@ pub fn Lexicon.dictionary(self, name: Str) -> Dictionary? {
   try @dictionaries.first_where(dictionary => dictionary.name.equals_no_case_ascii(name))
 }
 
-// Adds a word list, whose first record describes it, and whose others are entries. Returns the
-// lines that seem to begin an entry, but were read as text.
-pub fn Lexicon.add_list(edit self, name: Str, contents: Str) -> List<Int> {
+// Adds a word list, whose first record describes it, and whose others are entries.
+pub fn Lexicon.add_list(edit self, name: Str, contents: Str) {
   if not is_valid_name(name) {
     problem =
       "a list's name has up to {max_name_size} of a-z, 0-9, - and _, and starts with a letter"
     fail Mistake { line: 1, problem }
   }
 
-  var described: Dictionary? = none, swallowed = List<Int>()
+  var described: Dictionary? = none
   record.parse_file(contents, found => {
-    swallowed.append(entries.lines_swallowed_by(found))
     if described is some(dictionary) {
       _ = @listed.add(entries.parse(found, @grammar.suffixes.classes, name, dictionary.source))
     } else {
       described = parse_description(name, found)
+      entries.check_no_entry_in_text(found)
     }
   })
 
   @dictionaries.push(described
     else fail Mistake { line: 1, problem: "the list has no description" })
-  swallowed
 }
 
 fn is_valid_name(name: Str) -> Bool {

@@ -3,7 +3,7 @@ import ./suffixes
 
 fn add_to_empty(name: Str, contents: Str) {
   var lexicon = Lexicon(Grammar { spellings: spellings.parse(""), suffixes: suffixes.parse("") })
-  _ = lexicon.add_list(name, contents)
+  lexicon.add_list(name, contents)
 }
 
 fn description(title: Str) -> Text { "title: {title}\nregion: R\nsource: S\n.\n" }

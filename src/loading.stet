@@ -22,14 +22,7 @@ pub fn load(folder: Path) -> Lexicon {
   names = files.filter_map(file => file.strip_suffix(".txt")).sorted()
   for name in names {
     if name.starts_with(".") { continue }
-    file: Path = "{lists}/{name}.txt"
-
-    // This only warns, since a definition may say anything.
-    for line in parse_file(file, contents => loaded.add_list(name, contents)) {
-      Log.line(
-        "{file}, line {line}: this looks like an entry, but no period ends the text before it"
-      )
-    }
+    parse_file("{lists}/{name}.txt", contents => loaded.add_list(name, contents))
   }
 
   loaded

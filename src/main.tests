@@ -158,7 +158,7 @@ test "an entry that would be taken for part of the one before it stops the serve
     start(arguments)
     expect since.exit_codes() == [2]
     expect since.was_logged("cusco.txt")
-    expect since.was_logged("line {line}: this looks like an entry")
+    expect since.was_logged("line {line}: \"this looks like an entry")
   })
 }
 
@@ -727,6 +727,11 @@ fn line_of(scraps: [Scrap]) -> Text {
   line
 }
 
+// A paragraph that has both `word:` and `class:` is refused, so `class:` gets one of its own.
+fn without_entry(line: Str) -> List<Text> {
+  if line.lower_ascii().contains("class") { ["", line, ""] } else { [line] }
+}
+
 // A field's value is one line, with no space around it.
 fn value_of(scraps: [Scrap]) -> Text {
   value = line_of(scraps).replace("\t", " ")
@@ -763,7 +768,7 @@ test "any definition reaches the reader as it was written, from a file or throug
   restart: Restart,
 ) {
   (word, credit) = (value_of(headword), value_of(source))
-  var lines = drawn.map(scraps => line_of(scraps))
+  var lines = drawn.flat_map(scraps => without_entry(line_of(scraps)))
   if lines.all(line => line.is_blank()) { lines.insert(lines.size / 2, ".") }
 
   head: List<Text> = ["word: {word}", "class: noun", "source: {credit}", ""]

@@ -10,7 +10,7 @@ fn empty_lexicon() -> Lexicon {
 
 fn add_numbered_words(edit lexicon: Lexicon, name: Str, count: Size) {
   records = List.filled_by(count, number => "word: a{number}\nclass: noun\n\ntext\n.\n")
-  _ = lexicon.add_list(name, "title: T\nregion: R\nsource: S\n.\n{records.join("")}")
+  lexicon.add_list(name, "title: T\nregion: R\nsource: S\n.\n{records.join("")}")
 }
 
 test "a list of matches that's cut short says so, and still has every dictionary" {
@@ -236,7 +236,7 @@ fn lexicon_with(first: [Text], second: [Text]) -> Lexicon {
 
   for (name, heads) in [("first", first), ("second", second)] {
     records = heads.map(head => "{head}\nclass: noun\n\ntext\n.\n")
-    _ = lexicon.add_list(name, "title: T\nregion: R\nsource: S\n.\n{records.join("")}")
+    lexicon.add_list(name, "title: T\nregion: R\nsource: S\n.\n{records.join("")}")
   }
 
   lexicon

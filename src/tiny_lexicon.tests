@@ -40,7 +40,7 @@ pub fn tiny_of(sketches: [Sketch]) -> Tiny {
     }
   }
 
-  _ = lexicon.add_list("list", list)
-  _ = lexicon.add_list("other", list)
+  lexicon.add_list("list", list)
+  lexicon.add_list("other", list)
   Tiny { lexicon, added, all }
 }
