@@ -816,6 +816,37 @@ test "an entry with a control character is refused, and not altered" {
   })
 }
 
+// ## Invisible characters
+
+test "a soft hyphen doesn't hide a word from a lookup or a preview, and reaches the reader" {
+  with_server(() => {
+    expect send("reader", "DEFINE * wa\u{ad}sikuna") == send("reader", "DEFINE * wasikuna")
+
+    sign_in("ana")
+    preview = enter("ana", "wa\u{ad}si", "ca\u{ad}sa")
+    expect preview.starts_with("180 3 entries ")
+    for heading in [`ayacucho "wasi" `, `ayacucho "wasichay" `, `cusco "wasi" `] {
+      expect preview.contains("\n{heading}")
+    }
+
+    expect send("ana", "XSAVE") == "281 saved as entry 1"
+    found = send("ana", "DEFINE cusco wasi")
+    expect headwords_in(found) == [`"wasi" cusco`, "\"wa\u{ad}si\" cusco"]
+    expect found.contains("\nwa\u{ad}si\nca\u{ad}sa\n")
+  })
+}
+
+test "a word or a source that has only invisible characters and spaces is empty" {
+  nothing = each("\u{200b}", "\u{ad}", "\u{200e} \u{feff}")
+  with_server(() => {
+    expect send("reader", "DEFINE * \"{nothing}\"") == "501 syntax error, illegal parameters"
+    sign_in("ana")
+    expect enter("ana", nothing) == "580 line 1: `word:` is missing"
+    expect send("ana", "XENTRY cusco\nword: inti\nclass: noun\nsource: {nothing}\n\nsun\n.")
+      == "{go_ahead}580 line 1: `source:` is missing"
+  })
+}
+
 // ## Quotes and escapes
 
 // Here %C3 stands for one byte, in hexadecimal.
