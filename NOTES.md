@@ -3,7 +3,6 @@
 ## Open questions
 - Should a line of a file that begins with `...` keep all three periods? Today it loses one, since files are framed as the wire is, and an editor who doesn't know that would see rule 3 broken. Taking a period only from lines that have nothing else would avoid most of that, but would change any list that already writes `..5` for `.5`. So it's left as it is, and README.md says so.
 - Should an `XSAVE` that's sent before its preview arrives be refused, if the preview has warnings? Today it saves, so an editor who sends everything at once, as README.md's example does, never gets to act on a warning. The alternative is a code in the preview that `XSAVE` has to repeat, which would break such scripts.
-- Should invisible characters, such as a soft hyphen or a zero-width space pasted from a PDF, be ignored or refused? Today they're letters, so `wasi` with one isn't found by `wasi`, and its preview warns of nothing. One alone even passes for a headword or a source.
 - Should a refused `XENTRY` line still read its entry? Today, after 500, 501 or 530, the lines of a client that didn't wait for 380 are run as commands, so a line that says `quit` closes the connection. Reading them would leave a client that does wait with no reply.
 - Should a suffix's ending be compared by whole letters? Today a suffix that needs `h` is also offered after `ch`.
 
@@ -19,6 +18,7 @@
 9. Every reply is UTF-8, whatever I send.
 10. `XSAVE` saves the whole of the last entry that I sent, or nothing.
 11. `!` never gives me one region's looser match when another region has a closer one.
+12. An invisible character never changes which entries I find, or which I'm warned of.
 
 ## Other rules
 - Editors sign in with a token that the operator issues, and anyone may read.
@@ -27,6 +27,7 @@
 - In every command, a backslash may come before any byte of a parameter, inside quotes or not. A parameter that isn't UTF-8 without its quotes and backslashes gets 501, and the connection stays open. The lines of an entry aren't parameters, so their backslashes stay as written.
 - A command's line has up to 6,144 bytes as it's sent, and a longer one gets 500. A word's limit doesn't count the quotes and backslashes that it's sent with.
 - Words are compared without regard to case, how an accent is encoded, the shape of an apostrophe or extra spaces. The shapes are ``' ’ ‘ ‛ ʼ ʻ ´ ` ꞌ ′ ＇``. A breakdown shows the word in that form. Accents count, unless the table relates them.
+- The invisible characters are U+00AD, U+200B to U+200F, U+2060 and U+FEFF. They're ignored in words, headwords, roots, classes and the names of fields, and in the tables' spellings, forms and endings, even in an entry that was saved earlier. A word, a field or a table's cell that has only these and spaces is empty. Headwords, sources and definitions reach the reader with them.
 - Letters are read within each piece of a word, so a root and a suffix may meet in what looks like one letter, as in `juc-hina`. A suffix's ending is compared by characters, so a piece that ends in `ch` ends in `h`.
 - A hyphen before a suffix or an ending, or after a root, isn't part of it. A headword such as `puñu-` keeps its hyphen, and its root is `puñu` unless another is given.
 - A field, such as a headword or a source, loses the space around it, and a tab inside it becomes a space. A definition's lines keep both.
@@ -34,7 +35,7 @@
 - What the server adds to a definition comes after its last blank line.
 - A root is found on its own too, so `mikhu` finds `mikhuy`. The tables can't say that a word is incomplete.
 - `MATCH` lists up to 2,000 headwords from each dictionary, and its 250 line says if there were more.
-- A word has up to 200 bytes, a line of a file or an entry 1,000 characters, and an entry 64 KB. A title has up to 200 characters, and a table's note or meaning 400. Tab is the only control character allowed.
+- A word has up to 200 bytes, a line of a file or an entry 1,000 characters, and an entry 64 KB. A title has up to 200 characters, and a table's note or meaning 400. Invisible characters don't count toward a word's size, except in a headword. Tab is the only control character allowed.
 - A list's name is its file's, without `.txt`, and has to be in lower case. Other files in lists/ are ignored.
 - An added entry has to name its own source. A preview only warns, so an editor may save an entry that could be confused, or a second one with the same headword.
 - A connection has one unsaved entry. It's discarded by the next `XENTRY`, even one that's refused, by signing in again, and by the end of the connection. A lone period where a command was expected discards it too, since that shows that an entry wasn't read whole.

@@ -87,6 +87,7 @@ No paragraph of a text may have both a `word:` line and a `class:` line, since t
 - Generated definitions, headwords and sources go from a file, and from an editor through a save and a restart, to a reader who has to get them back unchanged.
 - Three editors make generated moves, which are compared with a plain list. Saving and removing are tested with simulated crashes and disk faults, and saving with editors who act at once.
 - That a parameter means the same however it's quoted or escaped, and that replies are UTF-8, are tested on generated bytes.
+- Invisible characters are drawn in the tables, a list, a lookup and a new entry, and mustn't change what's found or warned of.
 - Generated slips in sending an entry mustn't save the wrong one, and generated slips in closing a record, in a list or by an editor, have to be refused by their line.
 - Other mistakes in the files, the rest of reading commands, and the wording of other replies are tested by examples.
 

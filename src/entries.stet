@@ -1,10 +1,12 @@
 // Entries, and the index that finds them.
+import unicode
 import server/store
 import ./breakdowns { Lexeme }
 import ./record { Field, Mistake, Record }
 import ./words
 
-// The headword, source and text are as the editor wrote them, and so is the root, less its hyphen.
+// The headword, source and text are as the editor wrote them. So is the root, less its hyphen and
+// any invisible characters.
 pub data Entry {
   dictionary: Text,
   headword: Text,
@@ -15,7 +17,18 @@ pub data Entry {
 }
 
 pub fn Entry.lexeme(self) -> Lexeme {
-  Lexeme { headword: words.key(@headword), root: words.key(@root), class: @class }
+  Lexeme {
+    headword: words.key(@headword),
+    root: words.key(@visible_root()),
+    class: words.key(@class),
+  }
+}
+
+// Older builds saved invisible characters in a class, and in a root, where they may hide its hyphen
+// or be all that it has.
+fn Entry.visible_root(self) -> Text {
+  if words.visible(@root) == @root { return @root }
+  root_of(if words.is_empty(@root) { @headword } else { @root })
 }
 
 // The entry's own `source:` may be left out if there's a default.
@@ -34,7 +47,7 @@ pub fn parse(found: Record, classes: [Text], dictionary: Str, default_source: St
   }
 
   found.allow_only(["word", "root", "class", "source"])
-  headword = parse_word(found.required("word"))
+  headword = parse_headword(found.required("word"))
   root = if found.optional("root") is some(field) { parse_root(field) } else { root_of(headword) }
   class = parse_class(found.required("class"), classes)
   source: Text =
@@ -59,15 +72,24 @@ pub fn check_no_entry_in_text(found: Record) {
   }
 }
 
-// Grammars write a root with a hyphen, which isn't part of it.
+// A headword is sent as it was written, so its invisible characters count toward its size.
+fn parse_headword(field: Field) -> Text {
+  if field.value.size > words.max_size { fail bad_word(field) }
+  parse_word(field)
+}
+
 fn parse_root(field: Field) -> Text {
-  parse_word(Field { ..field, value: field.value.trim_suffix("-") })
+  parse_word(Field { ..field, value: without_hyphen(field.value) })
 }
 
 // A headword may be written as a root is, unless it's just a hyphen.
 fn root_of(headword: Str) -> Text {
-  if headword == "-" { headword } else { headword.trim_suffix("-") }
+  root = without_hyphen(headword)
+  if root.is_empty() { words.visible(headword) } else { root }
 }
+
+// Grammars write a root with a hyphen, which isn't part of it.
+fn without_hyphen(root: Str) -> Text { unicode.trim(words.visible(root)).trim_suffix("-") }
 
 fn parse_class(field: Field, classes: [Text]) -> Text {
   class = words.key(field.value)
@@ -79,11 +101,12 @@ fn parse_class(field: Field, classes: [Text]) -> Text {
 }
 
 fn parse_word(field: Field) -> Text {
-  if not words.is_valid(field.value) {
-    fail Mistake { line: field.line, problem: "a word has 1 to {words.max_size} bytes" }
-  }
-
+  if not words.is_valid(field.value) { fail bad_word(field) }
   field.value
+}
+
+fn bad_word(field: Field) -> Mistake {
+  Mistake { line: field.line, problem: "a word has 1 to {words.max_size} bytes" }
 }
 
 // Entries by their dictionary and a form, which is the key of their headword or their root.

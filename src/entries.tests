@@ -19,6 +19,14 @@ test "an entry needs a word, a known class, a source and a definition" {
   expect entry_of("word: wasi\nclass: noun\n\n \n") fails Mistake { line: 1, .. }
 }
 
+test "invisible characters count toward a headword's size, and aren't a root" {
+  (longest, rest) = ("a".repeat(198) + "\u{ad}", "\nclass: noun\n\ntext")
+  expect entry_of("word: {longest}{rest}").headword == longest
+  expect entry_of("word: a{longest}{rest}") fails Mistake { line: 1, .. }
+  expect entry_of("word: a\nroot: -\u{200b}{rest}") fails Mistake { line: 2, .. }
+  expect entry_of("word: -\u{200b}{rest}").root == "-"
+}
+
 test "a change may add or remove an entry, but not put one under a number that has been used" {
   (house, road) =
     (entry_of("word: wasi\nclass: noun\n\nhouse"), entry_of("word: ñan\nclass: noun\n\nroad"))

@@ -35,7 +35,8 @@ pub fn warn_of_stranded_entries(loaded: Lexicon, added: Shelf) {
     Log.line("added entry {number} can't be found, since its word list is gone")
   }
 
-  for number in added.numbers_where(entry => not loaded.grammar.suffixes.classes.has(entry.class)) {
+  classes = loaded.grammar.suffixes.classes
+  for number in added.numbers_where(entry => not classes.has(entry.lexeme().class)) {
     Log.line("added entry {number} takes no suffixes, since its class is gone")
   }
 }

@@ -703,6 +703,7 @@ const awkward: [Str] = [
   "Ñ",
   "n\u{303}",
   "\u{a0}",
+  "\u{ad}",
   "\u{feff}",
   "\u{2028}",
 ]
@@ -727,15 +728,26 @@ fn line_of(scraps: [Scrap]) -> Text {
   line
 }
 
-// A paragraph that has both `word:` and `class:` is refused, so `class:` gets one of its own.
-fn without_entry(line: Str) -> List<Text> {
-  if line.lower_ascii().contains("class") { ["", line, ""] } else { [line] }
+fn as_seen(text: Str) -> Text {
+  var seen = ""
+  for letter in text.chars {
+    if letter is not '\u{ad}' | '\u{200b}'..='\u{200f}' | '\u{2060}' | '\u{feff}' {
+      seen.push_char(letter)
+    }
+  }
+
+  seen
 }
 
-// A field's value is one line, with no space around it.
+// A paragraph that has both `word:` and `class:` is refused, so `class:` gets one of its own.
+fn without_entry(line: Str) -> List<Text> {
+  if as_seen(line).lower_ascii().contains("class") { ["", line, ""] } else { [line] }
+}
+
+// A field's value is one line, with no space around it, and has something visible.
 fn value_of(scraps: [Scrap]) -> Text {
   value = line_of(scraps).replace("\t", " ")
-  if value.is_blank() { "." } else { unicode.trim(value) }
+  if as_seen(value).is_blank() { "." } else { unicode.trim(value) }
 }
 
 // Reads the texts of DEFINE's reply as RFC 2229 tells a client to.

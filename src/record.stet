@@ -2,6 +2,7 @@
 // blank line, and then a text.
 import unicode
 import ./wire
+import ./words
 
 // With a doubled period or a field's label, a line still fits RFC 2229's 1,024 characters.
 pub const max_line_chars = 1_000
@@ -51,14 +52,19 @@ pub fn parse(lines: [Str], first: Int) -> Record {
       fail Mistake { line, problem: "the field is given twice" }
     }
 
-    fields.push(Field { line, name, value: unicode.trim(value).replace("\t", " ") })
+    fields.push(Field { line, name, value: field_value(value) })
   }
 
   text = if gap < lines.size { lines[gap + 1..].join("\n") } else { "" }
   Record { line: first, fields, text }
 }
 
-fn field_name(label: Str) -> Text { label.trim().lower_ascii() }
+fn field_name(label: Str) -> Text { words.visible(label).trim().lower_ascii() }
+
+// What's kept of a field's value, or of a table's cell.
+pub fn field_value(text: Str) -> Text {
+  if words.is_empty(text) { "" } else { unicode.trim(text).replace("\t", " ") }
+}
 
 // Reads a file's records. Each is framed as it would be on the wire, so it ends at a line with only
 // a period. Blank lines and `#` comments may come between them.

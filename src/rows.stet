@@ -14,7 +14,7 @@ pub fn parse(contents: Str) -> List<Row> {
   for at, text in contents.lines() {
     if text.is_blank() or text.trim_start().starts_with("#") { continue }
     record.check_line(at + 1, text)
-    cells = text.split('|').map(cell => unicode.trim(cell).replace("\t", " "))
+    cells = text.split('|').map(cell => record.field_value(cell))
     rows.push(Row { line: at + 1, cells })
   }
 
@@ -30,7 +30,7 @@ pub fn Row.spellings(self, cell: Str) -> List<Text> {
   }
 
   var keys = List<Text>()
-  for word in unicode.words(cell) {
+  for word in unicode.words(words.visible(cell)) {
     if not words.is_valid(word) { fail @mistake("a spelling has 1 to {words.max_size} bytes") }
     if word.has(',') { fail @mistake("put spaces between spellings, and no commas") }
     keys.push_unique(words.key(word))

@@ -33,6 +33,8 @@ test "a mistake in the table names its line" {
   row = each(
     "suffix | 0 | ta | noun | noun | | object",
     "suffix | 1 | | noun | noun | | object",
+    "suffix | 1 | \u{200b} | noun | noun | | object",
+    "suffix | 1 | -\u{ad} | noun | noun | | object",
     "suffix | 1 | - | noun | noun | | object",
     "suffix | 1 | ta | nuon | noun | | object",
     "suffix | 1 | ta | | noun | | object",
