@@ -817,6 +817,21 @@ test "any definition reaches the reader as it was written, from a file or throug
   })
 }
 
+test "a list's line only loses a period if it has nothing else, and the wire still doubles them" {
+  list = "title: T\nregion: R\nsource: S\n.\nword: kaykama\nclass: noun\n\n"
+    + "...hasta aquí\n..5 kg\n.5 kg\n..\n....\n.. \n.\n"
+  var files = sample_files()
+  files.push(("sample/lists/puno.txt", list.bytes))
+  scenarios.run(main, settings: arguments.map(each => each[..]), files: files, () => {
+    expect texts_for("kaykama")[0][1..7] == ["...hasta aquí", "..5 kg", ".5 kg", ".", "...", ".. "]
+
+    sign_in("ana")
+    _ = enter("ana", "inti", "....hasta aquí")
+    expect send("ana", "XSAVE") == "281 saved as entry 1"
+    expect texts_for("inti")[0][1] == "...hasta aquí"
+  })
+}
+
 test "an entry with a control character is refused, and not altered" {
   with_server(() => {
     sign_in("ana")
