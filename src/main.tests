@@ -750,6 +750,8 @@ fn value_of(scraps: [Scrap]) -> Text {
   if as_seen(value).is_blank() { "." } else { unicode.trim(value) }
 }
 
+fn is_periods(line: Str) -> Bool { not line.is_empty() and line.replace(".", "").is_empty() }
+
 // Reads the texts of DEFINE's reply as RFC 2229 tells a client to.
 fn texts_for(word: Str) -> List<List<Text>> {
   request = "DEFINE * \"{word.replace(`\`, `\\`).replace(`"`, `\"`)}\"\r\nQUIT\r\n"
@@ -784,10 +786,11 @@ test "any definition reaches the reader as it was written, from a file or throug
   if lines.all(line => line.is_blank()) { lines.insert(lines.size / 2, ".") }
 
   head: List<Text> = ["word: {word}", "class: noun", "source: {credit}", ""]
-  record =
-    head + lines.map(line => if line.starts_with(".") { ".{line}" } else { copy line }) + ["."]
+  in_file = lines.map(line => if is_periods(line) { ".{line}" } else { copy line })
+  on_wire = lines.map(line => if line.starts_with(".") { ".{line}" } else { copy line })
   line_end = if has_crlf { "\r\n" } else { "\n" }
-  list = "title: T\nregion: R\nsource: S\n.\n{record.join(line_end)}"
+  list = "title: T\nregion: R\nsource: S\n.\n{(head + in_file + ["."]).join(line_end)}"
+  record = head + on_wire + ["."]
   files: List<(Str, [u8])> = [
     ("sample/spellings.txt", spellings.bytes),
     ("sample/suffixes.txt", suffixes.bytes),

@@ -11,6 +11,18 @@ test "a file's records keep their texts and know their lines" {
   expect records[1].required("word") == Field { line: 11, name: "word", value: "b" }
 }
 
+test "a file's line is kept as it's written, unless it's all periods" {
+  var lines: List<Text> = [""]
+  for _ in 0..5 {
+    lines = lines.flat_map(line => [copy line, "{line}.", "{line} ", "{line}a"])
+  }
+
+  for line in Set.of(lines) {
+    written = if line is "." | ".." | "..." | "...." | "....." { ".{line}" } else { copy line }
+    expect records_in("a: b\n\nabove\n{written}\n.").map(each => each.text) == ["above\n{line}"]
+  }
+}
+
 test "a mistake names its line" {
   expect records_in("\nword: a\n\ntext") fails Mistake { line: 2, .. }
   expect records_in("word: a\ntext\n.") fails Mistake { line: 2, .. }
