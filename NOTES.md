@@ -1,7 +1,6 @@
 # Notes
 
 ## Open questions
-- Should a line of a file that begins with `...` keep all three periods? Today it loses one, since files are framed as the wire is, and an editor who doesn't know that would see rule 3 broken. Taking a period only from lines that have nothing else would avoid most of that, but would change any list that already writes `..5` for `.5`. So it's left as it is, and README.md says so.
 - Should an `XSAVE` that's sent before its preview arrives be refused, if the preview has warnings? Today it saves, so an editor who sends everything at once, as README.md's example does, never gets to act on a warning. The alternative is a code in the preview that `XSAVE` has to repeat, which would break such scripts.
 - Should a refused `XENTRY` line still read its entry? Today, after 500, 501 or 530, the lines of a client that didn't wait for 380 are run as commands, so a line that says `quit` closes the connection. Reading them would leave a client that does wait with no reply.
 - Should a suffix's ending be compared by whole letters? Today a suffix that needs `h` is also offered after `ch`.

@@ -62,7 +62,7 @@ They're in UTF-8, and are read at startup. A mistake stops the server, with its 
 - **[suffixes.txt](sample/suffixes.txt)** gives each suffix a slot, its forms, the classes it attaches to, the class it makes, and optionally how the piece before must end, as the editors spell it. Slots have to rise along a word, so list a suffix twice if it can come in two places.
 - **[lists/NAME.txt](sample/lists/ayacucho.txt)** is one dictionary. It has records like the entry above. The first gives the list's `title`, `region` and `source`. Each of the others has a `word` and a `class`, a `root` if suffixes attach to something other than the word, and a `source` if that isn't the list's.
 
-In a file, as on the wire, a line with only a period ends a record, so write `..` for a line of the text that is only a period. Any line that begins with two periods loses one, so write `....` to begin a line with `...`.
+In a file, as on the wire, a line with only a period ends a record, so write `..` for a line of the text that is only a period. Any line that is two or more periods and nothing else loses one, so write `....` for a line that is just `...`. Every other line stays as written, such as `...hasta aquí`.
 
 No paragraph of a text may have both a `word:` line and a `class:` line, since that's how the next entry looks when a period is missing, or has a space beside it. In a file that's a mistake, and an editor gets 580. Both name the `word:` line. If a text really needs the two, put a blank line between them.
 

@@ -1,7 +1,6 @@
 // A record is how editors write an entry, or a word list's description: `name: value` fields, a
 // blank line, and then a text.
 import unicode
-import ./wire
 import ./words
 
 // With a doubled period or a field's label, a line still fits RFC 2229's 1,024 characters.
@@ -66,8 +65,8 @@ pub fn field_value(text: Str) -> Text {
   if words.is_empty(text) { "" } else { unicode.trim(text).replace("\t", " ") }
 }
 
-// Reads a file's records. Each is framed as it would be on the wire, so it ends at a line with only
-// a period. Blank lines and `#` comments may come between them.
+// Reads a file's records. Each ends at a line with only a period. Blank lines and `#` comments may
+// come between them.
 pub fn parse_file(contents: Str, add: fn(Record) fails Mistake) {
   var lines = List<Str>(), first = 1
   for at, line in contents.lines() {
@@ -78,7 +77,7 @@ pub fn parse_file(contents: Str, add: fn(Record) fails Mistake) {
     } else if lines.is_empty() and (line.is_blank() or line.starts_with("#")) {
       first = at + 2
     } else {
-      lines.push(wire.unstuff(line))
+      lines.push(unescape(line))
     }
   }
 
@@ -88,6 +87,12 @@ pub fn parse_file(contents: Str, add: fn(Record) fails Mistake) {
       problem: "the record doesn't end with a line that has only a period",
     }
   }
+}
+
+// A line of periods is written with one more, so that it can't end its record. Unlike on the wire,
+// no other line is.
+fn unescape(line: Str) -> Str {
+  if line.bytes.all(byte => byte == '.') { line.trim_prefix(".") } else { line }
 }
 
 // Fails if there's any other field, which is probably one of these misspelled.
