@@ -326,6 +326,9 @@ fn enter(connection: Str, word: Str, text: [u8] = "a meaning") -> Text {
   send(connection, concat([head, text, "\n."])).trim_prefix(go_ahead)
 }
 
+// For replies that have no text.
+fn codes_in(answers: Str) -> List<Text> { answers.lines().map(line => "{line.first_bytes(3)}") }
+
 test "editor mode takes a token, and is for that connection alone" {
   with_server(() => {
     sign_in("ana")
@@ -438,9 +441,25 @@ test "an XSAVE after a refused XENTRY doesn't save the entry before it" {
 
     // This is áncash, from a terminal that's set to Latin-1.
     answers = send("ana", raw("XENTRY %E1ncash\nword: inti\nclass: noun\nsource: Ana\n\nsun\n."))
-    expect answers.starts_with("501 ")
+    expect codes_in(answers) == ["380", "501"]
     expect send("ana", "XSAVE").starts_with("581 ")
     expect matched("* exact kella") == []
+  })
+}
+
+test "an entry whose list's name isn't UTF-8 is read, and none of its lines is run" {
+  with_server(() => {
+    sign_in("ana")
+    _ = enter("ana", "inti")
+    expect send("ana", "XSAVE") == "281 saved as entry 1"
+
+    entry = "word: nina\nclass: noun\nsource: Ana\n\nXREMOVE 1\n."
+    expect codes_in(send("ana", raw("XENTRY %E1ncash\n{entry}\nXSAVE"))) == ["380", "501", "581"]
+    expect defined("* inti") == [`"inti" cusco`]
+
+    // Outside editor mode, no entry is read.
+    expect codes_in(send("reader", raw("XENTRY %E1ncash\nXENTRY cusco\nSTATUS")))
+      == ["501", "530", "210"]
   })
 }
 
