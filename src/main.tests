@@ -1008,6 +1008,64 @@ test "whatever slip an entry is sent with, XSAVE saves all of that entry or noth
   })
 }
 
+// Each would get a reply if it were run as a command, and some spoil an entry.
+table EntryLine | text: Str {
+  removal       | "XREMOVE 1"
+  save          | "XSAVE"
+  quit          | "QUIT"
+  another_entry | "XENTRY cusco"
+  periods       | ".."
+  latin1        | "%F1an"
+  control       | "%00"
+}
+
+type EntryLines = List<EntryLine> where it.size <= 4
+type Excess = nothing | long_line | large_entry
+type Picks = List<u8> where it.size <= 4
+
+test "whatever follows XENTRY, an editor gets 380, and then one reply for the whole entry" (
+  is_shouted: Bool,
+  names_list: Bool,
+  picks: Picks,
+  drawn: EntryLines,
+  excess: Excess,
+  waits_for_380: Bool,
+) {
+  junk = picks.map(pick => fragments[pick % fragments.size]).join("")
+  first = raw(
+    (if is_shouted { "XENTRY " } else { " xentry\t" })
+      + (if names_list { "cusco" } else { "" })
+      + junk
+  )
+  filler: Text = match excess {
+    :nothing => "fire\n"
+    :long_line => "{"x".repeat(7_000)}\n"
+    :large_entry => "{"x".repeat(999)}\n".repeat(70)
+  }
+
+  text = filler + drawn.map(line => "{line.text}\n").join("")
+  entry = raw("word: nina\nclass: noun\nsource: Ana\n\n{text}.")
+  with_server(() => {
+    sign_in("ana")
+    _ = enter("ana", "inti")
+    expect send("ana", "XSAVE") == "281 saved as entry 1"
+
+    answers = if waits_for_380 {
+      "{send("ana", first)}\n{send("ana", entry)}"
+    } else {
+      send("ana", concat([first, "\n", entry]))
+    }
+
+    codes = codes_in(answers)
+    expect codes.size == 2 and codes[0] == "380"
+    if first.replace(`\`, "").replace(`"`, "").replace("'", "").utf8() is none {
+      expect codes[1] == "501"
+    }
+
+    expect headwords_in(send("ana", "DEFINE * inti\nDEFINE * nina")) == [`"inti" cusco`]
+  })
+}
+
 // ## Slips in closing a record
 
 table Closing  | line: Str {
