@@ -2,7 +2,6 @@
 
 ## Open questions
 - Should an `XSAVE` that's sent before its preview arrives be refused, if the preview has warnings? Today it saves, so an editor who sends everything at once, as README.md's example does, never gets to act on a warning. The alternative is a code in the preview that `XSAVE` has to repeat, which would break such scripts.
-- Should a refused `XENTRY` line still read its entry? Today, after 500, 501 or 530, the lines of a client that didn't wait for 380 are run as commands, so a line that says `quit` closes the connection. Reading them would leave a client that does wait with no reply.
 - Should a suffix's ending be compared by whole letters? Today a suffix that needs `h` is also offered after `ch`.
 
 ## Rules that always hold
@@ -18,6 +17,7 @@
 10. `XSAVE` saves the whole of the last entry that I sent, or nothing.
 11. `!` never gives me one region's looser match when another region has a closer one.
 12. An invisible character never changes which entries I find, or which I'm warned of.
+13. Once I've been told 380, no line of my entry is run as a command.
 
 ## Other rules
 - Editors sign in with a token that the operator issues, and anyone may read.
@@ -37,7 +37,7 @@
 - A word has up to 200 bytes, a line of a file or an entry 1,000 characters, and an entry 64 KB. A title has up to 200 characters, and a table's note or meaning 400. Invisible characters don't count toward a word's size, except in a headword. Tab is the only control character allowed.
 - A list's name is its file's, without `.txt`, and has to be in lower case. Other files in lists/ are ignored.
 - An added entry has to name its own source. A preview only warns, so an editor may save an entry that could be confused, or a second one with the same headword.
-- A connection has one unsaved entry. It's discarded by the next `XENTRY`, even one that's refused, by signing in again, and by the end of the connection. A lone period where a command was expected discards it too, since that shows that an entry wasn't read whole.
+- A connection has one unsaved entry. It's discarded by the next `XENTRY` that gets 380, even if its entry is refused, by signing in again, and by the end of the connection. A lone period where a command was expected discards it too, since that shows that an entry wasn't read whole.
 - An editor needn't wait for the preview before sending `XSAVE`. The preview is still sent before the entry is saved.
 - Any editor can remove any added entry. An entry from a file is changed by editing the file and restarting.
 - If an added entry's list or class is taken out of the files, the entry is kept, and the log warns of it at startup.

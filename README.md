@@ -55,6 +55,8 @@ Send these lines, for instance by `curl -s telnet://127.0.0.1:2628`:
 
 Double a period that begins a line of an entry, since a line with only a period ends it. Outside editor mode these commands get 530. If the disk fails, 480 means that nothing changed, and 481 that it may have.
 
+In editor mode, every `XENTRY` line gets 380 and has its entry read, and only then is a bad name refused: with 550, or 501 if it isn't UTF-8. But a line that's over 6,144 bytes, a misspelled command and an `XENTRY` outside editor mode are refused at once, and the lines behind them are run as commands. Wait for 380 to be safe from that.
+
 ## The editors' files
 They're in UTF-8, and are read at startup. A mistake stops the server, with its file and line. Each is best learned from its sample.
 
@@ -80,6 +82,7 @@ No paragraph of a text may have both a `word:` line and a `class:` line, since t
 - **Spellings.** Under any table, two spellings are related exactly when its rows line them up, letter by letter. So if mine is related to yours, yours is related to mine. That a lookup reaches every related entry through the index is only tested.
 - **Definitions.** An entry gets all the lines after its record's first blank line, and the values of the record's `word` and `source`, or else the default source. A definition begins with that headword, text and source. Every text in a reply is framed so that none of its lines is taken for its end, and undoing a doubled period gives each line back. Cutting a file or an editor's input into records and fields, the disk, and the hand-over from each of these steps to the next are only tested.
 - **Previews.** A preview names and explains every entry that the search for confusions found, in every dictionary. An entry is only saved after that whole reply has been sent, and what's saved is the entry that was previewed. The save is turned down as stale exactly when a confusable entry has been added since, and no change can slip an entry in under an older number. That the search finds every confusion, before or after the preview, is only tested. So is that the entry is the last one that the editor sent, and is whole. The server can't know that the editor has read the preview.
+- **Entries.** After 380, the server reads on until a line with only a period, or the end of the connection, whatever is wrong with the entry or its list's name. That every `XENTRY` line gets 380, and that reading stops at the first such period, are only tested.
 - **Editors.** A connection changes nothing until a token has passed the check, and nothing else in the server makes a change. That the check is of the client's token against `EDITORS` is only tested.
 
 **Only tested:** everything else.

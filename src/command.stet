@@ -17,7 +17,8 @@ pub type Command =
   | sign_in(token: Text)
   | editing(EditorCommand)
 
-pub type EditorCommand = enter(database: Text) | preview | save | remove(number: Int)
+// `database` is none if it isn't UTF-8.
+pub type EditorCommand = enter(database: Text?) | preview | save | remove(number: Int)
 
 pub table Rejection | status: Str {
   unavailable       | "420 server temporarily unavailable"
@@ -40,14 +41,13 @@ pub fn parse(line: [u8]) -> Command fails Rejection {
   start = line.trim_start()
   verb = start.trim_end().cut_in(blanks).0.utf8() else fail Rejection.bad_parameters
   name = verb.lower_ascii()
-  given = split_parameters(start[verb.size..])
-  if name == "client" { return :client }  // The rest is free text, whose quotes needn't match.
+  rest = start[verb.size..]
 
   // A bad name is refused after the entry has been read, in case the client has already sent it.
-  if name == "xentry" {
-    return :editing(:enter(if given is some([database]) { database } else { "" }))
-  }
+  if name == "xentry" { return :editing(:enter(database_to_enter(rest))) }
 
+  given = split_parameters(rest)
+  if name == "client" { return :client }  // The rest is free text, whose quotes needn't match.
   parameters = given else fail Rejection.bad_parameters
   match name {
     "define" => {
@@ -79,9 +79,10 @@ pub fn parse(line: [u8]) -> Command fails Rejection {
   }
 }
 
-// Whether a line begins or ends an entry, even if it can't be parsed.
-pub fn frames_entry(line: [u8]) -> Bool {
-  line == "." or line.trim().cut_in(blanks).0.equals_no_case_ascii("xentry")
+// Anything but one whole parameter gives a name that no dictionary has.
+fn database_to_enter(rest: [u8]) -> Text? {
+  given = split_parameters(rest) catch _ { return none }
+  if given is some([database]) { database } else { "" }
 }
 
 const blanks = ascii_set(" \t")

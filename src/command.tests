@@ -32,14 +32,18 @@ test "space around a command is ignored, unless it's escaped" {
   expect word_in(`DEFINE * a\\ `) == `a\`
 }
 
-test "CLIENT and XENTRY put up with an unfinished parameter, but no command with one that isn't UTF-8" {
+test "CLIENT and XENTRY put up with an unfinished parameter, but only XENTRY with one that isn't UTF-8" {
   for rest in [`"ñ`, `'ñ`, `ñ\`] {
     expect parse("CLIENT {rest}") == :client
     expect parse("XENTRY {rest}") == :editing(:enter(""))
   }
 
-  for start in ["", "HELLO ", "AUTH ", "CLIENT ", `CLIENT "`, "XENTRY ", `XENTRY a "`] {
+  for start in ["", "HELLO ", "AUTH ", "CLIENT ", `CLIENT "`] {
     expect parse(concat([start, [0xff]])) fails :bad_parameters
+  }
+
+  for start in ["XENTRY ", `XENTRY a "`] {
+    expect parse(concat([start, [0xff]])) == :editing(:enter(none))
   }
 }
 
@@ -113,7 +117,8 @@ fn expect_to_arrive(bytes: [u8], styles: [Style]) {
   ]
   illegal = Outcome.refused(:bad_parameters)
   text: Text = bytes.utf8() else {
-    expect outcomes.all(each => each == illegal)
+    later = Outcome.parsed(:editing(:enter(none)))  // It's refused once its entry has been read.
+    expect outcomes == [illegal, illegal, illegal, illegal, illegal, later, illegal, illegal]
     return
   }
 

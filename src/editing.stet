@@ -108,8 +108,16 @@ fn report(failure: error.Error) -> Rejection {
 }
 
 // Nothing is refused until the closing period, so that an entry's lines are never run as commands.
-fn receive_entry(edit connection: listener.Connection, lexicon: Lexicon, name: Str) -> Entry {
+fn receive_entry(edit connection: listener.Connection, lexicon: Lexicon, given: Text?) -> Entry {
+  // Unless the connection has ended, reading stops at a line with only a period.
+  claim if not fails listener.EndReason(_) { last receive_line returned some(".") }
+
   connection.send("380 send the entry, and end with a line that has only a period\r\n")
+  name = given else {
+    skip_entry(edit connection)
+    fail Rejection.bad_parameters
+  }
+
   lines = receive_lines(edit connection)
   dictionary = lexicon.dictionary(name) else fail Rejection.unknown_database
   found = record.parse(lines.map(line => wire.unstuff(line)), 1)
@@ -129,7 +137,7 @@ fn receive_lines(edit connection: listener.Connection) -> List<Text> {
       continue
     }
 
-    while receive_line(edit connection) != "." {}
+    skip_entry(edit connection)
     problem = if line is none {
       "the line is too long, or isn't UTF-8"
     } else {
@@ -138,6 +146,10 @@ fn receive_lines(edit connection: listener.Connection) -> List<Text> {
 
     fail Mistake { line: lines.size + 1, problem }
   }
+}
+
+fn skip_entry(edit connection: listener.Connection) {
+  while receive_line(edit connection) != "." {}
 }
 
 // Returns none if the line is too long, or isn't UTF-8.

@@ -972,10 +972,7 @@ test "every reply is UTF-8, whatever is sent" (picks: List<u8>) {
 
 type Slip = junk_in_command(at: u8, picks: [u8; 2]) | long_command | undoubled_period(at: u8)
 
-test "whatever slip an entry is sent with, XSAVE saves all of that entry or nothing" (
-  slip: Slip,
-  waits_for_380: Bool,
-) {
+test "whatever slip an entry is sent with, XSAVE saves all of that entry or nothing" (slip: Slip) {
   var first = copy "XENTRY cusco".bytes, text: List<Text> = ["one", "two"]
   match slip {
     :junk_in_command(at, picks) => {
@@ -991,12 +988,8 @@ test "whatever slip an entry is sent with, XSAVE saves all of that entry or noth
     sign_in("ana")
     expect enter("ana", "nina", "abandoned").starts_with("280 ")
 
-    // A client that waits sends no more of an entry once its XENTRY has been refused.
-    is_refused = not send("ana", first).starts_with("380 ")
-    is_xentry = first.starts_with("XENTRY ") and slip is not :long_command
-    if not (waits_for_380 and is_xentry and is_refused) {
-      _ = send("ana", "word: inti\nclass: noun\nsource: Ana\n\n{text.join("\n")}\n.")
-    }
+    _ = send("ana", first)
+    _ = send("ana", "word: inti\nclass: noun\nsource: Ana\n\n{text.join("\n")}\n.")
 
     answer = send("ana", "XSAVE")
     expect matched("* exact nina") == []

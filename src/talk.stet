@@ -59,7 +59,7 @@ pub fn handle_connection(edit connection: listener.Connection, setup: Setup) {
       if rejection is :wrong_token | :unavailable { session.is_over = true }
 
       // An entry was sent and not read whole, so the draft is an earlier one, or just a part of it.
-      if command.frames_entry(line) and edit session.editor is some(editor) { editor.discard() }
+      if line == "." and edit session.editor is some(editor) { editor.discard() }
       reply.status(rejection.status)
     }
 
@@ -100,7 +100,10 @@ fn Session.run(
       reply.status("230 editor mode")
     }
     :editing(edit_request) => {
-      edit editor = @editor else fail Rejection.not_an_editor
+      edit editor = @editor else {
+        fail if edit_request is :enter(none) { Rejection.bad_parameters } else { :not_an_editor }
+      }
+
       editor.run(edit connection, lexicon, edit_request)
     }
     :quit => {
