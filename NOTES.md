@@ -1,8 +1,8 @@
 # Notes
 
 ## Open questions
-- Should an `XSAVE` that's sent before its preview arrives be refused, if the preview has warnings? Today it saves, so an editor who sends everything at once, as README.md's example does, never gets to act on a warning. The alternative is a code in the preview that `XSAVE` has to repeat, which would break such scripts.
-- Should a suffix's ending be compared by whole letters? Today a suffix that needs `h` is also offered after `ch`.
+- Should invisible characters count toward a headword's 200 bytes? Today they do, so an entry that's only over the limit with them gets 580, and no preview. A headword is sent as it was written, and leaving them out could take a reply's line past RFC 2229's 1,024 characters.
+- Should a definition that has only a soft hyphen or a direction mark count as missing? Today it's accepted, since a definition isn't a field, though one with only a zero-width space is refused. Refusing it could stop a server whose lists load today.
 
 ## Rules that always hold
 1. Every breakdown that I'm offered rebuilds the word that I asked for, using only the editors' spellings and suffixes, in their order.
@@ -27,7 +27,7 @@
 - A command's line has up to 6,144 bytes as it's sent, and a longer one gets 500. A word's limit doesn't count the quotes and backslashes that it's sent with.
 - Words are compared without regard to case, how an accent is encoded, the shape of an apostrophe or extra spaces. The shapes are ``' ’ ‘ ‛ ʼ ʻ ´ ` ꞌ ′ ＇``. A breakdown shows the word in that form. Accents count, unless the table relates them.
 - The invisible characters are U+00AD, U+200B to U+200F, U+2060 and U+FEFF. They're ignored in words, headwords, roots, classes and the names of fields, and in the tables' spellings, forms and endings, even in an entry that was saved earlier. A word, a field or a table's cell that has only these and spaces is empty. Headwords, sources and definitions reach the reader with them.
-- Letters are read within each piece of a word, so a root and a suffix may meet in what looks like one letter, as in `juc-hina`. A suffix's ending is compared by characters, so a piece that ends in `ch` ends in `h`.
+- Letters are read within each piece of a word, so a root and a suffix may meet in what looks like one letter, as in `juc-hina`.
 - A hyphen before a suffix or an ending, or after a root, isn't part of it. A headword such as `puñu-` keeps its hyphen, and its root is `puñu` unless another is given.
 - A field, such as a headword or a source, loses the space around it, and a tab inside it becomes a space. A definition's lines keep both.
 - Dictionaries are always in the order of their names. Within one, the fewest swaps come first, and then the fewest suffixes.
@@ -38,7 +38,6 @@
 - A list's name is its file's, without `.txt`, and has to be in lower case. Other files in lists/ are ignored.
 - An added entry has to name its own source. A preview only warns, so an editor may save an entry that could be confused, or a second one with the same headword.
 - A connection has one unsaved entry. It's discarded by the next `XENTRY` that gets 380, even if its entry is refused, by signing in again, and by the end of the connection. A lone period where a command was expected discards it too, since that shows that an entry wasn't read whole.
-- An editor needn't wait for the preview before sending `XSAVE`. The preview is still sent before the entry is saved.
 - Any editor can remove any added entry. An entry from a file is changed by editing the file and restarting.
 - If an added entry's list or class is taken out of the files, the entry is kept, and the log warns of it at startup.
 - An unknown command gets 500 and the connection stays open, as DICT clients expect. `AUTH` and `SASLAUTH` get 502.

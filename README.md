@@ -53,6 +53,8 @@ Send these lines, for instance by `curl -s telnet://127.0.0.1:2628`:
 | `XSAVE` | 281 with the entry's number. 582 if a similar entry was added after the preview, so see `XPREVIEW` first |
 | `XREMOVE number` | 282, or 583 if no added entry has that number |
 
+An `XSAVE` that's sent ahead of its preview, as above, saves the entry even if the preview has warnings. The preview is still sent first. To act on its warnings, wait for it.
+
 Double a period that begins a line of an entry, since a line with only a period ends it. Outside editor mode these commands get 530. If the disk fails, 480 means that nothing changed, and 481 that it may have.
 
 In editor mode, every `XENTRY` line gets 380 and has its entry read, and only then is a bad name refused: with 550, or 501 if it isn't UTF-8. But a line that's over 6,144 bytes, a misspelled command and an `XENTRY` outside editor mode are refused at once, and the lines behind them are run as commands. Wait for 380 to be safe from that.
@@ -61,7 +63,7 @@ In editor mode, every `XENTRY` line gets 380 and has its entry read, and only th
 They're in UTF-8, and are read at startup. A mistake stops the server, with its file and line. Each is best learned from its sample.
 
 - **[spellings.txt](sample/spellings.txt)** has rows of spellings that may stand for each other, and the letters, such as ch, that a swap mustn't split. Rows work in both directions and aren't chained, so `c k` and `c q` don't relate k to q.
-- **[suffixes.txt](sample/suffixes.txt)** gives each suffix a slot, its forms, the classes it attaches to, the class it makes, and optionally how the piece before must end, as the editors spell it. Slots have to rise along a word, so list a suffix twice if it can come in two places.
+- **[suffixes.txt](sample/suffixes.txt)** gives each suffix a slot, its forms, the classes it attaches to, the class it makes, and optionally how the piece before must end, as the editors spell it. An ending is compared by characters, and not by letters, so a suffix that needs `h` is also offered after `ch`. Slots have to rise along a word, so list a suffix twice if it can come in two places.
 - **[lists/NAME.txt](sample/lists/ayacucho.txt)** is one dictionary. It has records like the entry above. The first gives the list's `title`, `region` and `source`. Each of the others has a `word` and a `class`, a `root` if suffixes attach to something other than the word, and a `source` if that isn't the list's.
 
 In a file, as on the wire, a line with only a period ends a record, so write `..` for a line of the text that is only a period. Any line that is two or more periods and nothing else loses one, so write `....` for a line that is just `...`. Every other line stays as written, such as `...hasta aquí`.
