@@ -93,6 +93,14 @@ def check_reading(words):
     client = Client()
     for word in ["c" * 200, "cu" * 100, "qana" * 50, "ñ" * 100]:
         timed(f"DEFINE {word[:4]}...", lambda: client.ask(f"DEFINE * {word}"))
+        timed(f"DEFINE ! {word[:4]}...", lambda: client.ask(f"DEFINE ! {word}"))
+
+    # A word with a suffix is never the best match that there could be, so every list is searched.
+    word = words[-1] + "kuna"
+    status, texts = timed("DEFINE !", lambda: client.ask(f"DEFINE ! {word}"))
+    assert status == "250 ok" and any(text[0] == words[-1] for text in texts)
+    assert client.ask(f"DEFINE ! {word}" + "\u00ad" * 3_000) == (status, texts)
+
     status, [matches] = timed("widest prefix", lambda: client.ask("MATCH * prefix k"))
     assert status.startswith("250 ok, but cut") and len(matches) > 8_000
     assert client.ask("x" * 5_000_000)[0] == "500 line too long"
@@ -102,6 +110,7 @@ def check_reading(words):
         for path, line in [
             ("d:t'antakuna:cusco", "Match: t'anta-kuna"),
             ("d:t’anta:cusco", "pan; bread"),
+            ("d:thanta", "viejo, gastado; worn out"),
             ("d:ñan:cusco", "camino; road"),
             ("d:%C3%B1an:cusco", "camino; road"),
             ("d:wasi%20:cusco", "casa; house"),
@@ -119,6 +128,10 @@ def save_largest_entry(word, text):
     # One letter, with many spellings, is the start of the most words.
     status, [preview] = timed("widest preview", lambda: editor.enter("c", ["a letter"]))
     assert status == "250 ok" and preview
+    assert editor.enter(word, text[:-1] + ["word: a", "class: b"])[0].startswith("580 line 71: ")
+    editor.socket.sendall(b"XENTRY \xe1ncash\r\n" + b"QUIT\r\n" * 1_000_000 + b".\r\n")
+    assert [editor.line()[:3], editor.line()[:3]] == ["380", "501"]
+
     assert editor.enter(word, text)[0].startswith("280 ")
     assert editor.ask("XSAVE")[0] == "281 saved as entry 1"
 
