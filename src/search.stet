@@ -37,8 +37,6 @@ pub fn find(library: Library, dictionary: Str, key: Str) -> List<Hit> {
 
   var hits = List<Hit>(), tried = Set<EntryId>()
   for (_, form) in candidates(library, dictionary, key) {
-    invariant every hit in hits { hit.is_for(library.lexicon.grammar, key) }
-
     for (id, entry) in library.with_form(dictionary, form) {
       invariant every hit in hits { hit.is_for(library.lexicon.grammar, key) }
       invariant every hit in hits {
