@@ -1,8 +1,7 @@
 # Notes
 
 ## Open questions
-- Should invisible characters count toward a headword's 200 bytes? Today they do, so an entry that's only over the limit with them gets 580, and no preview. A headword is sent as it was written, and leaving them out could take a reply's line past RFC 2229's 1,024 characters.
-- Should a definition that has only a soft hyphen or a direction mark count as missing? Today it's accepted, since a definition isn't a field, though one with only a zero-width space is refused. Refusing it could stop a server whose lists load today.
+None.
 
 ## Rules that always hold
 1. Every breakdown that I'm offered rebuilds the word that I asked for, using only the editors' spellings and suffixes, in their order.
@@ -18,6 +17,9 @@
 11. `!` never gives me one region's looser match when another region has a closer one.
 12. An invisible character never changes which entries I find, or which I'm warned of.
 13. Once I've been told 380, no line of my entry is run as a command.
+14. If my entry is given as a synonym of yours, yours is given as a synonym of mine, whatever our regions, unless the reply says that it was cut.
+15. Every meaning that I'm shown is the entry's own, as it was written, and matches what I asked.
+16. A lookup by meaning finds every entry that has it, and a cut never drops a closer one to keep a looser one.
 
 ## Other rules
 - Editors sign in with a token that the operator issues, and anyone may read.
@@ -26,15 +28,22 @@
 - In every command, a backslash may come before any byte of a parameter, inside quotes or not. A parameter that isn't UTF-8 without its quotes and backslashes gets 501, and the connection stays open. The lines of an entry aren't parameters, so their backslashes stay as written.
 - A command's line has up to 6,144 bytes as it's sent, and a longer one gets 500. A word's limit doesn't count the quotes and backslashes that it's sent with.
 - Words are compared without regard to case, how an accent is encoded, the shape of an apostrophe or extra spaces. The shapes are ``' ’ ‘ ‛ ʼ ʻ ´ ` ꞌ ′ ＇``. A breakdown shows the word in that form. Accents count, unless the table relates them.
-- The invisible characters are U+00AD, U+200B to U+200F, U+2060 and U+FEFF. They're ignored in words, headwords, roots, classes and the names of fields, and in the tables' spellings, forms and endings, even in an entry that was saved earlier. A word, a field or a table's cell that has only these and spaces is empty. Headwords, sources and definitions reach the reader with them.
+- The invisible characters are U+00AD, U+200B to U+200F, U+2060 and U+FEFF. They're ignored in words, headwords, roots, meanings, classes and the names of fields, and in the tables' spellings, forms and endings, even in an entry that was saved earlier. A word, a field or a table's cell that has only these and spaces is empty. Headwords, sources, definitions and meanings reach the reader with them.
+- A definition is missing if it's blank. One that has only a soft hyphen or a direction mark is accepted, though one with only a zero-width space is refused.
 - Letters are read within each piece of a word, so a root and a suffix may meet in what looks like one letter, as in `juc-hina`.
 - A hyphen before a suffix or an ending, or after a root, isn't part of it. A headword such as `puñu-` keeps its hyphen, and its root is `puñu` unless another is given.
 - A field, such as a headword or a source, loses the space around it, and a tab inside it becomes a space. A definition's lines keep both.
-- Dictionaries are always in the order of their names. Within one, the fewest swaps come first, and then the fewest suffixes.
+- Dictionaries are always in the order of their names. Within one, a lookup by spelling or root gives the fewest swaps first, and then the fewest suffixes.
+- In a meaning, a letter is one of any script, a digit is a decimal digit, and an accent is any combining mark that follows one of those. An apostrophe of any shape only separates words, so a line of apostrophes has no letter.
+- A meaning is a repeat if it has the same words with the same accents, so `papa; papá` is two meanings.
+- An entry whose definition has no letter or digit has no meanings, so it isn't even its own synonym.
+- Unlike other optional fields, an empty `meanings:` doesn't count as missing, and is a mistake.
+- `XFIND` shows every meaning of an entry that matched, and not only the closest. A starting entry has a `Shared with:` line for itself.
+- Sharing a meaning isn't a confusion.
 - What the server adds to a definition comes after its last blank line.
 - A root is found on its own too, so `mikhu` finds `mikhuy`. The tables can't say that a word is incomplete.
-- `MATCH` lists up to 2,000 headwords from each dictionary, and its 250 line says if there were more.
-- A word has up to 200 bytes, a line of a file or an entry 1,000 characters, and an entry 64 KB. A title has up to 200 characters, and a table's note or meaning 400. Invisible characters don't count toward a word's size, except in a headword. Tab is the only control character allowed.
+- `MATCH` lists up to 2,000 headwords from each dictionary, and `XFIND` gives up to 100 entries. The 250 line says if there were more.
+- A word has up to 200 bytes, a line of a file or an entry 1,000 characters, and an entry 64 KB. A title has up to 200 characters, and a table's note or meaning 400. Invisible characters don't count toward a word's size, except in a headword, which is sent as it was written. Tab is the only control character allowed.
 - A list's name is its file's, without `.txt`, and has to be in lower case. Other files in lists/ are ignored.
 - An added entry has to name its own source. A preview only warns, so an editor may save an entry that could be confused, or a second one with the same headword.
 - A connection has one unsaved entry. It's discarded by the next `XENTRY` that gets 380, even if its entry is refused, by signing in again, and by the end of the connection. A lone period where a command was expected discards it too, since that shows that an entry wasn't read whole.
