@@ -2,6 +2,7 @@
 import unicode
 import server/store
 import ./breakdowns { Lexeme }
+import ./meanings { Meaning }
 import ./record { Field, Mistake, Record }
 import ./words
 
@@ -14,7 +15,10 @@ pub data Entry {
   class: Text,
   source: Text,
   text: Text,
+  meanings_field: Text? = none,
 }
+
+pub fn Entry.meanings(self) -> List<Meaning> { meanings.in_text(@meanings_field else @text) }
 
 pub fn Entry.lexeme(self) -> Lexeme {
   Lexeme {
@@ -46,18 +50,19 @@ pub fn parse(found: Record, classes: [Text], dictionary: Str, default_source: St
     }
   }
 
-  found.allow_only(["word", "root", "class", "source"])
+  found.allow_only(["word", "root", "class", "source", "meanings"])
   headword = parse_headword(found.required("word"))
   root = if found.optional("root") is some(field) { parse_root(field) } else { root_of(headword) }
   class = parse_class(found.required("class"), classes)
   source: Text =
     found.optional("source")?.value else default_source else found.required("source").value
+  meanings_field = parse_meanings(found)
   if found.text.is_blank() {
     fail Mistake { line: found.line, problem: "the definition is missing" }
   }
 
   check_no_entry_in_text(found)
-  Entry { dictionary, headword, root, class, source, text: found.text }
+  Entry { dictionary, headword, root, class, source, text: found.text, meanings_field }
 }
 
 // Fails if another entry seems to be inside this record's text, as one is when the period before it
@@ -98,6 +103,16 @@ fn parse_class(field: Field, classes: [Text]) -> Text {
   }
 
   class
+}
+
+// Unlike the other optional fields, this one is a mistake if it's empty.
+fn parse_meanings(found: Record) -> Text? {
+  field = try found.fields.first_where(each => each.name == "meanings")
+  if meanings.in_text(field.value).is_empty() {
+    fail Mistake { line: field.line, problem: "`meanings:` needs a letter or a digit" }
+  }
+
+  field.value
 }
 
 fn parse_word(field: Field) -> Text {

@@ -27,6 +27,19 @@ test "invisible characters count toward a headword's size, and aren't a root" {
   expect entry_of("word: -\u{200b}{rest}").root == "-"
 }
 
+test "`meanings:` is used in place of the definition's line, and needs a letter or a digit" {
+  head = "word: chuklla\nclass: noun\n"
+  plain = entry_of("{head}\nCasa pequeña, de paja.")
+  expect plain.meanings().map(meaning => meaning.written) == ["Casa pequeña", "de paja."]
+  given = entry_of("{head}Meanings: choza;  Hut ; hut\n\nCasa pequeña, de paja.")
+  expect given.meanings().map(meaning => meaning.written) == ["choza", "Hut"]
+  expect given.text == plain.text
+
+  for value in ["", " ", ";", "¿?", "\u{200b}", "\u{301}"] {
+    expect entry_of("{head}meanings:{value}\n\nhut") fails Mistake { line: 3, .. }
+  }
+}
+
 test "a change may add or remove an entry, but not put one under a number that has been used" {
   (house, road) =
     (entry_of("word: wasi\nclass: noun\n\nhouse"), entry_of("word: ñan\nclass: noun\n\nroad"))

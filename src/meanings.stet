@@ -6,7 +6,7 @@ import ./words
 pub data Meaning { written: Text, row: Text }
 
 // Cuts a line at its commas and semicolons. Each meaning has a word, and no two have the same row.
-pub fn in_line(line: Str) -> List<Meaning> {
+fn in_line(line: Str) -> List<Meaning> {
   var found = List<Meaning>(), seen = Set<Text>()
   for piece in line.split_in(separators) {
     row = row_of(piece)
@@ -21,7 +21,7 @@ pub fn in_line(line: Str) -> List<Meaning> {
 const separators = ascii_set(",;")
 
 // The meanings in the first line that has any.
-pub fn in_definition(text: Str) -> List<Meaning> {
+pub fn in_text(text: Str) -> List<Meaning> {
   for line in text.split('\n') {
     found = in_line(line)
     if not found.is_empty() { return found }

@@ -1,4 +1,4 @@
-fn written_in(text: Str) -> List<Text> { in_definition(text).map(meaning => meaning.written) }
+fn written_in(text: Str) -> List<Text> { in_text(text).map(meaning => meaning.written) }
 
 test "meanings come from the first line with a letter or digit, cut at commas and semicolons" {
   expect written_in("boca, lengua; mouth\nlanguage") == ["boca", "lengua", "mouth"]
