@@ -1,10 +1,12 @@
 // Parses a command line (RFC 2229, sections 2.2 and 3).
+import ./meaning_search
 import ./search { Strategy }
 import ./words
 
 pub type Command =
   | define(database: Text, word: Text)
   | match_word(database: Text, strategy: Strategy, word: Text)
+  | match_meaning(database: Text, strategy: meaning_search.Strategy, word: Text)
   | show_databases
   | show_strategies
   | show_info(database: Text)
@@ -56,7 +58,11 @@ pub fn parse(line: [u8]) -> Command fails Rejection {
     }
     "match" => {
       [database, strategy, word] = parameters else fail Rejection.bad_parameters
-      :match_word(database, parse_strategy(strategy), checked_word(word))
+      if meaning_strategy(strategy) is some(by_meaning) {
+        :match_meaning(database, by_meaning, checked_word(word))
+      } else {
+        :match_word(database, parse_strategy(strategy), checked_word(word))
+      }
     }
     "show" => parse_show(parameters)
     "status" => alone(:status, parameters)
@@ -140,6 +146,10 @@ fn checked_word(word: Str) -> Text {
 fn parse_strategy(name: Str) -> Strategy {
   if name == "." { return search.default_strategy }
   Strategy.from_name(name.lower_ascii()) else fail Rejection.unknown_strategy
+}
+
+fn meaning_strategy(name: Str) -> meaning_search.Strategy? {
+  meaning_search.Strategy.from_name(name.lower_ascii())
 }
 
 fn parse_show(parameters: [Text]) -> Command {

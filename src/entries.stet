@@ -124,14 +124,20 @@ fn bad_word(field: Field) -> Mistake {
   Mistake { line: field.line, problem: "a word has 1 to {words.max_size} bytes" }
 }
 
-// Entries by their dictionary and a form, which is the key of their headword or their root.
-data Indexes { forms: store.Index<(Text, Text)> }
+// Each key begins with the entry's dictionary.
+data Indexes {
+  forms: store.Index<(Text, Text)>,  // the keys of its headword and its root
+  tails: store.Index<(Text, Text)>,  // the tails of its meanings
+}
 
 Indexes is store.Indexes<Int, Entry> {
   fn add_keys(edit self, _number: Int, entry: Entry) {
     lexeme = entry.lexeme()
     @forms.add((entry.dictionary, lexeme.headword))
     if lexeme.root != lexeme.headword { @forms.add((entry.dictionary, lexeme.root)) }
+    for meaning in entry.meanings() {
+      for tail in meaning.tails() { @tails.add((entry.dictionary, tail)) }
+    }
   }
 }
 
@@ -146,6 +152,8 @@ pub Shelf is store.Tables
 pub fn Shelf.new() -> Shelf { Shelf {} }
 
 pub spec fn Shelf.entry(self, number: Int) -> Entry? { @entries.row(number) }
+
+pub fn Shelf.get(self, number: Int) -> Entry? { @entries.get(number) }
 
 pub fn Shelf.add(edit self, take entry: Entry) -> Int {
   claim result == @last_number and result == old @last_number + 1 and @entry(result) == old entry
@@ -223,4 +231,10 @@ pub fn Shelf.scan_prefix(self, dictionary: Str, prefix: Str, visit: fn(Int, Entr
 pub fn Shelf.has_prefix(self, dictionary: Str, prefix: Str) -> Bool {
   var rows = @entries.all_by(it => it.forms).with_prefix((dictionary, prefix))
   rows.next() is not none
+}
+
+// The number of each entry that has a meaning which this row fits, perhaps more than once. For a
+// very long row, there may be others too.
+pub fn Shelf.with_phrase(self, dictionary: Str, row: Str) -> List<Int> {
+  @entries.all_by(it => it.tails).with_prefix((dictionary, meanings.start_of_tail(row))).keys()
 }

@@ -1,5 +1,6 @@
 DEFINE database word              look up a word
 MATCH database strategy word      list the headwords that match
+MATCH database meaning words      list the headwords that have a meaning
 SHOW STRAT                        list the strategies
 SHOW DB                           list the dictionaries
 SHOW INFO database                describe a dictionary

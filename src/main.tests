@@ -222,7 +222,7 @@ test "MATCH finds headwords exactly or by prefix" {
     expect send("reader", "MATCH * soundex wasi").starts_with("551 ")
     expect send("reader", "MATCH lima exact wasi").starts_with("550 ")
     expect send("reader", "SHOW STRAT").lines().map(line => line.cut(' ').0)
-      == ["111", "exact", "prefix", "spelling", "root", ".", "250"]
+      == ["111", "exact", "prefix", "spelling", "root", "meaning", ".", "250"]
   })
 }
 
@@ -613,6 +613,54 @@ test "an added entry follows new tables, and outlasts its word list" {
     scenarios.write_file("sample/spellings.txt", "swap | nt nd | voiced after n in the north")
     start([])
     expect defined("* indi") == [`"inti" cusco`]
+  })
+}
+
+// ## Meanings
+
+// Saves a noun as the editor Ana, and returns its preview. `rest` is all that follows its source.
+fn save_noun(list: Str, word: Str, rest: Str) -> Text {
+  preview = send("ana", "XENTRY {list}\nword: {word}\nclass: noun\nsource: A\n{rest}\n.")
+  expect send("ana", "XSAVE").starts_with("281 ")
+  preview.trim_prefix(go_ahead)
+}
+
+test "a word is found by a whole meaning, and then by words that are side by side in one" {
+  with_server(() => {
+    expect matched("* meaning casa")
+      == [`ancash "wayi"`, `ayacucho "wasi"`, `ayacucho "wasichay"`, `cusco "wasi"`]
+    expect matched(`* MEANING "Build a  HOUSE!"`) == [`ayacucho "wasichay"`]
+    for asked in ["cas", "kasa", `"boca lengua"`, "sentence", `"?"`] {
+      expect matched("* meaning {asked}") == []
+    }
+
+    expect matched("* meaning {"a".repeat(200)}") == []
+    expect send("reader", "MATCH * meaning {"a".repeat(201)}").starts_with("501 ")
+    expect send("reader", `MATCH lima meaning "?"`).starts_with("550 ")
+    expect send("reader", "DEFINE * casa") == "552 no match"
+  })
+}
+
+test "a meaning is found without its acute accents, though less closely, and ñ is never n" {
+  with_server(() => {
+    sign_in("ana")
+    _ = save_noun("ancash", "tayta", "\npapá; father")
+    _ = save_noun("cusco", "papa", "\npapa; potato")
+    _ = save_noun("ayacucho", "wata", "\naño; year")
+    expect matched("* meaning papa") == [`ancash "tayta"`, `cusco "papa"`]
+    expect matched("! meaning papa") == [`cusco "papa"`]
+    expect matched("* meaning ano") == []
+    expect matched("* meaning reunion") == [`cusco "tanta"`]
+  })
+}
+
+test "an entry that has a run of words twice is found once, and not at all once it's removed" {
+  with_server(() => {
+    sign_in("ana")
+    _ = save_noun("cusco", "wayta", "\nflor, una flor, una flór, flor y flor")
+    expect matched("* meaning flor") == [`cusco "wayta"`]
+    expect send("ana", "XREMOVE 1") == "282 removed entry 1"
+    expect matched("* meaning flor") == []
   })
 }
 

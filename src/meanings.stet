@@ -67,3 +67,19 @@ pub fn Meaning.fit(self, asked: Str) -> Fit? {
   if own == other { return :but_for_accents }
   if " {own} ".contains(" {other} ") { :within } else { none }
 }
+
+// What an index needs to find this meaning by any run of its words: the rest of the row from each
+// word on. However common those words are, a search then reads only the entries that have the run.
+pub fn Meaning.tails(self) -> List<Text> {
+  row = "{unaccented(@row)} "
+  var tails = List<Text>(), at = 0
+  while at < row.size {
+    tails.push(row[at..].first_bytes(words.max_size))
+    at += row[at..].find_or_end(' ') + 1
+  }
+
+  tails
+}
+
+// If a row fits a meaning, one of that meaning's tails begins with this.
+pub fn start_of_tail(asked: Str) -> Text { "{unaccented(asked)} ".first_bytes(words.max_size) }

@@ -4,8 +4,9 @@ import ./command { Rejection }
 import ./explaining
 import ./lexicon { Dictionary, Lexicon }
 import ./library { Library }
+import ./meaning_search
 import ./reply { Part, Reply }
-import ./search { Hit, max_matches, Strategy }
+import ./search { Hit, Match, max_matches, Strategy }
 import ./wire { quote }
 import ./words
 
@@ -86,8 +87,23 @@ fn definitions_in(library: Library, dictionary: Dictionary, key: Str) -> Found<P
 }
 
 pub fn match_word(library: Library, database: Str, strategy: Strategy, word: Str) -> Reply {
-  lists = search_in(library.lexicon, database, dictionary => {
-    matches = search.matches(library, dictionary.name, strategy, words.key(word))
+  key = words.key(word)
+  list_matches(library.lexicon, database, name => search.matches(library, name, strategy, key))
+}
+
+pub fn match_meaning(
+  library: Library,
+  database: Str,
+  strategy: meaning_search.Strategy,
+  word: Str,
+) -> Reply {
+  query = meaning_search.query_for(strategy, word)
+  list_matches(library.lexicon, database, name => meaning_search.matches(library, name, query))
+}
+
+fn list_matches(lexicon: Lexicon, database: Str, find: pure fn(Str) -> List<Match>) -> Reply {
+  lists = search_in(lexicon, database, dictionary => {
+    matches = find(dictionary.name)
     Found {
       items: matches.map(each => "{dictionary.name} {quote(each.headword)}"),
       closest: matches.map(each => each.rank).min(),
@@ -199,6 +215,7 @@ pub fn show_databases(lexicon: Lexicon) -> Reply {
 
 pub fn show_strategies() -> Reply {
   lines = Strategy.all.map(strategy => "{strategy.name} {quote(strategy.description)}")
+    + meaning_search.Strategy.all.map(strategy => "{strategy.name} {quote(strategy.description)}")
   reply.with_text("111 {lines.size} strategies available", lines.join("\n"))
 }
 

@@ -81,12 +81,16 @@ pub fn matches(library: Library, dictionary: Str, strategy: Strategy, key: Str) 
   }
 }
 
-// Of the entries that share a headword, the closest comes first, and gives the rank.
 fn by_root(library: Library, dictionary: Str, key: Str) -> List<Match> {
+  hits = find(library, dictionary, key)
+  distinct_matches(hits.map(hit => Match { headword: hit.entry.headword, rank: hit.rank }))
+}
+
+// Of the entries that share a headword, the closest comes first, and gives the rank.
+pub fn distinct_matches(all: [Match]) -> List<Match> {
   var found = List<Match>(), seen = Set<Text>()
-  for hit in find(library, dictionary, key) {
-    headword = hit.entry.headword
-    if seen.add(headword) { found.push(Match { headword, rank: hit.rank }) }
+  for each in all {
+    if seen.add(each.headword) { found.push(each) }
   }
 
   found
