@@ -128,6 +128,7 @@ fn bad_word(field: Field) -> Mistake {
 data Indexes {
   forms: store.Index<(Text, Text)>,  // the keys of its headword and its root
   tails: store.Index<(Text, Text)>,  // the tails of its meanings
+  rows: store.Index<(Text, Text)>,   // the rows of its meanings
 }
 
 Indexes is store.Indexes<Int, Entry> {
@@ -136,6 +137,7 @@ Indexes is store.Indexes<Int, Entry> {
     @forms.add((entry.dictionary, lexeme.headword))
     if lexeme.root != lexeme.headword { @forms.add((entry.dictionary, lexeme.root)) }
     for meaning in entry.meanings() {
+      @rows.add((entry.dictionary, meaning.row))
       for tail in meaning.tails() { @tails.add((entry.dictionary, tail)) }
     }
   }
@@ -237,4 +239,8 @@ pub fn Shelf.has_prefix(self, dictionary: Str, prefix: Str) -> Bool {
 // very long row, there may be others too.
 pub fn Shelf.with_phrase(self, dictionary: Str, row: Str) -> List<Int> {
   @entries.all_by(it => it.tails).with_prefix((dictionary, meanings.start_of_tail(row))).keys()
+}
+
+pub fn Shelf.with_meaning(self, dictionary: Str, row: Str) -> List<Int> {
+  @entries.all_with_key(it => it.rows, (dictionary, row)).keys()
 }

@@ -1,6 +1,7 @@
 DEFINE database word              look up a word
 MATCH database strategy word      list the headwords that match
 MATCH database meaning words      list the headwords that have a meaning
+MATCH database synonym word       list the headwords that share a meaning with a word
 SHOW STRAT                        list the strategies
 SHOW DB                           list the dictionaries
 SHOW INFO database                describe a dictionary

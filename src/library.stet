@@ -50,6 +50,10 @@ pub fn Library.with_phrase(self, dictionary: Str, row: Str) -> List<EntryId> {
   ids_of(@lexicon.listed.with_phrase(dictionary, row), @added.with_phrase(dictionary, row))
 }
 
+pub fn Library.with_meaning(self, dictionary: Str, row: Str) -> List<EntryId> {
+  ids_of(@lexicon.listed.with_meaning(dictionary, row), @added.with_meaning(dictionary, row))
+}
+
 fn ids_of(listed: [Int], added: [Int]) -> List<EntryId> {
   listed.map(number => EntryId.listed(number)) + added.map(number => EntryId.added(number))
 }

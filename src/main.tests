@@ -222,7 +222,7 @@ test "MATCH finds headwords exactly or by prefix" {
     expect send("reader", "MATCH * soundex wasi").starts_with("551 ")
     expect send("reader", "MATCH lima exact wasi").starts_with("550 ")
     expect send("reader", "SHOW STRAT").lines().map(line => line.cut(' ').0)
-      == ["111", "exact", "prefix", "spelling", "root", "meaning", ".", "250"]
+      == ["111", "exact", "prefix", "spelling", "root", "meaning", "synonym", ".", "250"]
   })
 }
 
@@ -649,6 +649,7 @@ test "a meaning is found without its acute accents, though less closely, and ñ 
     _ = save_noun("ayacucho", "wata", "\naño; year")
     expect matched("* meaning papa") == [`ancash "tayta"`, `cusco "papa"`]
     expect matched("! meaning papa") == [`cusco "papa"`]
+    expect matched("* synonym tayta") == [`ancash "tayta"`]
     expect matched("* meaning ano") == []
     expect matched("* meaning reunion") == [`cusco "tanta"`]
   })
@@ -661,6 +662,52 @@ test "an entry that has a run of words twice is found once, and not at all once 
     expect matched("* meaning flor") == [`cusco "wayta"`]
     expect send("ana", "XREMOVE 1") == "282 removed entry 1"
     expect matched("* meaning flor") == []
+  })
+}
+
+test "a synonym starts from the closest entries, in any dictionary" {
+  with_server(() => {
+    expect matched("cusco synonym yakuta") == [`cusco "unu"`]
+    expect matched("* synonym unu") == [`ancash "yaku"`, `ayacucho "yaku"`, `cusco "unu"`]
+    expect matched("ayacucho synonym t'anta") == [`ayacucho "tanta"`]
+    expect matched("ayacucho synonym thanta") == []
+    expect matched("* synonym casa") == []
+  })
+}
+
+test "the more meanings a synonym shares, the closer it is, until it's removed" {
+  with_server(() => {
+    sign_in("ana")
+    expect save_noun("ancash", "qallu", "\nlengua; tongue").starts_with("280 ")
+    expect matched("ancash synonym simi") == [`ancash "shimi"`, `ancash "qallu"`]
+    expect matched("cusco synonym qallu") == [`cusco "simi"`]
+
+    expect send("ana", "XREMOVE 1") == "282 removed entry 1"
+    expect matched("ancash synonym simi") == [`ancash "shimi"`]
+    expect matched("cusco synonym qallu") == []
+  })
+}
+
+test "synonyms aren't chained, and `!` chooses the dictionary whose entry shares the most" {
+  with_server(() => {
+    sign_in("ana")
+    _ = save_noun("cusco", "mayu", "\nrío, agua, water")
+    _ = save_noun("ancash", "raqra", "\nrío, quebrada")
+    expect matched("! synonym mayu") == [`cusco "mayu"`, `cusco "unu"`]
+    expect matched("! synonym unu") == [`ancash "yaku"`]
+    expect matched("* synonym raqra") == [`ancash "raqra"`, `cusco "mayu"`]
+  })
+}
+
+// Each of these letters takes more bytes in one of Unicode's normal forms than as it's written.
+test "a meaning as long as a line can be saved, and is only shared whole" {
+  long = each("한", "\u{fb2c}", "\u{2f803}").repeat(999)
+  with_server(() => {
+    sign_in("ana")
+    _ = save_noun("ancash", "huk", "\n{long}a")
+    _ = save_noun("cusco", "iskay", "\n{long}a")
+    _ = save_noun("cusco", "kimsa", "\n{long}b")
+    expect matched("* synonym huk") == [`ancash "huk"`, `cusco "iskay"`]
   })
 }
 

@@ -8,15 +8,34 @@ import ./words
 
 pub table Strategy | description: Str {
   meaning          | "Headwords that have this meaning, or these words within one"
+  synonym          | "Headwords that share a meaning with the Quechua word"
 }
 
-// What's looked for, which is the same in every dictionary.
-pub type Query = phrase(row: Text)
+// An entry that a search for synonyms starts from, with the rows of its meanings.
+pub data Start { dictionary: Text, headword: Text, rows: List<Text> }
 
-pub fn query_for(strategy: Strategy, word: Str) -> Query {
+// What's looked for, which is the same in every dictionary. `rows` has those of all the starts.
+pub type Query = phrase(row: Text) | synonyms(starts: List<Start>, rows: Set<Text>)
+
+pub fn query_for(library: Library, strategy: Strategy, word: Str) -> Query {
   match strategy {
     :meaning => :phrase(meanings.row_of(word))
+    :synonym => {
+      starts = starts_of(library, words.key(word))
+      :synonyms(starts, Set.of(starts.flat_map(start => start.rows)))
+    }
   }
+}
+
+// The closest of the entries that `DEFINE *` finds, in its order.
+fn starts_of(library: Library, key: Str) -> List<Start> {
+  hits = library.lexicon.dictionaries.flat_map(each => search.find(library, each.name, key))
+  closest = hits.map(hit => hit.rank).min()
+  hits.filter(hit => hit.rank == closest).map(hit => Start {
+    dictionary: hit.entry.dictionary,
+    headword: hit.entry.headword,
+    rows: hit.entry.meanings().map(meaning => meaning.row),
+  })
 }
 
 // How close an entry is, if it matches. As with a breakdown, none is closer than `best_rank`.
@@ -25,6 +44,11 @@ fn Query.rank(self, entry: Entry) -> Rank? {
     :phrase(row) => {
       fits = entry.meanings().filter_map(meaning => meaning.fit(row))
       (try fits.map(fit => Int(fit)).min(), 0)
+    }
+    :synonyms(_, rows) => {
+      // The more meanings it shares, the fewer it lacks.
+      shared = entry.meanings().count(meaning => rows.has(meaning.row))
+      if shared == 0 { none } else { (rows.size - shared, 0) }
     }
   }
 }
@@ -47,6 +71,7 @@ pub fn find(library: Library, dictionary: Str, query: Query) -> List<Hit> {
 fn candidates(library: Library, dictionary: Str, query: Query) -> List<EntryId> {
   found = match query {
     :phrase(row) => library.with_phrase(dictionary, row)
+    :synonyms(_, rows) => rows.keys().flat_map(row => library.with_meaning(dictionary, row))
   }
 
   Set.of(found).keys()

@@ -97,7 +97,7 @@ pub fn match_meaning(
   strategy: meaning_search.Strategy,
   word: Str,
 ) -> Reply {
-  query = meaning_search.query_for(strategy, word)
+  query = meaning_search.query_for(library, strategy, word)
   list_matches(library.lexicon, database, name => meaning_search.matches(library, name, query))
 }
 
