@@ -7,6 +7,7 @@ pub type Command =
   | define(database: Text, word: Text)
   | match_word(database: Text, strategy: Strategy, word: Text)
   | match_meaning(database: Text, strategy: meaning_search.Strategy, word: Text)
+  | find(database: Text, strategy: meaning_search.Strategy, word: Text)
   | show_databases
   | show_strategies
   | show_info(database: Text)
@@ -63,6 +64,11 @@ pub fn parse(line: [u8]) -> Command fails Rejection {
       } else {
         :match_word(database, parse_strategy(strategy), checked_word(word))
       }
+    }
+    "xfind" => {
+      [database, strategy, word] = parameters else fail Rejection.bad_parameters
+      by_meaning = meaning_strategy(strategy) else fail Rejection.unknown_strategy
+      :find(database, by_meaning, checked_word(word))
     }
     "show" => parse_show(parameters)
     "status" => alone(:status, parameters)

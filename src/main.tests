@@ -711,6 +711,77 @@ test "a meaning as long as a line can be saved, and is only shared whole" {
   })
 }
 
+test "anyone may ask for the entries themselves, and is told what each shares, and with what" {
+  with_server(() => {
+    expect send("reader", "XFIND ancash synonym huasiykicunapi") == """
+      150 1 definitions retrieved
+      151 "wayi" ancash "Ancash Quechua, with long vowels doubled"
+      wayi
+      casa; house
+
+      Source: Ancash sample list
+      Region: Ancash
+      Meaning: casa
+      Meaning: house
+      Shared with: ayacucho "wasi"
+      Shared with: cusco "wasi"
+      .
+      250 ok
+      """
+  })
+}
+
+test "XFIND keeps a line with only a period, and only takes the strategies for meanings" {
+  with_server(() => {
+    expect send("reader", "xfind * Meaning period") == """
+      150 1 definitions retrieved
+      151 "chiku" ayacucho "Ayacucho Quechua, in three-vowel spelling"
+      chiku
+      punto; the period, which is written
+      ..
+      and ends a sentence
+
+      Source: Example of a line with only a period
+      Region: Ayacucho
+      Meaning: the period
+      .
+      250 ok
+      """
+    for (rest, code) in [
+      ("* root wasi", "551"),
+      ("* . wasi", "551"),
+      ("lima meaning casa", "550"),
+      ("* meaning", "501"),
+      ("* synonym {"a".repeat(201)}", "501"),
+      ("* meaning kasa", "552"),
+    ] {
+      expect codes_in(send("reader", "XFIND {rest}")) == [code]
+    }
+
+    help = send("reader", "HELP")
+    expect ["\nXFIND ", " meaning ", " synonym "].all(name => help.contains(name))
+  })
+}
+
+test "an editor's `meanings:` are found once they're saved, and after a restart" {
+  with_server(() => {
+    sign_in("ana")
+    head = "XENTRY cusco\nword: chuklla\nclass: noun\nsource: A\n"
+    expect send("ana", "{head}meanings: ;\n\nchoza\n.").starts_with("{go_ahead}580 line 4: ")
+    _ = send("ana", "{head}meanings: choza;  Hut ; hut\n\nCasa pequeña de paja.\n.")
+    expect send("ana", "XFIND cusco meaning hut") == "552 no match"
+    expect send("ana", "XSAVE") == "281 saved as entry 1"
+    found = send("ana", "XFIND cusco meaning hut")
+    expect headwords_in(found) == [`"chuklla" cusco`]
+    expect found.ends_with("\nRegion: Cusco\nAdded entry: 1\nMeaning: Hut\n.\n250 ok")
+
+    power_loss()
+    start([])
+    expect send("reader", "XFIND cusco meaning hut") == found
+    expect matched("cusco meaning paja") == []
+  })
+}
+
 // ## Several editors, against a plain list
 
 // inti and ente are spellings of one word, and intita is that word with a suffix.
@@ -1054,7 +1125,9 @@ test "every reply is UTF-8, whatever is sent" (picks: List<u8>) {
   junk = raw(picks.first_items(8).map(pick => fragments[pick % fragments.size]).join(""))
   with_server(() => {
     sign_in("ana")
-    for start in ["", "DEFINE * ", "MATCH * prefix ", "SHOW INFO ", "CLIENT ", "XREMOVE "] {
+    for start in [
+      "", "DEFINE * ", "MATCH * prefix ", "XFIND * meaning ", "SHOW INFO ", "CLIENT ", "XREMOVE ",
+    ] {
       expect send("ana", concat([start, junk, "\nSTATUS"])).ends_with("\n210 up")
     }
 

@@ -2,9 +2,13 @@
 import ./breakdowns { Rank }
 import ./entries { Entry }
 import ./library { EntryId, Library }
-import ./meanings
+import ./meanings { Meaning }
 import ./search { Match }
+import ./wire { quote }
 import ./words
+
+// How many whole entries are given from each dictionary.
+pub const max_entries = 100
 
 pub table Strategy | description: Str {
   meaning          | "Headwords that have this meaning, or these words within one"
@@ -51,6 +55,23 @@ fn Query.rank(self, entry: Entry) -> Rank? {
       if shared == 0 { none } else { (rows.size - shared, 0) }
     }
   }
+}
+
+pub fn Query.is_met_by(self, meaning: Meaning) -> Bool {
+  match self {
+    :phrase(row) => meaning.fit(row) is not none
+    :synonyms(_, rows) => rows.has(meaning.row)
+  }
+}
+
+// Says which of an entry's meanings matched, and which starts have one of those.
+pub fn Query.explain(self, entry: Entry) -> List<Text> {
+  matched = entry.meanings().filter(meaning => @is_met_by(meaning))
+  lines = matched.map(meaning => "Meaning: {meaning.written}")
+  :synonyms(starts, _) = self else return lines
+  rows = Set.of(matched.map(meaning => meaning.row))
+  sharing = starts.filter(start => start.rows.any(row => rows.has(row)))
+  lines + sharing.map(start => "Shared with: {start.dictionary} {quote(start.headword)}")
 }
 
 // A common word matches much of a dictionary, so a hit doesn't hold its whole entry.

@@ -1,10 +1,11 @@
 // The replies to the commands that only read. Nothing here waits.
 import ./breakdowns { best_rank, Rank }
 import ./command { Rejection }
+import ./entries { Entry }
 import ./explaining
 import ./lexicon { Dictionary, Lexicon }
-import ./library { Library }
-import ./meaning_search
+import ./library { EntryId, Library }
+import ./meaning_search { max_entries, Query }
 import ./reply { Part, Reply }
 import ./search { Hit, Match, max_matches, Strategy }
 import ./wire { quote }
@@ -112,16 +113,43 @@ fn list_matches(lexicon: Lexicon, database: Str, find: pure fn(Str) -> List<Matc
 
   lines = lists.flat_map(list => copy list.first_items(max_matches))
   if lines.is_empty() { return reply.status("552 no match") }
-  ending = if lists.any(list => list.size > max_matches) {
-    "250 ok, but cut to {max_matches} for each dictionary"
-  } else {
-    "250 ok"
-  }
-
   [
     Part { status: "152 {lines.size} matches found", text: lines.join("\n") },
-    Part { status: ending },
+    ending(lists, max_matches),
   ]
+}
+
+pub fn find_entries(
+  library: Library,
+  database: Str,
+  strategy: meaning_search.Strategy,
+  word: Str,
+) -> Reply {
+  query = meaning_search.query_for(library, strategy, word)
+  lists = search_in(library.lexicon, database, dictionary => entries_in(library, dictionary, query))
+  definitions = lists.flat_map(list => copy list.first_items(max_entries))
+  if definitions.is_empty() { return reply.status("552 no match") }
+  reply.status("150 {definitions.size} definitions retrieved")
+    + definitions
+    + [ending(lists, max_entries)]
+}
+
+// If there are over `max_entries`, the result has just one more than that.
+fn entries_in(library: Library, dictionary: Dictionary, query: Query) -> Found<Part> {
+  hits = meaning_search.find(library, dictionary.name, query)
+  Found {
+    items: hits.first_items(max_entries + 1).map(hit => {
+      entry = library.entry(hit.id)
+      entry_part(dictionary, hit.id, entry, query.explain(entry))
+    }),
+    closest: hits.first()?.rank,
+  }
+}
+
+// The last line of a reply that has up to `limit` items from each list.
+fn ending<T>(lists: [List<T>], limit: Int) -> Part {
+  is_cut = lists.any(list => list.size > limit)
+  Part { status: if is_cut { "250 ok, but cut to {limit} for each dictionary" } else { "250 ok" } }
 }
 
 // What one dictionary has for a word, and the rank of its closest match, if it has any.
@@ -166,15 +194,19 @@ inline fn search_in<T: Copy + Owned>(
   [best.items]
 }
 
-// What the server adds comes after the last blank line, so a client can tell it from the text.
 fn definition(lexicon: Lexicon, dictionary: Dictionary, hit: Hit) -> Part {
   claim result.text is some(text) and tells_of(lexicon, hit, text)
 
-  entry = hit.entry
+  reasons = explaining.explain(lexicon.grammar.spellings, hit.entry.lexeme(), hit.breakdowns)
+  entry_part(dictionary, hit.id, hit.entry, reasons)
+}
+
+// What the server adds comes after the last blank line, so a client can tell it from the text.
+fn entry_part(dictionary: Dictionary, id: EntryId, entry: Entry, reasons: [Text]) -> Part {
   var text =
     "{entry.headword}\n{entry.text}\n\nSource: {entry.source}\nRegion: {dictionary.region}\n"
-  if hit.id is :added(number) { text.add("Added entry: {number}\n") }
-  text.add(explaining.explain(lexicon.grammar.spellings, entry.lexeme(), hit.breakdowns).join("\n"))
+  if id is :added(number) { text.add("Added entry: {number}\n") }
+  text.add(reasons.join("\n"))
   Part { status: "151 {quote(entry.headword)} {dictionary.name} {quote(dictionary.title)}", text }
 }
 

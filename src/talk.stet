@@ -86,6 +86,8 @@ fn Session.run(
       look_up(lexicon, library => queries.match_word(library, name, strategy, word))
     :match_meaning(name, strategy, word) =>
       look_up(lexicon, library => queries.match_meaning(library, name, strategy, word))
+    :find(name, strategy, word) =>
+      look_up(lexicon, library => queries.find_entries(library, name, strategy, word))
     :show_strategies => queries.show_strategies()
     :show_databases => queries.show_databases(lexicon)
     :show_info(name) => queries.show_info(lexicon, name)
