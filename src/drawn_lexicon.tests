@@ -85,7 +85,8 @@ pub fn Tables.lexicon(self, names: [Str], listed: [Entry]) -> Lexicon {
     records = listed.filter(entry => entry.dictionary == name).map(entry => {
       is_plain = entry.headword == entry.root or entry.headword == "{entry.root}-"
       root = if is_plain { "" } else { "root: {entry.root}{hyphen(@hyphens.on_roots)}\n" }
-      "word: {entry.headword}\n{root}class: {entry.class}\n\n{entry.text}\n.\n"
+      meanings = entry.meanings_field.map(value => "meanings: {value}\n") else ""
+      "word: {entry.headword}\n{root}{meanings}class: {entry.class}\n\n{entry.text}\n.\n"
     })
 
     lexicon.add_list(name, "title: T\nregion: R\nsource: S\n.\n{records.join("")}")

@@ -1,5 +1,6 @@
 import ./breakdowns { Grammar }
 import ./drafts
+import ./meaning_search
 import ./queries
 import ./record
 import ./reply { Part }
@@ -40,8 +41,8 @@ const suffix_rows = """
 const heads: [Str] = [
   "^wo^rd^: ^ ^wa^si^ ^\n^class: ^no^un^\nroot: ^ ^",
   "word: ^pun^\u{303}^u^-^ ^\nclass: verb",
-  "word: ^mi^kuy^\nroot: ^mi^ku^-^ ^\nclass: verb",
-  "word: ^c^haka^ ^ ^pata^\nclass: noun",
+  "word: ^mi^kuy^\nroot: ^mi^ku^-^ ^\nclass: verb\n^mean^ings^: ^co^mer^ ^a^\u{301}^;^,^ ^Te^xt",
+  "word: ^c^haka^ ^ ^pata^\nclass: noun\nmeanings: ^co^mer^,^comer",
   "word: ^k^’^an^\u{303}^\nclass: noun",
 ]
 
@@ -55,6 +56,8 @@ const asked: [Str] = [
   "^k^haka pata",
   "^kan^\u{303}^",
   "^kañ^kuna",
+  "^co^mer^",
+  "^co^mer^ ^ ^a^",
 ]
 
 fn pasted_lexicon(tables: Paste, lists: Paste) -> Lexicon {
@@ -79,6 +82,10 @@ fn replies(tables: Paste, lists: Paste, client: Paste) -> List<Text> {
     parts.append(queries.define(library, "*", word))
     for strategy in Strategy.all {
       parts.append(queries.match_word(library, "*", strategy, word))
+    }
+
+    for strategy in meaning_search.Strategy.all {
+      parts.append(queries.find_entries(library, "*", strategy, word))
     }
   }
 

@@ -60,6 +60,15 @@ test "entries that share a headword count once toward the limit of MATCH" {
     == reply.with_text("152 2 matches found", "puno \"zz\"\npuno \"wayta\"")
 }
 
+test "a run of words as long as a word may be is found, and only where all of it is" {
+  asked = "ñ".repeat(each(0, 1, 2)) + "a".repeat(each(0, 1)) + " año".repeat(39)
+  records = "word: in\nclass: noun\n\nde {asked} ñu\n.\nword: out\nclass: noun\n\nde {asked}ñ\n.\n"
+  var lexicon = empty_lexicon()
+  lexicon.add_list("list", "title: T\nregion: R\nsource: S\n.\n{records}")
+  added = Shelf()
+  expect match_meaning(Library { lexicon, added }, "*", :meaning, asked)[0].text == "list \"in\""
+}
+
 expect show_databases(empty_lexicon()) == reply.status("554 no databases present")
 
 test "five breakdowns are explained, and the reader is told if there are more" {
