@@ -121,6 +121,26 @@ def check_reading(words):
             assert line in answer.splitlines(), (path, answer)
 
 
+def check_meanings(words):
+    client = Client()
+    sample = words[:: len(words) // 300]
+
+    def ask_all(command):
+        for word in sample:
+            status, [found] = client.ask(command.format(word))
+            assert status == "250 ok" and any(line.endswith(f' "{word}"') for line in found), word
+
+    # Every made-up entry has the words "meaning of", which mustn't slow these down.
+    for command in ["MATCH * root {}", 'MATCH * meaning "meaning of {}"', "MATCH * synonym {}"]:
+        timed(f"{len(sample)} of {command}", lambda: ask_all(command))
+
+    status, [matches] = timed("widest meaning", lambda: client.ask("MATCH * meaning of"))
+    assert status.startswith("250 ok, but cut") and len(matches) == 8_000
+    status, texts = timed("widest XFIND", lambda: client.ask("XFIND * meaning of"))
+    assert status.startswith("250 ok, but cut") and len(texts) == 400
+    assert client.ask('XFIND * meaning "' + "of " * 66 + 'of"')[0] == "552 no match"
+
+
 def save_largest_entry(word, text):
     editor = Client()
     assert editor.ask(f"XEDIT {TOKEN}")[0] == "230 editor mode"
@@ -136,12 +156,33 @@ def save_largest_entry(word, text):
     assert editor.ask("XSAVE")[0] == "281 saved as entry 1"
 
 
+def check_most_meanings():
+    """Saves more of the largest entries than XFIND gives, and each shares a full line of meanings."""
+    editor = Client()
+    assert editor.ask(f"XEDIT {TOKEN}")[0] == "230 editor mode"
+    meanings = [chr(0x4E00 + at) for at in range(500)]
+    for _ in range(101):
+        editor.enter("zy", [",".join(meanings)] + ["x" * 1_000] * 63)
+        assert editor.ask("XSAVE")[0].startswith("281 ")
+
+    status, texts = timed("largest XFIND", lambda: Client().ask("XFIND * synonym zykuna"))
+    assert status.startswith("250 ok, but cut") and len(texts) == 100
+    reasons = [f"Meaning: {meaning}" for meaning in meanings] + ['Shared with: cusco "zy"'] * 101
+    assert all(text[-len(reasons) :] == reasons for text in texts)
+
+    editor.enter("zx", [" ".join(meanings)])
+    assert editor.ask("XSAVE")[0].startswith("281 ")
+    longest = " ".join(meanings[200:250])
+    assert Client().ask(f'MATCH * meaning "{longest}"') == ("250 ok", [['cusco "zx"']])
+
+
 def main():
     words = write_lexicon()
     word, text = "z" * 200, [".", "..", "." * 1_000, "", "ñ" * 1_000] + ["x" * 1_000] * 62
     server = timed("start", start)
     try:
         check_reading(words)
+        check_meanings(words)
         save_largest_entry(word, text)
         server.kill()
         server.wait()
@@ -149,6 +190,7 @@ def main():
         server = start()
         _, [definition] = Client().ask(f"DEFINE cusco {word}")
         assert definition[: len(text) + 3] == [word, *text, "", "Source: Ana"]
+        check_most_meanings()
         server.terminate()
         assert server.wait(30) == 0
     finally:
