@@ -28,6 +28,12 @@ pub fn Entry.lexeme(self) -> Lexeme {
   }
 }
 
+// The keys of the headword and the root.
+pub fn Entry.forms(self) -> List<Text> {
+  Lexeme { headword, root, .. } = @lexeme()
+  if root == headword { [headword] } else { [headword, root] }
+}
+
 // Older builds saved invisible characters in a class, and in a root, where they may hide its hyphen
 // or be all that it has.
 fn Entry.visible_root(self) -> Text {
@@ -126,16 +132,14 @@ fn bad_word(field: Field) -> Mistake {
 
 // Each key begins with the entry's dictionary.
 data Indexes {
-  forms: store.Index<(Text, Text)>,  // the keys of its headword and its root
+  forms: store.Index<(Text, Text)>,  // its forms
   tails: store.Index<(Text, Text)>,  // the tails of its meanings
   rows: store.Index<(Text, Text)>,   // the rows of its meanings
 }
 
 Indexes is store.Indexes<Int, Entry> {
   fn add_keys(edit self, _number: Int, entry: Entry) {
-    lexeme = entry.lexeme()
-    @forms.add((entry.dictionary, lexeme.headword))
-    if lexeme.root != lexeme.headword { @forms.add((entry.dictionary, lexeme.root)) }
+    for form in entry.forms() { @forms.add((entry.dictionary, form)) }
     for meaning in entry.meanings() {
       @rows.add((entry.dictionary, meaning.row))
       for tail in meaning.tails() { @tails.add((entry.dictionary, tail)) }
@@ -143,7 +147,7 @@ Indexes is store.Indexes<Int, Entry> {
   }
 }
 
-// Entries, numbered in the order that they were added.
+// The entries that editors have added, numbered in that order.
 pub type Shelf {
   entries: store.Table<Int, Entry, store.InMemory, Indexes> = store.Table(),
   pub readonly last_number: Int = 0,

@@ -1,6 +1,7 @@
 // What the editors supply as files. It's read once, when the server starts.
 import ./breakdowns { Grammar }
-import ./entries { Shelf }
+import ./entries { Entry }
+import ./listing { Listing }
 import ./record { Mistake, Record }
 
 const max_name_size = 40
@@ -12,13 +13,17 @@ pub data Dictionary { name: Text, title: Text, region: Text, source: Text, about
 pub type Lexicon {
   pub readonly grammar: Grammar,
   pub readonly dictionaries: List<Dictionary> = [],
-  pub readonly listed: Shelf = Shelf(),
+  listings: Map<Text, Listing> = Map(),
 }
 
 pub fn Lexicon.new(take grammar: Grammar) -> Lexicon { Lexicon { grammar } }
 
 pub fn Lexicon.dictionary(self, name: Str) -> Dictionary? {
   try @dictionaries.first_where(dictionary => dictionary.name.equals_no_case_ascii(name))
+}
+
+pub fn Lexicon.listing(self, dictionary: Str) -> read Listing {
+  @listings.get(dictionary) else panic("a search is given the name of one of the dictionaries")
 }
 
 // Adds a word list, whose first record describes it, and whose others are entries.
@@ -29,10 +34,10 @@ pub fn Lexicon.add_list(edit self, name: Str, contents: Str) {
     fail Mistake { line: 1, problem }
   }
 
-  var described: Dictionary? = none
+  var described: Dictionary? = none, listed = List<Entry>()
   record.parse_file(contents, found => {
     if described is some(dictionary) {
-      _ = @listed.add(entries.parse(found, @grammar.suffixes.classes, name, dictionary.source))
+      listed.push(entries.parse(found, @grammar.suffixes.classes, name, dictionary.source))
     } else {
       described = parse_description(name, found)
       entries.check_no_entry_in_text(found)
@@ -41,6 +46,7 @@ pub fn Lexicon.add_list(edit self, name: Str, contents: Str) {
 
   @dictionaries.push(described
     else fail Mistake { line: 1, problem: "the list has no description" })
+  @listings[name] = Listing(listed)
 }
 
 fn is_valid_name(name: Str) -> Bool {

@@ -4,6 +4,7 @@ import ./lexicon { Lexicon }
 
 pub data Library { lexicon: read Lexicon, added: read Shelf }
 
+// A listed entry's number only tells it from the others in its list.
 pub type EntryId = listed(Int) | added(Int)
 
 // A list's entries are in its order, and added ones come after them.
@@ -14,25 +15,21 @@ pub fn EntryId.position(self) -> (Int, Int) {
   }
 }
 
-pub fn Library.entry(self, id: EntryId) -> Entry {
-  found = match id {
-    :listed(number) => @lexicon.listed.get(number)
-    :added(number) => @added.get(number)
+pub fn Library.entry(self, dictionary: Str, id: EntryId) -> Entry {
+  match id {
+    :listed(number) => @lexicon.listing(dictionary).entries[number]
+    :added(number) => @added.get(number) else panic("an id comes from this library's own index")
   }
-
-  found else panic("an id comes from this library's own index")
 }
 
 pub fn Library.has_prefix(self, dictionary: Str, prefix: Str) -> Bool {
-  @lexicon.listed.has_prefix(dictionary, prefix) or @added.has_prefix(dictionary, prefix)
+  @lexicon.listing(dictionary).has_prefix(prefix) or @added.has_prefix(dictionary, prefix)
 }
 
 pub fn Library.with_form(self, dictionary: Str, form: Str) -> List<(EntryId, Entry)> {
   var found = List<(EntryId, Entry)>()
-  for (number, entry) in take @lexicon.listed.with_form(dictionary, form) {
-    found.push((:listed(number), entry))
-  }
-
+  listing = @lexicon.listing(dictionary)
+  for number in listing.with_form(form) { found.push((:listed(number), listing.entries[number])) }
   for (number, entry) in take @added.with_form(dictionary, form) {
     found.push((:added(number), entry))
   }
@@ -40,18 +37,19 @@ pub fn Library.with_form(self, dictionary: Str, form: Str) -> List<(EntryId, Ent
   found
 }
 
-// Visits the entries that have a form with this prefix. Returning false skips the rest of a shelf.
+// Visits the entries that have a form with this prefix. Returning false skips the rest of the
+// list's, or of the added ones.
 pub fn Library.scan_prefix(self, dictionary: Str, prefix: Str, visit: fn(EntryId, Entry) -> Bool) {
-  @lexicon.listed.scan_prefix(dictionary, prefix, (number, entry) => visit(:listed(number), entry))
+  @lexicon.listing(dictionary).scan_prefix(prefix, (number, entry) => visit(:listed(number), entry))
   @added.scan_prefix(dictionary, prefix, (number, entry) => visit(:added(number), entry))
 }
 
 pub fn Library.with_phrase(self, dictionary: Str, row: Str) -> List<EntryId> {
-  ids_of(@lexicon.listed.with_phrase(dictionary, row), @added.with_phrase(dictionary, row))
+  ids_of(@lexicon.listing(dictionary).with_phrase(row), @added.with_phrase(dictionary, row))
 }
 
 pub fn Library.with_meaning(self, dictionary: Str, row: Str) -> List<EntryId> {
-  ids_of(@lexicon.listed.with_meaning(dictionary, row), @added.with_meaning(dictionary, row))
+  ids_of(@lexicon.listing(dictionary).with_meaning(row), @added.with_meaning(dictionary, row))
 }
 
 fn ids_of(listed: [Int], added: [Int]) -> List<EntryId> {

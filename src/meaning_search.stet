@@ -80,7 +80,7 @@ pub data Hit { id: EntryId, headword: Text, key: Text, rank: Rank }
 // Every entry that matches, with the closest first.
 pub fn find(library: Library, dictionary: Str, query: Query) -> List<Hit> {
   var hits = candidates(library, dictionary, query).filter_map(id => {
-    entry = library.entry(id)
+    entry = library.entry(dictionary, id)
     rank = try query.rank(entry)
     Hit { id, headword: entry.headword, key: words.key(entry.headword), rank }
   })

@@ -139,7 +139,7 @@ fn entries_in(library: Library, dictionary: Dictionary, query: Query) -> Found<P
   hits = meaning_search.find(library, dictionary.name, query)
   Found {
     items: hits.first_items(max_entries + 1).map(hit => {
-      entry = library.entry(hit.id)
+      entry = library.entry(dictionary.name, hit.id)
       entry_part(dictionary, hit.id, entry, query.explain(entry))
     }),
     closest: hits.first()?.rank,
