@@ -18,7 +18,11 @@ pub data Entry {
   meanings_field: Text? = none,
 }
 
-pub fn Entry.meanings(self) -> List<Meaning> { meanings.in_text(@meanings_field else @text) }
+pub fn Entry.meanings(self) -> List<Meaning> {
+  claim every meaning in result { meaning.is_from(@meanings_field else @text) }
+
+  meanings.in_text(@meanings_field else @text)
+}
 
 pub fn Entry.lexeme(self) -> Lexeme {
   Lexeme {
@@ -53,6 +57,14 @@ pub fn parse(found: Record, classes: [Text], dictionary: Str, default_source: St
       found.gives("source", result.source)
     } else {
       default_source is some(source) and result.source == source
+    }
+  }
+
+  claim if succeeds {
+    if result.meanings_field is some(value) {
+      found.gives("meanings", value)
+    } else {
+      every field in found.fields { field.name != "meanings" }
     }
   }
 

@@ -44,6 +44,8 @@ fn starts_of(library: Library, key: Str) -> List<Start> {
 
 // How close an entry is, if it matches. As with a breakdown, none is closer than `best_rank`.
 fn Query.rank(self, entry: Entry) -> Rank? {
+  claim (result is not none) == any meaning in entry.meanings() { @is_met_by(meaning) }
+
   match self {
     :phrase(row) => {
       fits = entry.meanings().filter_map(meaning => meaning.fit(row))
@@ -66,6 +68,11 @@ pub fn Query.is_met_by(self, meaning: Meaning) -> Bool {
 
 // Says which of an entry's meanings matched, and which starts have one of those.
 pub fn Query.explain(self, entry: Entry) -> List<Text> {
+  // The `Meaning:` lines are of just those meanings of the entry that match, as they're written.
+  claim result.first_items(@meaning_lines(entry).size).map(line => line.bytes)
+    == @meaning_lines(entry)
+  claim every line in result[@meaning_lines(entry).size..] { line.starts_with("Shared with: ") }
+
   matched = entry.meanings().filter(meaning => @is_met_by(meaning))
   lines = matched.map(meaning => "Meaning: {meaning.written}")
   :synonyms(starts, _) = self else return lines
@@ -74,11 +81,28 @@ pub fn Query.explain(self, entry: Entry) -> List<Text> {
   lines + sharing.map(start => "Shared with: {start.dictionary} {quote(start.headword)}")
 }
 
+pub spec fn Query.meaning_lines(self, entry: Entry) -> [List<u8>] {
+  entry.meanings()
+    .filter(meaning => @is_met_by(meaning))
+    .map(meaning => "Meaning: ".bytes + meaning.written.bytes)
+}
+
 // A common word matches much of a dictionary, so a hit doesn't hold its whole entry.
 pub data Hit { id: EntryId, headword: Text, key: Text, rank: Rank }
 
 // Every entry that matches, with the closest first.
 pub fn find(library: Library, dictionary: Str, query: Query) -> List<Hit> {
+  claim every hit in result { query.rank(library.entry(dictionary, hit.id)) == hit.rank }
+  claim every id in candidates(library, dictionary, query) {
+    if query.rank(library.entry(dictionary, id)) is not none {
+      any hit in result { hit.id == id }
+    }
+  }
+
+  claim every later in 0..result.size {
+    every earlier in 0..later { result[earlier].rank <= result[later].rank }
+  }
+
   var hits = candidates(library, dictionary, query).filter_map(id => {
     entry = library.entry(dictionary, id)
     rank = try query.rank(entry)

@@ -5,10 +5,25 @@ import ./words
 
 pub data Meaning { written: Text, row: Text }
 
+// It's a piece of the line between its commas and semicolons, less the space around that.
+spec fn Meaning.is_in(self, line: Str) -> Bool {
+  any piece in line.split_in(separators) {
+    @written == unicode.trim(piece) and @row == row_of(piece)
+  }
+}
+
+pub spec fn Meaning.is_from(self, text: Str) -> Bool {
+  any line in text.split('\n').list() { @is_in(line) }
+}
+
 // Cuts a line at its commas and semicolons. Each meaning has a word, and no two have the same row.
 fn in_line(line: Str) -> List<Meaning> {
+  claim every meaning in result { meaning.is_in(line) }
+
   var found = List<Meaning>(), seen = Set<Text>()
   for piece in line.split_in(separators) {
+    invariant every meaning in found { meaning.is_in(line) }
+
     row = row_of(piece)
     if not row.is_empty() and seen.add(row) {
       found.push(Meaning { written: unicode.trim(piece), row })
@@ -22,7 +37,9 @@ const separators = ascii_set(",;")
 
 // The meanings in the first line that has any.
 pub fn in_text(text: Str) -> List<Meaning> {
-  for line in text.split('\n') {
+  claim every meaning in result { meaning.is_from(text) }
+
+  for line in text.split('\n').list() {
     found = in_line(line)
     if not found.is_empty() { return found }
   }
