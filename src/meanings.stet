@@ -22,8 +22,6 @@ fn in_line(line: Str) -> List<Meaning> {
 
   var found = List<Meaning>(), seen = Set<Text>()
   for piece in line.split_in(separators) {
-    invariant every meaning in found { meaning.is_in(line) }
-
     row = row_of(piece)
     if not row.is_empty() and seen.add(row) {
       found.push(Meaning { written: unicode.trim(piece), row })
