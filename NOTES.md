@@ -37,6 +37,7 @@ None.
 - In a meaning, a letter is one of any script, a digit is a decimal digit, and an accent is any combining mark that follows one of those. An apostrophe of any shape only separates words, so a line of apostrophes has no letter.
 - A meaning is a repeat if it has the same words with the same accents, so `papa; papá` is two meanings.
 - An entry whose definition has no letter or digit has no meanings, so it isn't even its own synonym.
+- An entry that an older build saved with a headword and a root that are all invisible is found by its meanings, and as a synonym, though no word can ask for its own synonyms.
 - Unlike other optional fields, an empty `meanings:` doesn't count as missing, and is a mistake.
 - `XFIND` shows every meaning of an entry that matched, and not only the closest. A starting entry has a `Shared with:` line for itself.
 - Sharing a meaning isn't a confusion.

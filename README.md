@@ -1,6 +1,6 @@
 # Quechua dictionary server
 
-A DICT server (RFC 2229) that finds Quechua entries across regional spellings and beneath chains of suffixes, and explains each match. Editors supply the tables and word lists as text files, and can add entries over the same connection.
+A DICT server (RFC 2229) that finds Quechua entries across regional spellings and beneath chains of suffixes, and explains each match. It also finds a word by its meaning, and another region's word for it. Editors supply the tables and word lists as text files, and can add entries over the same connection.
 
     stet build
     EDITORS=ana:replace-with-a-random-token tmp/main --listen 127.0.0.1:2628 --lexicon sample --data data
@@ -27,9 +27,29 @@ Any DICT client works:
       -pi: in, at
     .
 
-`DEFINE` looks across spellings and beneath suffixes, and gives each entry's five best breakdowns. `MATCH` lists just the headwords, by the strategy `exact`, `prefix`, `spelling` or `root`. The default, `.`, is `root`, which finds what `DEFINE` does. `HELP` lists the other commands.
+`DEFINE` looks across spellings and beneath suffixes, and gives each entry's five best breakdowns. `MATCH` lists just the headwords, by the strategy `exact`, `prefix`, `spelling` or `root`, or by `meaning` or `synonym` (below). The default, `.`, is `root`, which finds what `DEFINE` does. `HELP` lists the other commands.
 
 In place of a dictionary's name, `*` asks all of them. `!`, which is curl's default, gives all the matches of the one dictionary that has the closest match: the fewest swaps, and then the fewest suffixes, with a tie going to the first name. By `spelling`, only the swaps between the word and the headword count. This differs from RFC 2229, where `!` stops at the first dictionary with any match, so that a region would win by its name. `exact` and `prefix` still do that.
+
+## Looking up a meaning
+    MATCH * meaning casa
+    MATCH * meaning "build a house"
+    MATCH cusco synonym yakuta
+    XFIND ancash synonym huasiykicunapi
+
+An entry's meanings are the first line of its definition that has a letter or digit, cut at commas and semicolons. If the entry has a `meanings:` field, that's used in place of the line. A meaning is compared as a row of words, so case and punctuation don't count, and the Quechua tables never apply. Meanings have no language, so Spanish `pan` is English `pan`.
+
+- **`meaning`** first gives the entries that have what you asked as a whole meaning. Next come those that have it but for acute accents and diaereses, though ñ is never n. Last come those that have its words side by side and in order within one meaning, with those marks ignored too.
+- **`synonym`** takes a Quechua word, and starts from the closest entries that `DEFINE *` finds for it, whichever dictionary you name. It gives the entries that share a whole meaning with one of those, accents included, and first the ones that share the most. A starting entry shares its own meanings, and synonyms aren't chained.
+
+Entries that are equally close go by headword, and then in the list's order, with added entries last. `!` chooses the dictionary with the closest result, and a tie goes to the first name.
+
+`MATCH` lists up to 2,000 headwords from each dictionary. `XFIND`, which anyone may use, takes just these two strategies, and gives up to 100 whole entries from each, framed as `DEFINE` does. The 250 line says if there were more. In place of breakdowns, an entry ends with each of its meanings that matched, and for `synonym` with each starting entry that has one of those:
+
+    Meaning: casa
+    Meaning: house
+    Shared with: ayacucho "wasi"
+    Shared with: cusco "wasi"
 
 ## Editor mode
 Send these lines, for instance by `curl -s telnet://127.0.0.1:2628`:
@@ -64,7 +84,7 @@ They're in UTF-8, and are read at startup. A mistake stops the server, with its 
 
 - **[spellings.txt](sample/spellings.txt)** has rows of spellings that may stand for each other, and the letters, such as ch, that a swap mustn't split. Rows work in both directions and aren't chained, so `c k` and `c q` don't relate k to q.
 - **[suffixes.txt](sample/suffixes.txt)** gives each suffix a slot, its forms, the classes it attaches to, the class it makes, and optionally how the piece before must end, as the editors spell it. An ending is compared by characters, and not by letters, so a suffix that needs `h` is also offered after `ch`. Slots have to rise along a word, so list a suffix twice if it can come in two places.
-- **[lists/NAME.txt](sample/lists/ayacucho.txt)** is one dictionary. It has records like the entry above. The first gives the list's `title`, `region` and `source`. Each of the others has a `word` and a `class`, a `root` if suffixes attach to something other than the word, and a `source` if that isn't the list's.
+- **[lists/NAME.txt](sample/lists/ayacucho.txt)** is one dictionary. It has records like the entry above. The first gives the list's `title`, `region` and `source`. Each of the others has a `word` and a `class`, a `root` if suffixes attach to something other than the word, a `source` if that isn't the list's, and `meanings` if the definition's first line doesn't list them, as in `meanings: choza; hut`. That field needs a letter or a digit.
 
 In a file, as on the wire, a line with only a period ends a record, so write `..` for a line of the text that is only a period. Any line that is two or more periods and nothing else loses one, so write `....` for a line that is just `...`. Every other line stays as written, such as `...hasta aquí`.
 
@@ -80,6 +100,7 @@ No paragraph of a text may have both a `word:` line and a `class:` line, since t
 
 **Proved:**
 - **Explanations.** Each definition that `DEFINE` builds ends with the explanation of just those breakdowns, up to five, that passed the check for that entry and that word. Without its hyphens, a `Match:` line is the word. A preview's explanations are of checked breakdowns too. That no entry is left out, that each is from the dictionary that was asked for and names its region, and that the best breakdowns come first, are only tested.
+- **Meanings.** Each entry that `XFIND` builds has a meaning that matches, and its `Meaning:` lines are just those of its meanings that match, in order. Each of an entry's meanings is a piece of a line of its own `meanings:` field, or else of its definition, as written, less the space around it. The search keeps every matching entry that the index proposes, and puts the closest first, and `XFIND` builds its entries from the start of that order. That the index proposes every match, which line and pieces are an entry's meanings, what counts as a match and how close it is, and that synonyms go both ways, are only tested. So are the order of ties, the final cut to 100, the `Shared with:` lines, `!`, and how `MATCH` lists what the search found.
 - **`!`.** Whatever match the search finds in any dictionary, `DEFINE !` gives one that's at least as close. That it gives all of one dictionary's matches and no others, that a tie goes to the first name, that a match is judged by its best breakdown, and all of `MATCH !`, are only tested.
 - **Spellings.** Under any table, two spellings are related exactly when its rows line them up, letter by letter. So if mine is related to yours, yours is related to mine. That a lookup reaches every related entry through the index is only tested.
 - **Definitions.** An entry gets all the lines after its record's first blank line, and the values of the record's `word` and `source`, or else the default source. A definition begins with that headword, text and source. Every text in a reply is framed so that none of its lines is taken for its end, and undoing a doubled period gives each line back. Cutting a file or an editor's input into records and fields, the disk, and the hand-over from each of these steps to the next are only tested.
@@ -89,6 +110,7 @@ No paragraph of a text may have both a `word:` line and a `class:` line, since t
 
 **Only tested:** everything else.
 - Which entries `DEFINE` finds, its explanations, `MATCH` in both directions, and which dictionary `!` chooses are compared with a separate slow model, on generated tables and words. The index and the preview are compared with trying every entry.
+- `MATCH` by `meaning` and `synonym`, and `XFIND`, are compared with another slow model, on generated tables, meanings and regions. That synonyms go both ways is also tested from the replies alone. Replies that are cut are tested by examples.
 - Generated definitions, headwords and sources go from a file, and from an editor through a save and a restart, to a reader who has to get them back unchanged.
 - Three editors make generated moves, which are compared with a plain list. Saving and removing are tested with simulated crashes and disk faults, and saving with editors who act at once.
 - That a parameter means the same however it's quoted or escaped, and that replies are UTF-8, are tested on generated bytes.
@@ -96,4 +118,4 @@ No paragraph of a text may have both a `word:` line and a `class:` line, since t
 - Generated slips in sending an entry mustn't save the wrong one, and generated slips in closing a record, in a list or by an editor, have to be refused by their line.
 - Other mistakes in the files, the rest of reading commands, and the wording of other replies are tested by examples.
 
-With 100,000 entries, the server starts in under a second, takes about 60 MB, and looks up a long word in about a millisecond. A million entries take about ten times as much of each.
+With 100,000 entries, the server starts in under a second, takes about 60 MB, and looks up a long word, a rare meaning or a word's synonyms in about a millisecond or less. Memory grows with the meanings, and with four of about three words in each entry it's 140 MB. A word that every entry has in a meaning takes 0.1 s. A million entries take up to ten times as much of each.

@@ -15,7 +15,7 @@ pub data Entry {
   class: Text,
   source: Text,
   text: Text,
-  meanings_field: Text? = none,
+  meanings_field: Text? = none,  // If it's given, the meanings come from here and not the text.
 }
 
 pub fn Entry.meanings(self) -> List<Meaning> {

@@ -1,6 +1,6 @@
 DEFINE database word              look up a word
 MATCH database strategy word      list the headwords that match
-MATCH database meaning words      list the headwords that have a meaning
+MATCH database meaning "words"    list the headwords that have a meaning
 MATCH database synonym word       list the headwords that share a meaning with a word
 XFIND database strategy word      give the entries that match, by meaning or synonym
 SHOW STRAT                        list the strategies
