@@ -118,4 +118,4 @@ No paragraph of a text may have both a `word:` line and a `class:` line, since t
 - Generated slips in sending an entry mustn't save the wrong one, and generated slips in closing a record, in a list or by an editor, have to be refused by their line.
 - Other mistakes in the files, the rest of reading commands, and the wording of other replies are tested by examples.
 
-With 100,000 entries, the server starts in under a second, takes about 60 MB, and looks up a long word, a rare meaning or a word's synonyms in about a millisecond or less. Memory grows with the meanings, and with four of about three words in each entry it's 140 MB. A word that every entry has in a meaning takes 0.1 s. A million entries take up to ten times as much of each.
+With 100,000 entries, the server starts in under a second, takes about 60 MB, and looks up a long word, a rare meaning or a word's synonyms in about a millisecond or less. Memory grows with the meanings, and with four of about three words in each entry it's 140 MB. A word that every entry has in a meaning takes 0.1 s. A million entries take about ten times as much of each.
