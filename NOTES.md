@@ -1,10 +1,10 @@
 # Notes
 
 ## Open questions
-None.
+- **Should `achachaw` find the headword `¡achachaw!`?** It doesn't, since the editors' marks count as written. `¡achachaw!` finds that entry, by rule 2, and also all that `achachaw` finds, by rule 17. So it gets more than the word alone does, and dropping marks works one way, as peeling a suffix does. Rule 4 is taken to be about the tables' spellings, and not about that. Ignoring the marks around headwords too would make it work both ways.
 
 ## Rules that always hold
-1. Every breakdown that I'm offered rebuilds the word that I asked for, using only the editors' spellings and suffixes, in their order.
+1. Every breakdown that I'm offered rebuilds the word that I asked for, less any punctuation that was dropped from around it, using only the editors' spellings and suffixes, in their order.
 2. If the editors' tables lead from my word to an entry, I find that entry.
 3. A definition reaches me as it was written, in its own spelling and with its source, even if one of its lines is only a period.
 4. No region is the correct one: if my spelling finds yours, yours finds mine.
@@ -20,14 +20,19 @@ None.
 14. If my entry is given as a synonym of yours, yours is given as a synonym of mine, whatever our regions, unless the reply says that it was cut.
 15. Every meaning that I'm shown is the entry's own, as it was written, and matches what I asked.
 16. A lookup by meaning finds every entry that has it, and a cut never drops a closer one to keep a looser one.
+17. Punctuation around my word never hides an entry that `DEFINE *` finds for the word alone.
 
 ## Other rules
 - Editors sign in with a token that the operator issues, and anyone may read.
-- Two entries could be confused when looking up either headword would also find the other, by spelling or by suffixes, in any dictionary. Typing mistakes that the tables don't describe aren't counted.
+- Two entries could be confused when looking up either headword would also find the other, by spelling, by suffixes or by dropping punctuation, in any dictionary. Typing mistakes that the tables don't describe aren't counted.
 - An apostrophe inside an unquoted word is a letter, as in `t'anta`, though RFC 2229 makes it a quote.
 - In every command, a backslash may come before any byte of a parameter, inside quotes or not. A parameter that isn't UTF-8 without its quotes and backslashes gets 501, and the connection stays open. The lines of an entry aren't parameters, so their backslashes stay as written.
 - A command's line has up to 6,144 bytes as it's sent, and a longer one gets 500. A word's limit doesn't count the quotes and backslashes that it's sent with.
 - Words are compared without regard to case, how an accent is encoded, the shape of an apostrophe or extra spaces. The shapes are ``' ’ ‘ ‛ ʼ ʻ ´ ` ꞌ ′ ＇``. A breakdown shows the word in that form. Accents count, unless the table relates them.
+- Where a headword, a root or a table has one of the marks that are dropped, as with `a:` for a long vowel, a word is tried with any number of its outer marks dropped. Each entry is explained by just one of those: the one with the closest breakdown, and in a tie the one that keeps the fewest marks before the word, and then after it. So an entry is explained as it is for the word alone, unless keeping a mark makes it closer.
+- `synonym` starts from the closest entries for the word alone, and also from the closest for the word as it was sent, if keeping a mark makes those differ.
+- Punctuation with no word is looked up whole, so it only finds an entry that's spelled that way.
+- The Greek question mark, U+037E, is another encoding of the semicolon, and is dropped as one.
 - The invisible characters are U+00AD, U+200B to U+200F, U+2060 and U+FEFF. They're ignored in words, headwords, roots, meanings, classes and the names of fields, and in the tables' spellings, forms and endings, even in an entry that was saved earlier. A word, a field or a table's cell that has only these and spaces is empty. Headwords, sources, definitions and meanings reach the reader with them.
 - A definition is missing if it's blank. One that has only a soft hyphen or a direction mark is accepted, though one with only a zero-width space is refused.
 - Letters are read within each piece of a word, so a root and a suffix may meet in what looks like one letter, as in `juc-hina`.
@@ -44,7 +49,7 @@ None.
 - What the server adds to a definition comes after its last blank line.
 - A root is found on its own too, so `mikhu` finds `mikhuy`. The tables can't say that a word is incomplete.
 - `MATCH` lists up to 2,000 headwords from each dictionary, and `XFIND` gives up to 100 entries. The 250 line says if there were more.
-- A word has up to 200 bytes, a line of a file or an entry 1,000 characters, and an entry 64 KB. A title has up to 200 characters, and a table's note or meaning 400. Invisible characters don't count toward a word's size, except in a headword, which is sent as it was written. Tab is the only control character allowed.
+- A word has up to 200 bytes, with its punctuation, a line of a file or an entry 1,000 characters, and an entry 64 KB. A title has up to 200 characters, and a table's note or meaning 400. Invisible characters don't count toward a word's size, except in a headword, which is sent as it was written. Tab is the only control character allowed.
 - A list's name is its file's, without `.txt`, and has to be in lower case. Other files in lists/ are ignored.
 - An added entry has to name its own source. A preview only warns, so an editor may save an entry that could be confused, or a second one with the same headword.
 - A connection has one unsaved entry. It's discarded by the next `XENTRY` that gets 380, even if its entry is refused, by signing in again, and by the end of the connection. A lone period where a command was expected discards it too, since that shows that an entry wasn't read whole.
