@@ -1,5 +1,6 @@
 // A breakdown says how a word is made from an entry. Only `verify` creates one, so whatever a
 // search proposes, a caller is never offered one that's wrong.
+import ./punctuation
 import ./spellings { as_listed, as_written, listed, Spellings, Step, written }
 import ./suffixes { Stem, Suffix, Suffixes }
 
@@ -38,7 +39,7 @@ pub fn verify(grammar: Grammar, lexeme: Lexeme, word: Str, parts: Proposal) -> B
 
   var rebuilt = written(parts.base)
   for piece in parts.pieces { rebuilt.add(written(piece.steps)) }
-  if rebuilt != word { return none }
+  if not punctuation.can_leave(word, rebuilt) { return none }
 
   is_on_entry = spells(grammar.spellings, parts.base, lexeme.root)
     or (parts.pieces.is_empty() and spells(grammar.spellings, parts.base, lexeme.headword))
@@ -96,10 +97,9 @@ fn swaps_whole_letters(table: Spellings, steps: [Step]) -> Bool {
 
 // ## The editors' rules, as the claims state them
 
-pub spec fn rebuilds(grammar: Grammar, lexeme: Lexeme, word: [u8], parts: Proposal) -> Bool {
-  // Put back together, the parts are the word that was asked for.
-  is_the_word =
-    as_written(parts.base) + parts.pieces.flat_map(piece => as_written(piece.steps)) == word
+pub spec fn rebuilds(grammar: Grammar, lexeme: Lexeme, word: Str, parts: Proposal) -> Bool {
+  // Put back together, the parts are the word that was asked for, less some punctuation around it.
+  is_the_word = punctuation.leaves(word, parts.joined())
 
   // It starts with this entry, and goes on with suffixes from the table.
   starts_with_entry = is_spelling_of(grammar.spellings, parts.base, lexeme.root)
@@ -120,6 +120,10 @@ pub spec fn rebuilds(grammar: Grammar, lexeme: Lexeme, word: [u8], parts: Propos
   }
 
   is_the_word and starts_with_entry and has_listed_suffixes and is_in_order
+}
+
+pub spec fn Proposal.joined(self) -> [u8] {
+  as_written(@base) + @pieces.flat_map(piece => as_written(piece.steps))
 }
 
 // No suffix comes twice or out of order, on a class of word that it isn't for, or after an ending

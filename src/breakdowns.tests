@@ -55,6 +55,13 @@ test "a wrong breakdown is refused" {
   expect not is_accepted("wasimi", ["wasi", "mi"])              // It doesn't follow an i.
 }
 
+test "a breakdown may leave out the punctuation around a word, and nothing else" {
+  expect is_accepted("« ¿wasipi?»,", ["wasi", "pi"])
+  for word in ["wasi,pi", "wasipi-", "'wasipi'", "wasipi, a", "a, wasipi", "¿wasip?"] {
+    expect not is_accepted(word, ["wasi", "pi"])
+  }
+}
+
 test "an ending is that of the piece just before, as the editors spell it" {
   expect is_accepted("wasem", ["wase=wasi", "m"]) and not is_accepted("wasemi", ["wase=wasi", "mi"])
   expect is_accepted("wasikunami", ["wasi", "kuna", "mi"])

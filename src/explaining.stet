@@ -2,6 +2,7 @@
 // editors' is on the right.
 import ./breakdowns { Breakdown, Grammar, Lexeme, Piece, Proposal }
 import ./peeling { max_breakdowns }
+import ./punctuation
 import ./spellings { as_listed, as_written, listed, Spellings, Step, written }
 
 pub fn explain(table: Spellings, lexeme: Lexeme, found: [Breakdown]) -> List<Text> {
@@ -69,10 +70,13 @@ fn pair(left: Str, right: Str) -> Text {
 
 // ## What a reader is told, as the claims state it
 
-// Apart from its hyphens, a `Match:` line has the very word that was asked for.
+// Apart from its hyphens, a `Match:` line has the very word that was asked for, less some
+// punctuation around it.
 pub proof fn a_match_shows_the_word(grammar: Grammar, lexeme: Lexeme, word: Str, parts: Proposal) {
   require breakdowns.rebuilds(grammar, lexeme, word, parts)
-  claim with_hyphens(parts).filter(byte => byte != '-') == word.bytes.filter(byte => byte != '-')
+  claim punctuation.leaves(word, parts.joined())
+  claim with_hyphens(parts).filter(byte => byte != '-')
+    == parts.joined().filter(byte => byte != '-')
 
   only_hyphens_are_added(as_written(parts.base), parts.pieces)
 }

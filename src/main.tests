@@ -1062,6 +1062,77 @@ test "a word or a source that has only invisible characters and spaces is empty"
   })
 }
 
+// ## Punctuation
+
+test "a word with punctuation around it is defined just as the word alone is" {
+  with_server(() => {
+    expect send("reader", "DEFINE cusco wasipi,") == """
+      150 1 definitions retrieved
+      151 "wasi" cusco "Cusco Quechua, in five-vowel spelling"
+      wasi
+      casa; house
+
+      Source: Cusco sample list
+      Region: Cusco
+      Match: wasi-pi
+        wasi: the headword
+        -pi: in, at
+      .
+      250 ok
+      """
+    expect send("reader", "DEFINE * ¿Huasiykicunapichu?")
+      == send("reader", "DEFINE * huasiykicunapichu")
+    expect defined("* ¿Huasiykicunapichu?") == [`"wasi" ayacucho`, `"wasi" cusco`]
+    expect send("reader", "DEFINE ! t'anta.") == send("reader", "DEFINE ! t'anta")
+    expect defined("! t'anta.") == [`"t'anta" cusco`, `"tanta" cusco`, `"thanta" cusco`]
+    expect matched(`* . "( yakuta… )"`) == [`ancash "yaku"`, `ayacucho "yaku"`]
+    expect matched("! root \"\u{200b}¡\u{a0}\u{ad}yakuta\u{200b}!\u{feff}\"") == [`ancash "yaku"`]
+  })
+}
+
+test "other characters, and a mark in the middle, are part of a word" {
+  with_server(() => {
+    for word in ["wasi,pi", `"wasi, unu"`, "wasi-", "‘wasi’", "wasi*", "¿?"] {
+      expect send("reader", "DEFINE * {word}") == "552 no match"
+    }
+
+    expect matched("* exact wasi,") == [] and matched("* prefix ¿wa") == []
+  })
+}
+
+test "an added entry is found through punctuation, until it's removed" {
+  with_server(() => {
+    sign_in("ana")
+    _ = save_noun("cusco", "chuklla", "\nchoza; hut")
+    found = send("reader", "DEFINE cusco [chukllapi]:")
+    expect headwords_in(found) == [`"chuklla" cusco`] and found.contains("\nMatch: chuklla-pi\n")
+    expect send("ana", "XREMOVE 1").starts_with("282 ")
+    expect send("reader", "DEFINE cusco [chukllapi]:") == "552 no match"
+  })
+}
+
+test "punctuation counts toward a word's size" {
+  with_server(() => {
+    expect defined("cusco wasi{".".repeat(196)}") == [`"wasi" cusco`]
+    expect send("reader", "DEFINE cusco wasi{".".repeat(197)}").starts_with("501 ")
+  })
+}
+
+test "a headword that has punctuation is still found, and doesn't hide the word alone" {
+  with_server(() => {
+    sign_in("ana")
+    for word in ["¡wasi!", "wasipi!", "?"] { _ = save_noun("cusco", word, "\nan exclamation") }
+    for word in ["¡wasi!", "«¡huasi!»,"] {
+      expect defined("cusco {word}") == [`"wasi" cusco`, `"¡wasi!" cusco`]
+    }
+
+    expect send("reader", "DEFINE cusco «¡wasi!»").contains("\nMatch: ¡wasi!\n")
+    expect defined("cusco (wasipi!)") == [`"wasipi!" cusco`, `"wasi" cusco`]
+    expect defined("cusco wasi") == [`"wasi" cusco`] and defined("cusco wasi!") == [`"wasi" cusco`]
+    expect defined("cusco ?") == [`"?" cusco`] and defined("cusco ¿?") == []
+  })
+}
+
 // ## Quotes and escapes
 
 // Here %C3 stands for one byte, in hexadecimal.

@@ -1,34 +1,62 @@
 // Searches for the ways that a word can be made from one entry.
-import ./breakdowns { Breakdown, Grammar, Lexeme, Piece, Proposal }
+import ./breakdowns { Breakdown, Grammar, Lexeme, Piece, Proposal, Rank }
+import ./punctuation { Opening }
+import ./spellings { Spellings, Step }
 
 // A long word can have far too many breakdowns to list.
 pub const max_breakdowns = 5
 
 // The best come first. If there are over `max_breakdowns`, the result has just one more than that.
+//
+// They all drop the same punctuation from around the word. That's all of it, unless keeping some
+// gives a closer breakdown.
 pub fn breakdowns_of(grammar: Grammar, lexeme: Lexeme, word: Str) -> List<Breakdown> {
   claim every found in result { breakdowns.rebuilds(grammar, lexeme, word, found.parts) }
 
-  var proposals = on_root(grammar, lexeme, word)
-  if lexeme.headword != lexeme.root
-      and grammar.spellings.relate(word, lexeme.headword) is some(base) {
-    proposals.insert(0, Proposal { base })
+  var best = List<Proposal>()
+  for opening in punctuation.openings(word) {
+    for proposals in take proposals_for(grammar, lexeme, opening) {
+      if proposals.is_empty() { continue }
+      if best.is_empty() or closest(proposals) < closest(best) { best = proposals }
+    }
   }
 
-  proposals.sort_by(proposal => proposal.rank())
-  proposals.first_items(max_breakdowns + 1).map(proposal => {
+  best.sort_by(proposal => proposal.rank())
+  best.first_items(max_breakdowns + 1).map(proposal => {
     breakdowns.verify(grammar, lexeme, word, proposal)
       else panic("the search broke the tables' rules")
   })
 }
 
-// Goes through the word from left to right. Item n of `ending_at` has the ways to make its first n
-// bytes.
-fn on_root(grammar: Grammar, lexeme: Lexeme, word: Str) -> List<Proposal> {
-  var ending_at = List.filled(word.size + 1, List<Proposal>())
-  for (end, form) in grammar.spellings.candidates(word, start => lexeme.root.starts_with(start)) {
-    if form == lexeme.root and grammar.spellings.relate(word[..end], form) is some(base) {
-      ending_at[end].push(Proposal { base })
+fn closest(proposals: [Proposal]) -> Rank {
+  proposals.map(proposal => proposal.rank()).min() else panic("there's a proposal")
+}
+
+// Item n of the result has the ways to make the word with n bytes of the punctuation after it.
+fn proposals_for(grammar: Grammar, lexeme: Lexeme, opening: Opening) -> List<List<Proposal>> {
+  var ending_at = on_root(grammar, lexeme, opening.text)
+  if lexeme.headword != lexeme.root {
+    for (end, base) in starts_that_spell(grammar.spellings, opening.text, lexeme.headword) {
+      ending_at[end].insert(0, Proposal { base })
     }
+  }
+
+  ending_at.split_off(opening.word_end)
+}
+
+// Each start of the word that's a spelling of the form, as its size and its steps.
+fn starts_that_spell(table: Spellings, word: Str, form: Str) -> List<(Size, List<Step>)> {
+  table.candidates(word, start => form.starts_with(start)).filter_map(((end, listed)) => {
+    if listed == form { (end, try table.relate(word[..end], form)) } else { none }
+  })
+}
+
+// Goes through the word from left to right. Item n of the result has the ways to make its first n
+// bytes.
+fn on_root(grammar: Grammar, lexeme: Lexeme, word: Str) -> List<List<Proposal>> {
+  var ending_at = List.filled(word.size + 1, List<Proposal>())
+  for (end, base) in take starts_that_spell(grammar.spellings, word, lexeme.root) {
+    ending_at[end].push(Proposal { base })
   }
 
   for start in 1..word.size {
@@ -46,9 +74,11 @@ fn on_root(grammar: Grammar, lexeme: Lexeme, word: Str) -> List<Proposal> {
         if kept > max_breakdowns { break }
       }
     }
+
+    ending_at[start] = stems
   }
 
-  ending_at[word.size]
+  ending_at
 }
 
 // Each suffix that `rest` could begin with, and how many of its bytes that takes.

@@ -46,6 +46,28 @@ test "pieces may meet where two letters look like one" {
   expect breakdowns_of(grammar, lexeme, "juchina").size == 1
 }
 
+fn as_asked(parts: Proposal) -> Text {
+  ([parts.base] + parts.pieces.map(piece => piece.steps))
+    .map(each => spellings.written(each))
+    .join("-")
+}
+
+test "a mark that the tables use is kept if the entry needs it, or is closer with it" {
+  grammar = grammar_of(
+    "swap | aa a: | long\nswap | a aa | doubled\nswap | u u: | long",
+    "classes | noun\nsuffix | 1 | -: | noun | noun | | my\nsuffix | 2 | -ya: | noun | noun | | x",
+  )
+  (word, root, expected): (Str, Str, List<Text>) = each(
+    ("«wayiya:»,", "wayi", ["wayi-ya:"]),
+    ("(ku:)", "ku:", ["ku:", "ku-:"]),
+    ("(kaa:)", "kaa", ["kaa"]),
+    ("(ka:)", "kaa", ["ka"]),
+    ("wayi:", "wayi", ["wayi"]),
+  )
+  found = breakdowns_of(grammar, Lexeme { headword: root, root, class: "noun" }, word)
+  expect found.map(each => as_asked(each.parts)) == expected
+}
+
 test "a word with millions of breakdowns gets the best few" {
   rows = List.filled_by(30, at => "suffix | {at + 1} | a aa | noun | noun | | number {at}")
   grammar = grammar_of("", "classes | noun\n{rows.join("\n")}")

@@ -3,6 +3,7 @@ import ./breakdowns { best_rank, Breakdown, Grammar, Rank }
 import ./entries { Entry }
 import ./library { EntryId, Library }
 import ./peeling
+import ./punctuation
 import ./spellings
 import ./words
 
@@ -22,13 +23,14 @@ pub const default_strategy: Strategy = :root
 pub data Hit { id: EntryId, entry: Entry, breakdowns: List<Breakdown>, rank: Rank }
 
 // The hit has a breakdown, and each rebuilds this word from the hit's own entry.
-pub spec fn Hit.is_for(self, grammar: Grammar, key: [u8]) -> Bool {
+pub spec fn Hit.is_for(self, grammar: Grammar, key: Str) -> Bool {
   @breakdowns.size > 0 and every found in @breakdowns {
     breakdowns.rebuilds(grammar, @entry.lexeme(), key, found.parts)
   }
 }
 
-// Every entry from which the word can be made, with the closest first.
+// Every entry from which the word can be made, with or without the punctuation around it. The
+// closest come first.
 pub fn find(library: Library, dictionary: Str, key: Str) -> List<Hit> {
   claim every hit in result { hit.is_for(library.lexicon.grammar, key) }
   claim every hit in result {
@@ -36,7 +38,8 @@ pub fn find(library: Library, dictionary: Str, key: Str) -> List<Hit> {
   }
 
   var hits = List<Hit>(), tried = Set<EntryId>()
-  for (_, form) in candidates(library, dictionary, key) {
+  openings = punctuation.openings(key)
+  for (_, form) in openings.flat_map(opening => candidates(library, dictionary, opening.text)) {
     for (id, entry) in library.with_form(dictionary, form) {
       invariant every hit in hits { hit.is_for(library.lexicon.grammar, key) }
       invariant every hit in hits {

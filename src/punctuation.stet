@@ -1,0 +1,71 @@
+// The punctuation that comes along with a word that's copied out of a text. A lookup may drop any
+// of it from either end, but needn't drop it all, since a headword or a table may use a mark too.
+import unicode
+
+pub const marks = ".,;:!?¡¿…()[]«»\"“”—–"
+
+// A key has no other kind of space.
+fn is_droppable(letter: Char) -> Bool { letter == ' ' or marks.chars.has(letter) }
+
+// Where the word alone starts and ends in a key. Punctuation with no word is left whole.
+fn bounds(key: Str) -> (Size, Size) {
+  (before, rest) = unicode.split_prefix_where(key, is_droppable)
+  if rest.is_empty() { return (0, key.size) }
+  (before.size, before.size + unicode.split_suffix_where(rest, is_droppable).0.size)
+}
+
+// A key, less some of the marks before its word. What's looked up may end anywhere in the text from
+// `word_end` on.
+pub data Opening { text: Str, word_end: Size }
+
+// Those that keep the fewest marks come first.
+pub fn openings(key: Str) -> List<Opening> {
+  (start, end) = bounds(key)
+  var found = List<Opening>()
+  for at in reverse 0..=start {
+    if key.is_boundary(at) { found.push(Opening { text: key[at..], word_end: end - at }) }
+  }
+
+  found
+}
+
+// Whether dropping marks and spaces from the ends of `sent` can leave `word`.
+pub fn can_leave(sent: Str, word: Str) -> Bool {
+  claim result == leaves(sent, word)
+
+  if sent == word { return true }
+  for at in 0..=sent.size - word.size {
+    before = sent.slice(0, at) else continue
+    after = sent.slice(at + word.size, sent.size) else continue
+    is_here = sent.bytes[at..at + word.size] == word.bytes
+    if is_here and is_all_droppable(before) and is_all_droppable(after) { return true }
+  }
+
+  false
+}
+
+fn is_all_droppable(text: Str) -> Bool {
+  claim result == is_punctuation(text)
+
+  text.chars.all(is_droppable)
+}
+
+// ## What may be dropped, as the claims state it
+
+// What was sent is the word, with nothing but punctuation before it and after it.
+pub spec fn leaves(sent: Str, word: [u8]) -> Bool {
+  sent.bytes == word or any at in 0..=sent.size - word.size {
+    sent.bytes[at..at + word.size] == word
+      and sent.slice(0, at) is some(before)
+      and sent.slice(at + word.size, sent.size) is some(after)
+      and is_punctuation(before)
+      and is_punctuation(after)
+  }
+}
+
+spec fn is_punctuation(text: Str) -> Bool {
+  text.chars.all(letter => {
+    letter is ' ' | '.' | ',' | ';' | ':' | '!' | '?' | '¡' | '¿' | '…'
+      or letter is '(' | ')' | '[' | ']' | '«' | '»' | '"' | '“' | '”' | '—' | '–'
+  })
+}
