@@ -1090,6 +1090,14 @@ test "a word with punctuation around it is defined just as the word alone is" {
   })
 }
 
+test "a spelling is found through punctuation, which isn't a swap" {
+  with_server(() => {
+    expect matched("* spelling «alqo»,") == [`ancash "allqu"`, `ayacucho "allqu"`, `cusco "alqo"`]
+    expect matched("! spelling «alqo»,") == [`cusco "alqo"`]
+    expect matched("* spelling alqota,") == []
+  })
+}
+
 test "other characters, and a mark in the middle, are part of a word" {
   with_server(() => {
     for word in ["wasi,pi", `"wasi, unu"`, "wasi-", "‘wasi’", "wasi*", "¿?"] {
@@ -1124,6 +1132,7 @@ test "a headword that has punctuation is still found, and doesn't hide the word 
     for word in ["¡wasi!", "wasipi!", "?"] { _ = save_noun("cusco", word, "\nan exclamation") }
     for word in ["¡wasi!", "«¡huasi!»,"] {
       expect defined("cusco {word}") == [`"wasi" cusco`, `"¡wasi!" cusco`]
+      expect matched("cusco spelling {word}") == [`cusco "wasi"`, `cusco "¡wasi!"`]
     }
 
     expect send("reader", "DEFINE cusco «¡wasi!»").contains("\nMatch: ¡wasi!\n")

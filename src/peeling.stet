@@ -28,6 +28,18 @@ pub fn breakdowns_of(grammar: Grammar, lexeme: Lexeme, word: Str) -> List<Breakd
   })
 }
 
+// The fewest swaps by which the word spells a form, with or without the punctuation around it.
+pub fn fewest_swaps(table: Spellings, word: Str, form: Str) -> Int? {
+  var counts = List<Int>()
+  for opening in punctuation.openings(word) {
+    for (end, steps) in starts_that_spell(table, opening.text, form) {
+      if end >= opening.word_end { counts.push(spellings.count_swaps(steps)) }
+    }
+  }
+
+  counts.min()
+}
+
 fn closest(proposals: [Proposal]) -> Rank {
   proposals.map(proposal => proposal.rank()).min() else panic("there's a proposal")
 }

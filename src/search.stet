@@ -4,7 +4,6 @@ import ./entries { Entry }
 import ./library { EntryId, Library }
 import ./peeling
 import ./punctuation
-import ./spellings
 import ./words
 
 // For each dictionary, so that one region's words can't crowd out another's.
@@ -77,8 +76,8 @@ pub fn matches(library: Library, dictionary: Str, strategy: Strategy, key: Str) 
     }
     :prefix => with_prefix(library, dictionary, key).map(headword => Match { headword })
     :spelling => by_root(library, dictionary, key).filter_map(found => {
-      steps = try library.lexicon.grammar.spellings.relate(key, words.key(found.headword))
-      Match { ..found, rank: (spellings.count_swaps(steps), 0) }
+      table = library.lexicon.grammar.spellings
+      Match { ..found, rank: (try peeling.fewest_swaps(table, key, words.key(found.headword)), 0) }
     })
     :root => by_root(library, dictionary, key)
   }
