@@ -1098,6 +1098,15 @@ test "a spelling is found through punctuation, which isn't a swap" {
   })
 }
 
+test "a word with punctuation around it has the synonyms of the word alone" {
+  with_server(() => {
+    expect matched("cusco synonym —Yakuta!") == [`cusco "unu"`]
+    found = send("reader", `XFIND ancash synonym \"wasi\";`)
+    expect found == send("reader", "XFIND ancash synonym wasi")
+    expect headwords_in(found) == [`"wayi" ancash`]
+  })
+}
+
 test "other characters, and a mark in the middle, are part of a word" {
   with_server(() => {
     for word in ["wasi,pi", `"wasi, unu"`, "wasi-", "‘wasi’", "wasi*", "¿?"] {
@@ -1139,6 +1148,18 @@ test "a headword that has punctuation is still found, and doesn't hide the word 
     expect defined("cusco (wasipi!)") == [`"wasipi!" cusco`, `"wasi" cusco`]
     expect defined("cusco wasi") == [`"wasi" cusco`] and defined("cusco wasi!") == [`"wasi" cusco`]
     expect defined("cusco ?") == [`"?" cusco`] and defined("cusco ¿?") == []
+  })
+}
+
+test "a headword that has punctuation has its own synonyms, and doesn't hide those of the word alone" {
+  with_server(() => {
+    sign_in("ana")
+    _ = save_noun("cusco", "¡yakuta!", "\nsocorro")
+    _ = save_noun("cusco", "yanapay", "\nsocorro")
+    expect matched("cusco synonym yanapay") == [`cusco "yanapay"`, `cusco "¡yakuta!"`]
+    expect matched("cusco synonym ¡yakuta!")
+      == [`cusco "unu"`, `cusco "yanapay"`, `cusco "¡yakuta!"`]
+    expect matched("cusco synonym yakuta") == [`cusco "unu"`]
   })
 }
 

@@ -3,6 +3,7 @@ import ./breakdowns { Rank }
 import ./entries { Entry }
 import ./library { EntryId, Library }
 import ./meanings { Meaning }
+import ./punctuation
 import ./search { Match }
 import ./wire { quote }
 import ./words
@@ -31,15 +32,29 @@ pub fn query_for(library: Library, strategy: Strategy, word: Str) -> Query {
   }
 }
 
-// The closest of the entries that `DEFINE *` finds, in its order.
+// A headword that has punctuation has to be a start for itself, or its synonyms would only go one
+// way. It may be closer than all that the word alone finds, and mustn't hide those.
 fn starts_of(library: Library, key: Str) -> List<Start> {
+  var starts = List<Start>(), seen = Set<(Text, EntryId)>()
+  for word in Set.of([punctuation.word_alone(key), key]) {
+    for hit in closest_hits(library, word) {
+      if not seen.add((hit.entry.dictionary, hit.id)) { continue }
+      starts.push(Start {
+        dictionary: hit.entry.dictionary,
+        headword: hit.entry.headword,
+        rows: hit.entry.meanings().map(meaning => meaning.row),
+      })
+    }
+  }
+
+  starts
+}
+
+// The closest of the entries that `DEFINE *` finds, in its order.
+fn closest_hits(library: Library, key: Str) -> List<search.Hit> {
   hits = library.lexicon.dictionaries.flat_map(each => search.find(library, each.name, key))
   closest = hits.map(hit => hit.rank).min()
-  hits.filter(hit => hit.rank == closest).map(hit => Start {
-    dictionary: hit.entry.dictionary,
-    headword: hit.entry.headword,
-    rows: hit.entry.meanings().map(meaning => meaning.row),
-  })
+  hits.filter(hit => hit.rank == closest)
 }
 
 // How close an entry is, if it matches. As with a breakdown, none is closer than `best_rank`.

@@ -14,6 +14,11 @@ fn bounds(key: Str) -> (Size, Size) {
   (before.size, before.size + unicode.split_suffix_where(rest, is_droppable).0.size)
 }
 
+pub fn word_alone(key: Str) -> Str {
+  (start, end) = bounds(key)
+  key[start..end]
+}
+
 // A key, less some of the marks before its word. What's looked up may end anywhere in the text from
 // `word_end` on.
 pub data Opening { text: Str, word_end: Size }

@@ -10,8 +10,7 @@ test "just the listed marks, and spaces, are dropped from each end of a word" {
   for code in 0..0x2_0000 {
     letter = Char.of(u32(code)) else continue
     key = "{letter}a{letter}"
-    (start, end) = bounds(key)
-    expect key[start..end] == if listed.has(letter) { "a" } else { key[..] }
+    expect word_alone(key) == if listed.has(letter) { "a" } else { key[..] }
     expect can_leave(key, "a") == listed.has(letter)
   }
 }
