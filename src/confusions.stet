@@ -3,6 +3,7 @@ import ./breakdowns { Breakdown, Grammar, Lexeme }
 import ./entries { Entry }
 import ./library { EntryId, Library }
 import ./peeling
+import ./punctuation
 import ./search
 
 pub type Direction = new_finds_existing | existing_finds_new
@@ -51,11 +52,9 @@ pub fn find(library: Library, dictionary: Str, new: Lexeme) -> List<Confusion> {
     })
   }
 
-  // Any other has to begin with a spelling of the new root.
-  for (end, start) in search.candidates(library, dictionary, new.root) {
+  for start in starts_of_finders(library, dictionary, new) {
     invariant every confusion in found { confusion.is_with(library.lexicon.grammar, new) }
 
-    if end < new.root.size { continue }
     library.scan_prefix(dictionary, start, (id, entry) => {
       invariant every confusion in found { confusion.is_with(library.lexicon.grammar, new) }
 
@@ -69,4 +68,17 @@ pub fn find(library: Library, dictionary: Str, new: Lexeme) -> List<Confusion> {
 
   found.sort_by(confusion => (confusion.breakdown.parts.rank(), confusion.existing.headword[..]))
   found
+}
+
+// A headword that finds the new entry begins with a spelling of its root or its headword, or else
+// with punctuation.
+fn starts_of_finders(library: Library, dictionary: Str, new: Lexeme) -> List<Text> {
+  var starts = List<Text>()
+  for form in Set.of([new.root[..], new.headword[..]]) {
+    for (end, start) in search.candidates(library, dictionary, form) {
+      if end == form.size { starts.push(start) }
+    }
+  }
+
+  starts + punctuation.marks.char_list().map(mark => "{mark}")
 }

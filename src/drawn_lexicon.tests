@@ -122,6 +122,21 @@ pub fn Tables.respelled(self, word: Str, pick: u8) -> Text {
 
 // ## The model
 
+// What's left of a word when any of its outer marks are dropped. The fewer it keeps before the
+// word, and then after it, the earlier it comes.
+pub fn trimmings(word: Str) -> List<Text> {
+  letters = word.char_list().map(letter => "{letter}")
+  marks = `. , ; : ! ? ¡ ¿ … ( ) [ ] « » " “ ” — –`
+  first = letters.find_where(letter => not marks.contains(letter)) else return [word]
+  last = letters.find_last_where(letter => not marks.contains(letter)) else first
+  var found = List<Text>()
+  for start in reverse 0..=first {
+    for end in last..letters.size { found.push(letters[start..=end].join("")) }
+  }
+
+  found
+}
+
 // Cuts off the longest letter each time.
 fn Tables.letters_of(self, word: Str) -> List<Text> {
   if word.is_empty() { return [] }

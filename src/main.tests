@@ -1163,6 +1163,27 @@ test "a headword that has punctuation has its own synonyms, and doesn't hide tho
   })
 }
 
+test "an editor is warned of a headword that differs by its punctuation, whichever of them has it" {
+  with_server(() => {
+    sign_in("ana")
+    sign_in("beto")
+    expect enter("ana", "¡unu!").contains("\n  Looking up ¡unu! would also find this entry.\n")
+
+    expect enter("beto", "inti").starts_with("280 ")
+    expect save_noun("cusco", "« ¡intita!»", "\nto the sun").starts_with("280 ")
+    expect send("beto", "XSAVE").starts_with("582 ")
+    expect send("beto", "XPREVIEW").contains("""
+      cusco "« ¡intita!»" "to the sun"
+        Looking up « ¡intita!» would also find the new entry.
+        Match: inti-ta
+      """)
+
+    // Neither root leads to the other entry.
+    _ = save_noun("cusco", "nina!", "root: rawra\n\nfire!")
+    expect save_noun("cusco", "nena", "root: sansa\n\nember").starts_with("180 1 entries ")
+  })
+}
+
 // ## Quotes and escapes
 
 // Here %C3 stands for one byte, in hexadecimal.

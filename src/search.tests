@@ -1,3 +1,4 @@
+import ./drawn_lexicon { trimmings }
 import ./tiny_lexicon { Letter, Sketch, spell, tiny_of }
 
 fn headwords(library: Library, dictionary: Str, strategy: Strategy, key: Str) -> List<Text> {
@@ -22,6 +23,7 @@ test "the index finds just what trying every entry does" (
   expect headwords(library, "list", :exact, word) == listed.filter(headword => headword == word)
   expect headwords(library, "list", :prefix, word)
     == listed.filter(headword => headword.starts_with(word))
-  expect headwords(library, "list", :spelling, word).sorted()
-    == listed.filter(headword => grammar.spellings.relate(headword, word) is not none)
+  expect headwords(library, "list", :spelling, word).sorted() == listed.filter(headword => {
+    trimmings(word).any(each => grammar.spellings.relate(headword, each) is not none)
+  })
 }

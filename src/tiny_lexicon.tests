@@ -6,10 +6,18 @@ import ./library { Library }
 import ./spellings
 import ./suffixes
 
-pub type Letter = a | b | c | h
+// A suffix and a swap use the colon, and only headwords and roots use the other mark.
+pub table Letter | text: Str {
+  a              | "a"
+  b              | "b"
+  c              | "c"
+  h              | "h"
+  colon          | ":"
+  opening        | "¡"
+}
 
 pub fn spell(first: Letter, rest: [Letter], max_size: Size) -> Text {
-  first.name + rest.first_items(max_size - 1).map(letter => letter.name).join("")
+  first.text + rest.first_items(max_size - 1).map(letter => letter.text).join("")
 }
 
 pub data Sketch { first: Letter, rest: List<Letter>, root: Letter?, is_added: Bool }
@@ -21,16 +29,16 @@ pub fn Tiny.library(self) -> Library { Library { lexicon: @lexicon, added: @adde
 // A tiny alphabet, so that generated words often meet.
 pub fn tiny_of(sketches: [Sketch]) -> Tiny {
   var lexicon = Lexicon(Grammar {
-    spellings: spellings.parse("letters | ch\nswap | b c ch | one\nswap | a aa h | two"),
+    spellings: spellings.parse("letters | ch\nswap | b c ch | one\nswap | a aa h a: | two"),
     suffixes: suffixes.parse(
-      "classes | noun\nsuffix | 1 | a ba | noun | noun | | x\nsuffix | 2 | h c | noun | noun | | y"
+      "classes | noun\nsuffix | 1 | a ba | noun | noun | | x\nsuffix | 2 | h c : | noun | noun | | y"
     ),
   })
 
   var list = "title: T\nregion: R\nsource: S\n.\n", added = Shelf(), all = List<Entry>()
   for at, sketch in sketches {
     headword = spell(sketch.first, sketch.rest, 3)
-    root: Text = sketch.root.map(letter => letter.name) else headword
+    root: Text = sketch.root.map(letter => letter.text) else headword
     entry = Entry { dictionary: "list", headword, root, class: "noun", source: "S", text: "{at}" }
     all.push(entry)
     if sketch.is_added {
