@@ -6,12 +6,14 @@ import ./lexicon { Lexicon }
 import ./spellings
 import ./suffixes
 
-// With so few characters, the rows, letters and words often overlap.
+// With so few characters, the rows, letters and words often overlap. One is a mark that a
+// lookup may drop.
 pub table Character | text: Str {
   a                 | "a"
   c                 | "c"
   h                 | "h"
   enye              | "ñ"
+  question          | "¿"
 }
 
 pub data Form { first: Character, second: Character? }
@@ -50,6 +52,25 @@ pub fn Word.entry(self, dictionary: Str, text: Str) -> Entry {
 
   Entry { dictionary, headword, root, class: @class.name, source: "S", text }
 }
+
+// The spaces are drawn too.
+const pasted_marks = `. , ; : ! ? ¡ ¿ … ( ) [ ] « » " “ ” — –`
+
+pub type Marks = List<u8> where it.size <= 3
+
+// What a reader pastes with a word.
+pub data Punctuation { before: Marks, after: Marks }
+
+pub fn Punctuation.around(self, word: Str) -> Text { spelled(@before) + word + spelled(@after) }
+
+fn spelled(picks: Marks) -> Text {
+  letters = pasted_marks.char_list()
+  picks.map(pick => "{letters[pick % letters.size]}").join("")
+}
+
+pub fn has_a_word(text: Str) -> Bool { text.chars.any(letter => not is_pasted(letter)) }
+
+fn is_pasted(letter: Char) -> Bool { pasted_marks.chars.has(letter) }
 
 // ## As the editors would write them
 
@@ -125,13 +146,14 @@ pub fn Tables.respelled(self, word: Str, pick: u8) -> Text {
 // What's left of a word when any of its outer marks are dropped. The fewer it keeps before the
 // word, and then after it, the earlier it comes.
 pub fn trimmings(word: Str) -> List<Text> {
-  letters = word.char_list().map(letter => "{letter}")
-  marks = `. , ; : ! ? ¡ ¿ … ( ) [ ] « » " “ ” — –`
-  first = letters.find_where(letter => not marks.contains(letter)) else return [word]
-  last = letters.find_last_where(letter => not marks.contains(letter)) else first
+  letters = word.trim().char_list()
+  first = letters.find_where(letter => not is_pasted(letter)) else return [word.trim()]
+  last = letters.find_last_where(letter => not is_pasted(letter)) else first
   var found = List<Text>()
   for start in reverse 0..=first {
-    for end in last..letters.size { found.push(letters[start..=end].join("")) }
+    for end in last..letters.size {
+      found.push(letters[start..=end].map(letter => "{letter}").join(""))
+    }
   }
 
   found
@@ -168,12 +190,25 @@ pub fn Tables.fewest_swaps(self, left: Str, right: Str) -> Int? {
   @fewest_swaps_in(@letters_of(left), @letters_of(right))
 }
 
+pub fn Tables.fewest_swaps_trimmed(self, word: Str, form: Str) -> Int? {
+  trimmings(word).filter_map(each => @fewest_swaps(each, form)).min()
+}
+
 // A way to make a word. Each part is as it was asked for and as it's listed, and `rows` has the
 // positions of its suffixes in the table.
 pub data Reading { parts: List<(Text, Text)>, rows: List<Size>, swaps: Int }
 
-// Every way to make the word from the entry, found by trying each row at each cut.
+pub fn Reading.rank(self) -> (Int, Int) { (@swaps, @rows.size) }
+
+// The readings of the earliest trimming that has the closest one.
 pub fn Tables.readings(self, entry: Entry, word: Str) -> List<Reading> {
+  all = trimmings(word).map(each => @whole_readings(entry, each))
+  closest = all.flat_map(found => found.map(reading => reading.rank())).min()
+  all.first_where(found => found.any(reading => reading.rank() == closest)) else []
+}
+
+// Every way to make the word from the entry, found by trying each row at each cut.
+fn Tables.whole_readings(self, entry: Entry, word: Str) -> List<Reading> {
   var found = @readings_from(entry.root, 0, entry.class, word)
   if entry.headword != entry.root and @fewest_swaps(word, entry.headword) is some(swaps) {
     found.push(Reading { parts: [(word, entry.headword)], rows: [], swaps })

@@ -1,6 +1,6 @@
 // Drawn entries, and a slow model of lookups by meaning. The model reads the drawn words
 // themselves, and shares no code with the parser, the index or the search.
-import ./drawn_lexicon { Tables, Word }
+import ./drawn_lexicon { Punctuation, Tables, trimmings, Word }
 import ./entries { Shelf }
 import ./queries
 import ./reply { Part, Reply }
@@ -119,11 +119,19 @@ fn Known.rank(self, tables: Tables, word: Str) -> (Int, Int)? {
   readings.map(reading => (reading.swaps, reading.rows.size)).min()
 }
 
+// The positions of the closest entries.
+fn closest_to(all: [Known], tables: Tables, word: Str) -> List<Int> {
+  ranks = all.map(known => known.rank(tables, word))
+  closest = ranks.filter_map(rank => rank).min() else return []
+  List
+    .filled_by(all.size, at => Int(at))
+    .filter(at => ranks[at] == closest)
+    .sorted_by(at => (all[at].entry.dictionary[..], all[at].entry.headword[..]))
+}
+
 fn by_synonym(all: [Known], tables: Tables, word: Str) -> List<Given> {
-  closest = all.filter_map(known => known.rank(tables, word)).min() else return []
-  starts = all
-    .filter(known => known.rank(tables, word) == closest)
-    .sorted_by(known => (known.entry.dictionary[..], known.entry.headword[..]))
+  positions = closest_to(all, tables, trimmings(word)[0]) + closest_to(all, tables, word)
+  starts = Set.of(positions).keys().map(at => copy all[at])
   all.filter_map(known => {
     shared = known.meanings.filter(meaning => starts.any(start => start.has(meaning)))
     if shared.is_empty() { return none }
@@ -223,10 +231,13 @@ test "a lookup by meaning gives just what the model does" (world: World) {
   })
 }
 
-test "a lookup of synonyms gives just what the model does, whatever the tables" (world: World) {
+test "a lookup of synonyms gives just what the model does, whatever the tables" (
+  world: World,
+  pasted: Punctuation,
+) {
   all = world.known()
   world.with_library(library => {
-    for word in Set.of(world.family()) {
+    for word in Set.of(world.family() + world.family().map(alone => pasted.around(alone))) {
       expect_replies(library, :synonym, word, by_synonym(all, world.tables, word))
     }
   })

@@ -1,5 +1,5 @@
 import ./breakdowns { Grammar }
-import ./drawn_lexicon { Reading, Tables, Word }
+import ./drawn_lexicon { has_a_word, Punctuation, Reading, Tables, Word }
 import ./entries { Entry, Shelf }
 import ./spellings
 import ./suffixes
@@ -132,7 +132,7 @@ fn reading_in(tables: Tables, entry: Entry, block: Str) -> Reading {
   Reading { parts, rows, swaps }
 }
 
-fn rank(reading: Reading) -> (Int, Int) { (reading.swaps, reading.rows.size) }
+fn rank(reading: Reading) -> (Int, Int) { reading.rank() }
 
 fn expect_model_answer(tables: Tables, library: Library, all: [Entry], word: Str) {
   texts = define(library, "list", word).filter_map(part => copy part.text)
@@ -155,6 +155,7 @@ test "DEFINE gives every entry that the tables lead to, and explains its best br
   tables: Tables,
   drawn: Words,
   picks: [u8; 4],
+  pasted: Punctuation,
 ) {
   var all = List<Entry>(), listed = List<Entry>(), added = Shelf()
   for at, (word, is_added) in drawn {
@@ -175,7 +176,9 @@ test "DEFINE gives every entry that the tables lead to, and explains its best br
     }
   }
 
-  for each in Set.of(words) { expect_model_answer(tables, library, all, each) }
+  for each in Set.of(words + words.map(alone => pasted.around(alone))) {
+    expect_model_answer(tables, library, all, each)
+  }
 }
 
 fn is_matched(library: Library, strategy: Strategy, word: Str, entry: Entry) -> Bool {
@@ -197,7 +200,8 @@ test "if my spelling finds yours, yours finds mine, whatever the table" (
     library = Library { lexicon, added }
     are_related = tables.fewest_swaps(mine.headword, yours.headword) is not none
     for (asked, entry) in [(mine.headword, yours), (yours.headword, mine)] {
-      expect is_matched(library, :spelling, asked, entry) == are_related
+      is_trimmed_to_it = tables.fewest_swaps_trimmed(asked, entry.headword) is not none
+      expect is_matched(library, :spelling, asked, entry) == (are_related or is_trimmed_to_it)
       expect is_matched(library, :root, asked, entry) == (are_related or tables.finds(asked, entry))
     }
   }
@@ -215,7 +219,11 @@ fn model_ranks(tables: Tables, strategy: Strategy, word: Str, entry: Entry) -> L
   match strategy {
     :exact => if entry.headword == word { [(0, 0)] } else { [] }
     :prefix => if entry.headword.starts_with(word) { [(0, 0)] } else { [] }
-    :spelling => if tables.fewest_swaps(word, entry.headword) is some(n) { [(n, 0)] } else { [] }
+    :spelling => if tables.fewest_swaps_trimmed(word, entry.headword) is some(n) {
+      [(n, 0)]
+    } else {
+      []
+    }
     :root => tables.readings(entry, word).map(rank)
   }
 }
@@ -229,23 +237,21 @@ fn model_choice(tables: Tables, strategy: Strategy, word: Str, all: [Entry]) -> 
   ranked.min().map(best => copy best.1) else "first"
 }
 
-test "`!` answers just as the dictionary with the closest match does, whatever the tables" (
-  tables: Tables,
-  base: Word,
-  picks: [u8; 3],
-  relatives: [Relative; 5],
-) {
-  model = base.entry("", "")
+data Family { tables: Tables, base: Word, picks: [u8; 3], relatives: [Relative; 5] }
+
+// Gives `check` the library, its entries and the family's words.
+fn Family.with_library(self, check: fn(Library, [Entry], Set<Text>)) {
+  model = @base.entry("", "")
   var word = copy model.root, family = List<Text>()
-  for pick in picks {
-    family.append([word, tables.respelled(word, pick)])
-    if not tables.suffixes.is_empty() {
-      word.add(tables.suffixes[pick % tables.suffixes.size].form.text())
+  for pick in @picks {
+    family.append([word, @tables.respelled(word, pick)])
+    if not @tables.suffixes.is_empty() {
+      word.add(@tables.suffixes[pick % @tables.suffixes.size].form.text())
     }
   }
 
   var all = List<Entry>(), listed = List<Entry>(), added = Shelf()
-  for at, relative in relatives {
+  for at, relative in @relatives {
     entry = Entry {
       ..model,
       dictionary: relative.region.name,
@@ -258,16 +264,24 @@ test "`!` answers just as the dictionary with the closest match does, whatever t
     if relative.is_added { _ = added.add(entry) } else { listed.push(entry) }
   }
 
-  lexicon = tables.lexicon(["first", "second", "third"], listed)
-  library = Library { lexicon, added }
-  for asked in Set.of(family) {
-    expect define(library, "!", asked)
-      == define(library, model_choice(tables, :root, asked, all), asked)
-    for strategy in Strategy.all {
-      expect match_word(library, "!", strategy, asked)
-        == match_word(library, model_choice(tables, strategy, asked, all), strategy, asked)
+  lexicon = @tables.lexicon(["first", "second", "third"], listed)
+  check(Library { lexicon, added }, all, Set.of(family))
+}
+
+test "`!` answers just as the dictionary with the closest match does, whatever the tables" (
+  family: Family,
+) {
+  tables = family.tables
+  family.with_library((library, all, asked_words) => {
+    for asked in asked_words {
+      expect define(library, "!", asked)
+        == define(library, model_choice(tables, :root, asked, all), asked)
+      for strategy in Strategy.all {
+        expect match_word(library, "!", strategy, asked)
+          == match_word(library, model_choice(tables, strategy, asked, all), strategy, asked)
+      }
     }
-  }
+  })
 }
 
 // The records have no class or text yet.
@@ -304,4 +318,49 @@ test "`!` only says that its list was cut if the chosen dictionary's was" {
     == ["152 1 matches found", "250 ok"]
   expect match_word(library, "!", :root, "i").map(part => part.status)
     == ["152 2000 matches found", "250 ok, but cut to 2000 for each dictionary"]
+}
+
+// ## Punctuation, from the replies alone
+
+test "punctuation that the editors don't use changes no reply, except by `exact` and `prefix`" (
+  family: Family,
+  pasted: Punctuation,
+) {
+  family.with_library((library, _, asked_words) => {
+    for word in asked_words {
+      if not has_a_word(word) { continue }
+      sent = pasted.around("*").replace("¿", "¡").replace("*", word)
+      for database in ["*", "!", "second"] {
+        expect define(library, database, sent) == define(library, database, word)
+        for strategy in Strategy.all {
+          expect match_word(library, database, strategy, sent)
+            == if strategy is :spelling | :root or sent.trim() == word {
+              match_word(library, database, strategy, word)
+            } else {
+              reply.status("552 no match")
+            }
+        }
+      }
+    }
+  })
+}
+
+// Each entry's text is its own number.
+fn numbers_found(library: Library, word: Str) -> Set<Text> {
+  texts = define(library, "*", word).filter_map(part => copy part.text)
+  Set.of(texts.map(text => "{text.lines()[1]}"))
+}
+
+test "punctuation around my word never hides an entry, even if the editors use it" (
+  family: Family,
+  pasted: Punctuation,
+) {
+  family.with_library((library, _, asked_words) => {
+    for word in asked_words {
+      if not has_a_word(word) { continue }
+      for sent in ["¿{word}", "{word}¿", "¿{word}¿", pasted.around(word)] {
+        expect numbers_found(library, sent).has_all(numbers_found(library, word))
+      }
+    }
+  })
 }
