@@ -176,6 +176,27 @@ def check_most_meanings():
     assert Client().ask(f'MATCH * meaning "{longest}"') == ("250 ok", [['cusco "zx"']])
 
 
+def check_punctuation(words):
+    """Sends as many marks as a word may have, with and without an entry that has them all."""
+    client = Client()
+    word = words[-1] + "kuna"
+    room = 200 - len(word.encode())
+    for before in [0, room // 2, room]:
+        pasted = "(" * before + word + "." * (room - before)
+        for command in ["DEFINE *", "DEFINE !", "MATCH * root", "XFIND * synonym"]:
+            answer = timed(f"{command}, {before} marks first", lambda: client.ask(f"{command} {pasted}"))
+            assert answer[0] == "250 ok" and answer == client.ask(f"{command} {word}")
+
+    editor = Client()
+    assert editor.ask(f"XEDIT {TOKEN}")[0] == "230 editor mode"
+    marked = "(" * 98 + "wasi" + "." * 98
+    status, [preview] = timed("preview of the most marks", lambda: editor.enter(marked, ["a cry"]))
+    assert status == "250 ok" and 'cusco "wasi" "casa; house"' in preview
+    assert editor.ask("XSAVE")[0].startswith("281 ")
+    answer = timed("the most marks", lambda: client.ask(f"MATCH cusco spelling {marked}"))
+    assert answer == ("250 ok", [[f'cusco "{marked}"', 'cusco "wasi"']])
+
+
 def main():
     words = write_lexicon()
     word, text = "z" * 200, [".", "..", "." * 1_000, "", "ñ" * 1_000] + ["x" * 1_000] * 62
@@ -191,6 +212,7 @@ def main():
         _, [definition] = Client().ask(f"DEFINE cusco {word}")
         assert definition[: len(text) + 3] == [word, *text, "", "Source: Ana"]
         check_most_meanings()
+        check_punctuation(words)
         server.terminate()
         assert server.wait(30) == 0
     finally:
