@@ -80,5 +80,5 @@ fn starts_of_finders(library: Library, dictionary: Str, new: Lexeme) -> List<Tex
     }
   }
 
-  starts + punctuation.marks.char_list().map(mark => "{mark}")
+  starts + punctuation.marks.map(mark => "{mark}")
 }

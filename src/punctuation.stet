@@ -2,10 +2,13 @@
 // of it from either end, but needn't drop it all, since a headword or a table may use a mark too.
 import unicode
 
-pub const marks = ".,;:!?¡¿…()[]«»\"“”—–"
+pub const marks: [Char] = [
+  '.', ',', ';', ':', '!', '?', '¡', '¿', '…', '(', ')', '[', ']', '«', '»', '"', '“', '”', '—',
+  '–',
+]
 
 // A key has no other kind of space.
-fn is_droppable(letter: Char) -> Bool { letter == ' ' or marks.chars.has(letter) }
+fn is_droppable(letter: Char) -> Bool { letter == ' ' or marks.has(letter) }
 
 // Where the word alone starts and ends in a key. Punctuation with no word is left whole.
 fn bounds(key: Str) -> (Size, Size) {
@@ -52,7 +55,7 @@ pub fn can_leave(sent: Str, word: Str) -> Bool {
 fn is_all_droppable(text: Str) -> Bool {
   claim result == is_punctuation(text)
 
-  text.chars.all(is_droppable)
+  text.char_list().all(is_droppable)
 }
 
 // ## What may be dropped, as the claims state it
@@ -69,8 +72,8 @@ pub spec fn leaves(sent: Str, word: [u8]) -> Bool {
 }
 
 spec fn is_punctuation(text: Str) -> Bool {
-  text.chars.all(letter => {
+  every letter in text.char_list() {
     letter is ' ' | '.' | ',' | ';' | ':' | '!' | '?' | '¡' | '¿' | '…'
       or letter is '(' | ')' | '[' | ']' | '«' | '»' | '"' | '“' | '”' | '—' | '–'
-  })
+  }
 }
