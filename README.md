@@ -31,6 +31,15 @@ Any DICT client works:
 
 In place of a dictionary's name, `*` asks all of them. `!`, which is curl's default, gives all the matches of the one dictionary that has the closest match: the fewest swaps, and then the fewest suffixes, with a tie going to the first name. By `spelling`, only the swaps between the word and the headword count. This differs from RFC 2229, where `!` stops at the first dictionary with any match, so that a region would win by its name. `exact` and `prefix` still do that.
 
+### Pasted punctuation
+A word such as `wasipi,` or `¿wasipichu?` finds what the word alone does, with the same breakdowns, in the same order. Any number of these marks may come before it or after it, with or without spaces, and they needn't pair up:
+
+    . , ; : ! ? ¡ ¿ … ( ) [ ] « » " “ ” — –
+
+That goes for `DEFINE`, and for the strategies `spelling`, `root`, `.` and `synonym`, but not for `exact` or `prefix`. Dropping marks isn't a swap, and isn't explained. Apostrophes, hyphens, all other characters and a mark in the middle are part of the word. The marks count toward its 200 bytes. DICT's own quoting comes first, so send `"` as `\"`, and put quotes around a word that has spaces.
+
+If a headword or a table uses one of these marks, it still counts there. So `«¡achachaw!»` finds the headword `¡achachaw!`, as well as all that `achachaw` finds. An editor's preview warns of such pairs.
+
 ## Looking up a meaning
     MATCH * meaning casa
     MATCH * meaning "build a house"
@@ -40,7 +49,7 @@ In place of a dictionary's name, `*` asks all of them. `!`, which is curl's defa
 An entry's meanings are the first line of its definition that has a letter or digit, cut at commas and semicolons. If the entry has a `meanings:` field, that's used in place of the line. A meaning is compared as a row of words, so case and punctuation don't count, and the Quechua tables never apply. Meanings have no language, so Spanish `pan` is English `pan`.
 
 - **`meaning`** first gives the entries that have what you asked as a whole meaning. Next come those that have it but for acute accents and diaereses, though ñ is never n. Last come those that have its words side by side and in order within one meaning, with those marks ignored too.
-- **`synonym`** takes a Quechua word, and starts from the closest entries that `DEFINE *` finds for it, whichever dictionary you name. It gives the entries that share a whole meaning with one of those, accents included, and first the ones that share the most. A starting entry shares its own meanings, and synonyms aren't chained.
+- **`synonym`** takes a Quechua word, and starts from the closest entries that `DEFINE *` finds for it, whichever dictionary you name, and always from the closest for the word without its punctuation. It gives the entries that share a whole meaning with one of those, accents included, and first the ones that share the most. A starting entry shares its own meanings, and synonyms aren't chained.
 
 Entries that are equally close go by headword, and then in the list's order, with added entries last. `!` chooses the dictionary with the closest result, and a tie goes to the first name.
 
@@ -94,12 +103,12 @@ No paragraph of a text may have both a `word:` line and a `class:` line, since t
 "The word" here is the word with its case and the like ignored, as NOTES.md says. That step is only tested, and so is reading the editors' tables, so the proofs are about the tables as the server read them. They take Stet's store and listener on trust, and don't rule out a panic.
 
 **Checked for every breakdown, before it's offered.** The check is proved to pass every breakdown that keeps these rules, and no other:
-- Its pieces join up to the word that was asked for, and it starts from the entry.
+- Its pieces join up to the word that was asked for, less nothing but the listed marks and spaces at its two ends, and it starts from the entry.
 - Its swaps and suffixes are listed, and no swap takes part of a letter, in either spelling.
 - Each suffix is in slot order, and fits the class and the ending before it.
 
 **Proved:**
-- **Explanations.** Each definition that `DEFINE` builds ends with the explanation of just those breakdowns, up to five, that passed the check for that entry and that word. Without its hyphens, a `Match:` line is the word. A preview's explanations are of checked breakdowns too. That no entry is left out, that each is from the dictionary that was asked for and names its region, and that the best breakdowns come first, are only tested.
+- **Explanations.** Each definition that `DEFINE` builds ends with the explanation of just those breakdowns, up to five, that passed the check for that entry and that word. Without its hyphens, a `Match:` line is the word, less any punctuation that was dropped. A preview's explanations are of checked breakdowns too. That no entry is left out, that each is from the dictionary that was asked for and names its region, and that the best breakdowns come first, are only tested.
 - **Meanings.** Each entry that `XFIND` builds has a meaning that matches, and its `Meaning:` lines are just those of its meanings that match, in order. Each of an entry's meanings is a piece of a line of its own `meanings:` field, or else of its definition, as written, less the space around it. The search keeps every matching entry that the index proposes, and puts the closest first, and `XFIND` builds its entries from the start of that order. That the index proposes every match, which line and pieces are an entry's meanings, what counts as a match and how close it is, and that synonyms go both ways, are only tested. So are the order of ties, the final cut to 100, the `Shared with:` lines, `!`, and how `MATCH` lists what the search found.
 - **`!`.** Whatever match the search finds in any dictionary, `DEFINE !` gives one that's at least as close. That it gives all of one dictionary's matches and no others, that a tie goes to the first name, that a match is judged by its best breakdown, and all of `MATCH !`, are only tested.
 - **Spellings.** Under any table, two spellings are related exactly when its rows line them up, letter by letter. So if mine is related to yours, yours is related to mine. That a lookup reaches every related entry through the index is only tested.
@@ -110,6 +119,7 @@ No paragraph of a text may have both a `word:` line and a `class:` line, since t
 
 **Only tested:** everything else.
 - Which entries `DEFINE` finds, its explanations, `MATCH` in both directions, and which dictionary `!` chooses are compared with a separate slow model, on generated tables and words. The index and the preview are compared with trying every entry.
+- Generated punctuation around a word mustn't change a reply to `DEFINE`, or to `MATCH` by `spelling` or `root`, unless the editors use that mark. Even then it mustn't hide an entry from `DEFINE *`. Which marks a breakdown keeps, and the synonyms of such a word, are compared with the slow models.
 - `MATCH` by `meaning` and `synonym`, and `XFIND`, are compared with another slow model, on generated tables, meanings and regions. That synonyms go both ways is also tested from the replies alone. Replies that are cut are tested by examples.
 - Generated definitions, headwords and sources go from a file, and from an editor through a save and a restart, to a reader who has to get them back unchanged.
 - Three editors make generated moves, which are compared with a plain list. Saving and removing are tested with simulated crashes and disk faults, and saving with editors who act at once.
