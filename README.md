@@ -100,22 +100,33 @@ In a file, as on the wire, a line with only a period ends a record, so write `..
 No paragraph of a text may have both a `word:` line and a `class:` line, since that's how the next entry looks when a period is missing, or has a space beside it. In a file that's a mistake, and an editor gets 580. Both name the `word:` line. If a text really needs the two, put a blank line between them.
 
 ## What's proved, checked and tested
-"The word" here is the word with its case and the like ignored, as NOTES.md says. That step is only tested, and so is reading the editors' tables, so the proofs are about the tables as the server read them. They take Stet's store and listener on trust, and don't rule out a panic.
+These limits apply to all the proofs:
+- They start from the tables, entries and word as the server has read them. Reading the tables, working out an entry's root, and ignoring case and the like, as NOTES.md says, are only tested.
+- They're about what a search has found. That it finds every entry, breakdown, meaning and confusion, and that a result is from the dictionary that you asked for, are only tested.
+- They take Stet's store and listener on trust. They don't rule out a panic, or that a sound command or entry is refused.
 
 **Checked for every breakdown, before it's offered.** The check is proved to pass every breakdown that keeps these rules, and no other:
-- Its pieces join up to the word that was asked for, less nothing but the listed marks and spaces at its two ends, and it starts from the entry.
-- Its swaps and suffixes are listed, and no swap takes part of a letter, in either spelling.
+- It starts from the entry's root or headword, and its pieces join up to your word. Only the listed marks and spaces may be left out, and only at the word's two ends.
+- Its swaps and suffixes are in the tables.
+- No swap takes part of a letter, in either spelling. Letters are read within each piece, so the c and h of `atuc-huan` aren't the letter ch.
 - Each suffix is in slot order, and fits the class and the ending before it.
 
 **Proved:**
-- **Explanations.** Each definition that `DEFINE` builds ends with the explanation of just those breakdowns, up to five, that passed the check for that entry and that word. Without its hyphens, a `Match:` line is the word, less any punctuation that was dropped. A preview's explanations are of checked breakdowns too. That no entry is left out, that each is from the dictionary that was asked for and names its region, and that the best breakdowns come first, are only tested.
-- **Meanings.** Each entry that `XFIND` builds has a meaning that matches, and its `Meaning:` lines are just those of its meanings that match, in order. Each of an entry's meanings is a piece of a line of its own `meanings:` field, or else of its definition, as written, less the space around it. The search keeps every matching entry that the index proposes, and puts the closest first, and `XFIND` builds its entries from the start of that order. That the index proposes every match, which line and pieces are an entry's meanings, what counts as a match and how close it is, and that synonyms go both ways, are only tested. So are the order of ties, the final cut to 100, the `Shared with:` lines, `!`, and how `MATCH` lists what the search found.
-- **`!`.** Whatever match the search finds in any dictionary, `DEFINE !` gives one that's at least as close. That it gives all of one dictionary's matches and no others, that a tie goes to the first name, that a match is judged by its best breakdown, and all of `MATCH !`, are only tested.
-- **Spellings.** Under any table, two spellings are related exactly when its rows line them up, letter by letter. So if mine is related to yours, yours is related to mine. That a lookup reaches every related entry through the index is only tested.
-- **Definitions.** An entry gets all the lines after its record's first blank line, and the values of the record's `word` and `source`, or else the default source. A definition begins with that headword, text and source. Every text in a reply is framed so that none of its lines is taken for its end, and undoing a doubled period gives each line back. Cutting a file or an editor's input into records and fields, the disk, and the hand-over from each of these steps to the next are only tested.
-- **Previews.** A preview names and explains every entry that the search for confusions found, in every dictionary. An entry is only saved after that whole reply has been sent, and what's saved is the entry that was previewed. The save is turned down as stale exactly when a confusable entry has been added since, and no change can slip an entry in under an older number. That the search finds every confusion, before or after the preview, is only tested. So is that the entry is the last one that the editor sent, and is whole. The server can't know that the editor has read the preview.
-- **Entries.** After 380, the server reads on until a line with only a period, or the end of the connection, whatever is wrong with the entry or its list's name. That every `XENTRY` line gets 380, and that reading stops at the first such period, are only tested.
-- **Editors.** A connection changes nothing until a token has passed the check, and nothing else in the server makes a change. That the check is of the client's token against `EDITORS` is only tested.
+- **Explanations.** A definition from `DEFINE` ends by explaining one to five breakdowns, which passed that check for that entry and your word. Without its hyphens, a `Match:` line is your word, less any punctuation that was dropped. A preview's breakdowns passed the check too.
+  - Only tested: that the best breakdowns come first, and that the right region is named.
+- **Meanings.** Each entry from `XFIND` has a meaning that matches. Its `Meaning:` lines are just its matching meanings, in order. Each is taken as written from the entry's own `meanings:` field, or else from its definition. In each dictionary, the search puts the closest entries first, and `XFIND` takes its entries from the top.
+  - Only tested: which parts of a definition are its meanings, what counts as a match and how close it is, which entries `synonym` starts from, and that synonyms go both ways. So are the order of ties, the last step of cutting a reply to 100, the `Shared with:` lines, and `!` and `MATCH` for these two strategies.
+- **`!`.** `DEFINE !` gives a match that's at least as close as any that was found in any dictionary.
+  - Only tested: that closeness is the fewest swaps and then the fewest suffixes, that the reply has all of one dictionary's matches and no others, that a tie goes to the first name, and all of `MATCH !`.
+- **Spellings.** Under any table, two spellings are related exactly when its rows line them up, letter by letter. So if mine is related to yours, yours is related to mine.
+- **Definitions.** An entry's text is all the lines after its record's first blank line. Its headword and source are the record's, and if that names no source, it gets the default. A definition begins with that headword, text and source. No line of a text is sent so that it looks like the text's end, and undoing a doubled period gives each line back.
+  - Only tested: cutting a file or an editor's input into records and fields, storing an entry on disk, and that nothing changes between one of these steps and the next.
+- **Previews.** A preview names and explains every confusable entry that was found, in every dictionary. An entry is only saved after its whole preview has been sent, though the server can't know that the editor has read it. What's saved is the entry that was previewed. A preview is too old to save from exactly when an entry that was added after it is still there, and is found to be confusable.
+  - Only tested: that the saved entry is the last one that the editor sent, and is whole.
+- **Entries.** After 380, the server runs no command until it has read a line with only a period, whatever is wrong with the entry or its list's name.
+  - Only tested: that every `XENTRY` line in editor mode gets 380, and that reading stops at the first such period.
+- **Editors.** A connection changes nothing until a token has been accepted, and nothing else in the server makes a change.
+  - Only tested: that it's the client's token that is checked, and against `EDITORS`.
 
 **Only tested:** everything else.
 - Which entries `DEFINE` finds, its explanations, `MATCH` in both directions, and which dictionary `!` chooses are compared with a separate slow model, on generated tables and words. The index and the preview are compared with trying every entry.
