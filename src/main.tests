@@ -162,6 +162,34 @@ test "an entry that would be taken for part of the one before it stops the serve
   })
 }
 
+test "lines that don't end with LF stop the server, even behind a comment" {
+  (name, contents, line): (Str, Text, Int) = each(
+    ("spellings.txt", spellings.replace("\n", "\r"), 1),
+    ("spellings.txt", spellings.replace("\n", "\u{2028}"), 1),
+    ("lists/cusco.txt", cusco + "# New words\rword: rumi\rclass: noun\r\rpiedra\r.\r", 74),
+  )
+  path = "sample/{name}"
+  var files = sample_files().filter(file => file.0 != path)
+  files.push((path, contents.bytes))
+  scenarios.run(main, autostart: false, files: files, () => {
+    since = checkpoint()
+    start(arguments)
+    expect since.exit_codes() == [2]
+    expect since.was_logged(name) and since.was_logged("line {line}: ")
+  })
+}
+
+test "files whose lines end with CR LF are read" {
+  scenarios.run(main, autostart: false, () => {
+    for (path, contents) in sample_files() {
+      scenarios.write_file(path, contents.replace("\n", "\r\n"))
+    }
+
+    start(arguments)
+    expect matched("* . huasipi") == [`ayacucho "wasi"`, `cusco "wasi"`]
+  })
+}
+
 // The first line of each definition in a reply, without its title.
 fn headwords_in(answer: Str) -> List<Text> {
   headers = answer.lines().filter_map(line => line.strip_prefix("151 "))
