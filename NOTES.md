@@ -2,6 +2,7 @@
 
 ## Open questions
 - **Should `achachaw` find the headword `¡achachaw!`?** It doesn't, since the editors' marks count as written. `¡achachaw!` finds that entry, by rule 2, and also all that `achachaw` finds, by rule 17. So it gets more than the word alone does, and dropping marks works one way, as peeling a suffix does. Rule 4 is taken to be about the tables' spellings, and not about that. Ignoring the marks around headwords too would make it work both ways.
+- **Should U+2028 and U+2029 be mistakes outside comments too?** They aren't, since a definition has to reach the reader as it was written. So an entry that's pasted with those endings into another's field or definition isn't skipped, but becomes part of it.
 
 ## Rules that always hold
 1. Every breakdown that I'm offered rebuilds the word that I asked for, less any punctuation that was dropped from around it, using only the editors' spellings and suffixes, in their order.
@@ -21,6 +22,7 @@
 15. Every meaning that I'm shown is the entry's own, as it was written, and matches what I asked.
 16. A lookup by meaning finds every entry that has it, and a cut never drops a closer one to keep a looser one.
 17. Punctuation around my word never hides an entry that `DEFINE *` finds for the word alone.
+18. No line of the editors' files is skipped without a word because of how it ends.
 
 ## Other rules
 - Editors sign in with a token that the operator issues, and anyone may read.

@@ -89,7 +89,7 @@ Double a period that begins a line of an entry, since a line with only a period 
 In editor mode, every `XENTRY` line gets 380 and has its entry read, and only then is a bad name refused: with 550, or 501 if it isn't UTF-8. But a line that's over 6,144 bytes, a misspelled command and an `XENTRY` outside editor mode are refused at once, and the lines behind them are run as commands. Wait for 380 to be safe from that.
 
 ## The editors' files
-They're in UTF-8, and are read at startup. A mistake stops the server, with its file and line. Each is best learned from its sample.
+They're in UTF-8, and are read at startup. A mistake stops the server, with its file and line. Lines end with LF or CR LF, and are counted by LF. A `#` comment is a mistake if it holds U+2028, U+2029, a CR alone or any other control character but tab. Each file is best learned from its sample.
 
 - **[spellings.txt](sample/spellings.txt)** has rows of spellings that may stand for each other, and the letters, such as ch, that a swap mustn't split. Rows work in both directions and aren't chained, so `c k` and `c q` don't relate k to q.
 - **[suffixes.txt](sample/suffixes.txt)** gives each suffix a slot, its forms, the classes it attaches to, the class it makes, and optionally how the piece before must end, as the editors spell it. An ending is compared by characters, and not by letters, so a suffix that needs `h` is also offered after `ch`. Slots have to rise along a word, so list a suffix twice if it can come in two places.
@@ -137,6 +137,7 @@ These limits apply to all the proofs:
 - That a parameter means the same however it's quoted or escaped, and that replies are UTF-8, are tested on generated bytes.
 - Invisible characters are drawn in the tables, a list, a lookup and a new entry, and mustn't change what's found or warned of.
 - Generated slips in sending an entry mustn't save the wrong one, and generated slips in closing a record, in a list or by an editor, have to be refused by their line.
+- In generated tables and lists with every kind of line ending, each line has to be read, or the file refused.
 - Other mistakes in the files, the rest of reading commands, and the wording of other replies are tested by examples.
 
 With 100,000 entries, the server starts in under a second, takes about 60 MB, and looks up a long word, a rare meaning or a word's synonyms in about a millisecond or less. Memory grows with the meanings, and with four of about three words in each entry it's 140 MB. A word that every entry has in a meaning takes 0.1 s. A million entries take about ten times as much of each.

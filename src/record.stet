@@ -19,10 +19,20 @@ pub fn check_line(line: Int, text: Str) {
     fail Mistake { line, problem: "the line has over {max_line_chars} characters" }
   }
 
-  if text.split('\t').any(part => part.has_controls()) {
+  if has_controls(text) {
     fail Mistake { line, problem: "the line has a control character" }
   }
 }
+
+// Fails if a comment might run on over what its editor sees as later lines.
+pub fn check_comment(line: Int, text: Str) {
+  if has_controls(text) or text.contains("\u{2028}") or text.contains("\u{2029}") {
+    problem = "the comment has a control character, or a line ending that isn't LF or CR LF"
+    fail Mistake { line, problem }
+  }
+}
+
+fn has_controls(text: Str) -> Bool { text.split('\t').any(part => part.has_controls()) }
 
 // Reads one record, whose first line has the number `first`. Its text is kept exactly.
 pub fn parse(lines: [Str], first: Int) -> Record {
@@ -74,7 +84,10 @@ pub fn parse_file(contents: Str, add: fn(Record) fails Mistake) {
       add(parse(lines, first))
       lines.clear()
       first = at + 2
-    } else if lines.is_empty() and (line.is_blank() or line.starts_with("#")) {
+    } else if lines.is_empty() and line.is_blank() {
+      first = at + 2
+    } else if lines.is_empty() and line.starts_with("#") {
+      check_comment(at + 1, line)
       first = at + 2
     } else {
       lines.push(unescape(line))

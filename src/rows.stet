@@ -12,7 +12,12 @@ pub data Row { line: Int, cells: List<Text> }
 pub fn parse(contents: Str) -> List<Row> {
   var rows = List<Row>()
   for at, text in contents.lines() {
-    if text.is_blank() or text.trim_start().starts_with("#") { continue }
+    if text.is_blank() { continue }
+    if text.trim_start().starts_with("#") {
+      record.check_comment(at + 1, text)
+      continue
+    }
+
     record.check_line(at + 1, text)
     cells = text.split('|').map(cell => record.field_value(cell))
     rows.push(Row { line: at + 1, cells })
