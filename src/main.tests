@@ -297,6 +297,23 @@ test "a word is found across spellings, the closest first, and each swap is expl
   })
 }
 
+test "by `spelling`, an entry's root doesn't bring its headword closer" {
+  with_server(() => {
+    sign_in("ana")
+    _ = send(
+      "ana",
+      "XENTRY ancash\nword: rika\nroot: rikaa\nclass: verb\nsource: A\n\nver\n.\nXSAVE",
+    )
+    _ = save_noun("ancash", "rikaa", "\nvista")
+    expect matched("ancash spelling rikaa") == [`ancash "rikaa"`, `ancash "rika"`]
+    expect matched("ancash spelling rika") == [`ancash "rika"`, `ancash "rikaa"`]
+
+    // Nor does it break a tie.
+    _ = save_noun("ancash", "rekaa", "\nvista")
+    expect matched("ancash spelling rikaa") == [`ancash "rikaa"`, `ancash "rekaa"`, `ancash "rika"`]
+  })
+}
+
 test "a root is found beneath its suffixes in every region, and each piece is explained" {
   with_server(() => {
     expect matched("* root mikuchkanki") == [`ancash "mikuy"`, `ayacucho "mikuy"`, `cusco "mikhuy"`]
