@@ -1,5 +1,6 @@
+import arrays
 import ./breakdowns { Grammar }
-import ./drawn_lexicon { has_a_word, Punctuation, Reading, Tables, Word }
+import ./drawn_lexicon { has_a_word, Punctuation, Reading, SwapRow, Tables, Word }
 import ./entries { Entry, Shelf }
 import ./spellings
 import ./suffixes
@@ -279,6 +280,34 @@ test "`!` answers just as the dictionary with the closest match does, whatever t
       for strategy in Strategy.all {
         expect match_word(library, "!", strategy, asked)
           == match_word(library, model_choice(tables, strategy, asked, all), strategy, asked)
+      }
+    }
+  })
+}
+
+test "by every strategy, a dictionary's closest matches come first, and ties go by headword" (
+  drawn: Family,
+  row: SwapRow,
+) {
+  // The entries are all in one dictionary, and their root has other spellings.
+  swaps = [SwapRow { ..row, one: drawn.base.start }] + drawn.tables.swaps.first_items(1)
+  family = Family {
+    ..drawn,
+    tables: Tables { ..drawn.tables, swaps },
+    relatives: arrays.map(drawn.relatives, relative => Relative { ..relative, region: :first }),
+  }
+
+  family.with_library((library, all, asked_words) => {
+    for asked in asked_words {
+      for strategy in Strategy.all {
+        ranked = all.flat_map(entry => {
+          model_ranks(family.tables, strategy, asked, entry)
+            .map(each => (each, copy entry.headword))
+        })
+
+        expected = Set.of(ranked.sorted().map(each => "first \"{each.1}\"")).keys()
+        expect (match_word(library, "first", strategy, asked)[0].text else "")
+          == expected.join("\n")
       }
     }
   })
