@@ -40,7 +40,7 @@
 - Letters are read within each piece of a word, so a root and a suffix may meet in what looks like one letter, as in `juc-hina`.
 - A hyphen before a suffix or an ending, or after a root, isn't part of it. A headword such as `puñu-` keeps its hyphen, and its root is `puñu` unless another is given.
 - A field, such as a headword or a source, loses the space around it, and a tab inside it becomes a space. A definition's lines keep both.
-- Dictionaries are always in the order of their names. Within one, a lookup by spelling or root gives the fewest swaps first, and then the fewest suffixes.
+- Dictionaries are always in the order of their names. Within one, a lookup by root gives the fewest swaps first, and then the fewest suffixes. By `spelling`, only the swaps between the word and the headword count, so a root doesn't even break a tie. Ties go by the headword, as it's written.
 - In a meaning, a letter is one of any script, a digit is a decimal digit, and an accent is any combining mark that follows one of those. An apostrophe of any shape only separates words, so a line of apostrophes has no letter.
 - A meaning is a repeat if it has the same words with the same accents, so `papa; papá` is two meanings.
 - An entry whose definition has no letter or digit has no meanings, so it isn't even its own synonym.

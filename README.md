@@ -129,7 +129,7 @@ These limits apply to all the proofs:
   - Only tested: that it's the client's token that is checked, and against `EDITORS`.
 
 **Only tested:** everything else.
-- Which entries `DEFINE` finds, its explanations, `MATCH` in both directions, and which dictionary `!` chooses are compared with a separate slow model, on generated tables and words. The index and the preview are compared with trying every entry.
+- Which entries `DEFINE` finds, its explanations, `MATCH` in both directions, the order of its matches, and which dictionary `!` chooses are compared with a separate slow model, on generated tables and words. The index and the preview are compared with trying every entry.
 - Generated punctuation around a word mustn't change a reply to `DEFINE`, or to `MATCH` by `spelling` or `root`, unless the editors use that mark. Even then it mustn't hide an entry from `DEFINE *`. Which marks a breakdown keeps, and the synonyms of such a word, are compared with the slow models.
 - `MATCH` by `meaning` and `synonym`, and `XFIND`, are compared with another slow model, on generated tables, meanings and regions. That synonyms go both ways is also tested from the replies alone. Replies that are cut are tested by examples.
 - Generated definitions, headwords and sources go from a file, and from an editor through a save and a restart, to a reader who has to get them back unchanged.

@@ -75,12 +75,19 @@ pub fn matches(library: Library, dictionary: Str, strategy: Strategy, key: Str) 
         .map(headword => Match { headword })
     }
     :prefix => with_prefix(library, dictionary, key).map(headword => Match { headword })
-    :spelling => by_root(library, dictionary, key).filter_map(found => {
-      table = library.lexicon.grammar.spellings
-      Match { ..found, rank: (try peeling.fewest_swaps(table, key, words.key(found.headword)), 0) }
-    })
+    :spelling => by_spelling(library, dictionary, key)
     :root => by_root(library, dictionary, key)
   }
+}
+
+fn by_spelling(library: Library, dictionary: Str, key: Str) -> List<Match> {
+  table = library.lexicon.grammar.spellings
+  var spelled = by_root(library, dictionary, key).filter_map(found => {
+    Match { ..found, rank: (try peeling.fewest_swaps(table, key, words.key(found.headword)), 0) }
+  })
+
+  spelled.sort_by(found => (found.rank, found.headword[..]))
+  spelled
 }
 
 fn by_root(library: Library, dictionary: Str, key: Str) -> List<Match> {
