@@ -357,6 +357,43 @@ test "an ending and a headword may be written with a hyphen, as a suffix and a r
   })
 }
 
+// Runs the server on the sample, with more rows in its tables.
+fn with_rows(swap_rows: Str, suffix_rows: Str, scenario: fn()) {
+  (swaps, rows) = (spellings + swap_rows, suffixes + suffix_rows)
+  var files = sample_files().filter(file => file.0.starts_with("sample/lists/"))
+  files.append([("sample/spellings.txt", swaps.bytes), ("sample/suffixes.txt", rows.bytes)])
+  scenarios.run(main, settings: arguments.map(each => each[..]), files: files, scenario)
+}
+
+// The explanation of the one entry that DEFINE finds.
+fn explained(request: Str) -> Text {
+  answer = send("reader", "DEFINE {request}")
+  expect answer.starts_with("150 1 ")
+  "Match: {answer.cut_text("\nMatch: ").1 else ""}".trim_suffix("\n.\n250 ok")
+}
+
+test "a suffix that's in several slots is explained once, and leaves room for other readings" {
+  rows = """
+    suffix | 48 | -lla | noun | noun     | | only
+    suffix | 65 | -lla | noun | noun     | | only
+    suffix | 78 | -lla | noun | noun     | | only
+    suffix | 90 | -s   | noun | particle | | they say
+    """
+  with_rows("", rows, () => {
+    expect explained("cusco wasilla") == "Match: wasi-lla\n  wasi: the headword\n  -lla: only"
+
+    var expected = List<Text>()
+    for (end, last) in [("pis", "-pis: also"), ("pi-s", "-pi: in, at\n  -s: they say")] {
+      for (cha, y) in [("to make", "infinitive"), ("little", "my")] {
+        expected.push("Match: wasi-cha-y-lla-{end}\n  wasi: the headword")
+        expected.push("  -cha: {cha}\n  -y: {y}\n  -lla: only\n  {last}")
+      }
+    }
+
+    expect explained("cusco wasichayllapis") == expected.join("\n")
+  })
+}
+
 // ## Editor mode
 
 fn sign_in(connection: Str) {
