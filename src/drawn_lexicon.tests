@@ -27,14 +27,32 @@ pub type Slot = Int where 1 <= it <= 3
 pub data SwapRow { one: Form, other: Form, third: Form? }
 pub data SuffixRow { slot: Slot, form: Form, attaches_to: Class?, makes: Class, ending: Ending }
 
+// A row that lists the form and the meaning of another again.
+pub data Repeat { of: u8, slot: Slot, attaches_to: Class?, makes: Class, ending: Ending }
+
 pub type Letters = List<(Character, Form)> where it.size <= 3
 pub type SwapRows = List<SwapRow> where it.size <= 4
 pub type SuffixRows = List<SuffixRow> where it.size <= 6
+pub type Repeats = List<Repeat> where it.size <= 8
 
 // Whether the editors write each of these with a hyphen, which the model knows nothing of.
 pub data Hyphens { on_forms: Bool, on_endings: Bool, on_roots: Bool }
 
-pub data Tables { letters: Letters, swaps: SwapRows, suffixes: SuffixRows, hyphens: Hyphens }
+pub data Tables { letters: Letters, swaps: SwapRows, suffixes: SuffixRows, repeats: Repeats, hyphens: Hyphens }
+
+// Every row of the table of suffixes, with the position of the first that has its meaning.
+fn Tables.suffix_rows(self) -> List<(Size, SuffixRow)> {
+  var rows = List<(Size, SuffixRow)>()
+  for at, row in @suffixes {
+    rows.push((at, row))
+    for Repeat { of, slot, attaches_to, makes, ending } in @repeats {
+      if of % @suffixes.size != at { continue }
+      rows.push((at, SuffixRow { slot, form: row.form, attaches_to, makes, ending }))
+    }
+  }
+
+  rows
+}
 
 // A headword may be its root, its root and a hyphen or an ending, or another word altogether.
 pub type Headword = bare | hyphenated | ending_in(Character) | irregular(Form)
@@ -83,7 +101,7 @@ pub fn Tables.lexicon(self, names: [Str], listed: [Entry]) -> Lexicon {
     }
   }
 
-  for at, row in @suffixes {
+  for (at, row) in @suffix_rows() {
     classes = row.attaches_to.map(class => class.name) else "noun verb"
     after: Text = match row.ending {
       :free => ""
@@ -207,7 +225,7 @@ pub fn Tables.readings(self, entry: Entry, word: Str) -> List<Reading> {
   all.first_where(found => found.any(reading => reading.rank() == closest)) else []
 }
 
-// Every way to make the word from the entry, found by trying each row at each cut.
+// Every different way to make the word from the entry, found by trying each row at each cut.
 fn Tables.whole_readings(self, entry: Entry, word: Str) -> List<Reading> {
   var found = @readings_from(entry.root, 0, entry.class, word)
   if entry.headword != entry.root and @fewest_swaps(word, entry.headword) is some(swaps) {
@@ -224,7 +242,7 @@ fn Tables.readings_from(self, form: Str, slot: Int, class: Str, word: Str) -> Li
     swaps = @fewest_swaps(start, form) else continue
     part: (Text, Text) = (start, form)
     if start == word { found.push(Reading { parts: [part], rows: [], swaps }) }
-    for at, row in @suffixes {
+    for (at, row) in @suffix_rows() {
       fits = slot < row.slot
         and (row.attaches_to.map(each => each.name) else class) == class
         and match row.ending {
@@ -235,7 +253,7 @@ fn Tables.readings_from(self, form: Str, slot: Int, class: Str, word: Str) -> Li
 
       if not fits { continue }
       for rest in @readings_from(row.form.text(), row.slot, row.makes.name, word[start.size..]) {
-        found.push(Reading {
+        found.push_unique(Reading {
           parts: [part] + rest.parts,
           rows: [at] + rest.rows,
           swaps: swaps + rest.swaps,

@@ -1,6 +1,8 @@
 import arrays
 import ./breakdowns { Grammar }
-import ./drawn_lexicon { has_a_word, Punctuation, Reading, SwapRow, Tables, Word }
+import ./drawn_lexicon {
+  Form, has_a_word, Hyphens, Punctuation, Reading, Repeat, Slot, SuffixRow, SwapRow, Tables, Word,
+}
 import ./entries { Entry, Shelf }
 import ./spellings
 import ./suffixes
@@ -179,6 +181,57 @@ test "DEFINE gives every entry that the tables lead to, and explains its best br
 
   for each in Set.of(words + words.map(alone => pasted.around(alone))) {
     expect_model_answer(tables, library, all, each)
+  }
+}
+
+// Tables of so few spellings that a word often has over five readings, and many copies of each.
+type Short = a | aa | mark | a_mark
+
+fn Short.form(self) -> Form {
+  match self {
+    :a => Form { first: :a, second: none }
+    :aa => Form { first: :a, second: :a }
+    :mark => Form { first: :question, second: none }
+    :a_mark => Form { first: :a, second: :question }
+  }
+}
+
+data Crowded { swaps: [(Short, Short); 2], rows: [(Slot, Short); 6], repeats: [(u8, Slot); 8] }
+
+fn Crowded.tables(self) -> Tables {
+  Tables {
+    letters: [],
+    swaps: @swaps.map(((one, other)) => SwapRow {
+      one: one.form(),
+      other: other.form(),
+      third: none,
+    }),
+    suffixes: @rows.first_items(each(2, 6)).map(((slot, short)) => {
+      SuffixRow { slot, form: short.form(), attaches_to: none, makes: :noun, ending: :free }
+    }),
+    repeats: @repeats.map(((of, slot)) => Repeat {
+      of,
+      slot,
+      attaches_to: none,
+      makes: :verb,
+      ending: :free,
+    }),
+    hyphens: Hyphens { on_forms: false, on_endings: false, on_roots: false },
+  }
+}
+
+test "I'm never shown a breakdown twice, and I'm shown all of five or fewer" (
+  crowded: Crowded,
+  root: Short,
+  rest: [Short; 3],
+) {
+  tables = crowded.tables()
+  entry = Word { start: root.form(), end: none, headword: :bare, class: :noun }.entry("list", "0")
+  (lexicon, added) = (tables.lexicon(["list"], [entry]), Shelf())
+  var word = copy entry.root
+  for short in rest {
+    word.add(short.form().text())
+    expect_model_answer(tables, Library { lexicon, added }, [entry], word)
   }
 }
 
