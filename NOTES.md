@@ -23,6 +23,7 @@
 16. A lookup by meaning finds every entry that has it, and a cut never drops a closer one to keep a looser one.
 17. Punctuation around my word never hides an entry that `DEFINE *` finds for the word alone.
 18. No line of the editors' files is skipped without a word because of how it ends.
+19. I'm never shown the same breakdown twice for one entry, and if the tables give five or fewer different readings of my word, I'm shown them all.
 
 ## Other rules
 - Editors sign in with a token that the operator issues, and anyone may read.

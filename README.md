@@ -27,7 +27,7 @@ Any DICT client works:
       -pi: in, at
     .
 
-`DEFINE` looks across spellings and beneath suffixes, and gives each entry's five best breakdowns. `MATCH` lists just the headwords, by the strategy `exact`, `prefix`, `spelling` or `root`, or by `meaning` or `synonym` (below). The default, `.`, is `root`, which finds what `DEFINE` does. `HELP` lists the other commands.
+`DEFINE` looks across spellings and beneath suffixes, and gives each entry's five best breakdowns. Those that would be explained in the same words count as one. `MATCH` lists just the headwords, by the strategy `exact`, `prefix`, `spelling` or `root`, or by `meaning` or `synonym` (below). The default, `.`, is `root`, which finds what `DEFINE` does. `HELP` lists the other commands.
 
 In place of a dictionary's name, `*` asks all of them. `!`, which is curl's default, gives all the matches of the one dictionary that has the closest match: the fewest swaps, and then the fewest suffixes, with a tie going to the first name. By `spelling`, only the swaps between the word and the headword count. This differs from RFC 2229, where `!` stops at the first dictionary with any match, so that a region would win by its name. `exact` and `prefix` still do that.
 
@@ -113,7 +113,7 @@ These limits apply to all the proofs:
 
 **Proved:**
 - **Explanations.** A definition from `DEFINE` ends by explaining one to five breakdowns, which passed that check for that entry and your word. Without its hyphens, a `Match:` line is your word, less any punctuation that was dropped. A preview's breakdowns passed the check too.
-  - Only tested: that the best breakdowns come first, and that the right region is named.
+  - Only tested: that the best breakdowns come first, that none is shown twice, and that the right region is named.
 - **Meanings.** Each entry from `XFIND` has a meaning that matches. Its `Meaning:` lines are just its matching meanings, in order. Each is taken as written from the entry's own `meanings:` field, or else from its definition. In each dictionary, the search puts the closest entries first, and `XFIND` takes its entries from the top.
   - Only tested: which parts of a definition are its meanings, what counts as a match and how close it is, which entries `synonym` starts from, and that synonyms go both ways. So are the order of ties, the last step of cutting a reply to 100, the `Shared with:` lines, and `!` and `MATCH` for these two strategies.
 - **`!`.** `DEFINE !` gives a match that's at least as close as any that was found in any dictionary.

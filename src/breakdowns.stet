@@ -30,6 +30,27 @@ pub fn Proposal.rank(self) -> Rank {
   (@swaps(), @pieces.size)
 }
 
+// A reader isn't shown slots or classes, so a suffix is known by its form and its meaning.
+pub fn Proposal.has_suffixes_of(self, other: Proposal) -> Bool {
+  if @pieces.size != other.pieces.size { return false }
+  for at, piece in @pieces {
+    (mine, theirs) = (piece.suffix, other.pieces[at].suffix)
+    if mine.form != theirs.form or mine.meaning != theirs.meaning { return false }
+  }
+
+  true
+}
+
+// Whether the two would be explained in the same words.
+pub fn Proposal.is_copy_of(self, other: Proposal) -> Bool {
+  if not @has_suffixes_of(other) or @base != other.base { return false }
+  for at, piece in @pieces {
+    if piece.steps != other.pieces[at].steps { return false }
+  }
+
+  true
+}
+
 pub type Breakdown { pub readonly parts: Proposal }
 
 pub fn verify(grammar: Grammar, lexeme: Lexeme, word: Str, parts: Proposal) -> Breakdown? {

@@ -38,7 +38,13 @@ pub type Repeats = List<Repeat> where it.size <= 8
 // Whether the editors write each of these with a hyphen, which the model knows nothing of.
 pub data Hyphens { on_forms: Bool, on_endings: Bool, on_roots: Bool }
 
-pub data Tables { letters: Letters, swaps: SwapRows, suffixes: SuffixRows, repeats: Repeats, hyphens: Hyphens }
+pub data Tables {
+  letters: Letters,
+  swaps: SwapRows,
+  suffixes: SuffixRows,
+  repeats: Repeats,
+  hyphens: Hyphens,
+}
 
 // Every row of the table of suffixes, with the position of the first that has its meaning.
 fn Tables.suffix_rows(self) -> List<(Size, SuffixRow)> {

@@ -6,7 +6,8 @@ import ./spellings { Spellings, Step }
 // A long word can have far too many breakdowns to list.
 pub const max_breakdowns = 5
 
-// The best come first. If there are over `max_breakdowns`, the result has just one more than that.
+// The best come first, and no two would be explained in the same words. If there are over
+// `max_breakdowns`, the result has just one more than that.
 //
 // They all drop the same punctuation from around the word. That's all of it, unless keeping some
 // gives a closer breakdown.
@@ -22,7 +23,7 @@ pub fn breakdowns_of(grammar: Grammar, lexeme: Lexeme, word: Str) -> List<Breakd
   }
 
   best.sort_by(proposal => proposal.rank())
-  best.first_items(max_breakdowns + 1).map(proposal => {
+  best_few(best, _ => true).map(proposal => {
     breakdowns.verify(grammar, lexeme, word, proposal)
       else panic("the search broke the tables' rules")
   })
@@ -38,6 +39,18 @@ pub fn fewest_swaps(table: Spellings, word: Str, form: Str) -> Int? {
   }
 
   counts.min()
+}
+
+// The first different proposals that pass a test, up to one more than are shown.
+fn best_few(sorted: [Proposal], test: fn(Proposal) -> Bool) -> List<Proposal> {
+  var kept = List<Proposal>()
+  for proposal in sorted {
+    if not test(proposal) or kept.any(earlier => proposal.is_copy_of(earlier)) { continue }
+    kept.push(proposal)
+    if kept.size > max_breakdowns { break }
+  }
+
+  kept
 }
 
 fn closest(proposals: [Proposal]) -> Rank {
@@ -78,12 +91,13 @@ fn on_root(grammar: Grammar, lexeme: Lexeme, word: Str) -> List<List<Proposal>> 
     for (size, piece) in pieces_at_start(grammar, word[start..]) {
       // What may come later depends only on this piece, so only its best few stems can be among the
       // best in the end. Dropping the others keeps the work from growing exponentially.
-      var kept = 0
-      for stem in stems {
-        if not piece.suffix.may_follow(breakdowns.stem_after(lexeme, stem.pieces)) { continue }
-        ending_at[start + size].push(Proposal { base: stem.base, pieces: stem.pieces + [piece] })
-        kept += 1
-        if kept > max_breakdowns { break }
+      kept =
+        best_few(stems, stem => piece.suffix.may_follow(breakdowns.stem_after(lexeme, stem.pieces)))
+      for stem in take kept {
+        ending_at[start + size].push(Proposal {
+          base: take stem.base,
+          pieces: take stem.pieces + [piece],
+        })
       }
     }
 

@@ -75,6 +75,17 @@ test "a word with millions of breakdowns gets the best few" {
   expect found.map(each => each.parts.rank()) == List.filled(max_breakdowns + 1, (0, 20))
 }
 
+test "millions of copies of one breakdown don't hide a looser one" {
+  rows = List.filled_by(30, at => "suffix | {at + 2} | a | noun | noun | | again")
+  grammar = grammar_of(
+    "swap | i e | vowels",
+    "classes | noun\nsuffix | 1 | i e | noun | noun | | first\n{rows.join("\n")}",
+  )
+  lexeme = Lexeme { headword: "k", root: "k", class: "noun" }
+  found = breakdowns_of(grammar, lexeme, "ki" + "a".repeat(15))
+  expect found.map(each => each.parts.rank()) == [(0, 16), (1, 16)]
+}
+
 // ## Against a slow model, with generated tables
 
 type Form = a | b | c | ab | ba | aa

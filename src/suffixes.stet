@@ -70,7 +70,7 @@ pub fn parse(contents: Str) -> Suffixes {
 }
 
 fn Suffixes.add(edit self, take suffix: Suffix) {
-  // A repeated row would offer each of its breakdowns twice.
+  // A repeated row would only add to the work of a search.
   if @positions_of(suffix.form).any(at => @all[at] == suffix) { return }
   for count in 1..suffix.form.char_count() {
     _ = @by_start.get_or_insert(suffix.form.first_chars(count), [])
