@@ -1217,6 +1217,41 @@ test "punctuation counts toward a word's size" {
   })
 }
 
+test "a suffix that's written as a mark is explained at the end of a word" {
+  with_rows(
+    "",
+    "suffix | 50 | -: | noun | noun | | my\nsuffix | 30 | -: | verb | clause | | I",
+    () => {
+      for word in ["wayi:", "¿wayi:?"] {
+        expect explained("ancash {word}") == """
+          Match: wayi
+            wayi: the headword
+          Match: wayi-:
+            wayi: the headword
+            -:: my
+          """
+      }
+
+      expect explained("ancash miku:")
+        == "Match: miku\n  miku: the root\nMatch: miku-:\n  miku: the root\n  -:: I"
+      expect explained("ancash wayi,") == "Match: wayi\n  wayi: the headword"
+    },
+  )
+}
+
+test "a mark that's part of a spelling gives one breakdown, kept or dropped" {
+  with_rows("swap | a a: | long vowel", "", () => {
+    sign_in("ana")
+    _ = save_noun("ancash", "wata:", "\naño")
+    _ = save_noun("cusco", "wata", "\naño")
+    expect defined("! wata") == [`"wata" cusco`] and matched("! spelling wata") == [`cusco "wata"`]
+    expect explained("ancash wata")
+      == "Match: wata\n  wata ~ wata:: the headword\n    a ~ a:: long vowel"
+    expect explained("ancash wata:") == "Match: wata:\n  wata:: the headword"
+    expect explained("cusco wasita:") == "Match: wasi-ta\n  wasi: the headword\n  -ta: object"
+  })
+}
+
 test "a headword that has punctuation is still found, and doesn't hide the word alone" {
   with_server(() => {
     sign_in("ana")
