@@ -224,11 +224,16 @@ pub data Reading { parts: List<(Text, Text)>, rows: List<Size>, swaps: Int }
 
 pub fn Reading.rank(self) -> (Int, Int) { (@swaps, @rows.size) }
 
-// The readings of the earliest trimming that has the closest one.
+// Each chain of suffixes that any trimming leads to, as it's read in the earliest of those in which
+// it's closest.
 pub fn Tables.readings(self, entry: Entry, word: Str) -> List<Reading> {
   all = trimmings(word).map(each => @whole_readings(entry, each))
-  closest = all.flat_map(found => found.map(reading => reading.rank())).min()
-  all.first_where(found => found.any(reading => reading.rank() == closest)) else []
+  chains = Set.of(all.flat_map(found => found.map(reading => copy reading.rows)))
+  chains.keys().flat_map(chain => {
+    alike = all.map(found => found.filter(reading => reading.rows == chain))
+    closest = alike.flat_map(found => found.map(reading => reading.rank())).min()
+    alike.first_where(found => found.any(reading => reading.rank() == closest)) else []
+  })
 }
 
 // Every different way to make the word from the entry, found by trying each row at each cut.

@@ -52,7 +52,7 @@ fn as_asked(parts: Proposal) -> Text {
     .join("-")
 }
 
-test "a mark that the tables use is kept if the entry needs it, or is closer with it" {
+test "a mark that the tables use is kept if the entry needs it, is closer, or has other suffixes" {
   grammar = grammar_of(
     "swap | aa a: | long\nswap | a aa | doubled\nswap | u u: | long",
     "classes | noun\nsuffix | 1 | -: | noun | noun | | my\nsuffix | 2 | -ya: | noun | noun | | x",
@@ -62,7 +62,7 @@ test "a mark that the tables use is kept if the entry needs it, or is closer wit
     ("(ku:)", "ku:", ["ku:", "ku-:"]),
     ("(kaa:)", "kaa", ["kaa"]),
     ("(ka:)", "kaa", ["ka"]),
-    ("wayi:", "wayi", ["wayi"]),
+    ("wayi:", "wayi", ["wayi", "wayi-:"]),
   )
   found = breakdowns_of(grammar, Lexeme { headword: root, root, class: "noun" }, word)
   expect found.map(each => as_asked(each.parts)) == expected
