@@ -32,7 +32,7 @@
 - In every command, a backslash may come before any byte of a parameter, inside quotes or not. A parameter that isn't UTF-8 without its quotes and backslashes gets 501, and the connection stays open. The lines of an entry aren't parameters, so their backslashes stay as written.
 - A command's line has up to 6,144 bytes as it's sent, and a longer one gets 500. A word's limit doesn't count the quotes and backslashes that it's sent with.
 - Words are compared without regard to case, how an accent is encoded, the shape of an apostrophe or extra spaces. The shapes are ``' ’ ‘ ‛ ʼ ʻ ´ ` ꞌ ′ ＇``. A breakdown shows the word in that form. Accents count, unless the table relates them.
-- Where a headword, a root or a table has one of the marks that are dropped, as with `a:` for a long vowel, a word is tried with any number of its outer marks dropped. Each entry is explained by just one of those: the one with the closest breakdown, and in a tie the one that keeps the fewest marks before the word, and then after it. So an entry is explained as it is for the word alone, unless keeping a mark makes it closer.
+- Where a headword, a root or a table has one of the marks that are dropped, as with `a:` for a long vowel, a word is tried with any number of its outer marks dropped. Each chain of suffixes is explained by just one of those: the one that has the closest breakdown with that chain, and in a tie the one that keeps the fewest marks before the word, and then after it. Two suffixes are the same if they have the same form and meaning, so a row's forms `-ta` and `-ta:` are both explained.
 - `synonym` starts from the closest entries for the word alone, and also from the closest for the word as it was sent, if keeping a mark makes those differ.
 - Punctuation with no word is looked up whole, so it only finds an entry that's spelled that way.
 - The Greek question mark, U+037E, is another encoding of the semicolon, and is dropped as one.

@@ -38,7 +38,7 @@ A word such as `wasipi,` or `¿wasipichu?` finds what the word alone does, with 
 
 That goes for `DEFINE`, and for the strategies `spelling`, `root`, `.` and `synonym`, but not for `exact` or `prefix`. Dropping marks isn't a swap, and isn't explained. Apostrophes, hyphens, all other characters and a mark in the middle are part of the word. The marks count toward its 200 bytes. DICT's own quoting comes first, so send `"` as `\"`, and put quotes around a word that has spaces.
 
-If a headword or a table uses one of these marks, it still counts there. So `«¡achachaw!»` finds the headword `¡achachaw!`, as well as all that `achachaw` finds. An editor's preview warns of such pairs.
+If a headword or a table uses one of these marks, it still counts there. So `«¡achachaw!»` finds the headword `¡achachaw!`, as well as all that `achachaw` finds. An editor's preview warns of such pairs. Where keeping a mark and dropping it lead to different suffixes, both breakdowns are given, so with a suffix `-:`, `wayi:` is explained as `wayi` and as `wayi-:`. Where they lead to the same suffixes, just the closer is given.
 
 ## Looking up a meaning
     MATCH * meaning casa

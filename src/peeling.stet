@@ -1,5 +1,5 @@
 // Searches for the ways that a word can be made from one entry.
-import ./breakdowns { Breakdown, Grammar, Lexeme, Piece, Proposal, Rank }
+import ./breakdowns { Breakdown, Grammar, Lexeme, Piece, Proposal }
 import ./punctuation { Opening }
 import ./spellings { Spellings, Step }
 
@@ -9,102 +9,114 @@ pub const max_breakdowns = 5
 // The best come first, and no two would be explained in the same words. If there are over
 // `max_breakdowns`, the result has just one more than that.
 //
-// They all drop the same punctuation from around the word. That's all of it, unless keeping some
-// gives a closer breakdown.
+// Those that have the same suffixes all drop the same punctuation from around the word. That's all
+// of it, unless keeping some gives a closer breakdown with those suffixes.
 pub fn breakdowns_of(grammar: Grammar, lexeme: Lexeme, word: Str) -> List<Breakdown> {
   claim every found in result { breakdowns.rebuilds(grammar, lexeme, word, found.parts) }
 
-  var best = List<Proposal>()
-  for opening in punctuation.openings(word) {
-    for proposals in take proposals_for(grammar, lexeme, opening) {
-      if proposals.is_empty() { continue }
-      if best.is_empty() or closest(proposals) < closest(best) { best = proposals }
-    }
-  }
-
-  best.sort_by(proposal => proposal.rank())
-  best_few(best, _ => true).map(proposal => {
-    breakdowns.verify(grammar, lexeme, word, proposal)
+  best_ways(grammar, lexeme, word).first_items(max_breakdowns + 1).map(way => {
+    breakdowns.verify(grammar, lexeme, word, way.parts)
       else panic("the search broke the tables' rules")
   })
 }
 
 // The fewest swaps by which the word spells a form, with or without the punctuation around it.
 pub fn fewest_swaps(table: Spellings, word: Str, form: Str) -> Int? {
-  var counts = List<Int>()
+  punctuation.openings(word)
+    .flat_map(opening => spelled(table, opening, form).map(way => way.parts.swaps()))
+    .min()
+}
+
+// A way to make a stretch of the word, which has `marks_before` bytes of the punctuation before the
+// word, and `size` bytes in all.
+data Way { parts: Proposal, marks_before: Size, size: Size }
+
+// Lower keeps fewer marks.
+fn Way.marks(self) -> (Size, Size) { (@marks_before, @size) }
+
+// Whether a reader who is shown this has no need of a later way.
+fn Way.covers(self, later: Way) -> Bool {
+  if @marks() == later.marks() {
+    @parts.is_copy_of(later.parts)
+  } else {
+    @parts.has_suffixes_of(later.parts)
+  }
+}
+
+fn best_ways(grammar: Grammar, lexeme: Lexeme, word: Str) -> List<Way> {
+  var best = List<Way>()
   for opening in punctuation.openings(word) {
-    for (end, steps) in starts_that_spell(table, opening.text, form) {
-      if end >= opening.word_end { counts.push(spellings.count_swaps(steps)) }
-    }
+    best.append(whole_ways(grammar, lexeme, opening))
+    best.sort_by(way => (way.parts.rank(), way.marks()))
+    best = best_few(best, _ => true)
   }
 
-  counts.min()
+  best
 }
 
-// The first different proposals that pass a test, up to one more than are shown.
-fn best_few(sorted: [Proposal], test: fn(Proposal) -> Bool) -> List<Proposal> {
-  var kept = List<Proposal>()
-  for proposal in sorted {
-    if not test(proposal) or kept.any(earlier => proposal.is_copy_of(earlier)) { continue }
-    kept.push(proposal)
-    if kept.size > max_breakdowns { break }
+// The first ways that pass a test and aren't covered, for one more chain of suffixes than is shown.
+// It counts chains, since a way that keeps other marks may yet cover all those of one chain.
+fn best_few(sorted: [Way], test: fn(Way) -> Bool) -> List<Way> {
+  var few = List<Way>(), chains = 0
+  for way in sorted {
+    if not test(way) or few.any(earlier => earlier.covers(way)) { continue }
+    alike = few.count(earlier => earlier.parts.has_suffixes_of(way.parts))
+    if alike <= max_breakdowns { few.push(way) }
+    if alike == 0 { chains += 1 }
+    if chains > max_breakdowns { break }
   }
 
-  kept
+  few
 }
 
-fn closest(proposals: [Proposal]) -> Rank {
-  proposals.map(proposal => proposal.rank()).min() else panic("there's a proposal")
+// The ways to make the word, with any of the punctuation after it.
+fn whole_ways(grammar: Grammar, lexeme: Lexeme, opening: Opening) -> List<Way> {
+  if lexeme.headword == lexeme.root { return on_root(grammar, lexeme, opening) }
+  spelled(grammar.spellings, opening, lexeme.headword) + on_root(grammar, lexeme, opening)
 }
 
-// Item n of the result has the ways to make the word with n bytes of the punctuation after it.
-fn proposals_for(grammar: Grammar, lexeme: Lexeme, opening: Opening) -> List<List<Proposal>> {
-  var ending_at = on_root(grammar, lexeme, opening.text)
-  if lexeme.headword != lexeme.root {
-    for (end, base) in starts_that_spell(grammar.spellings, opening.text, lexeme.headword) {
-      ending_at[end].insert(0, Proposal { base })
-    }
-  }
-
-  ending_at.split_off(opening.word_end)
+// The ways in which the word is a spelling of the form, with no suffix.
+fn spelled(table: Spellings, opening: Opening, form: Str) -> List<Way> {
+  bases(table, opening, form).filter(way => way.size >= opening.word_end)
 }
 
-// Each start of the word that's a spelling of the form, as its size and its steps.
-fn starts_that_spell(table: Spellings, word: Str, form: Str) -> List<(Size, List<Step>)> {
-  table.candidates(word, start => form.starts_with(start)).filter_map(((end, listed)) => {
-    if listed == form { (end, try table.relate(word[..end], form)) } else { none }
+// Each start of the opening that's a spelling of the form.
+fn bases(table: Spellings, opening: Opening, form: Str) -> List<Way> {
+  table.candidates(opening.text, start => form.starts_with(start)).filter_map(((size, listed)) => {
+    if listed != form { return none }
+    base = try table.relate(opening.text[..size], form)
+    Way { parts: Proposal { base }, marks_before: opening.word_start, size }
   })
 }
 
-// Goes through the word from left to right. Item n of the result has the ways to make its first n
-// bytes.
-fn on_root(grammar: Grammar, lexeme: Lexeme, word: Str) -> List<List<Proposal>> {
-  var ending_at = List.filled(word.size + 1, List<Proposal>())
-  for (end, base) in take starts_that_spell(grammar.spellings, word, lexeme.root) {
-    ending_at[end].push(Proposal { base })
-  }
-
+// Goes through the opening from left to right, and returns the ways that reach the word's end.
+fn on_root(grammar: Grammar, lexeme: Lexeme, opening: Opening) -> List<Way> {
+  word = opening.text
+  var ending_at = List.filled(word.size + 1, List<Way>())
+  for way in take bases(grammar.spellings, opening, lexeme.root) { ending_at[way.size].push(way) }
   for start in 1..word.size {
     if ending_at[start].is_empty() { continue }
     var stems = replace(edit ending_at[start], [])
-    stems.sort_by(stem => stem.rank())
+    stems.sort_by(stem => stem.parts.rank())
     for (size, piece) in pieces_at_start(grammar, word[start..]) {
       // What may come later depends only on this piece, so only its best few stems can be among the
       // best in the end. Dropping the others keeps the work from growing exponentially.
-      kept =
-        best_few(stems, stem => piece.suffix.may_follow(breakdowns.stem_after(lexeme, stem.pieces)))
-      for stem in take kept {
-        ending_at[start + size].push(Proposal {
-          base: take stem.base,
-          pieces: take stem.pieces + [piece],
-        })
+      var ways = best_few(
+        stems,
+        stem => piece.suffix.may_follow(breakdowns.stem_after(lexeme, stem.parts.pieces)),
+      )
+      for edit way in ways {
+        way.parts.pieces.push(piece)
+        way.size += size
       }
+
+      ending_at[start + size].append(ways)
     }
 
     ending_at[start] = stems
   }
 
-  ending_at
+  ending_at[opening.word_end..].flat_map(ways => ways)
 }
 
 // Each suffix that `rest` could begin with, and how many of its bytes that takes.

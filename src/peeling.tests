@@ -60,12 +60,31 @@ test "a mark that the tables use is kept if the entry needs it, is closer, or ha
   (word, root, expected): (Str, Str, List<Text>) = each(
     ("«wayiya:»,", "wayi", ["wayi-ya:"]),
     ("(ku:)", "ku:", ["ku:", "ku-:"]),
-    ("(kaa:)", "kaa", ["kaa"]),
-    ("(ka:)", "kaa", ["ka"]),
+    ("(kaa:)", "kaa", ["kaa", "kaa-:"]),
+    ("(ka:)", "kaa", ["ka", "ka-:"]),
     ("wayi:", "wayi", ["wayi", "wayi-:"]),
   )
   found = breakdowns_of(grammar, Lexeme { headword: root, root, class: "noun" }, word)
   expect found.map(each => as_asked(each.parts)) == expected
+}
+
+// With its colon dropped, the word can be cut in six ways into the suffixes aaaaaa and b:.
+test "breakdowns that give way to one that keeps a mark don't hide a looser reading" {
+  grammar = grammar_of(
+    """
+      letters | b:
+      swap | a aa aaa aaaa aaaaa aaaaaa       | one
+      swap | b: b ab aab aaab aaaab aaaaab    | two
+      swap | a x                              | three
+      """,
+    """
+      classes | noun
+      suffix | 1 | aaaaaa xx | noun | noun | | first
+      suffix | 2 | b:        | noun | noun | | second
+      """,
+  )
+  found = breakdowns_of(grammar, Lexeme { headword: "k", root: "k", class: "noun" }, "kaaaaaab:")
+  expect found.map(each => as_asked(each.parts)) == ["k-aaaaaa-b:", "k-aa-aaaab"]
 }
 
 test "a word with millions of breakdowns gets the best few" {

@@ -24,14 +24,16 @@ pub fn word_alone(key: Str) -> Str {
 
 // A key, less some of the marks before its word. What's looked up may end anywhere in the text from
 // `word_end` on.
-pub data Opening { text: Str, word_end: Size }
+pub data Opening { text: Str, word_start: Size, word_end: Size }
 
 // Those that keep the fewest marks come first.
 pub fn openings(key: Str) -> List<Opening> {
   (start, end) = bounds(key)
   var found = List<Opening>()
   for at in reverse 0..=start {
-    if key.is_boundary(at) { found.push(Opening { text: key[at..], word_end: end - at }) }
+    if key.is_boundary(at) {
+      found.push(Opening { text: key[at..], word_start: start - at, word_end: end - at })
+    }
   }
 
   found
