@@ -1252,6 +1252,45 @@ test "a mark that's part of a spelling gives one breakdown, kept or dropped" {
   })
 }
 
+test "a headword's own punctuation doesn't hide it, except by `exact` and `prefix`" {
+  with_server(() => {
+    sign_in("ana")
+    _ = save_noun("ancash", "¡achachaw!", "\n¡qué calor!")
+    _ = save_noun("cusco", "achachaw", "\n¡qué calor!")
+    for word in ["achachaw", "achachaw!", "¡achachaw!"] {
+      expect matched("* spelling {word}") == [`ancash "¡achachaw!"`, `cusco "achachaw"`]
+    }
+
+    expect defined("ancash achachaw!") == [`"¡achachaw!" ancash`]
+    expect explained("ancash achachaw!") == "Match: achachaw\n  achachaw: the headword"
+    expect matched("ancash exact achachaw") == [] and matched("ancash prefix achach") == []
+
+    preview = enter("ana", "¿achachaw?")
+    expect preview.starts_with("180 2 entries ")
+    expect preview.contains("\nancash \"¡achachaw!\" ") and preview.contains("\ncusco \"achachaw\" ")
+  })
+}
+
+test "a root takes suffixes without its punctuation, after a restart too, until it's removed" {
+  with_server(() => {
+    sign_in("ana")
+    _ = save_noun("cusco", "¿ima?", "\nqué")
+    for _ in 0..2 {
+      for word in ["ima", "¿imata?", "imam"] { expect defined("cusco {word}") == [`"¿ima?" cusco`] }
+      expect explained("cusco ¿imata?") == "Match: ima-ta\n  ima: the headword\n  -ta: object"
+      expect send("reader", "DEFINE cusco imami") == "552 no match"
+
+      close("reader")
+      power_loss()
+      start([])
+    }
+
+    sign_in("beto")
+    expect send("beto", "XREMOVE 1") == "282 removed entry 1"
+    expect send("reader", "DEFINE cusco ima") == "552 no match"
+  })
+}
+
 test "a headword that has punctuation is still found, and doesn't hide the word alone" {
   with_server(() => {
     sign_in("ana")
