@@ -183,6 +183,13 @@ pub fn trimmings(word: Str) -> List<Text> {
   found
 }
 
+// How many marks a trimming has before its word, and after it.
+fn marks_in(trimming: Str) -> (Int, Int) {
+  letters = trimming.char_list()
+  first = letters.find_where(letter => not is_pasted(letter)) else return (0, 0)
+  (first, letters.reversed().find_where(letter => not is_pasted(letter)) else 0)
+}
+
 // Cuts off the longest letter each time.
 fn Tables.letters_of(self, word: Str) -> List<Text> {
   if word.is_empty() { return [] }
@@ -215,7 +222,11 @@ pub fn Tables.fewest_swaps(self, left: Str, right: Str) -> Int? {
 }
 
 pub fn Tables.fewest_swaps_trimmed(self, word: Str, form: Str) -> Int? {
-  trimmings(word).filter_map(each => @fewest_swaps(each, form)).min()
+  asked = trimmings(word)
+  asked.filter_map(each => @fewest_swaps(each, form)).min()
+    else trimmings(form)
+      .flat_map(listed => asked.filter_map(each => @fewest_swaps(each, listed)))
+      .min()
 }
 
 // A way to make a word. Each part is as it was asked for and as it's listed, and `rows` has the
@@ -224,10 +235,27 @@ pub data Reading { parts: List<(Text, Text)>, rows: List<Size>, swaps: Int }
 
 pub fn Reading.rank(self) -> (Int, Int) { (@swaps, @rows.size) }
 
-// Each chain of suffixes that any trimming leads to, as it's read in the earliest of those in which
-// it's closest.
+// The entry is only trimmed if it has no reading as it's written.
 pub fn Tables.readings(self, entry: Entry, word: Str) -> List<Reading> {
-  all = trimmings(word).map(each => @whole_readings(entry, each))
+  as_written =
+    trimmings(word).map(each => @whole_readings([entry.root], [entry.headword], entry.class, each))
+  if as_written.any(found => not found.is_empty()) { return chosen_from(as_written) }
+
+  (roots, headwords) = (trimmings(entry.root), trimmings(entry.headword))
+  chosen_from(Set.of((roots + headwords).map(marks_in)).keys().sorted().flat_map(marks => {
+    trimmings(word).map(each => {
+      @whole_readings(
+        roots.filter(root => marks_in(root) == marks),
+        headwords.filter(headword => marks_in(headword) == marks),
+        entry.class,
+        each,
+      )
+    })
+  }))
+}
+
+// Each chain of suffixes, as it's read in the earliest of the trimmings in which it's closest.
+fn chosen_from(all: [List<Reading>]) -> List<Reading> {
   chains = Set.of(all.flat_map(found => found.map(reading => copy reading.rows)))
   chains.keys().flat_map(chain => {
     alike = all.map(found => found.filter(reading => reading.rows == chain))
@@ -236,11 +264,18 @@ pub fn Tables.readings(self, entry: Entry, word: Str) -> List<Reading> {
   })
 }
 
-// Every different way to make the word from the entry, found by trying each row at each cut.
-fn Tables.whole_readings(self, entry: Entry, word: Str) -> List<Reading> {
-  var found = @readings_from(entry.root, 0, entry.class, word)
-  if entry.headword != entry.root and @fewest_swaps(word, entry.headword) is some(swaps) {
-    found.push(Reading { parts: [(word, entry.headword)], rows: [], swaps })
+// Every different way to make the word from these forms, found by trying each row at each cut.
+fn Tables.whole_readings(
+  self,
+  roots: [Text],
+  headwords: [Text],
+  class: Str,
+  word: Str,
+) -> List<Reading> {
+  var found = roots.flat_map(root => @readings_from(root, 0, class, word))
+  for headword in headwords {
+    swaps = @fewest_swaps(word, headword) else continue
+    found.push_unique(Reading { parts: [(word, headword)], rows: [], swaps })
   }
 
   found

@@ -1267,7 +1267,8 @@ test "a headword's own punctuation doesn't hide it, except by `exact` and `prefi
 
     preview = enter("ana", "¿achachaw?")
     expect preview.starts_with("180 2 entries ")
-    expect preview.contains("\nancash \"¡achachaw!\" ") and preview.contains("\ncusco \"achachaw\" ")
+    expect preview.contains("\nancash \"¡achachaw!\" ")
+      and preview.contains("\ncusco \"achachaw\" ")
   })
 }
 

@@ -1,7 +1,8 @@
 import arrays
 import ./breakdowns { Grammar }
 import ./drawn_lexicon {
-  Form, has_a_word, Hyphens, Punctuation, Reading, Repeat, Slot, SuffixRow, SwapRow, Tables, Word,
+  Form, has_a_word, Hyphens, Punctuation, Reading, Repeat, Slot, SuffixRow, SwapRow, Tables,
+  trimmings, Word,
 }
 import ./entries { Entry, Shelf }
 import ./spellings
@@ -111,7 +112,9 @@ fn reading_in(tables: Tables, entry: Entry, block: Str) -> Reading {
     (pair, some(meaning)) = lines[0].cut_text(": ") else panic("a part has no meaning")
     (asked, listed) = sides(pair)
     if parts.is_empty() {
-      expect meaning == if listed == entry.headword { "the headword" } else { "the root" }
+      is_headword =
+        listed == entry.headword or (listed != entry.root and trimmings(entry.headword).has(listed))
+      expect meaning == if is_headword { "the headword" } else { "the root" }
     } else {
       rows.push(position_in(meaning))
     }
@@ -223,12 +226,15 @@ fn Crowded.tables(self) -> Tables {
 test "I'm never shown a breakdown twice, and I'm shown all of five or fewer" (
   crowded: Crowded,
   root: Short,
+  is_marked: Bool,
   rest: [Short; 3],
 ) {
   tables = crowded.tables()
-  entry = Word { start: root.form(), end: none, headword: :bare, class: :noun }.entry("list", "0")
+  plain = Word { start: root.form(), end: none, headword: :bare, class: :noun }.entry("list", "0")
+  marked = if is_marked { "¿{plain.root}¿" } else { copy plain.root }
+  entry = Entry { ..plain, headword: marked, root: marked }
   (lexicon, added) = (tables.lexicon(["list"], [entry]), Shelf())
-  var word = copy entry.root
+  var word = copy plain.root
   for short in rest {
     word.add(short.form().text())
     expect_model_answer(tables, Library { lexicon, added }, [entry], word)
@@ -258,6 +264,25 @@ test "if my spelling finds yours, yours finds mine, whatever the table" (
       expect is_matched(library, :spelling, asked, entry) == (are_related or is_trimmed_to_it)
       expect is_matched(library, :root, asked, entry) == (are_related or tables.finds(asked, entry))
     }
+  }
+}
+
+// This reads only the replies, so it doesn't share the model's idea of punctuation.
+test "if my headword finds yours by `spelling`, yours finds mine, whatever punctuation either has" (
+  tables: Tables,
+  words: (Word, Word),
+  pick: u8,
+  pasted: (Punctuation, Punctuation),
+) {
+  (one, other) = (words.0.entry("mine", "0"), words.1.entry("yours", "1"))
+  mine = Entry { ..one, headword: pasted.0.around(one.headword).trim() }
+  for alone in [one.headword, tables.respelled(one.headword, pick), other.headword] {
+    yours = Entry { ..other, headword: pasted.1.around(alone).trim() }
+    (lexicon, added) = (tables.lexicon(["mine", "yours"], [mine, yours]), Shelf())
+    library = Library { lexicon, added }
+    status = match_word(library, "yours", :spelling, mine.headword)[0].status
+    expect status == match_word(library, "mine", :spelling, yours.headword)[0].status
+    if alone == one.headword and has_a_word(alone) { expect status == "152 1 matches found" }
   }
 }
 

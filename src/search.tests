@@ -24,6 +24,8 @@ test "the index finds just what trying every entry does" (
   expect headwords(library, "list", :prefix, word)
     == listed.filter(headword => headword.starts_with(word))
   expect headwords(library, "list", :spelling, word).sorted() == listed.filter(headword => {
-    trimmings(word).any(each => grammar.spellings.relate(headword, each) is not none)
+    trimmings(headword).any(form => {
+      trimmings(word).any(each => grammar.spellings.relate(form, each) is not none)
+    })
   })
 }
