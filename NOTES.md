@@ -1,14 +1,13 @@
 # Notes
 
 ## Open questions
-- **Should `achachaw` find the headword `¡achachaw!`?** It doesn't, since the editors' marks count as written. `¡achachaw!` finds that entry, by rule 2, and also all that `achachaw` finds, by rule 17. So it gets more than the word alone does, and dropping marks works one way, as peeling a suffix does. Rule 4 is taken to be about the tables' spellings, and not about that. Ignoring the marks around headwords too would make it work both ways.
 - **Should U+2028 and U+2029 be mistakes outside comments too?** They aren't, since a definition has to reach the reader as it was written. So an entry that's pasted with those endings into another's field or definition isn't skipped, but becomes part of it.
 
 ## Rules that always hold
 1. Every breakdown that I'm offered rebuilds the word that I asked for, less any punctuation that was dropped from around it, using only the editors' spellings and suffixes, in their order.
 2. If the editors' tables lead from my word to an entry, I find that entry.
 3. A definition reaches me as it was written, in its own spelling and with its source, even if one of its lines is only a period.
-4. No region is the correct one: if my spelling finds yours, yours finds mine.
+4. No region is the correct one: if my headword finds yours by `spelling`, yours finds mine, whatever punctuation either has.
 5. Only an editor can change a dictionary.
 6. My entry isn't saved until I've been shown every word that it could be confused with.
 7. An entry that I was told is saved is still there after a crash.
@@ -33,7 +32,8 @@
 - A command's line has up to 6,144 bytes as it's sent, and a longer one gets 500. A word's limit doesn't count the quotes and backslashes that it's sent with.
 - Words are compared without regard to case, how an accent is encoded, the shape of an apostrophe or extra spaces. The shapes are ``' ’ ‘ ‛ ʼ ʻ ´ ` ꞌ ′ ＇``. A breakdown shows the word in that form. Accents count, unless the table relates them.
 - Where a headword, a root or a table has one of the marks that are dropped, as with `a:` for a long vowel, a word is tried with any number of its outer marks dropped. Each chain of suffixes is explained by just one of those: the one that has the closest breakdown with that chain, and in a tie the one that keeps the fewest marks before the word, and then after it. Two suffixes are the same if they have the same form and meaning, so a row's forms `-ta` and `-ta:` are both explained.
-- `synonym` starts from the closest entries for the word alone, and also from the closest for the word as it was sent, if keeping a mark makes those differ.
+- Where marks are dropped from a headword or a root, each chain of suffixes is again explained once, and in a tie the entry's marks are dropped before the word's. A suffix's ending is that of what's left of the root. By `spelling`, an entry is only found as it's written if its headword is.
+- `synonym` starts from the closest entries for the word alone, and also from the closest for the word as it was sent, if keeping a mark makes those differ. So with the headword `¡yakuta!`, `yakuta` starts from that entry, and not from `yaku`.
 - Punctuation with no word is looked up whole, so it only finds an entry that's spelled that way.
 - The Greek question mark, U+037E, is another encoding of the semicolon, and is dropped as one.
 - The invisible characters are U+00AD, U+200B to U+200F, U+2060 and U+FEFF. They're ignored in words, headwords, roots, meanings, classes and the names of fields, and in the tables' spellings, forms and endings, even in an entry that was saved earlier. A word, a field or a table's cell that has only these and spaces is empty. Headwords, sources, definitions and meanings reach the reader with them.

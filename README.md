@@ -32,13 +32,15 @@ Any DICT client works:
 In place of a dictionary's name, `*` asks all of them. `!`, which is curl's default, gives all the matches of the one dictionary that has the closest match: the fewest swaps, and then the fewest suffixes, with a tie going to the first name. By `spelling`, only the swaps between the word and the headword count. This differs from RFC 2229, where `!` stops at the first dictionary with any match, so that a region would win by its name. `exact` and `prefix` still do that.
 
 ### Pasted punctuation
-A word such as `wasipi,` or `¿wasipichu?` finds what the word alone does, with the same breakdowns, in the same order. Any number of these marks may come before it or after it, with or without spaces, and they needn't pair up:
+A word such as `wasipi,` or `¿wasipichu?` finds what the word alone does, with the same breakdowns, in the same order, unless the editors use its marks (below). Any number of these marks may come before it or after it, with or without spaces, and they needn't pair up:
 
     . , ; : ! ? ¡ ¿ … ( ) [ ] « » " “ ” — –
 
 That goes for `DEFINE`, and for the strategies `spelling`, `root`, `.` and `synonym`, but not for `exact` or `prefix`. Dropping marks isn't a swap, and isn't explained. Apostrophes, hyphens, all other characters and a mark in the middle are part of the word. The marks count toward its 200 bytes. DICT's own quoting comes first, so send `"` as `\"`, and put quotes around a word that has spaces.
 
-If a headword or a table uses one of these marks, it still counts there. So `«¡achachaw!»` finds the headword `¡achachaw!`, as well as all that `achachaw` finds. An editor's preview warns of such pairs. Where keeping a mark and dropping it lead to different suffixes, both breakdowns are given, so with a suffix `-:`, `wayi:` is explained as `wayi` and as `wayi-:`. Where they lead to the same suffixes, just the closer is given.
+If your word doesn't find an entry as it's written, these marks may be dropped from around its headword or root too. So `achachaw` finds `¡achachaw!`, and `imata` finds `¿ima?`, and an editor's preview warns of such pairs. They're all dropped, unless keeping one makes the match closer. A headword that has only marks stays whole, and every headword is shown as it's written.
+
+If a headword or a table uses one of these marks, it still counts there. With a swap of `a` for `a:`, `wata` finds `wata:` as it's written, and so is one swap away from it. Where keeping a mark and dropping it lead to different suffixes, both breakdowns are given, so with a suffix `-:`, `wayi:` is explained as `wayi` and as `wayi-:`. Where they lead to the same suffixes, just the closer is given.
 
 ## Looking up a meaning
     MATCH * meaning casa
@@ -106,7 +108,7 @@ These limits apply to all the proofs:
 - They take Stet's store and listener on trust. They don't rule out a panic, or that a sound command or entry is refused.
 
 **Checked for every breakdown, before it's offered.** The check is proved to pass every breakdown that keeps these rules, and no other:
-- It starts from the entry's root or headword, and its pieces join up to your word. Only the listed marks and spaces may be left out, and only at the word's two ends.
+- It starts from the entry's root or headword, and its pieces join up to your word. Only the listed marks and spaces may be left out, and only at the two ends of your word, or of a root or headword that has more than marks.
 - Its swaps and suffixes are in the tables.
 - No swap takes part of a letter, in either spelling. Letters are read within each piece, so the c and h of `atuc-huan` aren't the letter ch.
 - Each suffix is in slot order, and fits the class and the ending before it.
@@ -119,6 +121,7 @@ These limits apply to all the proofs:
 - **`!`.** `DEFINE !` gives a match that's at least as close as any that was found in any dictionary.
   - Only tested: that closeness is the fewest swaps and then the fewest suffixes, that the reply has all of one dictionary's matches and no others, that a tie goes to the first name, and all of `MATCH !`.
 - **Spellings.** Under any table, two spellings are related exactly when its rows line them up, letter by letter. So if mine is related to yours, yours is related to mine.
+  - Only tested: that `MATCH` by `spelling` goes both ways, whatever punctuation either headword has.
 - **Definitions.** An entry's text is all the lines after its record's first blank line. Its headword and source are the record's, and if that names no source, it gets the default. A definition begins with that headword, text and source. No line of a text is sent so that it looks like the text's end, and undoing a doubled period gives each line back.
   - Only tested: cutting a file or an editor's input into records and fields, storing an entry on disk, and that nothing changes between one of these steps and the next.
 - **Previews.** A preview names and explains every confusable entry that was found, in every dictionary. An entry is only saved after its whole preview has been sent, though the server can't know that the editor has read it. What's saved is the entry that was previewed. A preview is too old to save from exactly when an entry that was added after it is still there, and is found to be confusable.
@@ -130,7 +133,7 @@ These limits apply to all the proofs:
 
 **Only tested:** everything else.
 - Which entries `DEFINE` finds, its explanations, `MATCH` in both directions, the order of its matches, and which dictionary `!` chooses are compared with a separate slow model, on generated tables and words. The index and the preview are compared with trying every entry.
-- Generated punctuation around a word mustn't change a reply to `DEFINE`, or to `MATCH` by `spelling` or `root`, unless the editors use that mark. Even then it mustn't hide an entry from `DEFINE *`. Which marks a breakdown keeps, and the synonyms of such a word, are compared with the slow models.
+- Generated punctuation around a word mustn't change a reply to `DEFINE`, or to `MATCH` by `spelling` or `root`, unless the editors use that mark. Even then it mustn't hide an entry from `DEFINE *`. Which marks a breakdown keeps, of the word's and the entry's, and the synonyms of such a word, are compared with the slow models.
 - `MATCH` by `meaning` and `synonym`, and `XFIND`, are compared with another slow model, on generated tables, meanings and regions. That synonyms go both ways is also tested from the replies alone. Replies that are cut are tested by examples.
 - Generated definitions, headwords and sources go from a file, and from an editor through a save and a restart, to a reader who has to get them back unchanged.
 - Three editors make generated moves, which are compared with a plain list. Saving and removing are tested with simulated crashes and disk faults, and saving with editors who act at once.

@@ -12,7 +12,8 @@ pub data Lexeme { headword: Text, root: Text, class: Text }
 // A suffix, and the stretch of the word that spells it.
 pub data Piece { suffix: Suffix, steps: List<Step> }
 
-// `base` spells the entry's root, or if there are no pieces, its root or its headword.
+// `base` spells the entry's root, or if there are no pieces, its root or its headword. That
+// may have lost some of the punctuation around it.
 pub data Proposal { base: List<Step>, pieces: List<Frozen<Piece>> = [] }
 
 pub fn Proposal.swaps(self) -> Int {
@@ -62,13 +63,14 @@ pub fn verify(grammar: Grammar, lexeme: Lexeme, word: Str, parts: Proposal) -> B
   for piece in parts.pieces { rebuilt.add(written(piece.steps)) }
   if not punctuation.can_leave(word, rebuilt) { return none }
 
-  is_on_entry = spells(grammar.spellings, parts.base, lexeme.root)
-    or (parts.pieces.is_empty() and spells(grammar.spellings, parts.base, lexeme.headword))
-  if not is_on_entry { return none }
+  base = listed(parts.base)
+  is_on_entry = punctuation.can_trim(lexeme.root, base)
+    or (parts.pieces.is_empty() and punctuation.can_trim(lexeme.headword, base))
+  if not is_on_entry or not spells(grammar.spellings, parts.base, base) { return none }
   for at, piece in parts.pieces {
     is_allowed = grammar.suffixes.all.has(piece.suffix)
       and spells(grammar.spellings, piece.steps, piece.suffix.form)
-      and piece.suffix.may_follow(stem_after(lexeme, parts.pieces[..at]))
+      and piece.suffix.may_follow(stem_after(lexeme.class, base, parts.pieces[..at]))
     if not is_allowed { return none }
   }
 
@@ -76,8 +78,8 @@ pub fn verify(grammar: Grammar, lexeme: Lexeme, word: Str, parts: Proposal) -> B
 }
 
 // The stem that the next suffix would attach to.
-pub fn stem_after(lexeme: Lexeme, pieces: [Frozen<Piece>]) -> Stem {
-  last = pieces.last() else return Stem.of_root(lexeme.class, lexeme.root)
+pub fn stem_after(class: Str, root: Str, pieces: [Frozen<Piece>]) -> Stem {
+  last = pieces.last() else return Stem.of_root(class, root)
   last.suffix.stem()
 }
 
@@ -122,9 +124,11 @@ pub spec fn rebuilds(grammar: Grammar, lexeme: Lexeme, word: Str, parts: Proposa
   // Put back together, the parts are the word that was asked for, less some punctuation around it.
   is_the_word = punctuation.leaves(word, parts.joined())
 
-  // It starts with this entry, and goes on with suffixes from the table.
-  starts_with_entry = is_spelling_of(grammar.spellings, parts.base, lexeme.root)
-    or (parts.pieces.size == 0 and is_spelling_of(grammar.spellings, parts.base, lexeme.headword))
+  // It starts with this entry, less some punctuation too, and goes on with suffixes from the table.
+  base = as_listed(parts.base)
+  starts_with_entry = is_spelling_of(grammar.spellings, parts.base, base)
+    and (punctuation.trims_to(lexeme.root, base)
+      or (parts.pieces.size == 0 and punctuation.trims_to(lexeme.headword, base)))
   has_listed_suffixes = every piece in parts.pieces {
     grammar.suffixes.all.has(piece.suffix)
       and is_spelling_of(grammar.spellings, piece.steps, piece.suffix.form)
@@ -133,7 +137,7 @@ pub spec fn rebuilds(grammar: Grammar, lexeme: Lexeme, word: Str, parts: Proposa
   // Each suffix fits what comes just before it.
   is_in_order = every i in 0..parts.pieces.size {
     if i == 0 {
-      fits_after(parts.pieces[i].suffix, 0, lexeme.class, lexeme.root)
+      fits_after(parts.pieces[i].suffix, 0, lexeme.class, base)
     } else {
       before = parts.pieces[i - 1].suffix
       fits_after(parts.pieces[i].suffix, before.slot, before.makes, before.form)

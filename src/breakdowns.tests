@@ -17,7 +17,7 @@ fn small_grammar() -> Grammar {
 }
 
 // Each part is written as "written=listed". The first is the base, and the others are suffixes.
-fn is_accepted(word: Str, parts: [Str]) -> Bool {
+fn is_accepted(word: Str, parts: [Str], root: Str = "wasi") -> Bool {
   grammar = small_grammar()
   pieces = parts[1..].map(part => {
     steps = steps_of(part)
@@ -29,7 +29,7 @@ fn is_accepted(word: Str, parts: [Str]) -> Bool {
     })
   })
 
-  lexeme = Lexeme { headword: "wasiy", root: "wasi", class: "noun" }
+  lexeme = Lexeme { headword: "wasiy", root, class: "noun" }
   verify(grammar, lexeme, word, Proposal { base: steps_of(parts[0]), pieces }) is not none
 }
 
@@ -60,6 +60,14 @@ test "a breakdown may leave out the punctuation around a word, and nothing else"
   for word in ["wasi,pi", "wasipi-", "'wasipi'", "wasipi, a", "a, wasipi", "¿wasip?"] {
     expect not is_accepted(word, ["wasi", "pi"])
   }
+}
+
+test "a breakdown may leave out the punctuation around a root that has a word, and nothing else" {
+  expect is_accepted("wasim", ["wasi", "m"], "¿wasi?")
+    and is_accepted("wasi?mi", ["wasi?", "mi"], "¿wasi?")
+  expect not is_accepted("wasimi", ["wasi", "mi"], "¿wasi?")
+  expect is_accepted("?!", ["?!"], "?!") and not is_accepted("?", ["?"], "?!")
+  for root in ["wa,si", "'wasi'", "wasi, a"] { expect not is_accepted("wasi", ["wasi"], root) }
 }
 
 test "an ending is that of the piece just before, as the editors spell it" {

@@ -70,15 +70,17 @@ pub fn find(library: Library, dictionary: Str, new: Lexeme) -> List<Confusion> {
   found
 }
 
-// A headword that finds the new entry begins with a spelling of its root or its headword, or else
-// with punctuation.
+// A headword that finds the new entry has a form that begins with a spelling of the new root or
+// headword, less some of the punctuation around that.
 fn starts_of_finders(library: Library, dictionary: Str, new: Lexeme) -> List<Text> {
   var starts = List<Text>()
   for form in Set.of([new.root[..], new.headword[..]]) {
-    for (end, start) in search.candidates(library, dictionary, form) {
-      if end == form.size { starts.push(start) }
+    for opening in punctuation.openings(form) {
+      for (end, start) in search.candidates(library, dictionary, opening.text) {
+        if end >= opening.word_end { starts.push(start) }
+      }
     }
   }
 
-  starts + punctuation.marks.map(mark => "{mark}")
+  starts
 }

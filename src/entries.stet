@@ -3,6 +3,7 @@ import unicode
 import server/store
 import ./breakdowns { Lexeme }
 import ./meanings { Meaning }
+import ./punctuation
 import ./record { Field, Mistake, Record }
 import ./words
 
@@ -32,10 +33,18 @@ pub fn Entry.lexeme(self) -> Lexeme {
   }
 }
 
-// The keys of the headword and the root.
+// The keys of the headword and the root. One that has punctuation is also here as its word alone,
+// by which a lookup finds it, and less each run of its first marks, so that whatever is left of it
+// begins a form.
 pub fn Entry.forms(self) -> List<Text> {
   Lexeme { headword, root, .. } = @lexeme()
-  if root == headword { [headword] } else { [headword, root] }
+  var forms = List<Text>()
+  for key in [headword, root] {
+    forms.push_unique(punctuation.word_alone(key))
+    for opening in punctuation.openings(key) { forms.push_unique(opening.text) }
+  }
+
+  forms
 }
 
 // Older builds saved invisible characters in a class, and in a root, where they may hide its hyphen

@@ -25,7 +25,10 @@ fn explain_match(table: Spellings, lexeme: Lexeme, parts: Proposal) -> List<Text
   claim result.map(line => line.bytes) == match_lines(table, lexeme, parts)
 
   var lines: List<Text> = ["Match: {hyphenated(parts)}"]
-  role = if listed(parts.base) == lexeme.headword { "the headword" } else { "the root" }
+  base = listed(parts.base)
+  is_headword =
+    base == lexeme.headword or (base != lexeme.root and punctuation.can_trim(lexeme.headword, base))
+  role = if is_headword { "the headword" } else { "the root" }
   lines.append(explain_part(table, "", parts.base, role))
   spec start = lines.map(line => line.bytes)
   for at, piece in parts.pieces {
@@ -96,7 +99,10 @@ pub spec fn explanation(table: Spellings, lexeme: Lexeme, found: [Breakdown]) ->
 }
 
 spec fn match_lines(table: Spellings, lexeme: Lexeme, parts: Proposal) -> [List<u8>] {
-  role = if as_listed(parts.base) == lexeme.headword.bytes { "the headword" } else { "the root" }
+  base = as_listed(parts.base)
+  is_headword = base == lexeme.headword.bytes
+    or (base != lexeme.root.bytes and punctuation.trims_to(lexeme.headword, base))
+  role = if is_headword { "the headword" } else { "the root" }
   ["Match: ".bytes + with_hyphens(parts)]
     + part_lines(table, "", parts.base, role)
     + parts.pieces.flat_map(each => part_lines(table, "-", each.steps, each.suffix.meaning))

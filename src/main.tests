@@ -1296,26 +1296,39 @@ test "a headword that has punctuation is still found, and doesn't hide the word 
   with_server(() => {
     sign_in("ana")
     for word in ["¡wasi!", "wasipi!", "?"] { _ = save_noun("cusco", word, "\nan exclamation") }
-    for word in ["¡wasi!", "«¡huasi!»,"] {
+    for word in ["¡wasi!", "«¡huasi!»,", "wasi", "wasi!"] {
       expect defined("cusco {word}") == [`"wasi" cusco`, `"¡wasi!" cusco`]
       expect matched("cusco spelling {word}") == [`cusco "wasi"`, `cusco "¡wasi!"`]
     }
 
     expect send("reader", "DEFINE cusco «¡wasi!»").contains("\nMatch: ¡wasi!\n")
-    expect defined("cusco (wasipi!)") == [`"wasipi!" cusco`, `"wasi" cusco`]
-    expect defined("cusco wasi") == [`"wasi" cusco`] and defined("cusco wasi!") == [`"wasi" cusco`]
+    expect defined("cusco (wasipi!)") == [`"wasipi!" cusco`, `"wasi" cusco`, `"¡wasi!" cusco`]
     expect defined("cusco ?") == [`"?" cusco`] and defined("cusco ¿?") == []
+
+    // A headword that has only marks stays whole.
+    _ = save_noun("ancash", "¿?", "\na question")
+    expect defined("ancash ¿?") == [`"¿?" ancash`] and defined("ancash ?") == []
   })
 }
 
-test "a headword that has punctuation has its own synonyms, and doesn't hide those of the word alone" {
+test "a headword that has punctuation has its own synonyms, with that punctuation or without" {
   with_server(() => {
     sign_in("ana")
     _ = save_noun("cusco", "¡yakuta!", "\nsocorro")
     _ = save_noun("cusco", "yanapay", "\nsocorro")
-    expect matched("cusco synonym yanapay") == [`cusco "yanapay"`, `cusco "¡yakuta!"`]
-    expect matched("cusco synonym ¡yakuta!")
-      == [`cusco "unu"`, `cusco "yanapay"`, `cusco "¡yakuta!"`]
+    for word in ["yanapay", "¡yakuta!", "yakuta"] {
+      expect matched("cusco synonym {word}") == [`cusco "yanapay"`, `cusco "¡yakuta!"`]
+    }
+  })
+}
+
+test "a headword that's closer with a mark doesn't hide the synonyms of the word alone" {
+  with_rows("swap | a a: | long vowel", "", () => {
+    sign_in("ana")
+    _ = save_noun("cusco", "yakuta:", "\nsocorro")
+    _ = save_noun("cusco", "yanapay", "\nsocorro")
+    expect matched("cusco synonym yanapay") == [`cusco "yakuta:"`, `cusco "yanapay"`]
+    expect matched("cusco synonym yakuta:") == [`cusco "unu"`, `cusco "yakuta:"`, `cusco "yanapay"`]
     expect matched("cusco synonym yakuta") == [`cusco "unu"`]
   })
 }

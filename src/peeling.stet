@@ -10,29 +10,46 @@ pub const max_breakdowns = 5
 // `max_breakdowns`, the result has just one more than that.
 //
 // Those that have the same suffixes all drop the same punctuation from around the word. That's all
-// of it, unless keeping some gives a closer breakdown with those suffixes.
+// of it, unless keeping some gives a closer breakdown with those suffixes. If the entry isn't found
+// as it's written, the same goes for the punctuation around its headword and root.
 pub fn breakdowns_of(grammar: Grammar, lexeme: Lexeme, word: Str) -> List<Breakdown> {
   claim every found in result { breakdowns.rebuilds(grammar, lexeme, word, found.parts) }
 
-  best_ways(grammar, lexeme, word).first_items(max_breakdowns + 1).map(way => {
+  var best = best_ways(grammar, lexeme, word, :as_written)
+  if best.is_empty() and (has_marks(lexeme.headword) or has_marks(lexeme.root)) {
+    best = best_ways(grammar, lexeme, word, :trimmed)
+  }
+
+  best.first_items(max_breakdowns + 1).map(way => {
     breakdowns.verify(grammar, lexeme, word, way.parts)
       else panic("the search broke the tables' rules")
   })
 }
 
-// The fewest swaps by which the word spells a form, with or without the punctuation around it.
+// The fewest swaps by which the word spells a form, with or without the punctuation around it. The
+// form only loses its own punctuation if the word doesn't spell it as it's written.
 pub fn fewest_swaps(table: Spellings, word: Str, form: Str) -> Int? {
-  punctuation.openings(word)
-    .flat_map(opening => spelled(table, opening, form).map(way => way.parts.swaps()))
-    .min()
+  for taken in [Taken.as_written, Taken.trimmed] {
+    counts = punctuation.openings(word)
+      .flat_map(opening => spelled(table, opening, form, taken).map(way => way.parts.swaps()))
+    if not counts.is_empty() { return counts.min() }
+  }
+
+  none
 }
 
+// How a headword or a root is taken. If it's trimmed, it may lose any of its outer marks.
+type Taken = as_written | trimmed
+
+fn has_marks(form: Str) -> Bool { punctuation.word_alone(form) != form }
+
 // A way to make a stretch of the word, which has `marks_before` bytes of the punctuation before the
-// word, and `size` bytes in all.
-data Way { parts: Proposal, marks_before: Size, size: Size }
+// word, and `size` bytes in all. `form_marks` has the bytes of punctuation that a trimmed headword
+// or root keeps, before it and after it.
+data Way { parts: Proposal, form_marks: (Size, Size), marks_before: Size, size: Size }
 
 // Lower keeps fewer marks.
-fn Way.marks(self) -> (Size, Size) { (@marks_before, @size) }
+fn Way.marks(self) -> ((Size, Size), Size, Size) { (@form_marks, @marks_before, @size) }
 
 // Whether a reader who is shown this has no need of a later way.
 fn Way.covers(self, later: Way) -> Bool {
@@ -43,10 +60,10 @@ fn Way.covers(self, later: Way) -> Bool {
   }
 }
 
-fn best_ways(grammar: Grammar, lexeme: Lexeme, word: Str) -> List<Way> {
+fn best_ways(grammar: Grammar, lexeme: Lexeme, word: Str, taken: Taken) -> List<Way> {
   var best = List<Way>()
   for opening in punctuation.openings(word) {
-    best.append(whole_ways(grammar, lexeme, opening))
+    best.append(whole_ways(grammar, lexeme, opening, taken))
     best.sort_by(way => (way.parts.rank(), way.marks()))
     best = best_few(best, _ => true)
   }
@@ -70,30 +87,53 @@ fn best_few(sorted: [Way], test: fn(Way) -> Bool) -> List<Way> {
 }
 
 // The ways to make the word, with any of the punctuation after it.
-fn whole_ways(grammar: Grammar, lexeme: Lexeme, opening: Opening) -> List<Way> {
-  if lexeme.headword == lexeme.root { return on_root(grammar, lexeme, opening) }
-  spelled(grammar.spellings, opening, lexeme.headword) + on_root(grammar, lexeme, opening)
+fn whole_ways(grammar: Grammar, lexeme: Lexeme, opening: Opening, taken: Taken) -> List<Way> {
+  var ways = List<Way>()
+  if lexeme.headword != lexeme.root {
+    ways = spelled(grammar.spellings, opening, lexeme.headword, taken)
+  }
+
+  for _, roots in bases(grammar.spellings, opening, lexeme.root, taken)
+      .group_by(way => way.form_marks) {
+    ways.append(on_root(grammar, lexeme.class, opening, roots))
+  }
+
+  ways
 }
 
 // The ways in which the word is a spelling of the form, with no suffix.
-fn spelled(table: Spellings, opening: Opening, form: Str) -> List<Way> {
-  bases(table, opening, form).filter(way => way.size >= opening.word_end)
+fn spelled(table: Spellings, opening: Opening, form: Str, taken: Taken) -> List<Way> {
+  bases(table, opening, form, taken).filter(way => way.size >= opening.word_end)
 }
 
 // Each start of the opening that's a spelling of the form.
-fn bases(table: Spellings, opening: Opening, form: Str) -> List<Way> {
-  table.candidates(opening.text, start => form.starts_with(start)).filter_map(((size, listed)) => {
-    if listed != form { return none }
-    base = try table.relate(opening.text[..size], form)
-    Way { parts: Proposal { base }, marks_before: opening.word_start, size }
-  })
+fn bases(table: Spellings, opening: Opening, form: Str, taken: Taken) -> List<Way> {
+  forms: List<Opening> = match taken {
+    :as_written => [Opening { text: form, word_start: 0, word_end: form.size }]
+    :trimmed => punctuation.openings(form)
+  }
+
+  table
+    .candidates(opening.text, start => forms.any(each => each.text.starts_with(start)))
+    .filter_map(((size, listed)) => {
+      own = try forms.first_where(
+        each => each.word_end <= listed.size and each.text.starts_with(listed)
+      )
+      Way {
+        parts: Proposal { base: try table.relate(opening.text[..size], listed) },
+        form_marks: (own.word_start, listed.size - own.word_end),
+        marks_before: opening.word_start,
+        size,
+      }
+    })
 }
 
 // Goes through the opening from left to right, and returns the ways that reach the word's end.
-fn on_root(grammar: Grammar, lexeme: Lexeme, opening: Opening) -> List<Way> {
-  word = opening.text
+// `roots` all spell the same root.
+fn on_root(grammar: Grammar, class: Str, opening: Opening, roots: [Way]) -> List<Way> {
+  (word, root) = (opening.text, spellings.listed(roots[0].parts.base))
   var ending_at = List.filled(word.size + 1, List<Way>())
-  for way in take bases(grammar.spellings, opening, lexeme.root) { ending_at[way.size].push(way) }
+  for way in roots { ending_at[way.size].push(way) }
   for start in 1..word.size {
     if ending_at[start].is_empty() { continue }
     var stems = replace(edit ending_at[start], [])
@@ -103,7 +143,7 @@ fn on_root(grammar: Grammar, lexeme: Lexeme, opening: Opening) -> List<Way> {
       // best in the end. Dropping the others keeps the work from growing exponentially.
       var ways = best_few(
         stems,
-        stem => piece.suffix.may_follow(breakdowns.stem_after(lexeme, stem.parts.pieces)),
+        stem => piece.suffix.may_follow(breakdowns.stem_after(class, root, stem.parts.pieces)),
       )
       for edit way in ways {
         way.parts.pieces.push(piece)

@@ -1,8 +1,9 @@
 // The punctuation that comes along with a word that's copied out of a text. A lookup may drop any
 // of it from either end, but needn't drop it all, since a headword or a table may use a mark too.
+// The same goes for the punctuation around a headword or a root.
 import unicode
 
-pub const marks: [Char] = [
+const marks: [Char] = [
   '.', ',', ';', ':', '!', '?', '¡', '¿', '…', '(', ')', '[', ']', '«', '»', '"', '“', '”', '—',
   '–',
 ]
@@ -54,6 +55,13 @@ pub fn can_leave(sent: Str, word: Str) -> Bool {
   false
 }
 
+// The same for a headword or a root, which stays whole if it has no word.
+pub fn can_trim(form: Str, trimmed: Str) -> Bool {
+  claim result == trims_to(form, trimmed)
+
+  form == trimmed or (not is_all_droppable(form) and can_leave(form, trimmed))
+}
+
 fn is_all_droppable(text: Str) -> Bool {
   claim result == is_punctuation(text)
 
@@ -71,6 +79,10 @@ pub spec fn leaves(sent: Str, word: [u8]) -> Bool {
       and is_punctuation(before)
       and is_punctuation(after)
   }
+}
+
+pub spec fn trims_to(form: Str, trimmed: [u8]) -> Bool {
+  form.bytes == trimmed or (not is_punctuation(form) and leaves(form, trimmed))
 }
 
 spec fn is_punctuation(text: Str) -> Bool {

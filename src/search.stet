@@ -28,7 +28,7 @@ pub spec fn Hit.is_for(self, grammar: Grammar, key: Str) -> Bool {
   }
 }
 
-// Every entry from which the word can be made, with or without the punctuation around it. The
+// Every entry from which the word can be made, with or without the punctuation around either. The
 // closest come first.
 pub fn find(library: Library, dictionary: Str, key: Str) -> List<Hit> {
   claim every hit in result { hit.is_for(library.lexicon.grammar, key) }
@@ -37,8 +37,7 @@ pub fn find(library: Library, dictionary: Str, key: Str) -> List<Hit> {
   }
 
   var hits = List<Hit>(), tried = Set<EntryId>()
-  openings = punctuation.openings(key)
-  for (_, form) in openings.flat_map(opening => candidates(library, dictionary, opening.text)) {
+  for form in forms_to_try(library, dictionary, key) {
     for (id, entry) in library.with_form(dictionary, form) {
       invariant every hit in hits { hit.is_for(library.lexicon.grammar, key) }
       invariant every hit in hits {
@@ -56,6 +55,17 @@ pub fn find(library: Library, dictionary: Str, key: Str) -> List<Hit> {
   hits
 }
 
+fn forms_to_try(library: Library, dictionary: Str, key: Str) -> List<Text> {
+  var forms = Set<Text>()
+  for opening in punctuation.openings(key) {
+    for (_, start) in candidates(library, dictionary, opening.text) {
+      _ = forms.add(punctuation.word_alone(start))
+    }
+  }
+
+  forms.keys()
+}
+
 // Each start of the word, as its size, with each start of a form that it might be a spelling of.
 pub fn candidates(library: Library, dictionary: Str, key: Str) -> List<(Size, Text)> {
   library.lexicon.grammar.spellings.candidates(key, start => library.has_prefix(dictionary, start))
@@ -71,7 +81,7 @@ pub fn matches(library: Library, dictionary: Str, strategy: Strategy, key: Str) 
     :exact => {
       listed = library.with_form(dictionary, key).map(((_, entry)) => entry.headword)
       distinct(listed)
-        .filter(headword => words.key(headword) == key)  // The index has roots too.
+        .filter(headword => words.key(headword) == key)  // The index has other forms too.
         .map(headword => Match { headword })
     }
     :prefix => with_prefix(library, dictionary, key).map(headword => Match { headword })
@@ -110,7 +120,7 @@ fn distinct(texts: [Text]) -> List<Text> { Set.of(texts).keys() }
 fn with_prefix(library: Library, dictionary: Str, prefix: Str) -> List<Text> {
   var found = Set<Text>()
   library.scan_prefix(dictionary, prefix, (_, entry) => {
-    // The index has roots too.
+    // The index has other forms too.
     if words.key(entry.headword).starts_with(prefix) { _ = found.add(entry.headword) }
     found.size <= max_matches
   })
