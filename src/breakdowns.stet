@@ -42,9 +42,9 @@ pub fn Proposal.has_suffixes_of(self, other: Proposal) -> Bool {
   true
 }
 
-// Whether the two would be explained in the same words.
-pub fn Proposal.is_copy_of(self, other: Proposal) -> Bool {
-  if not @has_suffixes_of(other) or @base != other.base { return false }
+// Two that have the same suffixes and the same steps would be explained in the same words.
+pub fn Proposal.has_steps_of(self, other: Proposal) -> Bool {
+  if @pieces.size != other.pieces.size or @base != other.base { return false }
   for at, piece in @pieces {
     if piece.steps != other.pieces[at].steps { return false }
   }

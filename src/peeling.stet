@@ -51,15 +51,6 @@ data Way { parts: Proposal, form_marks: (Size, Size), marks_before: Size, size: 
 // Lower keeps fewer marks.
 fn Way.marks(self) -> ((Size, Size), Size, Size) { (@form_marks, @marks_before, @size) }
 
-// Whether a reader who is shown this has no need of a later way.
-fn Way.covers(self, later: Way) -> Bool {
-  if @marks() == later.marks() {
-    @parts.is_copy_of(later.parts)
-  } else {
-    @parts.has_suffixes_of(later.parts)
-  }
-}
-
 fn best_ways(grammar: Grammar, lexeme: Lexeme, word: Str, taken: Taken) -> List<Way> {
   var best = List<Way>()
   for opening in punctuation.openings(word) {
@@ -71,19 +62,26 @@ fn best_ways(grammar: Grammar, lexeme: Lexeme, word: Str, taken: Taken) -> List<
   best
 }
 
-// The first ways that pass a test and aren't covered, for one more chain of suffixes than is shown.
-// It counts chains, since a way that keeps other marks may yet cover all those of one chain.
+// The first ways that pass a test, less copies, and less those that have an earlier one's suffixes
+// but keep other marks. It counts chains of suffixes, and stops at one more than can be shown,
+// since all the ways of one chain may yet lose to one that keeps other marks.
 fn best_few(sorted: [Way], test: fn(Way) -> Bool) -> List<Way> {
-  var few = List<Way>(), chains = 0
-  for way in sorted {
-    if not test(way) or few.any(earlier => earlier.covers(way)) { continue }
-    alike = few.count(earlier => earlier.parts.has_suffixes_of(way.parts))
-    if alike <= max_breakdowns { few.push(way) }
-    if alike == 0 { chains += 1 }
-    if chains > max_breakdowns { break }
+  var chains = List<List<Size>>()  // For each chain, the positions of its ways.
+  for at, way in sorted {
+    if not test(way) { continue }
+    if edit chains.first_where(each => sorted[each[0]].parts.has_suffixes_of(way.parts))
+        is some(chain) {
+      is_wanted = chain.size <= max_breakdowns
+        and sorted[chain[0]].marks() == way.marks()
+        and not chain.any(earlier => sorted[earlier].parts.has_steps_of(way.parts))
+      if is_wanted { chain.push(at) }
+    } else {
+      chains.push([at])
+      if chains.size > max_breakdowns { break }
+    }
   }
 
-  few
+  chains.flat_map(chain => chain).sorted().map(at => sorted[at])
 }
 
 // The ways to make the word, with any of the punctuation after it.
@@ -146,6 +144,7 @@ fn on_root(grammar: Grammar, class: Str, opening: Opening, roots: [Way]) -> List
         stem => piece.suffix.may_follow(breakdowns.stem_after(class, root, stem.parts.pieces)),
       )
       for edit way in ways {
+        way.parts.pieces.reserve_exact(1)
         way.parts.pieces.push(piece)
         way.size += size
       }
