@@ -196,6 +196,15 @@ def check_punctuation(words):
     answer = timed("the most marks", lambda: client.ask(f"MATCH cusco spelling {marked}"))
     assert answer == ("250 ok", [[f'cusco "{marked}"', 'cusco "wasi"']])
 
+    # With one mark fewer at each end, the word matches nearly every way to trim that headword.
+    for word in ["wasi", marked[1:-1]]:
+        assert timed("a trimmed headword", lambda: client.ask(f"MATCH cusco spelling {word}")) == answer
+        status, texts = timed("its definition", lambda: client.ask(f"DEFINE cusco {word}"))
+        assert status == "250 ok" and texts[0][0] == marked
+        assert texts[0][-3:] == ["Added entry: 104", "Match: wasi", "  wasi: the headword"]
+    status, [preview] = timed("its preview", lambda: editor.enter(marked[1:-1], ["a cry"]))
+    assert status == "250 ok" and f'cusco "{marked}" "a cry"' in preview
+
 
 def main():
     words = write_lexicon()
