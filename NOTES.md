@@ -7,7 +7,7 @@
 1. Every breakdown that I'm offered rebuilds the word that I asked for, less any punctuation that was dropped from around it, using only the editors' spellings and suffixes, in their order.
 2. If the editors' tables lead from my word to an entry, I find that entry.
 3. A definition reaches me as it was written, in its own spelling and with its source, even if one of its lines is only a period.
-4. No region is the correct one: if my headword finds yours by `spelling`, yours finds mine, whatever punctuation either has.
+4. No region is the correct one: if my spelling finds yours, yours finds mine. By `spelling`, that holds whatever punctuation either headword has.
 5. Only an editor can change a dictionary.
 6. My entry isn't saved until I've been shown every word that it could be confused with.
 7. An entry that I was told is saved is still there after a crash.

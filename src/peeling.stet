@@ -144,7 +144,7 @@ fn on_root(grammar: Grammar, class: Str, opening: Opening, roots: [Way]) -> List
         stem => piece.suffix.may_follow(breakdowns.stem_after(class, root, stem.parts.pieces)),
       )
       for edit way in ways {
-        way.parts.pieces.reserve_exact(1)
+        way.parts.pieces.reserve_exact(1)  // A long word has many ways, so none has spare room.
         way.parts.pieces.push(piece)
         way.size += size
       }

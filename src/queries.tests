@@ -1,4 +1,3 @@
-import arrays
 import ./breakdowns { Grammar }
 import ./drawn_lexicon {
   Form, has_a_word, Hyphens, Punctuation, Reading, Repeat, Slot, SuffixRow, SwapRow, Tables,
@@ -369,11 +368,8 @@ test "by every strategy, a dictionary's closest matches come first, and ties go 
 ) {
   // The entries are all in one dictionary, and their root has other spellings.
   swaps = [SwapRow { ..row, one: drawn.base.start }] + drawn.tables.swaps.first_items(1)
-  family = Family {
-    ..drawn,
-    tables: Tables { ..drawn.tables, swaps },
-    relatives: arrays.map(drawn.relatives, relative => Relative { ..relative, region: :first }),
-  }
+  var family = Family { ..drawn, tables: Tables { ..drawn.tables, swaps } }
+  for edit relative in family.relatives { relative.region = :first }
 
   family.with_library((library, all, asked_words) => {
     for asked in asked_words {
