@@ -1,8 +1,5 @@
 # Notes
 
-## Open questions
-- **Should U+2028 and U+2029 be mistakes outside comments too?** They aren't, since a definition has to reach the reader as it was written. So an entry that's pasted with those endings into another's field or definition isn't skipped, but becomes part of it.
-
 ## Rules that always hold
 1. Every breakdown that I'm offered rebuilds the word that I asked for, less any punctuation that was dropped from around it, using only the editors' spellings and suffixes, in their order.
 2. If the editors' tables lead from my word to an entry, I find that entry.
@@ -37,6 +34,7 @@
 - Punctuation with no word is looked up whole, so it only finds an entry that's spelled that way.
 - The Greek question mark, U+037E, is another encoding of the semicolon, and is dropped as one.
 - The invisible characters are U+00AD, U+200B to U+200F, U+2060 and U+FEFF. They're ignored in words, headwords, roots, meanings, classes and the names of fields, and in the tables' spellings, forms and endings, even in an entry that was saved earlier. A word, a field or a table's cell that has only these and spaces is empty. Headwords, sources, definitions and meanings reach the reader with them.
+- Outside comments, U+2028 and U+2029 are ordinary text, so an entry that's pasted with those endings can become part of the one before.
 - A definition is missing if it's blank. One that has only a soft hyphen or a direction mark is accepted, though one with only a zero-width space is refused.
 - Letters are read within each piece of a word, so a root and a suffix may meet in what looks like one letter, as in `juc-hina`.
 - A hyphen before a suffix or an ending, or after a root, isn't part of it. A headword such as `puñu-` keeps its hyphen, and its root is `puñu` unless another is given.
