@@ -1,10 +1,8 @@
 // Drawn tables and entries, and a slow model of what they allow. The model reads the drawn values
 // themselves, and shares no code with the parsers or the search.
-import ./breakdowns { Grammar }
 import ./entries { Entry }
+import ./fixtures { lexicon_of, word_list }
 import ./lexicon { Lexicon }
-import ./spellings
-import ./suffixes
 
 // With so few characters, the rows, letters and words often overlap. One is a mark that a
 // lookup may drop.
@@ -121,11 +119,7 @@ pub fn Tables.lexicon(self, names: [Str], listed: [Entry]) -> Lexicon {
     )
   }
 
-  var lexicon = Lexicon(Grammar {
-    spellings: spellings.parse(swap_file),
-    suffixes: suffixes.parse(suffix_file),
-  })
-
+  var lexicon = lexicon_of(swap_file, suffix_file)
   for name in names {
     records = listed.filter(entry => entry.dictionary == name).map(entry => {
       is_plain = entry.headword == entry.root or entry.headword == "{entry.root}-"
@@ -134,7 +128,7 @@ pub fn Tables.lexicon(self, names: [Str], listed: [Entry]) -> Lexicon {
       "word: {entry.headword}\n{root}{meanings}class: {entry.class}\n\n{entry.text}\n.\n"
     })
 
-    lexicon.add_list(name, "title: T\nregion: R\nsource: S\n.\n{records.join("")}")
+    lexicon.add_list(name, word_list(records))
   }
 
   lexicon

@@ -1,14 +1,10 @@
-import ./breakdowns { Grammar }
 import ./drafts
+import ./fixtures { invisibles, lexicon_of, without_invisibles, word_list }
 import ./meaning_search
 import ./queries
 import ./record
 import ./reply { Part }
 import ./search { Strategy }
-import ./spellings
-import ./suffixes
-
-const invisibles = "\u{ad}\u{200b}\u{200c}\u{200d}\u{200e}\u{200f}\u{2060}\u{feff}"
 
 // A text that was pasted with invisible characters in it. `^` marks each place where one might go.
 data Paste { picks: [u8?; 7] }
@@ -61,13 +57,9 @@ const asked: [Str] = [
 ]
 
 fn pasted_lexicon(tables: Paste, lists: Paste) -> Lexicon {
-  var lexicon = Lexicon(Grammar {
-    spellings: spellings.parse(tables.of(swap_rows)),
-    suffixes: suffixes.parse(tables.of(suffix_rows)),
-  })
-
+  var lexicon = lexicon_of(tables.of(swap_rows), tables.of(suffix_rows))
   records = heads.map(head => "{lists.of(head)}\nsource: {lists.of("^ ^")}\n\ntext\n.\n")
-  lexicon.add_list("list", "title: T\nregion: R\nsource: S\n.\n{records.join("")}")
+  lexicon.add_list("list", word_list(records))
   lexicon
 }
 
@@ -95,14 +87,9 @@ fn replies(tables: Paste, lists: Paste, client: Paste) -> List<Text> {
     parts.append(drafts.preview(library, entry).1)
   }
 
-  parts.map(part => as_seen("{part.status}\n{part.text else ""}"))
-}
-
-// A headword keeps a space that an invisible character has shielded from trimming.
-fn as_seen(text: Str) -> Text {
-  var seen = text.replace(" ", "")
-  for letter in invisibles.chars { seen = seen.replace("{letter}", "") }
-  seen
+  // Spaces go too, since a headword keeps one that an invisible character has shielded from
+  // trimming.
+  parts.map(part => without_invisibles("{part.status}\n{part.text else ""}").replace(" ", ""))
 }
 
 test "invisible characters change no reply, in a table, a list, a lookup or a new entry" (

@@ -4,6 +4,7 @@ import unicode
 import server/scenarios {
   checkpoint, close, kill, power_loss, send_sigterm, set_disk_fault, start, write_bytes,
 }
+import ./fixtures { description, noun_record, without_invisibles, word_list }
 
 with scenarios
 
@@ -339,7 +340,7 @@ test "a root is found beneath its suffixes in every region, and each piece is ex
 test "an ending and a headword may be written with a hyphen, as a suffix and a root may" {
   rows = suffixes
     + "suffix | 95 | -ri | noun | noun | not -kuna | and\nsuffix | 95 | -taq | noun | noun | -kuna | but"
-  list = "title: T\nregion: R\nsource: S\n.\nword: puñu-\nclass: verb\n\nto sleep\n.\n"
+  list = word_list(["word: puñu-\nclass: verb\n\nto sleep\n.\n"])
   files: List<(Str, [u8])> = [
     ("sample/spellings.txt", spellings.bytes),
     ("sample/suffixes.txt", rows.bytes),
@@ -995,26 +996,15 @@ fn line_of(scraps: [Scrap]) -> Text {
   line
 }
 
-fn as_seen(text: Str) -> Text {
-  var seen = ""
-  for letter in text.chars {
-    if letter is not '\u{ad}' | '\u{200b}'..='\u{200f}' | '\u{2060}' | '\u{feff}' {
-      seen.push_char(letter)
-    }
-  }
-
-  seen
-}
-
 // A paragraph that has both `word:` and `class:` is refused, so `class:` gets one of its own.
 fn without_entry(line: Str) -> List<Text> {
-  if as_seen(line).lower_ascii().contains("class") { ["", line, ""] } else { [line] }
+  if without_invisibles(line).lower_ascii().contains("class") { ["", line, ""] } else { [line] }
 }
 
 // A field's value is one line, with no space around it, and has something visible.
 fn value_of(scraps: [Scrap]) -> Text {
   value = line_of(scraps).replace("\t", " ")
-  if as_seen(value).is_blank() { "." } else { unicode.trim(value) }
+  if without_invisibles(value).is_blank() { "." } else { unicode.trim(value) }
 }
 
 fn is_periods(line: Str) -> Bool { not line.is_empty() and line.replace(".", "").is_empty() }
@@ -1056,7 +1046,7 @@ test "any definition reaches the reader as it was written, from a file or throug
   in_file = lines.map(line => if is_periods(line) { ".{line}" } else { copy line })
   on_wire = lines.map(line => if line.starts_with(".") { ".{line}" } else { copy line })
   line_end = if has_crlf { "\r\n" } else { "\n" }
-  list = "title: T\nregion: R\nsource: S\n.\n{(head + in_file + ["."]).join(line_end)}"
+  list = word_list([(head + in_file + ["."]).join(line_end)])
   record = head + on_wire + ["."]
   files: List<(Str, [u8])> = [
     ("sample/spellings.txt", spellings.bytes),
@@ -1088,8 +1078,7 @@ test "any definition reaches the reader as it was written, from a file or throug
 }
 
 test "a list's line only loses a period if it has nothing else, and the wire still doubles them" {
-  list = "title: T\nregion: R\nsource: S\n.\nword: kaykama\nclass: noun\n\n"
-    + "...hasta aquí\n..5 kg\n.5 kg\n..\n....\n.. \n.\n"
+  list = word_list([noun_record("kaykama", "...hasta aquí\n..5 kg\n.5 kg\n..\n....\n.. ")])
   var files = sample_files()
   files.push(("sample/lists/puno.txt", list.bytes))
   scenarios.run(main, settings: arguments.map(each => each[..]), files: files, () => {
@@ -1549,7 +1538,7 @@ test "however a list's records are closed, each entry is found, or the first sli
 ) {
   // Leaving out the later entries makes a sound list likelier.
   drawn = layouts[..each(1, 2, 3)]
-  var list = "title: T\nregion: R\nsource: S\n\nAbout it\n", slips = List<Int>()
+  var list = "{description()}\nAbout it\n", slips = List<Int>()
   for at, layout in drawn {
     line = layout.write(edit list, "z{at}")
     if layout.before is not :period { slips.push(line) }

@@ -1,23 +1,19 @@
-import ./breakdowns { Grammar }
 import ./drawn_lexicon {
   Form, has_a_word, Hyphens, Punctuation, Reading, Repeat, Slot, SuffixRow, SwapRow, Tables,
   trimmings, Word,
 }
 import ./entries { Entry, Shelf }
-import ./spellings
-import ./suffixes
-
-fn empty_lexicon() -> Lexicon {
-  Lexicon(Grammar { spellings: spellings.parse(""), suffixes: suffixes.parse("classes | noun") })
-}
+import ./fixtures { lexicon_of, noun_record, word_list }
 
 fn add_numbered_words(edit lexicon: Lexicon, name: Str, count: Size) {
-  records = List.filled_by(count, number => "word: a{number}\nclass: noun\n\ntext\n.\n")
-  lexicon.add_list(name, "title: T\nregion: R\nsource: S\n.\n{records.join("")}")
+  lexicon.add_list(
+    name,
+    word_list(List.filled_by(count, number => noun_record("a{number}", "text"))),
+  )
 }
 
 test "a list of matches that's cut short says so, and still has every dictionary" {
-  var lexicon = empty_lexicon()
+  var lexicon = lexicon_of()
   add_numbered_words(edit lexicon, "full", max_matches)
   add_numbered_words(edit lexicon, "full-too", max_matches + 1)
   add_numbered_words(edit lexicon, "small", 1)
@@ -30,10 +26,9 @@ test "a list of matches that's cut short says so, and still has every dictionary
 }
 
 fn flowers(headwords: [Text]) -> Lexicon {
-  var lexicon = empty_lexicon()
-  records = headwords.map(word => "word: {word}\nclass: noun\n\nflor de campo\n.\n")
-  last = "word: zz\nclass: noun\n\nflor\n.\n"
-  lexicon.add_list("puno", "title: T\nregion: R\nsource: S\n.\n{records.join("")}{last}")
+  var lexicon = lexicon_of()
+  records = headwords.map(word => noun_record(word, "flor de campo"))
+  lexicon.add_list("puno", word_list(records + [noun_record("zz", "flor")]))
   lexicon
 }
 
@@ -65,23 +60,19 @@ test "entries that share a headword count once toward the limit of MATCH" {
 
 test "a run of words as long as a word may be is found, and only where all of it is" {
   asked = "ñ".repeat(each(0, 1, 2)) + "a".repeat(each(0, 1)) + " año".repeat(39)
-  records = "word: in\nclass: noun\n\nde {asked} ñu\n.\nword: out\nclass: noun\n\nde {asked}ñ\n.\n"
-  var lexicon = empty_lexicon()
-  lexicon.add_list("list", "title: T\nregion: R\nsource: S\n.\n{records}")
+  records = [noun_record("in", "de {asked} ñu"), noun_record("out", "de {asked}ñ")]
+  var lexicon = lexicon_of()
+  lexicon.add_list("list", word_list(records))
   added = Shelf()
   expect match_meaning(Library { lexicon, added }, "*", :meaning, asked)[0].text == "list \"in\""
 }
 
-expect show_databases(empty_lexicon()) == reply.status("554 no databases present")
+expect show_databases(lexicon_of()) == reply.status("554 no databases present")
 
 test "five breakdowns are explained, and the reader is told if there are more" {
   count = each(5, 6)
   rows = List.filled_by(count, at => "suffix | 1 | n | noun | noun | | reading {at}")
-  var lexicon = Lexicon(Grammar {
-    spellings: spellings.parse(""),
-    suffixes: suffixes.parse("classes | noun\n{rows.join("\n")}"),
-  })
-
+  var lexicon = lexicon_of("", "classes | noun\n{rows.join("\n")}")
   add_numbered_words(edit lexicon, "list", 1)
   added = Shelf()
   text = define(Library { lexicon, added }, "list", "a0n")[1].text else panic("no definition")
@@ -389,14 +380,11 @@ test "by every strategy, a dictionary's closest matches come first, and ties go 
 
 // The records have no class or text yet.
 fn lexicon_with(first: [Text], second: [Text]) -> Lexicon {
-  var lexicon = Lexicon(Grammar {
-    spellings: spellings.parse("swap | i e | vowels"),
-    suffixes: suffixes.parse("classes | noun\nsuffix | 1 | n | noun | noun | | his"),
-  })
-
+  var lexicon =
+    lexicon_of("swap | i e | vowels", "classes | noun\nsuffix | 1 | n | noun | noun | | his")
   for (name, heads) in [("first", first), ("second", second)] {
     records = heads.map(head => "{head}\nclass: noun\n\ntext\n.\n")
-    lexicon.add_list(name, "title: T\nregion: R\nsource: S\n.\n{records.join("")}")
+    lexicon.add_list(name, word_list(records))
   }
 
   lexicon

@@ -1,10 +1,8 @@
 // Generated word lists, for the tests that compare a search with trying every entry.
-import ./breakdowns { Grammar }
 import ./entries { Entry, Shelf }
+import ./fixtures { lexicon_of, word_list }
 import ./lexicon { Lexicon }
 import ./library { Library }
-import ./spellings
-import ./suffixes
 
 // A suffix and a swap use the colon, and only headwords and roots use the other mark.
 pub table Letter | text: Str {
@@ -28,14 +26,11 @@ pub fn Tiny.library(self) -> Library { Library { lexicon: @lexicon, added: @adde
 
 // A tiny alphabet, so that generated words often meet.
 pub fn tiny_of(sketches: [Sketch]) -> Tiny {
-  var lexicon = Lexicon(Grammar {
-    spellings: spellings.parse("letters | ch\nswap | b c ch | one\nswap | a aa h a: | two"),
-    suffixes: suffixes.parse(
-      "classes | noun\nsuffix | 1 | a ba | noun | noun | | x\nsuffix | 2 | h c : | noun | noun | | y"
-    ),
-  })
-
-  var list = "title: T\nregion: R\nsource: S\n.\n", added = Shelf(), all = List<Entry>()
+  var lexicon = lexicon_of(
+    "letters | ch\nswap | b c ch | one\nswap | a aa h a: | two",
+    "classes | noun\nsuffix | 1 | a ba | noun | noun | | x\nsuffix | 2 | h c : | noun | noun | | y",
+  )
+  var records = List<Text>(), added = Shelf(), all = List<Entry>()
   for at, sketch in sketches {
     headword = spell(sketch.first, sketch.rest, 3)
     root: Text = sketch.root.map(letter => letter.text) else headword
@@ -44,11 +39,10 @@ pub fn tiny_of(sketches: [Sketch]) -> Tiny {
     if sketch.is_added {
       _ = added.add(entry)
     } else {
-      list.add("word: {headword}\nroot: {root}\nclass: noun\n\n{at}\n.\n")
+      records.push("word: {headword}\nroot: {root}\nclass: noun\n\n{at}\n.\n")
     }
   }
 
-  lexicon.add_list("list", list)
-  lexicon.add_list("other", list)
+  for name in ["list", "other"] { lexicon.add_list(name, word_list(records)) }
   Tiny { lexicon, added, all }
 }
