@@ -159,6 +159,21 @@ pub fn Tables.respelled(self, word: Str, pick: u8) -> Text {
   if ways.is_empty() { word } else { ways[pick % ways.size] }
 }
 
+// A root and the longer words that come of adding one suffix after another, which may not fit. Each
+// is followed by a respelling of it.
+pub fn Tables.family_of(self, root: Str, picks: [u8]) -> List<Text> {
+  // If the table has few suffixes, a word may also gain a stray letter, or nothing.
+  forms = @suffixes.map(row => row.form.text()) + ["c", ""]
+  choices = max(@suffixes.size, 2)
+  var word: Text = root, family = List<Text>()
+  for pick in picks {
+    family.append([word, @respelled(word, pick)])
+    word.add(forms[pick % choices])
+  }
+
+  family
+}
+
 // ## The model
 
 // What's left of a word when any of its outer marks are dropped. The fewer it keeps before the

@@ -182,16 +182,7 @@ data World {
   sketches: [Sketch; 7],
 }
 
-// A root, some longer words, and a respelling of each.
-fn World.family(self) -> List<Text> {
-  var word = copy @base.entry("", "").root, family = List<Text>()
-  for pick in @picks {
-    family.append([word, @tables.respelled(word, pick)])
-    word.add(@tables.suffixes.get(pick % 2)?.form.text() else "c")
-  }
-
-  family
-}
+fn World.family(self) -> List<Text> { @tables.family_of(@base.entry("", "").root, @picks) }
 
 fn World.known(self) -> List<Known> {
   var all = List<Known>()

@@ -163,15 +163,7 @@ test "DEFINE gives every entry that the tables lead to, and explains its best br
   lexicon = tables.lexicon(["list"], listed)
   library = Library { lexicon, added }
 
-  // A root takes up to three suffixes, which may not fit it, and each stage is respelled too.
-  var word = copy all[0].root, words = [all[0].headword].map(each => copy each)
-  for pick in picks {
-    words.append([word, tables.respelled(word, pick)])
-    if not tables.suffixes.is_empty() {
-      word.add(tables.suffixes[pick % tables.suffixes.size].form.text())
-    }
-  }
-
+  words = [all[0].headword] + tables.family_of(all[0].root, picks)
   for each in Set.of(words + words.map(alone => pasted.around(alone))) {
     expect_model_answer(tables, library, all, each)
   }
@@ -311,14 +303,7 @@ data Family { tables: Tables, base: Word, picks: [u8; 3], relatives: [Relative; 
 // Gives `check` the library, its entries and the family's words.
 fn Family.with_library(self, check: fn(Library, [Entry], Set<Text>)) {
   model = @base.entry("", "")
-  var word = copy model.root, family = List<Text>()
-  for pick in @picks {
-    family.append([word, @tables.respelled(word, pick)])
-    if not @tables.suffixes.is_empty() {
-      word.add(@tables.suffixes[pick % @tables.suffixes.size].form.text())
-    }
-  }
-
+  family = @tables.family_of(model.root, @picks)
   var all = List<Entry>(), listed = List<Entry>(), added = Shelf()
   for at, relative in @relatives {
     entry = Entry {
