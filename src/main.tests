@@ -14,14 +14,35 @@ const ancash: Str = embed "../sample/lists/ancash.txt"
 const ayacucho: Str = embed "../sample/lists/ayacucho.txt"
 const cusco: Str = embed "../sample/lists/cusco.txt"
 
-fn sample_files() -> List<(Str, [u8])> {
-  [
-    ("sample/spellings.txt", spellings.bytes),
-    ("sample/suffixes.txt", suffixes.bytes),
-    ("sample/lists/cusco.txt", cusco.bytes),
-    ("sample/lists/ancash.txt", ancash.bytes),
-    ("sample/lists/ayacucho.txt", ayacucho.bytes),
-  ]
+// A lexicon's files, by their names within its folder.
+data Folder { files: Map<Text, List<u8>> = Map() }
+
+fn sample() -> Folder {
+  Folder {}
+    .with_file("spellings.txt", spellings)
+    .with_file("suffixes.txt", suffixes)
+    .with_file("lists/cusco.txt", cusco)
+    .with_file("lists/ancash.txt", ancash)
+    .with_file("lists/ayacucho.txt", ayacucho)
+}
+
+// The sample, with more rows in its tables.
+fn sample_with_rows(swap_rows: Str = "", suffix_rows: Str = "") -> Folder {
+  sample()
+    .with_file("spellings.txt", spellings + swap_rows)
+    .with_file("suffixes.txt", suffixes + suffix_rows)
+}
+
+// Adds a file, or replaces one.
+fn Folder.with_file(take self, name: Str, contents: [u8]) -> Folder {
+  @files[name] = contents
+  self
+}
+
+// Leaves out each file whose name begins with `start`.
+fn Folder.without(take self, start: Str) -> Folder {
+  @files.retain((name, _) => not name.starts_with(start))
+  self
 }
 
 const token = "0123456789abcdef"
@@ -34,8 +55,33 @@ const arguments: List<Text> = [
   "EDITORS=ana:{token},beto:{token}-2",
 ]
 
-fn with_server(scenario: fn()) {
-  scenarios.run(main, settings: arguments.map(each => each[..]), files: sample_files(), scenario)
+// Runs a scene in which the server has started on these files.
+fn Folder.serve(self, scene: fn()) { @run(autostart: true, arguments, scene) }
+
+// Runs a scene in which the files are on the disk, and the scene starts the server itself.
+fn Folder.install(self, scene: fn()) { @run(autostart: false, [], scene) }
+
+fn Folder.run(self, autostart: Bool, settings: [Text], scene: fn()) {
+  files = @files.map((name, contents) => ("sample/{name}", copy contents))
+  scenarios.run(
+    main,
+    autostart: autostart,
+    settings: settings.map(each => each[..]),
+    files: files.map(file => (file.0[..], file.1[..])),
+    scene,
+  )
+}
+
+fn with_server(scene: fn()) { sample().serve(scene) }
+
+// Expects these files to stop the server from starting, and its log to have each of the texts.
+fn Folder.expect_refusal(self, logged: [Str]) {
+  @install(() => {
+    since = checkpoint()
+    start(arguments)
+    expect since.exit_codes() == [2]
+    for text in logged { expect since.was_logged(text) }
+  })
 }
 
 // Sends lines on the named connection, which stays open, and returns the replies without the
@@ -125,42 +171,24 @@ test "dictionaries are listed by name, and each describes itself" {
 }
 
 test "a mistake in a word list stops the server from starting, and the log says where it is" {
-  var files = sample_files()
-  files.push(("sample/lists/puno.txt", "title: Puno\nregoin: Puno\n.\n".bytes))
-  scenarios.run(main, autostart: false, files: files, () => {
-    since = checkpoint()
-    start(arguments)
-    expect since.exit_codes() == [2]
-    expect since.was_logged("puno.txt") and since.was_logged("line 2")
-  })
+  sample()
+    .with_file("lists/puno.txt", "title: Puno\nregoin: Puno\n.\n")
+    .expect_refusal(["puno.txt", "line 2"])
 }
 
 test "a file that isn't UTF-8 stops the server, and the log names the line" {
   name = each("spellings.txt", "suffixes.txt", "lists/cusco.txt")
-  var files = sample_files().filter(file => file.0 != "sample/{name}")
-  (path, latin1) = ("sample/{name}", raw("# ñan\r\n\r\n# %F1an\r\n# %F1awi\r\n"))
-  files.push((path, latin1))
-  scenarios.run(main, autostart: false, files: files, () => {
-    since = checkpoint()
-    start(arguments)
-    expect since.exit_codes() == [2]
-    expect since.was_logged(name) and since.was_logged("line 3: ")
-  })
+  latin1 = raw("# ñan\r\n\r\n# %F1an\r\n# %F1awi\r\n")
+  sample().with_file(name, latin1).expect_refusal([name, "line 3: "])
 }
 
 test "an entry that would be taken for part of the one before it stops the server" {
   // The period after the first entry is missing, or has a space after it.
   list = cusco.replace("casa; house\n.\n", each("casa; house\n", "casa; house\n. \n"))
   line = list.cut_text("word: simi").0.count("\n") + 1
-  var files = sample_files().filter(file => file.0 != "sample/lists/cusco.txt")
-  files.push(("sample/lists/cusco.txt", list.bytes))
-  scenarios.run(main, autostart: false, files: files, () => {
-    since = checkpoint()
-    start(arguments)
-    expect since.exit_codes() == [2]
-    expect since.was_logged("cusco.txt")
-    expect since.was_logged("line {line}: \"this looks like an entry")
-  })
+  sample()
+    .with_file("lists/cusco.txt", list)
+    .expect_refusal(["cusco.txt", "line {line}: \"this looks like an entry"])
 }
 
 test "lines that don't end with LF stop the server, even behind a comment" {
@@ -169,24 +197,13 @@ test "lines that don't end with LF stop the server, even behind a comment" {
     ("spellings.txt", spellings.replace("\n", "\u{2028}"), 1),
     ("lists/cusco.txt", cusco + "# New words\rword: rumi\rclass: noun\r\rpiedra\r.\r", 74),
   )
-  path = "sample/{name}"
-  var files = sample_files().filter(file => file.0 != path)
-  files.push((path, contents.bytes))
-  scenarios.run(main, autostart: false, files: files, () => {
-    since = checkpoint()
-    start(arguments)
-    expect since.exit_codes() == [2]
-    expect since.was_logged(name) and since.was_logged("line {line}: ")
-  })
+  sample().with_file(name, contents).expect_refusal([name, "line {line}: "])
 }
 
 test "files whose lines end with CR LF are read" {
-  scenarios.run(main, autostart: false, () => {
-    for (path, contents) in sample_files() {
-      scenarios.write_file(path, contents.replace("\n", "\r\n"))
-    }
-
-    start(arguments)
+  var folder = sample()
+  for _, edit contents in folder.files { contents = contents.replace("\n", "\r\n") }
+  folder.serve(() => {
     expect matched("* . huasipi") == [`ayacucho "wasi"`, `cusco "wasi"`]
   })
 }
@@ -338,32 +355,20 @@ test "a root is found beneath its suffixes in every region, and each piece is ex
 }
 
 test "an ending and a headword may be written with a hyphen, as a suffix and a root may" {
-  rows = suffixes
-    + "suffix | 95 | -ri | noun | noun | not -kuna | and\nsuffix | 95 | -taq | noun | noun | -kuna | but"
+  rows = """
+    suffix | 95 | -ri  | noun | noun | not -kuna | and
+    suffix | 95 | -taq | noun | noun | -kuna     | but
+    """
   list = word_list(["word: puñu-\nclass: verb\n\nto sleep\n.\n"])
-  files: List<(Str, [u8])> = [
-    ("sample/spellings.txt", spellings.bytes),
-    ("sample/suffixes.txt", rows.bytes),
-    ("sample/lists/cusco.txt", cusco.bytes),
-    ("sample/lists/puno.txt", list.bytes),
-  ]
   (word, expected) = each(
     ("wasikunari", List<Text>()),
-    ("wasikunataq", [`"wasi" cusco`]),
+    ("wasikunataq", [`"wasi" ayacucho`, `"wasi" cusco`]),
     ("puñuni", [`"puñu-" puno`]),
     ("puñu-", [`"puñu-" puno`]),
   )
-  scenarios.run(main, settings: arguments.map(each => each[..]), files: files, () => {
-    expect defined("* {word}") == expected
-  })
-}
-
-// Runs the server on the sample, with more rows in its tables.
-fn with_rows(swap_rows: Str, suffix_rows: Str, scenario: fn()) {
-  (swaps, rows) = (spellings + swap_rows, suffixes + suffix_rows)
-  var files = sample_files().filter(file => file.0.starts_with("sample/lists/"))
-  files.append([("sample/spellings.txt", swaps.bytes), ("sample/suffixes.txt", rows.bytes)])
-  scenarios.run(main, settings: arguments.map(each => each[..]), files: files, scenario)
+  sample_with_rows(suffix_rows: rows)
+    .with_file("lists/puno.txt", list)
+    .serve(() => { expect defined("* {word}") == expected })
 }
 
 // The explanation of the one entry that DEFINE finds.
@@ -380,7 +385,7 @@ test "a suffix that's in several slots is explained once, and leaves room for ot
     suffix | 78 | -lla | noun | noun     | | only
     suffix | 90 | -s   | noun | particle | | they say
     """
-  with_rows("", rows, () => {
+  sample_with_rows(suffix_rows: rows).serve(() => {
     expect explained("cusco wasilla") == "Match: wasi-lla\n  wasi: the headword\n  -lla: only"
 
     var expected = List<Text>()
@@ -422,7 +427,7 @@ test "editor mode takes a token, and is for that connection alone" {
 }
 
 test "with no editors set, nobody can edit" {
-  scenarios.run(main, autostart: false, files: sample_files(), () => {
+  sample().install(() => {
     start(arguments.filter(argument => not argument.starts_with("EDITORS=")))
     expect send("ana", "XEDIT {token}") == "531 access denied"
   })
@@ -1048,12 +1053,7 @@ test "any definition reaches the reader as it was written, from a file or throug
   line_end = if has_crlf { "\r\n" } else { "\n" }
   list = word_list([(head + in_file + ["."]).join(line_end)])
   record = head + on_wire + ["."]
-  files: List<(Str, [u8])> = [
-    ("sample/spellings.txt", spellings.bytes),
-    ("sample/suffixes.txt", suffixes.bytes),
-    ("sample/lists/drawn.txt", list.bytes),
-  ]
-  scenarios.run(main, settings: arguments.map(each => each[..]), files: files, () => {
+  sample().without("lists/").with_file("lists/drawn.txt", list).serve(() => {
     sign_in("ana")
     request = "XENTRY drawn{line_end}{record.join(line_end)}{line_end}XSAVE{line_end}"
     expect write_bytes("ana", request, 10s).bytes().ends_with("\r\n281 saved as entry 1\r\n")
@@ -1079,9 +1079,7 @@ test "any definition reaches the reader as it was written, from a file or throug
 
 test "a list's line only loses a period if it has nothing else, and the wire still doubles them" {
   list = word_list([noun_record("kaykama", "...hasta aquí\n..5 kg\n.5 kg\n..\n....\n.. ")])
-  var files = sample_files()
-  files.push(("sample/lists/puno.txt", list.bytes))
-  scenarios.run(main, settings: arguments.map(each => each[..]), files: files, () => {
+  sample().with_file("lists/puno.txt", list).serve(() => {
     expect texts_for("kaykama")[0][1..7] == ["...hasta aquí", "..5 kg", ".5 kg", ".", "...", ".. "]
 
     sign_in("ana")
@@ -1207,29 +1205,26 @@ test "punctuation counts toward a word's size" {
 }
 
 test "a suffix that's written as a mark is explained at the end of a word" {
-  with_rows(
-    "",
-    "suffix | 50 | -: | noun | noun | | my\nsuffix | 30 | -: | verb | clause | | I",
-    () => {
-      for word in ["wayi:", "¿wayi:?"] {
-        expect explained("ancash {word}") == """
-          Match: wayi
-            wayi: the headword
-          Match: wayi-:
-            wayi: the headword
-            -:: my
-          """
-      }
+  rows = "suffix | 50 | -: | noun | noun | | my\nsuffix | 30 | -: | verb | clause | | I"
+  sample_with_rows(suffix_rows: rows).serve(() => {
+    for word in ["wayi:", "¿wayi:?"] {
+      expect explained("ancash {word}") == """
+        Match: wayi
+          wayi: the headword
+        Match: wayi-:
+          wayi: the headword
+          -:: my
+        """
+    }
 
-      expect explained("ancash miku:")
-        == "Match: miku\n  miku: the root\nMatch: miku-:\n  miku: the root\n  -:: I"
-      expect explained("ancash wayi,") == "Match: wayi\n  wayi: the headword"
-    },
-  )
+    expect explained("ancash miku:")
+      == "Match: miku\n  miku: the root\nMatch: miku-:\n  miku: the root\n  -:: I"
+    expect explained("ancash wayi,") == "Match: wayi\n  wayi: the headword"
+  })
 }
 
 test "a mark that's part of a spelling gives one breakdown, kept or dropped" {
-  with_rows("swap | a a: | long vowel", "", () => {
+  sample_with_rows(swap_rows: "swap | a a: | long vowel").serve(() => {
     sign_in("ana")
     _ = save_noun("ancash", "wata:", "\naño")
     _ = save_noun("cusco", "wata", "\naño")
@@ -1312,7 +1307,7 @@ test "a headword that has punctuation has its own synonyms, with that punctuatio
 }
 
 test "a headword that's closer with a mark doesn't hide the synonyms of the word alone" {
-  with_rows("swap | a a: | long vowel", "", () => {
+  sample_with_rows(swap_rows: "swap | a a: | long vowel").serve(() => {
     sign_in("ana")
     _ = save_noun("cusco", "yakuta:", "\nsocorro")
     _ = save_noun("cusco", "yanapay", "\nsocorro")
@@ -1545,18 +1540,17 @@ test "however a list's records are closed, each entry is found, or the first sli
   }
 
   list.add(".\n")
-  var files = sample_files()
-  files.push(("sample/lists/puno.txt", list.bytes))
-  scenarios.run(main, autostart: false, files: files, () => {
+  folder = sample().with_file("lists/puno.txt", list)
+  if slips.first() is some(line) {
+    folder.expect_refusal(["puno.txt", "line {line}: "])
+    return
+  }
+
+  folder.install(() => {
     since = checkpoint()
     start(arguments)
-    if slips.first() is some(line) {
-      expect since.exit_codes() == [2]
-      expect since.was_logged("puno.txt") and since.was_logged("line {line}: ")
-    } else {
-      expect matched("puno prefix z") == List.filled_by(drawn.size, at => "puno \"z{at}\"")
-      expect not since.was_logged("puno.txt")
-    }
+    expect matched("puno prefix z") == List.filled_by(drawn.size, at => "puno \"z{at}\"")
+    expect not since.was_logged("puno.txt")
   })
 }
 
