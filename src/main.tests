@@ -94,6 +94,76 @@ fn send(connection: Str, lines: [u8]) -> Text {
   received.lines().filter(line => not line.starts_with("220 ")).join("\n")
 }
 
+// Here %C3 stands for one byte, in hexadecimal.
+fn raw(text: Str) -> List<u8> { text.bytes.percent_decode() else panic("not hexadecimal") }
+
+const fragments: [Str] = ["a", "ñ", "%C3", "%B1", "%E2%80", "%FF", `\`, `"`, "'", " "]
+
+// Some of those, for `raw` to turn into bytes.
+fn junk_of(picks: [u8]) -> Text { picks.map(pick => fragments[pick % fragments.size]).join("") }
+
+// For replies that have no text.
+fn codes_in(answers: Str) -> List<Text> { answers.lines().map(line => "{line.first_bytes(3)}") }
+
+// The first line of each definition in a reply, without its title.
+fn headwords_in(answer: Str) -> List<Text> {
+  headers = answer.lines().filter_map(line => line.strip_prefix("151 "))
+  headers.map(header => header.cut_text(" \"").0)
+}
+
+fn defined(request: Str) -> List<Text> { headwords_in(send("reader", "DEFINE {request}")) }
+
+// The lines of MATCH's list.
+fn matched(request: Str) -> List<Text> {
+  lines = send("reader", "MATCH {request}").lines().map(line => "{line}")
+  if lines == ["552 no match"] { return [] }
+  expect lines[0] == "152 {lines.size - 3} matches found" and lines.last_items(2) == [".", "250 ok"]
+  copy lines[1..lines.size - 2]
+}
+
+// The explanation of the one entry that DEFINE finds.
+fn explained(request: Str) -> Text {
+  answer = send("reader", "DEFINE {request}")
+  expect answer.starts_with("150 1 ")
+  "Match: {answer.cut_text("\nMatch: ").1 else ""}".trim_suffix("\n.\n250 ok")
+}
+
+fn sign_in(connection: Str) {
+  expect send(connection, "XEDIT {token}") == "230 editor mode"
+}
+
+// An entry's lines as an editor sends them, with the closing period. `fields` follow its source.
+fn entry_of(
+  word: Str,
+  text: Str = "a meaning",
+  class: Str = "noun",
+  source: Str = "Ana's notebook",
+  fields: [Str] = [],
+) -> Text {
+  others = fields.map(field => "{field}\n").join("")
+  "word: {word}\nclass: {class}\nsource: {source}\n{others}\n{text}\n."
+}
+
+// Sends XENTRY and the lines behind it, and returns what follows the 380, such as a preview.
+fn enter(connection: Str, lines: [u8], list: [u8] = "cusco") -> Text {
+  answers = send(connection, concat(["XENTRY ", list, "\n", lines]))
+  (first, rest) = answers.cut('\n')
+  expect first == "380 send the entry, and end with a line that has only a period"
+  rest else ""
+}
+
+// Expects XSAVE to succeed, and returns the entry's number.
+fn save(connection: Str) -> Int {
+  answer = send(connection, "XSAVE")
+  answer.strip_prefix("281 saved as entry ")?.to_int() else panic("XSAVE got {answer}")
+}
+
+// Enters and saves an entry on the connection "ana", which has signed in, and returns its number.
+fn add(list: Str, entry: Str) -> Int {
+  _ = enter("ana", entry, list)
+  save("ana")
+}
+
 test "the server greets a client, and closes the connection after QUIT" {
   with_server(() => {
     greeting = write_bytes("reader", "", 1s).bytes()
@@ -208,14 +278,6 @@ test "files whose lines end with CR LF are read" {
   })
 }
 
-// The first line of each definition in a reply, without its title.
-fn headwords_in(answer: Str) -> List<Text> {
-  headers = answer.lines().filter_map(line => line.strip_prefix("151 "))
-  headers.map(header => header.cut_text(" \"").0)
-}
-
-fn defined(request: Str) -> List<Text> { headwords_in(send("reader", "DEFINE {request}")) }
-
 test "a definition keeps its spelling, names its source, and can have a line with only a period" {
   with_server(() => {
     expect send("reader", "DEFINE * CHIKU") == """
@@ -248,14 +310,6 @@ test "DEFINE looks in one dictionary, in all, or in just one that has the word" 
     expect send("reader", "DEFINE * xyz") == "552 no match"
     expect send("reader", "DEFINE lima yaku").starts_with("550 ")
   })
-}
-
-// The lines of MATCH's list.
-fn matched(request: Str) -> List<Text> {
-  lines = send("reader", "MATCH {request}").lines().map(line => "{line}")
-  if lines == ["552 no match"] { return [] }
-  expect lines[0] == "152 {lines.size - 3} matches found" and lines.last_items(2) == [".", "250 ok"]
-  copy lines[1..lines.size - 2]
 }
 
 test "MATCH finds headwords exactly or by prefix" {
@@ -318,16 +372,13 @@ test "a word is found across spellings, the closest first, and each swap is expl
 test "by `spelling`, an entry's root doesn't bring its headword closer" {
   with_server(() => {
     sign_in("ana")
-    _ = send(
-      "ana",
-      "XENTRY ancash\nword: rika\nroot: rikaa\nclass: verb\nsource: A\n\nver\n.\nXSAVE",
-    )
-    _ = save_noun("ancash", "rikaa", "\nvista")
+    _ = add("ancash", entry_of("rika", "ver", class: "verb", fields: ["root: rikaa"]))
+    _ = add("ancash", entry_of("rikaa", "vista"))
     expect matched("ancash spelling rikaa") == [`ancash "rikaa"`, `ancash "rika"`]
     expect matched("ancash spelling rika") == [`ancash "rika"`, `ancash "rikaa"`]
 
     // Nor does it break a tie.
-    _ = save_noun("ancash", "rekaa", "\nvista")
+    _ = add("ancash", entry_of("rekaa", "vista"))
     expect matched("ancash spelling rikaa") == [`ancash "rikaa"`, `ancash "rekaa"`, `ancash "rika"`]
   })
 }
@@ -371,13 +422,6 @@ test "an ending and a headword may be written with a hyphen, as a suffix and a r
     .serve(() => { expect defined("* {word}") == expected })
 }
 
-// The explanation of the one entry that DEFINE finds.
-fn explained(request: Str) -> Text {
-  answer = send("reader", "DEFINE {request}")
-  expect answer.starts_with("150 1 ")
-  "Match: {answer.cut_text("\nMatch: ").1 else ""}".trim_suffix("\n.\n250 ok")
-}
-
 test "a suffix that's in several slots is explained once, and leaves room for other readings" {
   rows = """
     suffix | 48 | -lla | noun | noun     | | only
@@ -402,21 +446,6 @@ test "a suffix that's in several slots is explained once, and leaves room for ot
 
 // ## Editor mode
 
-fn sign_in(connection: Str) {
-  expect send(connection, "XEDIT {token}") == "230 editor mode"
-}
-
-const go_ahead = "380 send the entry, and end with a line that has only a period\n"
-
-// Sends a noun for the Cusco list, and returns its preview.
-fn enter(connection: Str, word: Str, text: [u8] = "a meaning") -> Text {
-  head = "XENTRY cusco\nword: {word}\nclass: noun\nsource: Ana's notebook\n\n"
-  send(connection, concat([head, text, "\n."])).trim_prefix(go_ahead)
-}
-
-// For replies that have no text.
-fn codes_in(answers: Str) -> List<Text> { answers.lines().map(line => "{line.first_bytes(3)}") }
-
 test "editor mode takes a token, and is for that connection alone" {
   with_server(() => {
     sign_in("ana")
@@ -436,9 +465,9 @@ test "with no editors set, nobody can edit" {
 test "a preview says which entries a new one could be confused with, and why" {
   with_server(() => {
     sign_in("ana")
-    expect enter("ana", "inti") == "280 no entry could be confused with it"
-    expect enter("ana", "cha").starts_with("280 ")
-    expect enter("ana", "kella") == """
+    expect enter("ana", entry_of("inti")) == "280 no entry could be confused with it"
+    expect enter("ana", entry_of("cha")).starts_with("280 ")
+    expect enter("ana", entry_of("kella")) == """
       180 1 entries could be confused with it
       ayacucho "killa" "luna, mes; moon, month"
         Looking up kella would also find this entry.
@@ -448,7 +477,7 @@ test "a preview says which entries a new one could be confused with, and why" {
       .
       250 ok
       """
-    expect enter("ana", "t'an").contains("""
+    expect enter("ana", entry_of("t'an")).contains("""
       cusco "t'anta" "pan; bread"
         Looking up t'anta would also find the new entry.
         Match: t'an-ta
@@ -462,21 +491,18 @@ test "a preview says which entries a new one could be confused with, and why" {
 test "a bad entry is refused at its end, and none of its lines is run as a command" {
   with_server(() => {
     sign_in("ana")
-    expect send("ana", "XENTRY cusco\nword: a\nclass: noun\n\nQUIT\n.")
-      == "{go_ahead}580 line 1: `source:` is missing"
+    expect enter("ana", "word: a\nclass: noun\n\nQUIT\n.") == "580 line 1: `source:` is missing"
     for name in ["lima", "*", "", "a b", "\"a"] {
-      expect send("ana", "XENTRY {name}\nQUIT\n.")
-        == go_ahead + "550 invalid database, use \"SHOW DB\" for a list"
+      expect enter("ana", "QUIT\n.", name) == "550 invalid database, use \"SHOW DB\" for a list"
     }
 
-    expect enter("ana", "a", "{"x".repeat(7_000)}\nQUIT")
+    expect enter("ana", entry_of("a", "{"x".repeat(7_000)}\nQUIT"))
       == "580 line 5: the line is too long, or isn't UTF-8"
-    expect enter("ana", "a", "{"x".repeat(1_001)}\nQUIT")
+    expect enter("ana", entry_of("a", "{"x".repeat(1_001)}\nQUIT"))
       == "580 line 5: the line has over 1000 characters"
-    expect enter("ana", "a", "{"x".repeat(999)}\n".repeat(70) + "QUIT")
+    expect enter("ana", entry_of("a", "{"x".repeat(999)}\n".repeat(70) + "QUIT"))
       == "580 line 70: the entry has over 65536 bytes"
-    not_utf8 = write_bytes("ana", concat(["XENTRY cusco\r\n", [0xf1], "\r\nQUIT\r\n.\r\n"]), 1s)
-    expect not_utf8.bytes().ends_with("580 line 1: the line is too long, or isn't UTF-8\r\n")
+    expect enter("ana", raw("%F1\nQUIT\n.")) == "580 line 1: the line is too long, or isn't UTF-8"
     expect send("ana", "STATUS") == "210 up"
   })
 }
@@ -484,8 +510,8 @@ test "a bad entry is refused at its end, and none of its lines is run as a comma
 test "a saved entry is found like any other, as it was written, even after a power failure" {
   with_server(() => {
     sign_in("ana")
-    expect enter("ana", "Q’ente", "  picaflor\n..\n...\n\n.5 g\t").starts_with("280 ")
-    expect send("ana", "XSAVE") == "281 saved as entry 1"
+    expect enter("ana", entry_of("Q’ente", "  picaflor\n..\n...\n\n.5 g\t")).starts_with("280 ")
+    expect save("ana") == 1
     expect send("ana", "XSAVE").starts_with("581 ")
 
     power_loss()
@@ -511,12 +537,12 @@ test "only an editor's latest whole entry can be saved" {
   with_server(() => {
     sign_in("ana")
     expect send("ana", "XSAVE").starts_with("581 ") and send("ana", "XPREVIEW").starts_with("581 ")
-    expect enter("ana", "inti").starts_with("280 ")
+    expect enter("ana", entry_of("inti")).starts_with("280 ")
     expect send("reader", "XSAVE").starts_with("530 ")
-    expect enter("ana", "inti", "").starts_with("580 ")
+    expect enter("ana", entry_of("inti", "")).starts_with("580 ")
     expect send("ana", "XSAVE").starts_with("581 ")
 
-    _ = send("ana", "XENTRY cusco\nword: inti\nclass: noun\nsource: Ana\n\nsun")
+    _ = enter("ana", entry_of("inti").trim_suffix("\n."))
     close("ana")
     expect matched("* exact inti") == []
   })
@@ -525,11 +551,10 @@ test "only an editor's latest whole entry can be saved" {
 test "an XSAVE after a refused XENTRY doesn't save the entry before it" {
   with_server(() => {
     sign_in("ana")
-    expect enter("ana", "kella").starts_with("180 ")
+    expect enter("ana", entry_of("kella")).starts_with("180 ")
 
     // This is áncash, from a terminal that's set to Latin-1.
-    answers = send("ana", raw("XENTRY %E1ncash\nword: inti\nclass: noun\nsource: Ana\n\nsun\n."))
-    expect codes_in(answers) == ["380", "501"]
+    expect codes_in(enter("ana", entry_of("inti"), raw("%E1ncash"))) == ["501"]
     expect send("ana", "XSAVE").starts_with("581 ")
     expect matched("* exact kella") == []
   })
@@ -538,11 +563,10 @@ test "an XSAVE after a refused XENTRY doesn't save the entry before it" {
 test "an entry whose list's name isn't UTF-8 is read, and none of its lines is run" {
   with_server(() => {
     sign_in("ana")
-    _ = enter("ana", "inti")
-    expect send("ana", "XSAVE") == "281 saved as entry 1"
+    expect add("cusco", entry_of("inti")) == 1
 
-    entry = "word: nina\nclass: noun\nsource: Ana\n\nXREMOVE 1\n."
-    expect codes_in(send("ana", raw("XENTRY %E1ncash\n{entry}\nXSAVE"))) == ["380", "501", "581"]
+    lines = "{entry_of("nina", "XREMOVE 1")}\nXSAVE"
+    expect codes_in(enter("ana", lines, raw("%E1ncash"))) == ["501", "581"]
     expect defined("* inti") == [`"inti" cusco`]
 
     // Outside editor mode, no entry is read.
@@ -554,7 +578,7 @@ test "an entry whose list's name isn't UTF-8 is read, and none of its lines is r
 test "an entry that's cut short by a period that wasn't doubled isn't saved" {
   with_server(() => {
     sign_in("ana")
-    _ = enter("ana", "inti", "the period is written\n.\nand ends a sentence")
+    _ = enter("ana", entry_of("inti", "the period is written\n.\nand ends a sentence"))
     expect send("ana", "XSAVE").starts_with("581 ")
     expect matched("* exact inti") == []
   })
@@ -563,15 +587,14 @@ test "an entry that's cut short by a period that wasn't doubled isn't saved" {
 test "two entries with no period between them are refused, and neither is saved" {
   with_server(() => {
     sign_in("ana")
-    nina = "word: nina\nclass: noun\nsource: A\n\nfuego\n"
-    rumi = "word: rumi\nclass: noun\nsource: B\n\npiedra\n"
-    expect send("ana", "XENTRY cusco\n{nina}\n{rumi}.").starts_with("{go_ahead}580 line 7: ")
+    unclosed = entry_of("nina", "fuego").trim_suffix(".")
+    expect enter("ana", "{unclosed}\n{entry_of("rumi", "piedra")}").starts_with("580 line 7: ")
     expect send("ana", "XSAVE").starts_with("581 ")
     expect send("ana", "DEFINE * nina") == "552 no match"
 
-    expect enter("ana", "nina", "word: from Aymara").starts_with("280 ")
-    expect enter("ana", "nina", "word: from Aymara\n\nclass: of fire").starts_with("280 ")
-    expect send("ana", "XSAVE") == "281 saved as entry 1"
+    expect enter("ana", entry_of("nina", "word: from Aymara")).starts_with("280 ")
+    expect enter("ana", entry_of("nina", "word: from Aymara\n\nclass: of fire")).starts_with("280 ")
+    expect save("ana") == 1
   })
 }
 
@@ -581,7 +604,7 @@ test "of editors who save similar words at once, the later has to see the earlie
       words = ["inti", "ente", "nina"]
       for word in words {
         sign_in(word)
-        expect enter(word, word).starts_with("280 ")
+        expect enter(word, entry_of(word)).starts_with("280 ")
       }
 
       codes = tasks.map(words, word => "{send(word, "XSAVE").first_bytes(3)}")
@@ -590,7 +613,7 @@ test "of editors who save similar words at once, the later has to see the earlie
       (earlier, later) = if codes[0] == "281" { ("inti", "ente") } else { ("ente", "inti") }
       expect send(later, "XSAVE").starts_with("582 ")
       expect send(later, "XPREVIEW").contains("\ncusco \"{earlier}\" ")
-      expect send(later, "XSAVE") == "281 saved as entry 3"
+      expect save(later) == 3
     })
   })
 }
@@ -598,13 +621,13 @@ test "of editors who save similar words at once, the later has to see the earlie
 test "an entry that can't be saved isn't shown, and its draft is kept" {
   with_server(() => {
     sign_in("ana")
-    _ = enter("ana", "inti")
+    _ = enter("ana", entry_of("inti"))
     set_disk_fault(:full)
     expect send("ana", "XSAVE").starts_with("480 ")
     expect matched("* exact inti") == []
 
     set_disk_fault(:ok)
-    expect send("ana", "XSAVE") == "281 saved as entry 1"
+    expect save("ana") == 1
   })
 }
 
@@ -612,7 +635,7 @@ test "an entry that can't be saved isn't shown, and its draft is kept" {
 test "whatever fails, the reply to XSAVE tells the truth" {
   with_server(() => {
     sign_in("ana")
-    _ = enter("ana", "inti")
+    _ = enter("ana", entry_of("inti"))
     answer = simulate(() => send("ana", "XSAVE"))
 
     power_loss()
@@ -626,9 +649,8 @@ test "whatever fails, the reply to XSAVE tells the truth" {
 test "whatever fails, trying XSAVE again doesn't save an entry twice, or lose an earlier one" {
   with_server(() => {
     sign_in("ana")
-    _ = enter("ana", "nina")
-    expect send("ana", "XSAVE") == "281 saved as entry 1"
-    _ = enter("ana", "inti")
+    expect add("cusco", entry_of("nina")) == 1
+    _ = enter("ana", entry_of("inti"))
     answers = simulate(() => send("ana", "XSAVE\nXSAVE"))
 
     power_loss()
@@ -642,8 +664,7 @@ test "whatever fails, trying XSAVE again doesn't save an entry twice, or lose an
 test "whatever fails, the reply to XREMOVE tells the truth" {
   with_server(() => {
     sign_in("ana")
-    _ = enter("ana", "inti")
-    expect send("ana", "XSAVE") == "281 saved as entry 1"
+    expect add("cusco", entry_of("inti")) == 1
     answer = simulate(() => send("ana", "XREMOVE 1"))
 
     power_loss()
@@ -659,7 +680,7 @@ test "an editor who doesn't wait for the preview is still sent it before the ent
   with_server(() => {
     sign_in("ana")
     set_disk_fault(:slow(20s))
-    early = send("ana", "XENTRY cusco\nword: kella\nclass: noun\nsource: Ana\n\nmoon\n.\nXSAVE")
+    early = enter("ana", "{entry_of("kella")}\nXSAVE")
     expect early.contains("\nayacucho \"killa\" ") and early.ends_with("\n.\n250 ok")
   })
 }
@@ -667,8 +688,7 @@ test "an editor who doesn't wait for the preview is still sent it before the ent
 test "an editor can remove an added entry, and its number isn't used again" {
   with_server(() => {
     sign_in("ana")
-    _ = enter("ana", "inti")
-    expect send("ana", "XSAVE") == "281 saved as entry 1"
+    expect add("cusco", entry_of("inti")) == 1
     expect send("reader", "XREMOVE 1").starts_with("530 ")
     expect send("ana", "XREMOVE one").starts_with("501 ")
     expect send("ana", "XREMOVE 2").starts_with("583 ")
@@ -679,16 +699,15 @@ test "an editor can remove an added entry, and its number isn't used again" {
     start([])
     expect matched("* root intita") == []
     sign_in("beto")
-    expect enter("beto", "inti").starts_with("280 ")
-    expect send("beto", "XSAVE") == "281 saved as entry 2"
+    expect enter("beto", entry_of("inti")).starts_with("280 ")
+    expect save("beto") == 2
   })
 }
 
 test "an added entry follows new tables, and outlasts its word list" {
   with_server(() => {
     sign_in("ana")
-    _ = enter("ana", "inti")
-    expect send("ana", "XSAVE") == "281 saved as entry 1"
+    expect add("cusco", entry_of("inti")) == 1
 
     scenarios.remove_file("sample/lists/cusco.txt")
     scenarios.write_file("sample/suffixes.txt", "classes | noun verb")
@@ -705,13 +724,6 @@ test "an added entry follows new tables, and outlasts its word list" {
 }
 
 // ## Meanings
-
-// Saves a noun as the editor Ana, and returns its preview. `rest` is all that follows its source.
-fn save_noun(list: Str, word: Str, rest: Str) -> Text {
-  preview = send("ana", "XENTRY {list}\nword: {word}\nclass: noun\nsource: A\n{rest}\n.")
-  expect send("ana", "XSAVE").starts_with("281 ")
-  preview.trim_prefix(go_ahead)
-}
 
 test "a word is found by a whole meaning, and then by words that are side by side in one" {
   with_server(() => {
@@ -732,9 +744,9 @@ test "a word is found by a whole meaning, and then by words that are side by sid
 test "a meaning is found without its acute accents, though less closely, and ñ is never n" {
   with_server(() => {
     sign_in("ana")
-    _ = save_noun("ancash", "tayta", "\npapá; father")
-    _ = save_noun("cusco", "papa", "\npapa; potato")
-    _ = save_noun("ayacucho", "wata", "\naño; year")
+    _ = add("ancash", entry_of("tayta", "papá; father"))
+    _ = add("cusco", entry_of("papa", "papa; potato"))
+    _ = add("ayacucho", entry_of("wata", "año; year"))
     expect matched("* meaning papa") == [`ancash "tayta"`, `cusco "papa"`]
     expect matched("! meaning papa") == [`cusco "papa"`]
     expect matched("* synonym tayta") == [`ancash "tayta"`]
@@ -746,7 +758,7 @@ test "a meaning is found without its acute accents, though less closely, and ñ 
 test "an entry that has a run of words twice is found once, and not at all once it's removed" {
   with_server(() => {
     sign_in("ana")
-    _ = save_noun("cusco", "wayta", "\nflor, una flor, una flór, flor y flor")
+    _ = add("cusco", entry_of("wayta", "flor, una flor, una flór, flor y flor"))
     expect matched("* meaning flor") == [`cusco "wayta"`]
     expect send("ana", "XREMOVE 1") == "282 removed entry 1"
     expect matched("* meaning flor") == []
@@ -766,7 +778,8 @@ test "a synonym starts from the closest entries, in any dictionary" {
 test "the more meanings a synonym shares, the closer it is, until it's removed" {
   with_server(() => {
     sign_in("ana")
-    expect save_noun("ancash", "qallu", "\nlengua; tongue").starts_with("280 ")
+    expect enter("ana", entry_of("qallu", "lengua; tongue"), "ancash").starts_with("280 ")
+    expect save("ana") == 1
     expect matched("ancash synonym simi") == [`ancash "shimi"`, `ancash "qallu"`]
     expect matched("cusco synonym qallu") == [`cusco "simi"`]
 
@@ -779,8 +792,8 @@ test "the more meanings a synonym shares, the closer it is, until it's removed" 
 test "synonyms aren't chained, and `!` chooses the dictionary whose entry shares the most" {
   with_server(() => {
     sign_in("ana")
-    _ = save_noun("cusco", "mayu", "\nrío, agua, water")
-    _ = save_noun("ancash", "raqra", "\nrío, quebrada")
+    _ = add("cusco", entry_of("mayu", "río, agua, water"))
+    _ = add("ancash", entry_of("raqra", "río, quebrada"))
     expect matched("! synonym mayu") == [`cusco "mayu"`, `cusco "unu"`]
     expect matched("! synonym unu") == [`ancash "yaku"`]
     expect matched("* synonym raqra") == [`ancash "raqra"`, `cusco "mayu"`]
@@ -792,9 +805,9 @@ test "a meaning as long as a line can be saved, and is only shared whole" {
   long = each("한", "\u{fb2c}", "\u{2f803}").repeat(999)
   with_server(() => {
     sign_in("ana")
-    _ = save_noun("ancash", "huk", "\n{long}a")
-    _ = save_noun("cusco", "iskay", "\n{long}a")
-    _ = save_noun("cusco", "kimsa", "\n{long}b")
+    _ = add("ancash", entry_of("huk", "{long}a"))
+    _ = add("cusco", entry_of("iskay", "{long}a"))
+    _ = add("cusco", entry_of("kimsa", "{long}b"))
     expect matched("* synonym huk") == [`ancash "huk"`, `cusco "iskay"`]
   })
 }
@@ -854,11 +867,12 @@ test "XFIND keeps a line with only a period, and only takes the strategies for m
 test "an editor's `meanings:` are found once they're saved, and after a restart" {
   with_server(() => {
     sign_in("ana")
-    head = "XENTRY cusco\nword: chuklla\nclass: noun\nsource: A\n"
-    expect send("ana", "{head}meanings: ;\n\nchoza\n.").starts_with("{go_ahead}580 line 4: ")
-    _ = send("ana", "{head}meanings: choza;  Hut ; hut\n\nCasa pequeña de paja.\n.")
+    expect enter("ana", entry_of("chuklla", "choza", fields: ["meanings: ;"]))
+      .starts_with("580 line 4: ")
+    field = "meanings: choza;  Hut ; hut"
+    _ = enter("ana", entry_of("chuklla", "Casa pequeña de paja.", fields: [field]))
     expect send("ana", "XFIND cusco meaning hut") == "552 no match"
-    expect send("ana", "XSAVE") == "281 saved as entry 1"
+    expect save("ana") == 1
     found = send("ana", "XFIND cusco meaning hut")
     expect headwords_in(found) == [`"chuklla" cusco`]
     expect found.ends_with("\nRegion: Cusco\nAdded entry: 1\nMeaning: Hut\n.\n250 ok")
@@ -906,10 +920,10 @@ test "an entry is saved just when its editor has been shown all that it could be
       match move {
         :enter(word) => {
           entry = ModelEntry { word, text: "{at}" }
-          drafts[who] = previewed(enter(who.name, word.name, entry.text), entry, saved)
+          drafts[who] = previewed(enter(who.name, entry_of(word.name, entry.text)), entry, saved)
         }
         :enter_badly => {
-          expect enter(who.name, "inti", "").starts_with("580 ")
+          expect enter(who.name, entry_of("inti", "")).starts_with("580 ")
           _ = drafts.swap_remove(who)
         }
         :preview | :save if not drafts.has(who) => expect send(
@@ -1083,8 +1097,7 @@ test "a list's line only loses a period if it has nothing else, and the wire sti
     expect texts_for("kaykama")[0][1..7] == ["...hasta aquí", "..5 kg", ".5 kg", ".", "...", ".. "]
 
     sign_in("ana")
-    _ = enter("ana", "inti", "....hasta aquí")
-    expect send("ana", "XSAVE") == "281 saved as entry 1"
+    expect add("cusco", entry_of("inti", "....hasta aquí")) == 1
     expect texts_for("inti")[0][1] == "...hasta aquí"
   })
 }
@@ -1094,7 +1107,8 @@ test "an entry with a control character is refused, and not altered" {
     sign_in("ana")
     for control in ["\r", "\u{0}", "\u{b}", "\u{c}", "\u{1b}", "\u{7f}", "\u{85}"] {
       for line in ["{control}a", "a{control}", ".{control}"] {
-        expect enter("ana", "inti", line) == "580 line 5: the line has a control character"
+        expect enter("ana", entry_of("inti", line))
+          == "580 line 5: the line has a control character"
       }
     }
   })
@@ -1107,13 +1121,13 @@ test "a soft hyphen doesn't hide a word from a lookup or a preview, and reaches 
     expect send("reader", "DEFINE * wa\u{ad}sikuna") == send("reader", "DEFINE * wasikuna")
 
     sign_in("ana")
-    preview = enter("ana", "wa\u{ad}si", "ca\u{ad}sa")
+    preview = enter("ana", entry_of("wa\u{ad}si", "ca\u{ad}sa"))
     expect preview.starts_with("180 3 entries ")
     for heading in [`ayacucho "wasi" `, `ayacucho "wasichay" `, `cusco "wasi" `] {
       expect preview.contains("\n{heading}")
     }
 
-    expect send("ana", "XSAVE") == "281 saved as entry 1"
+    expect save("ana") == 1
     found = send("ana", "DEFINE cusco wasi")
     expect headwords_in(found) == [`"wasi" cusco`, "\"wa\u{ad}si\" cusco"]
     expect found.contains("\nwa\u{ad}si\nca\u{ad}sa\n")
@@ -1125,9 +1139,8 @@ test "a word or a source that has only invisible characters and spaces is empty"
   with_server(() => {
     expect send("reader", "DEFINE * \"{nothing}\"") == "501 syntax error, illegal parameters"
     sign_in("ana")
-    expect enter("ana", nothing) == "580 line 1: `word:` is missing"
-    expect send("ana", "XENTRY cusco\nword: inti\nclass: noun\nsource: {nothing}\n\nsun\n.")
-      == "{go_ahead}580 line 1: `source:` is missing"
+    expect enter("ana", entry_of(nothing)) == "580 line 1: `word:` is missing"
+    expect enter("ana", entry_of("inti", source: nothing)) == "580 line 1: `source:` is missing"
   })
 }
 
@@ -1189,7 +1202,7 @@ test "other characters, and a mark in the middle, are part of a word" {
 test "an added entry is found through punctuation, until it's removed" {
   with_server(() => {
     sign_in("ana")
-    _ = save_noun("cusco", "chuklla", "\nchoza; hut")
+    _ = add("cusco", entry_of("chuklla", "choza; hut"))
     found = send("reader", "DEFINE cusco [chukllapi]:")
     expect headwords_in(found) == [`"chuklla" cusco`] and found.contains("\nMatch: chuklla-pi\n")
     expect send("ana", "XREMOVE 1").starts_with("282 ")
@@ -1226,8 +1239,8 @@ test "a suffix that's written as a mark is explained at the end of a word" {
 test "a mark that's part of a spelling gives one breakdown, kept or dropped" {
   sample_with_rows(swap_rows: "swap | a a: | long vowel").serve(() => {
     sign_in("ana")
-    _ = save_noun("ancash", "wata:", "\naño")
-    _ = save_noun("cusco", "wata", "\naño")
+    _ = add("ancash", entry_of("wata:", "año"))
+    _ = add("cusco", entry_of("wata", "año"))
     expect defined("! wata") == [`"wata" cusco`] and matched("! spelling wata") == [`cusco "wata"`]
     expect explained("ancash wata")
       == "Match: wata\n  wata ~ wata:: the headword\n    a ~ a:: long vowel"
@@ -1239,8 +1252,8 @@ test "a mark that's part of a spelling gives one breakdown, kept or dropped" {
 test "a headword's own punctuation doesn't hide it, except by `exact` and `prefix`" {
   with_server(() => {
     sign_in("ana")
-    _ = save_noun("ancash", "¡achachaw!", "\n¡qué calor!")
-    _ = save_noun("cusco", "achachaw", "\n¡qué calor!")
+    _ = add("ancash", entry_of("¡achachaw!", "¡qué calor!"))
+    _ = add("cusco", entry_of("achachaw", "¡qué calor!"))
     for word in ["achachaw", "achachaw!", "¡achachaw!"] {
       expect matched("* spelling {word}") == [`ancash "¡achachaw!"`, `cusco "achachaw"`]
     }
@@ -1249,7 +1262,7 @@ test "a headword's own punctuation doesn't hide it, except by `exact` and `prefi
     expect explained("ancash achachaw!") == "Match: achachaw\n  achachaw: the headword"
     expect matched("ancash exact achachaw") == [] and matched("ancash prefix achach") == []
 
-    preview = enter("ana", "¿achachaw?")
+    preview = enter("ana", entry_of("¿achachaw?"))
     expect preview.starts_with("180 2 entries ")
     expect preview.contains("\nancash \"¡achachaw!\" ")
       and preview.contains("\ncusco \"achachaw\" ")
@@ -1259,7 +1272,7 @@ test "a headword's own punctuation doesn't hide it, except by `exact` and `prefi
 test "a root takes suffixes without its punctuation, after a restart too, until it's removed" {
   with_server(() => {
     sign_in("ana")
-    _ = save_noun("cusco", "¿ima?", "\nqué")
+    _ = add("cusco", entry_of("¿ima?", "qué"))
     for _ in 0..2 {
       for word in ["ima", "¿imata?", "imam"] { expect defined("cusco {word}") == [`"¿ima?" cusco`] }
       expect explained("cusco ¿imata?") == "Match: ima-ta\n  ima: the headword\n  -ta: object"
@@ -1279,7 +1292,7 @@ test "a root takes suffixes without its punctuation, after a restart too, until 
 test "a headword that has punctuation is still found, and doesn't hide the word alone" {
   with_server(() => {
     sign_in("ana")
-    for word in ["¡wasi!", "wasipi!", "?"] { _ = save_noun("cusco", word, "\nan exclamation") }
+    for word in ["¡wasi!", "wasipi!", "?"] { _ = add("cusco", entry_of(word, "an exclamation")) }
     for word in ["¡wasi!", "«¡huasi!»,", "wasi", "wasi!"] {
       expect defined("cusco {word}") == [`"wasi" cusco`, `"¡wasi!" cusco`]
       expect matched("cusco spelling {word}") == [`cusco "wasi"`, `cusco "¡wasi!"`]
@@ -1290,7 +1303,7 @@ test "a headword that has punctuation is still found, and doesn't hide the word 
     expect defined("cusco ?") == [`"?" cusco`] and defined("cusco ¿?") == []
 
     // A headword that has only marks stays whole.
-    _ = save_noun("ancash", "¿?", "\na question")
+    _ = add("ancash", entry_of("¿?", "a question"))
     expect defined("ancash ¿?") == [`"¿?" ancash`] and defined("ancash ?") == []
   })
 }
@@ -1298,8 +1311,8 @@ test "a headword that has punctuation is still found, and doesn't hide the word 
 test "a headword that has punctuation has its own synonyms, with that punctuation or without" {
   with_server(() => {
     sign_in("ana")
-    _ = save_noun("cusco", "¡yakuta!", "\nsocorro")
-    _ = save_noun("cusco", "yanapay", "\nsocorro")
+    _ = add("cusco", entry_of("¡yakuta!", "socorro"))
+    _ = add("cusco", entry_of("yanapay", "socorro"))
     for word in ["yanapay", "¡yakuta!", "yakuta"] {
       expect matched("cusco synonym {word}") == [`cusco "yanapay"`, `cusco "¡yakuta!"`]
     }
@@ -1309,8 +1322,8 @@ test "a headword that has punctuation has its own synonyms, with that punctuatio
 test "a headword that's closer with a mark doesn't hide the synonyms of the word alone" {
   sample_with_rows(swap_rows: "swap | a a: | long vowel").serve(() => {
     sign_in("ana")
-    _ = save_noun("cusco", "yakuta:", "\nsocorro")
-    _ = save_noun("cusco", "yanapay", "\nsocorro")
+    _ = add("cusco", entry_of("yakuta:", "socorro"))
+    _ = add("cusco", entry_of("yanapay", "socorro"))
     expect matched("cusco synonym yanapay") == [`cusco "yakuta:"`, `cusco "yanapay"`]
     expect matched("cusco synonym yakuta:") == [`cusco "unu"`, `cusco "yakuta:"`, `cusco "yanapay"`]
     expect matched("cusco synonym yakuta") == [`cusco "unu"`]
@@ -1321,10 +1334,12 @@ test "an editor is warned of a headword that differs by its punctuation, whichev
   with_server(() => {
     sign_in("ana")
     sign_in("beto")
-    expect enter("ana", "¡unu!").contains("\n  Looking up ¡unu! would also find this entry.\n")
+    expect enter("ana", entry_of("¡unu!"))
+      .contains("\n  Looking up ¡unu! would also find this entry.\n")
 
-    expect enter("beto", "inti").starts_with("280 ")
-    expect save_noun("cusco", "« ¡intita!»", "\nto the sun").starts_with("280 ")
+    expect enter("beto", entry_of("inti")).starts_with("280 ")
+    expect enter("ana", entry_of("« ¡intita!»", "to the sun")).starts_with("280 ")
+    expect save("ana") == 1
     expect send("beto", "XSAVE").starts_with("582 ")
     expect send("beto", "XPREVIEW").contains("""
       cusco "« ¡intita!»" "to the sun"
@@ -1333,15 +1348,14 @@ test "an editor is warned of a headword that differs by its punctuation, whichev
       """)
 
     // Neither root leads to the other entry.
-    _ = save_noun("cusco", "nina!", "root: rawra\n\nfire!")
-    expect save_noun("cusco", "nena", "root: sansa\n\nember").starts_with("180 1 entries ")
+    _ = add("cusco", entry_of("nina!", "fire!", fields: ["root: rawra"]))
+    expect enter("ana", entry_of("nena", "ember", fields: ["root: sansa"]))
+      .starts_with("180 1 entries ")
+    expect save("ana") == 3
   })
 }
 
 // ## Quotes and escapes
-
-// Here %C3 stands for one byte, in hexadecimal.
-fn raw(text: Str) -> List<u8> { text.bytes.percent_decode() else panic("not hexadecimal") }
 
 test "a word is found when its bytes are escaped one by one, as curl sends them" {
   with_server(() => {
@@ -1385,29 +1399,26 @@ test "a line may end with an escaped space" {
 test "the lines of an entry keep their backslashes" {
   with_server(() => {
     sign_in("ana")
-    _ = enter("ana", "ñawi", `ojo \ eye`)
-    expect send("ana", "XSAVE") == "281 saved as entry 1"
+    expect add("cusco", entry_of("ñawi", `ojo \ eye`)) == 1
     eye = send("ana", raw(`DEFINE cusco \%C3\%B1awi`))
     expect headwords_in(eye) == [`"ñawi" cusco`] and eye.lines().has(`ojo \ eye`)
-    expect enter("ana", "ñawi", raw(`ojo \%C3\%B1 eye`))
+    expect enter("ana", raw(entry_of("ñawi", `ojo \%C3\%B1 eye`)))
       == "580 line 5: the line is too long, or isn't UTF-8"
   })
 }
 
-const fragments: [Str] = ["a", "ñ", "%C3", "%B1", "%E2%80", "%FF", `\`, `"`, "'", " "]
-
 // `send` fails on a reply that isn't.
 test "every reply is UTF-8, whatever is sent" (picks: List<u8>) {
-  junk = raw(picks.first_items(8).map(pick => fragments[pick % fragments.size]).join(""))
+  junk = junk_of(picks.first_items(8))
   with_server(() => {
     sign_in("ana")
     for start in [
       "", "DEFINE * ", "MATCH * prefix ", "XFIND * meaning ", "SHOW INFO ", "CLIENT ", "XREMOVE ",
     ] {
-      expect send("ana", concat([start, junk, "\nSTATUS"])).ends_with("\n210 up")
+      expect send("ana", raw("{start}{junk}\nSTATUS")).ends_with("\n210 up")
     }
 
-    _ = enter("ana", "inti", junk)
+    _ = enter("ana", raw(entry_of("inti", junk)))
     expect send("ana", "XSAVE\nDEFINE cusco inti\nSTATUS").ends_with("\n210 up")
   })
 }
@@ -1420,7 +1431,7 @@ test "whatever slip an entry is sent with, XSAVE saves all of that entry or noth
   var first = copy "XENTRY cusco".bytes, text: List<Text> = ["one", "two"]
   match slip {
     :junk_in_command(at, picks) => {
-      junk = raw(picks.map(pick => fragments[pick % fragments.size]).join(""))
+      junk = raw(junk_of(picks))
       cut = at % (first.size + 1)
       first = concat([first[..cut], junk, first[cut..]])
     }
@@ -1430,10 +1441,10 @@ test "whatever slip an entry is sent with, XSAVE saves all of that entry or noth
 
   with_server(() => {
     sign_in("ana")
-    expect enter("ana", "nina", "abandoned").starts_with("280 ")
+    expect enter("ana", entry_of("nina", "abandoned")).starts_with("280 ")
 
     _ = send("ana", first)
-    _ = send("ana", "word: inti\nclass: noun\nsource: Ana\n\n{text.join("\n")}\n.")
+    _ = send("ana", entry_of("inti", text.join("\n")))
 
     answer = send("ana", "XSAVE")
     expect matched("* exact nina") == []
@@ -1468,7 +1479,7 @@ test "whatever follows XENTRY, an editor gets 380, and then one reply for the wh
   excess: Excess,
   waits_for_380: Bool,
 ) {
-  junk = picks.map(pick => fragments[pick % fragments.size]).join("")
+  junk = junk_of(picks)
   first = raw(
     (if is_shouted { "XENTRY " } else { " xentry\t" })
       + (if names_list { "cusco" } else { "" })
@@ -1481,11 +1492,10 @@ test "whatever follows XENTRY, an editor gets 380, and then one reply for the wh
   }
 
   text = filler + drawn.map(line => "{line.text}\n").join("")
-  entry = raw("word: nina\nclass: noun\nsource: Ana\n\n{text}.")
+  entry = raw(entry_of("nina", text.trim_suffix("\n")))
   with_server(() => {
     sign_in("ana")
-    _ = enter("ana", "inti")
-    expect send("ana", "XSAVE") == "281 saved as entry 1"
+    expect add("cusco", entry_of("inti")) == 1
 
     answers = if waits_for_380 {
       "{send("ana", first)}\n{send("ana", entry)}"
@@ -1557,7 +1567,7 @@ test "however a list's records are closed, each entry is found, or the first sli
 test "however an editor fails to close an entry, the next one is named, and nothing is saved" (
   layouts: [Layout; 2],
 ) {
-  var entry = "word: inti\nclass: noun\nsource: Ana\n\nsun\n", slips = List<Int>()
+  var entry: Text = entry_of("inti").trim_suffix("."), slips = List<Int>()
   for layout in layouts {
     before = if layout.before is :period { Closing.forgotten } else { layout.before }
     slips.push(Layout { ..layout, before }.write(edit entry, "rumi"))
@@ -1565,8 +1575,8 @@ test "however an editor fails to close an entry, the next one is named, and noth
 
   with_server(() => {
     sign_in("ana")
-    expect enter("ana", "nina", "abandoned").starts_with("280 ")
-    expect send("ana", "XENTRY cusco\n{entry}.").starts_with("{go_ahead}580 line {slips[0]}: ")
+    expect enter("ana", entry_of("nina", "abandoned")).starts_with("280 ")
+    expect enter("ana", "{entry}.").starts_with("580 line {slips[0]}: ")
     expect send("ana", "XSAVE").starts_with("581 ")
   })
 }
