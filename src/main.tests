@@ -5,19 +5,23 @@ import server/scenarios {
   checkpoint, close, kill, power_loss, send_sigterm, set_disk_fault, start, write_bytes,
 }
 import ./fixtures { description, noun_record, without_invisibles, word_list }
+import ./scenes/client {
+  add, codes_in, defined, enter, entry_of, explained, headwords_in, junk_of, matched, raw, save,
+  send, sign_in,
+}
 
 with scenarios
 
-const spellings: Str = embed "../sample/spellings.txt"
-const suffixes: Str = embed "../sample/suffixes.txt"
+pub const spellings: Str = embed "../sample/spellings.txt"
+pub const suffixes: Str = embed "../sample/suffixes.txt"
 const ancash: Str = embed "../sample/lists/ancash.txt"
 const ayacucho: Str = embed "../sample/lists/ayacucho.txt"
-const cusco: Str = embed "../sample/lists/cusco.txt"
+pub const cusco: Str = embed "../sample/lists/cusco.txt"
 
 // A lexicon's files, by their names within its folder.
-data Folder { files: Map<Text, List<u8>> = Map() }
+pub data Folder { files: Map<Text, List<u8>> = Map() }
 
-fn sample() -> Folder {
+pub fn sample() -> Folder {
   Folder {}
     .with_file("spellings.txt", spellings)
     .with_file("suffixes.txt", suffixes)
@@ -27,27 +31,27 @@ fn sample() -> Folder {
 }
 
 // The sample, with more rows in its tables.
-fn sample_with_rows(swap_rows: Str = "", suffix_rows: Str = "") -> Folder {
+pub fn sample_with_rows(swap_rows: Str = "", suffix_rows: Str = "") -> Folder {
   sample()
     .with_file("spellings.txt", spellings + swap_rows)
     .with_file("suffixes.txt", suffixes + suffix_rows)
 }
 
 // Adds a file, or replaces one.
-fn Folder.with_file(take self, name: Str, contents: [u8]) -> Folder {
+pub fn Folder.with_file(take self, name: Str, contents: [u8]) -> Folder {
   @files[name] = contents
   self
 }
 
 // Leaves out each file whose name begins with `start`.
-fn Folder.without(take self, start: Str) -> Folder {
+pub fn Folder.without(take self, start: Str) -> Folder {
   @files.retain((name, _) => not name.starts_with(start))
   self
 }
 
-const token = "0123456789abcdef"
+pub const token = "0123456789abcdef"
 
-const arguments: List<Text> = [
+pub const arguments: List<Text> = [
   "--listen",
   "127.0.0.1:8090",
   "--lexicon",
@@ -56,10 +60,10 @@ const arguments: List<Text> = [
 ]
 
 // Runs a scene in which the server has started on these files.
-fn Folder.serve(self, scene: fn()) { @run(autostart: true, arguments, scene) }
+pub fn Folder.serve(self, scene: fn()) { @run(autostart: true, arguments, scene) }
 
 // Runs a scene in which the files are on the disk, and the scene starts the server itself.
-fn Folder.install(self, scene: fn()) { @run(autostart: false, [], scene) }
+pub fn Folder.install(self, scene: fn()) { @run(autostart: false, [], scene) }
 
 fn Folder.run(self, autostart: Bool, settings: [Text], scene: fn()) {
   files = @files.map((name, contents) => ("sample/{name}", copy contents))
@@ -72,134 +76,15 @@ fn Folder.run(self, autostart: Bool, settings: [Text], scene: fn()) {
   )
 }
 
-fn with_server(scene: fn()) { sample().serve(scene) }
+pub fn with_server(scene: fn()) { sample().serve(scene) }
 
 // Expects these files to stop the server from starting, and its log to have each of the texts.
-fn Folder.expect_refusal(self, logged: [Str]) {
+pub fn Folder.expect_refusal(self, logged: [Str]) {
   @install(() => {
     since = checkpoint()
     start(arguments)
     expect since.exit_codes() == [2]
     for text in logged { expect since.was_logged(text) }
-  })
-}
-
-// Sends lines on the named connection, which stays open, and returns the replies without the
-// greeting. Both are written with LF here, and with CR LF on the wire.
-fn send(connection: Str, lines: [u8]) -> Text {
-  request = concat([lines, "\n"]).replace("\n", "\r\n")
-  received =
-    write_bytes(connection, request, 10s).bytes().into_text() else panic("the reply isn't UTF-8")
-  expect received.count("\n") == received.count("\r\n")
-  received.lines().filter(line => not line.starts_with("220 ")).join("\n")
-}
-
-// Here %C3 stands for one byte, in hexadecimal.
-fn raw(text: Str) -> List<u8> { text.bytes.percent_decode() else panic("not hexadecimal") }
-
-const fragments: [Str] = ["a", "ñ", "%C3", "%B1", "%E2%80", "%FF", `\`, `"`, "'", " "]
-
-// Some of those, for `raw` to turn into bytes.
-fn junk_of(picks: [u8]) -> Text { picks.map(pick => fragments[pick % fragments.size]).join("") }
-
-// For replies that have no text.
-fn codes_in(answers: Str) -> List<Text> { answers.lines().map(line => "{line.first_bytes(3)}") }
-
-// The first line of each definition in a reply, without its title.
-fn headwords_in(answer: Str) -> List<Text> {
-  headers = answer.lines().filter_map(line => line.strip_prefix("151 "))
-  headers.map(header => header.cut_text(" \"").0)
-}
-
-fn defined(request: Str) -> List<Text> { headwords_in(send("reader", "DEFINE {request}")) }
-
-// The lines of MATCH's list.
-fn matched(request: Str) -> List<Text> {
-  lines = send("reader", "MATCH {request}").lines().map(line => "{line}")
-  if lines == ["552 no match"] { return [] }
-  expect lines[0] == "152 {lines.size - 3} matches found" and lines.last_items(2) == [".", "250 ok"]
-  copy lines[1..lines.size - 2]
-}
-
-// The explanation of the one entry that DEFINE finds.
-fn explained(request: Str) -> Text {
-  answer = send("reader", "DEFINE {request}")
-  expect answer.starts_with("150 1 ")
-  "Match: {answer.cut_text("\nMatch: ").1 else ""}".trim_suffix("\n.\n250 ok")
-}
-
-fn sign_in(connection: Str) {
-  expect send(connection, "XEDIT {token}") == "230 editor mode"
-}
-
-// An entry's lines as an editor sends them, with the closing period. `fields` follow its source.
-fn entry_of(
-  word: Str,
-  text: Str = "a meaning",
-  class: Str = "noun",
-  source: Str = "Ana's notebook",
-  fields: [Str] = [],
-) -> Text {
-  others = fields.map(field => "{field}\n").join("")
-  "word: {word}\nclass: {class}\nsource: {source}\n{others}\n{text}\n."
-}
-
-// Sends XENTRY and the lines behind it, and returns what follows the 380, such as a preview.
-fn enter(connection: Str, lines: [u8], list: [u8] = "cusco") -> Text {
-  answers = send(connection, concat(["XENTRY ", list, "\n", lines]))
-  (first, rest) = answers.cut('\n')
-  expect first == "380 send the entry, and end with a line that has only a period"
-  rest else ""
-}
-
-// Expects XSAVE to succeed, and returns the entry's number.
-fn save(connection: Str) -> Int {
-  answer = send(connection, "XSAVE")
-  answer.strip_prefix("281 saved as entry ")?.to_int() else panic("XSAVE got {answer}")
-}
-
-// Enters and saves an entry on the connection "ana", which has signed in, and returns its number.
-fn add(list: Str, entry: Str) -> Int {
-  _ = enter("ana", entry, list)
-  save("ana")
-}
-
-test "the server greets a client, and closes the connection after QUIT" {
-  with_server(() => {
-    greeting = write_bytes("reader", "", 1s).bytes()
-    expect greeting.starts_with("220 Quechua dictionary server <mime.xedit> <")
-    expect greeting.ends_with("@quechua-dict>\r\n")
-
-    farewell = write_bytes("reader", "client Ana's program\r\nQuit\r\nSTATUS\r\n", 1s)
-    expect farewell.bytes() == "250 ok\r\n221 bye\r\n"
-    expect farewell.is_closed()
-  })
-}
-
-test "a bad command gets its code, and the connection carries on" {
-  with_server(() => {
-    expect send("reader", "HELLO") == "500 syntax error, command not recognized"
-    expect send("reader", "") == "500 syntax error, command not recognized"
-    expect send("reader", "QUIT now") == "501 syntax error, illegal parameters"
-    expect send("reader", "AUTH ana 00") == "502 command not implemented"
-    expect send("reader", "OPTION COLOR") == "503 command parameter not implemented"
-    expect send("reader", "{"a".repeat(7_000)}\nSTATUS") == "500 line too long\n210 up"
-  })
-}
-
-test "OPTION MIME puts a header before each text, for that client alone" {
-  with_server(() => {
-    expect send("reader", "OPTION MIME") == "250 ok - using MIME headers"
-    expect send("reader", "HELP").starts_with("""
-      113 help text follows
-      Content-Type: text/plain; charset=utf-8
-      Content-Transfer-Encoding: 8bit
-
-
-      """)
-
-    plain = send("other", "HELP")
-    expect plain.ends_with("\n.\n250 ok") and not plain.contains("Content-Type")
   })
 }
 
@@ -211,32 +96,6 @@ test "a shutdown tells an idle client, and doesn't wait for it" {
     expect since.exit_codes() == [0]
     expect checkpoint().at - since.at < 1000
     expect write_bytes("reader", "", 1s).bytes().starts_with("421 ")
-  })
-}
-
-test "dictionaries are listed by name, and each describes itself" {
-  with_server(() => {
-    expect send("reader", "SHOW DB") == """
-      110 3 databases present
-      ancash "Ancash Quechua, with long vowels doubled"
-      ayacucho "Ayacucho Quechua, in three-vowel spelling"
-      cusco "Cusco Quechua, in five-vowel spelling"
-      .
-      250 ok
-      """
-    expect send("reader", "show info Cusco") == """
-      112 database information follows
-      Cusco Quechua, in five-vowel spelling
-      Region: Cusco
-      Source: Cusco sample list
-
-      A few words that show how the server works. Not for citation.
-      .
-      250 ok
-      """
-    expect send("reader", "SHOW INFO lima").starts_with("550 ")
-    expect send("reader", "SHOW INFO").starts_with("501 ")
-    expect send("reader", "SHOW SERVER").starts_with("114 ")
   })
 }
 
@@ -1352,74 +1211,6 @@ test "an editor is warned of a headword that differs by its punctuation, whichev
     expect enter("ana", entry_of("nena", "ember", fields: ["root: sansa"]))
       .starts_with("180 1 entries ")
     expect save("ana") == 3
-  })
-}
-
-// ## Quotes and escapes
-
-test "a word is found when its bytes are escaped one by one, as curl sends them" {
-  with_server(() => {
-    plain = send("reader", "DEFINE cusco ñan")
-    expect plain.starts_with("150 1 definitions retrieved\n") and plain.contains("\ncamino; road\n")
-    for word in [`\%C3\%B1an`, `"\%C3\%B1an"`, `%C3\%B1an`, `\ñan`] {
-      expect send("reader", raw("DEFINE cusco {word}")) == plain
-    }
-
-    expect send("reader", raw(`MATCH cusco prefix \%C3\%B1`))
-      == "152 1 matches found\ncusco \"ñan\"\n.\n250 ok"
-
-    bread = send("reader", raw(`DEFINE cusco t\%E2\%80\%99anta`))
-    expect bread.starts_with("150 3 definitions retrieved\n")
-    expect headwords_in(bread) == [`"t'anta" cusco`, `"tanta" cusco`, `"thanta" cusco`]
-
-    road = send("reader", raw(`DEFINE cusco \%C3\%91anniykim`))
-    expect headwords_in(road) == [`"ñan" cusco`] and road.contains("\nMatch: ñan-ni-yki-m\n")
-  })
-}
-
-test "a word's size and encoding are checked without its backslashes" {
-  with_server(() => {
-    expect send("reader", raw("DEFINE cusco " + `\%C3\%B1`.repeat(100))) == "552 no match"
-    for word in [`\%C3\%B1`.repeat(101), `\%C3an`, `\%FF`, `%C3\\%B1an`] {
-      expect send("reader", raw("DEFINE cusco {word}")) == "501 syntax error, illegal parameters"
-    }
-
-    expect send("reader", "STATUS") == "210 up"
-  })
-}
-
-test "a line may end with an escaped space" {
-  with_server(() => {
-    quoted = send("reader", `DEFINE cusco "wasi "`)
-    expect headwords_in(quoted) == [`"wasi" cusco`]
-    expect send("reader", `DEFINE cusco wasi\ `) == quoted
-  })
-}
-
-test "the lines of an entry keep their backslashes" {
-  with_server(() => {
-    sign_in("ana")
-    expect add("cusco", entry_of("ñawi", `ojo \ eye`)) == 1
-    eye = send("ana", raw(`DEFINE cusco \%C3\%B1awi`))
-    expect headwords_in(eye) == [`"ñawi" cusco`] and eye.lines().has(`ojo \ eye`)
-    expect enter("ana", raw(entry_of("ñawi", `ojo \%C3\%B1 eye`)))
-      == "580 line 5: the line is too long, or isn't UTF-8"
-  })
-}
-
-// `send` fails on a reply that isn't.
-test "every reply is UTF-8, whatever is sent" (picks: List<u8>) {
-  junk = junk_of(picks.first_items(8))
-  with_server(() => {
-    sign_in("ana")
-    for start in [
-      "", "DEFINE * ", "MATCH * prefix ", "XFIND * meaning ", "SHOW INFO ", "CLIENT ", "XREMOVE ",
-    ] {
-      expect send("ana", raw("{start}{junk}\nSTATUS")).ends_with("\n210 up")
-    }
-
-    _ = enter("ana", raw(entry_of("inti", junk)))
-    expect send("ana", "XSAVE\nDEFINE cusco inti\nSTATUS").ends_with("\n210 up")
   })
 }
 
