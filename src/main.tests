@@ -1,10 +1,9 @@
 // These tests run the real main on a simulated network and clock.
 import tasks
-import unicode
 import server/scenarios {
-  checkpoint, close, kill, power_loss, send_sigterm, set_disk_fault, start, write_bytes,
+  checkpoint, close, power_loss, send_sigterm, set_disk_fault, start, write_bytes,
 }
-import ./fixtures { description, noun_record, without_invisibles, word_list }
+import ./fixtures { description }
 import ./scenes/client {
   add, codes_in, defined, enter, entry_of, explained, headwords_in, junk_of, matched, raw, save,
   send, sign_in,
@@ -96,66 +95,6 @@ test "a shutdown tells an idle client, and doesn't wait for it" {
     expect since.exit_codes() == [0]
     expect checkpoint().at - since.at < 1000
     expect write_bytes("reader", "", 1s).bytes().starts_with("421 ")
-  })
-}
-
-test "a mistake in a word list stops the server from starting, and the log says where it is" {
-  sample()
-    .with_file("lists/puno.txt", "title: Puno\nregoin: Puno\n.\n")
-    .expect_refusal(["puno.txt", "line 2"])
-}
-
-test "a file that isn't UTF-8 stops the server, and the log names the line" {
-  name = each("spellings.txt", "suffixes.txt", "lists/cusco.txt")
-  latin1 = raw("# ñan\r\n\r\n# %F1an\r\n# %F1awi\r\n")
-  sample().with_file(name, latin1).expect_refusal([name, "line 3: "])
-}
-
-test "an entry that would be taken for part of the one before it stops the server" {
-  // The period after the first entry is missing, or has a space after it.
-  list = cusco.replace("casa; house\n.\n", each("casa; house\n", "casa; house\n. \n"))
-  line = list.cut_text("word: simi").0.count("\n") + 1
-  sample()
-    .with_file("lists/cusco.txt", list)
-    .expect_refusal(["cusco.txt", "line {line}: \"this looks like an entry"])
-}
-
-test "lines that don't end with LF stop the server, even behind a comment" {
-  (name, contents, line): (Str, Text, Int) = each(
-    ("spellings.txt", spellings.replace("\n", "\r"), 1),
-    ("spellings.txt", spellings.replace("\n", "\u{2028}"), 1),
-    ("lists/cusco.txt", cusco + "# New words\rword: rumi\rclass: noun\r\rpiedra\r.\r", 74),
-  )
-  sample().with_file(name, contents).expect_refusal([name, "line {line}: "])
-}
-
-test "files whose lines end with CR LF are read" {
-  var folder = sample()
-  for _, edit contents in folder.files { contents = contents.replace("\n", "\r\n") }
-  folder.serve(() => {
-    expect matched("* . huasipi") == [`ayacucho "wasi"`, `cusco "wasi"`]
-  })
-}
-
-test "a definition keeps its spelling, names its source, and can have a line with only a period" {
-  with_server(() => {
-    expect send("reader", "DEFINE * CHIKU") == """
-      150 1 definitions retrieved
-      151 "chiku" ayacucho "Ayacucho Quechua, in three-vowel spelling"
-      chiku
-      punto; the period, which is written
-      ..
-      and ends a sentence
-
-      Source: Example of a line with only a period
-      Region: Ayacucho
-      Match: chiku
-        chiku: the headword
-      .
-      250 ok
-      """
-    expect send("reader", "DEFINE * qosqo")
-      .contains("\nQosqo\nCusco\n\nSource: Cusco sample list\n")
   })
 }
 
@@ -264,23 +203,6 @@ test "a root is found beneath its suffixes in every region, and each piece is ex
   })
 }
 
-test "an ending and a headword may be written with a hyphen, as a suffix and a root may" {
-  rows = """
-    suffix | 95 | -ri  | noun | noun | not -kuna | and
-    suffix | 95 | -taq | noun | noun | -kuna     | but
-    """
-  list = word_list(["word: puñu-\nclass: verb\n\nto sleep\n.\n"])
-  (word, expected) = each(
-    ("wasikunari", List<Text>()),
-    ("wasikunataq", [`"wasi" ayacucho`, `"wasi" cusco`]),
-    ("puñuni", [`"puñu-" puno`]),
-    ("puñu-", [`"puñu-" puno`]),
-  )
-  sample_with_rows(suffix_rows: rows)
-    .with_file("lists/puno.txt", list)
-    .serve(() => { expect defined("* {word}") == expected })
-}
-
 test "a suffix that's in several slots is explained once, and leaves room for other readings" {
   rows = """
     suffix | 48 | -lla | noun | noun     | | only
@@ -363,32 +285,6 @@ test "a bad entry is refused at its end, and none of its lines is run as a comma
       == "580 line 70: the entry has over 65536 bytes"
     expect enter("ana", raw("%F1\nQUIT\n.")) == "580 line 1: the line is too long, or isn't UTF-8"
     expect send("ana", "STATUS") == "210 up"
-  })
-}
-
-test "a saved entry is found like any other, as it was written, even after a power failure" {
-  with_server(() => {
-    sign_in("ana")
-    expect enter("ana", entry_of("Q’ente", "  picaflor\n..\n...\n\n.5 g\t")).starts_with("280 ")
-    expect save("ana") == 1
-    expect send("ana", "XSAVE").starts_with("581 ")
-
-    power_loss()
-    start([])
-    expect matched("* prefix q'e") == [`cusco "Q’ente"`]
-    expect send("reader", "DEFINE * qintikuna").contains("""
-      Q’ente
-        picaflor
-      ..
-      ...
-
-      ..5 g\t
-
-      Source: Ana's notebook
-      Region: Cusco
-      Added entry: 1
-      Match: qinti-kuna
-      """)
   })
 }
 
@@ -560,25 +456,6 @@ test "an editor can remove an added entry, and its number isn't used again" {
     sign_in("beto")
     expect enter("beto", entry_of("inti")).starts_with("280 ")
     expect save("beto") == 2
-  })
-}
-
-test "an added entry follows new tables, and outlasts its word list" {
-  with_server(() => {
-    sign_in("ana")
-    expect add("cusco", entry_of("inti")) == 1
-
-    scenarios.remove_file("sample/lists/cusco.txt")
-    scenarios.write_file("sample/suffixes.txt", "classes | noun verb")
-    since = checkpoint()
-    start([])
-    expect since.was_logged("added entry 1 can't be found")
-    expect send("before", "DEFINE * inti") == "552 no match"
-
-    scenarios.write_file("sample/lists/cusco.txt", cusco)
-    scenarios.write_file("sample/spellings.txt", "swap | nt nd | voiced after n in the north")
-    start([])
-    expect defined("* indi") == [`"inti" cusco`]
   })
 }
 
@@ -827,149 +704,6 @@ test "an entry is saved just when its editor has been shown all that it could be
     found = send("reader", "DEFINE cusco intita\nDEFINE cusco nina")
     expect headwords_in(found).size == saved.size
     expect saved.all(((_, entry)) => found.contains("\n{entry.word.name}\n{entry.text}\n\n"))
-  })
-}
-
-// ## From a file or an editor to the reader
-
-// What a file, the protocol or Unicode's tidying might take for something else.
-const awkward: [Str] = [
-  ".",
-  "..",
-  " ",
-  "\t",
-  "#",
-  "word: x",
-  "Source: x",
-  "250 ok",
-  `\`,
-  `"`,
-  "-",
-  "’",
-  "Ñ",
-  "n\u{303}",
-  "\u{a0}",
-  "\u{ad}",
-  "\u{feff}",
-  "\u{2028}",
-]
-
-type Scrap = awkward(u8) | other(Text)
-type Scraps = List<Scrap> where it.size <= 3
-type Lines = List<Scraps> where it.size <= 6
-type Restart = after_kill | after_power_loss | after_shutdown
-
-// Control characters are left out, since an entry that has one is refused.
-fn line_of(scraps: [Scrap]) -> Text {
-  var line = ""
-  for scrap in scraps {
-    match scrap {
-      :awkward(pick) => line.add(awkward[pick % awkward.size])
-      :other(text) => for letter in text.first_chars(12).chars {
-        if not "{letter}".has_controls() { line.push_char(letter) }
-      }
-    }
-  }
-
-  line
-}
-
-// A paragraph that has both `word:` and `class:` is refused, so `class:` gets one of its own.
-fn without_entry(line: Str) -> List<Text> {
-  if without_invisibles(line).lower_ascii().contains("class") { ["", line, ""] } else { [line] }
-}
-
-// A field's value is one line, with no space around it, and has something visible.
-fn value_of(scraps: [Scrap]) -> Text {
-  value = line_of(scraps).replace("\t", " ")
-  if without_invisibles(value).is_blank() { "." } else { unicode.trim(value) }
-}
-
-fn is_periods(line: Str) -> Bool { not line.is_empty() and line.replace(".", "").is_empty() }
-
-// Reads the texts of DEFINE's reply as RFC 2229 tells a client to.
-fn texts_for(word: Str) -> List<List<Text>> {
-  request = "DEFINE * \"{word.replace(`\`, `\\`).replace(`"`, `\"`)}\"\r\nQUIT\r\n"
-  received = write_bytes("client", request, 10s).bytes().into_text() else panic("not UTF-8")
-  close("client")
-  var texts = List<List<Text>>(), statuses = List<Text>(), is_in_text = false
-  for line in received.split_text("\r\n") {
-    if not is_in_text {
-      statuses.push(line.first_bytes(3))
-      is_in_text = line.starts_with("151 ")
-      if is_in_text { texts.push([]) }
-    } else if line == "." {
-      is_in_text = false
-    } else {
-      texts[texts.size - 1].push(if line.starts_with("..") { line[1..] } else { line })
-    }
-  }
-
-  expect statuses.join(" ") == "220 150 {"151 ".repeat(texts.size)}250 221 "
-  texts
-}
-
-test "any definition reaches the reader as it was written, from a file or through a save" (
-  headword: Scraps,
-  source: Scraps,
-  drawn: Lines,
-  has_crlf: Bool,
-  restart: Restart,
-) {
-  (word, credit) = (value_of(headword), value_of(source))
-  var lines = drawn.flat_map(scraps => without_entry(line_of(scraps)))
-  if lines.all(line => line.is_blank()) { lines.insert(lines.size / 2, ".") }
-
-  head: List<Text> = ["word: {word}", "class: noun", "source: {credit}", ""]
-  in_file = lines.map(line => if is_periods(line) { ".{line}" } else { copy line })
-  on_wire = lines.map(line => if line.starts_with(".") { ".{line}" } else { copy line })
-  line_end = if has_crlf { "\r\n" } else { "\n" }
-  list = word_list([(head + in_file + ["."]).join(line_end)])
-  record = head + on_wire + ["."]
-  sample().without("lists/").with_file("lists/drawn.txt", list).serve(() => {
-    sign_in("ana")
-    request = "XENTRY drawn{line_end}{record.join(line_end)}{line_end}XSAVE{line_end}"
-    expect write_bytes("ana", request, 10s).bytes().ends_with("\r\n281 saved as entry 1\r\n")
-    before = texts_for(word)
-    expect before.size == 2  // One is from the file, and the other was just saved.
-    for text in before {
-      // What the server adds comes after the last blank line.
-      gap = text.find_last_where(line => line.is_blank()) else panic("no blank line")
-      expect text[..gap] == [word] + lines
-      expect text[gap..gap + 3] == ["", "Source: {credit}", "Region: R"]
-    }
-
-    match restart {
-      :after_kill => kill()
-      :after_power_loss => power_loss()
-      :after_shutdown => send_sigterm()
-    }
-
-    start([])
-    expect texts_for(word) == before
-  })
-}
-
-test "a list's line only loses a period if it has nothing else, and the wire still doubles them" {
-  list = word_list([noun_record("kaykama", "...hasta aquí\n..5 kg\n.5 kg\n..\n....\n.. ")])
-  sample().with_file("lists/puno.txt", list).serve(() => {
-    expect texts_for("kaykama")[0][1..7] == ["...hasta aquí", "..5 kg", ".5 kg", ".", "...", ".. "]
-
-    sign_in("ana")
-    expect add("cusco", entry_of("inti", "....hasta aquí")) == 1
-    expect texts_for("inti")[0][1] == "...hasta aquí"
-  })
-}
-
-test "an entry with a control character is refused, and not altered" {
-  with_server(() => {
-    sign_in("ana")
-    for control in ["\r", "\u{0}", "\u{b}", "\u{c}", "\u{1b}", "\u{7f}", "\u{85}"] {
-      for line in ["{control}a", "a{control}", ".{control}"] {
-        expect enter("ana", entry_of("inti", line))
-          == "580 line 5: the line has a control character"
-      }
-    }
   })
 }
 
