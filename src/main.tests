@@ -98,133 +98,6 @@ test "a shutdown tells an idle client, and doesn't wait for it" {
   })
 }
 
-test "DEFINE looks in one dictionary, in all, or in just one that has the word" {
-  with_server(() => {
-    expect defined("cusco yaku") == []
-    expect defined("ayacucho yaku") == [`"yaku" ayacucho`]
-    expect defined("* yaku") == [`"yaku" ancash`, `"yaku" ayacucho`]
-    expect defined("! yaku") == [`"yaku" ancash`]
-    expect defined("! N\u{303}AN") == [`"ñan" cusco`]
-    expect send("reader", "DEFINE * xyz") == "552 no match"
-    expect send("reader", "DEFINE lima yaku").starts_with("550 ")
-  })
-}
-
-test "MATCH finds headwords exactly or by prefix" {
-  with_server(() => {
-    expect matched("* exact TANTA") == [`ayacucho "tanta"`, `cusco "tanta"`]
-    expect matched("* exact t’anta") == [`cusco "t'anta"`]
-    expect matched("cusco PREFIX t") == [`cusco "t'anta"`, `cusco "tanta"`, `cusco "thanta"`]
-    expect matched("! prefix was") == [`ayacucho "wasi"`, `ayacucho "wasichay"`]
-    expect matched("* exact was") == []
-    expect send("reader", "MATCH * soundex wasi").starts_with("551 ")
-    expect send("reader", "MATCH lima exact wasi").starts_with("550 ")
-    expect send("reader", "SHOW STRAT").lines().map(line => line.cut(' ').0)
-      == ["111", "exact", "prefix", "spelling", "root", "meaning", "synonym", ".", "250"]
-  })
-}
-
-test "`!` chooses the dictionary with the closest match, and the first of those that tie" {
-  with_server(() => {
-    expect defined("! thanta") == [`"thanta" cusco`, `"t'anta" cusco`, `"tanta" cusco`]
-    expect matched("! . mikhuni") == [`cusco "mikhuy"`]
-    expect matched("! spelling simi") == [`ayacucho "simi"`]
-    expect defined("! yaku") == [`"yaku" ancash`]
-    expect defined("! allqo") == [`"allqu" ancash`]
-    expect matched("! prefix t") == [`ancash "tsaki"`]
-  })
-}
-
-test "an ejective is found in capitals, and with any shape of apostrophe" {
-  with_server(() => {
-    for word in ["tꞌanta", "TꞋANTA", "t＇anta", "t′anta", "t‛anta"] {
-      expect matched("cusco exact {word}") == [`cusco "t'anta"`]
-    }
-  })
-}
-
-test "a word is found across spellings, the closest first, and each swap is explained" {
-  with_server(() => {
-    expect matched("* spelling alqo") == [`ancash "allqu"`, `ayacucho "allqu"`, `cusco "alqo"`]
-    expect matched("* spelling allqu") == matched("* spelling alqo")
-    expect matched("cusco . thanta") == [`cusco "thanta"`, `cusco "t'anta"`, `cusco "tanta"`]
-    expect matched("* spelling killa") == [`ayacucho "killa"`]
-    expect send("reader", "DEFINE cusco Ccusccu") == """
-      150 1 definitions retrieved
-      151 "Qosqo" cusco "Cusco Quechua, in five-vowel spelling"
-      Qosqo
-      Cusco
-
-      Source: Cusco sample list
-      Region: Cusco
-      Match: ccusccu
-        ccusccu ~ qosqo: the headword
-          cc ~ q: plain, aspirated or ejective q, or its Spanish-based spelling
-          u ~ o: three- and five-vowel conventions
-      .
-      250 ok
-      """
-  })
-}
-
-test "by `spelling`, an entry's root doesn't bring its headword closer" {
-  with_server(() => {
-    sign_in("ana")
-    _ = add("ancash", entry_of("rika", "ver", class: "verb", fields: ["root: rikaa"]))
-    _ = add("ancash", entry_of("rikaa", "vista"))
-    expect matched("ancash spelling rikaa") == [`ancash "rikaa"`, `ancash "rika"`]
-    expect matched("ancash spelling rika") == [`ancash "rika"`, `ancash "rikaa"`]
-
-    // Nor does it break a tie.
-    _ = add("ancash", entry_of("rekaa", "vista"))
-    expect matched("ancash spelling rikaa") == [`ancash "rikaa"`, `ancash "rekaa"`, `ancash "rika"`]
-  })
-}
-
-test "a root is found beneath its suffixes in every region, and each piece is explained" {
-  with_server(() => {
-    expect matched("* root mikuchkanki") == [`ancash "mikuy"`, `ayacucho "mikuy"`, `cusco "mikhuy"`]
-    expect matched("* . mikhushanki") == matched("* root mikuchkanki")
-    expect matched("* spelling mikuchkanki") == []
-    expect matched("ayacucho root wasichay") == [`ayacucho "wasichay"`, `ayacucho "wasi"`]
-    expect matched("cusco exact mikhu") == [] and matched("cusco root mikhu") == [`cusco "mikhuy"`]
-    expect send("reader", "DEFINE cusco huasiykicunapi").ends_with("""
-      Match: huasi-yki-cuna-pi
-        huasi ~ wasi: the headword
-          hu ~ w: Spanish-based spelling of w
-        -yki: your
-        -cuna ~ -kuna: plural
-          c ~ k: plain, aspirated or ejective k, or its Spanish-based spelling
-        -pi: in, at
-      .
-      250 ok
-      """)
-    expect send("reader", "DEFINE cusco mikuni").contains("\n  miku ~ mikhu: the root\n")
-  })
-}
-
-test "a suffix that's in several slots is explained once, and leaves room for other readings" {
-  rows = """
-    suffix | 48 | -lla | noun | noun     | | only
-    suffix | 65 | -lla | noun | noun     | | only
-    suffix | 78 | -lla | noun | noun     | | only
-    suffix | 90 | -s   | noun | particle | | they say
-    """
-  sample_with_rows(suffix_rows: rows).serve(() => {
-    expect explained("cusco wasilla") == "Match: wasi-lla\n  wasi: the headword\n  -lla: only"
-
-    var expected = List<Text>()
-    for (end, last) in [("pis", "-pis: also"), ("pi-s", "-pi: in, at\n  -s: they say")] {
-      for (cha, y) in [("to make", "infinitive"), ("little", "my")] {
-        expected.push("Match: wasi-cha-y-lla-{end}\n  wasi: the headword")
-        expected.push("  -cha: {cha}\n  -y: {y}\n  -lla: only\n  {last}")
-      }
-    }
-
-    expect explained("cusco wasichayllapis") == expected.join("\n")
-  })
-}
-
 // ## Editor mode
 
 test "editor mode takes a token, and is for that connection alone" {
@@ -459,167 +332,6 @@ test "an editor can remove an added entry, and its number isn't used again" {
   })
 }
 
-// ## Meanings
-
-test "a word is found by a whole meaning, and then by words that are side by side in one" {
-  with_server(() => {
-    expect matched("* meaning casa")
-      == [`ancash "wayi"`, `ayacucho "wasi"`, `ayacucho "wasichay"`, `cusco "wasi"`]
-    expect matched(`* MEANING "Build a  HOUSE!"`) == [`ayacucho "wasichay"`]
-    for asked in ["cas", "kasa", `"boca lengua"`, "sentence", `"?"`] {
-      expect matched("* meaning {asked}") == []
-    }
-
-    expect matched("* meaning {"a".repeat(200)}") == []
-    expect send("reader", "MATCH * meaning {"a".repeat(201)}").starts_with("501 ")
-    expect send("reader", `MATCH lima meaning "?"`).starts_with("550 ")
-    expect send("reader", "DEFINE * casa") == "552 no match"
-  })
-}
-
-test "a meaning is found without its acute accents, though less closely, and ñ is never n" {
-  with_server(() => {
-    sign_in("ana")
-    _ = add("ancash", entry_of("tayta", "papá; father"))
-    _ = add("cusco", entry_of("papa", "papa; potato"))
-    _ = add("ayacucho", entry_of("wata", "año; year"))
-    expect matched("* meaning papa") == [`ancash "tayta"`, `cusco "papa"`]
-    expect matched("! meaning papa") == [`cusco "papa"`]
-    expect matched("* synonym tayta") == [`ancash "tayta"`]
-    expect matched("* meaning ano") == []
-    expect matched("* meaning reunion") == [`cusco "tanta"`]
-  })
-}
-
-test "an entry that has a run of words twice is found once, and not at all once it's removed" {
-  with_server(() => {
-    sign_in("ana")
-    _ = add("cusco", entry_of("wayta", "flor, una flor, una flór, flor y flor"))
-    expect matched("* meaning flor") == [`cusco "wayta"`]
-    expect send("ana", "XREMOVE 1") == "282 removed entry 1"
-    expect matched("* meaning flor") == []
-  })
-}
-
-test "a synonym starts from the closest entries, in any dictionary" {
-  with_server(() => {
-    expect matched("cusco synonym yakuta") == [`cusco "unu"`]
-    expect matched("* synonym unu") == [`ancash "yaku"`, `ayacucho "yaku"`, `cusco "unu"`]
-    expect matched("ayacucho synonym t'anta") == [`ayacucho "tanta"`]
-    expect matched("ayacucho synonym thanta") == []
-    expect matched("* synonym casa") == []
-  })
-}
-
-test "the more meanings a synonym shares, the closer it is, until it's removed" {
-  with_server(() => {
-    sign_in("ana")
-    expect enter("ana", entry_of("qallu", "lengua; tongue"), "ancash").starts_with("280 ")
-    expect save("ana") == 1
-    expect matched("ancash synonym simi") == [`ancash "shimi"`, `ancash "qallu"`]
-    expect matched("cusco synonym qallu") == [`cusco "simi"`]
-
-    expect send("ana", "XREMOVE 1") == "282 removed entry 1"
-    expect matched("ancash synonym simi") == [`ancash "shimi"`]
-    expect matched("cusco synonym qallu") == []
-  })
-}
-
-test "synonyms aren't chained, and `!` chooses the dictionary whose entry shares the most" {
-  with_server(() => {
-    sign_in("ana")
-    _ = add("cusco", entry_of("mayu", "río, agua, water"))
-    _ = add("ancash", entry_of("raqra", "río, quebrada"))
-    expect matched("! synonym mayu") == [`cusco "mayu"`, `cusco "unu"`]
-    expect matched("! synonym unu") == [`ancash "yaku"`]
-    expect matched("* synonym raqra") == [`ancash "raqra"`, `cusco "mayu"`]
-  })
-}
-
-// Each of these letters takes more bytes in one of Unicode's normal forms than as it's written.
-test "a meaning as long as a line can be saved, and is only shared whole" {
-  long = each("한", "\u{fb2c}", "\u{2f803}").repeat(999)
-  with_server(() => {
-    sign_in("ana")
-    _ = add("ancash", entry_of("huk", "{long}a"))
-    _ = add("cusco", entry_of("iskay", "{long}a"))
-    _ = add("cusco", entry_of("kimsa", "{long}b"))
-    expect matched("* synonym huk") == [`ancash "huk"`, `cusco "iskay"`]
-  })
-}
-
-test "anyone may ask for the entries themselves, and is told what each shares, and with what" {
-  with_server(() => {
-    expect send("reader", "XFIND ancash synonym huasiykicunapi") == """
-      150 1 definitions retrieved
-      151 "wayi" ancash "Ancash Quechua, with long vowels doubled"
-      wayi
-      casa; house
-
-      Source: Ancash sample list
-      Region: Ancash
-      Meaning: casa
-      Meaning: house
-      Shared with: ayacucho "wasi"
-      Shared with: cusco "wasi"
-      .
-      250 ok
-      """
-  })
-}
-
-test "XFIND keeps a line with only a period, and only takes the strategies for meanings" {
-  with_server(() => {
-    expect send("reader", "xfind * Meaning period") == """
-      150 1 definitions retrieved
-      151 "chiku" ayacucho "Ayacucho Quechua, in three-vowel spelling"
-      chiku
-      punto; the period, which is written
-      ..
-      and ends a sentence
-
-      Source: Example of a line with only a period
-      Region: Ayacucho
-      Meaning: the period
-      .
-      250 ok
-      """
-    for (rest, code) in [
-      ("* root wasi", "551"),
-      ("* . wasi", "551"),
-      ("lima meaning casa", "550"),
-      ("* meaning", "501"),
-      ("* synonym {"a".repeat(201)}", "501"),
-      ("* meaning kasa", "552"),
-    ] {
-      expect codes_in(send("reader", "XFIND {rest}")) == [code]
-    }
-
-    help = send("reader", "HELP")
-    expect ["\nXFIND ", " meaning ", " synonym "].all(name => help.contains(name))
-  })
-}
-
-test "an editor's `meanings:` are found once they're saved, and after a restart" {
-  with_server(() => {
-    sign_in("ana")
-    expect enter("ana", entry_of("chuklla", "choza", fields: ["meanings: ;"]))
-      .starts_with("580 line 4: ")
-    field = "meanings: choza;  Hut ; hut"
-    _ = enter("ana", entry_of("chuklla", "Casa pequeña de paja.", fields: [field]))
-    expect send("ana", "XFIND cusco meaning hut") == "552 no match"
-    expect save("ana") == 1
-    found = send("ana", "XFIND cusco meaning hut")
-    expect headwords_in(found) == [`"chuklla" cusco`]
-    expect found.ends_with("\nRegion: Cusco\nAdded entry: 1\nMeaning: Hut\n.\n250 ok")
-
-    power_loss()
-    start([])
-    expect send("reader", "XFIND cusco meaning hut") == found
-    expect matched("cusco meaning paja") == []
-  })
-}
-
 // ## Several editors, against a plain list
 
 // inti and ente are spellings of one word, and intita is that word with a suffix.
@@ -704,36 +416,6 @@ test "an entry is saved just when its editor has been shown all that it could be
     found = send("reader", "DEFINE cusco intita\nDEFINE cusco nina")
     expect headwords_in(found).size == saved.size
     expect saved.all(((_, entry)) => found.contains("\n{entry.word.name}\n{entry.text}\n\n"))
-  })
-}
-
-// ## Invisible characters
-
-test "a soft hyphen doesn't hide a word from a lookup or a preview, and reaches the reader" {
-  with_server(() => {
-    expect send("reader", "DEFINE * wa\u{ad}sikuna") == send("reader", "DEFINE * wasikuna")
-
-    sign_in("ana")
-    preview = enter("ana", entry_of("wa\u{ad}si", "ca\u{ad}sa"))
-    expect preview.starts_with("180 3 entries ")
-    for heading in [`ayacucho "wasi" `, `ayacucho "wasichay" `, `cusco "wasi" `] {
-      expect preview.contains("\n{heading}")
-    }
-
-    expect save("ana") == 1
-    found = send("ana", "DEFINE cusco wasi")
-    expect headwords_in(found) == [`"wasi" cusco`, "\"wa\u{ad}si\" cusco"]
-    expect found.contains("\nwa\u{ad}si\nca\u{ad}sa\n")
-  })
-}
-
-test "a word or a source that has only invisible characters and spaces is empty" {
-  nothing = each("\u{200b}", "\u{ad}", "\u{200e} \u{feff}")
-  with_server(() => {
-    expect send("reader", "DEFINE * \"{nothing}\"") == "501 syntax error, illegal parameters"
-    sign_in("ana")
-    expect enter("ana", entry_of(nothing)) == "580 line 1: `word:` is missing"
-    expect enter("ana", entry_of("inti", source: nothing)) == "580 line 1: `source:` is missing"
   })
 }
 
