@@ -1,11 +1,15 @@
-// These tests run the real main on a simulated network and clock.
+// A scene is a test that runs the real main on a simulated disk, network and clock. This file
+// starts the server for one. The scenes themselves are in scenes/, apart from those about main's
+// own work.
 import server/scenarios { checkpoint, send_sigterm, start, write_bytes }
 import ./scenes/client { send }
 
 with scenarios
 
+// ## The editors' files
+
 pub const spellings: Str = embed "../sample/spellings.txt"
-pub const suffixes: Str = embed "../sample/suffixes.txt"
+const suffixes: Str = embed "../sample/suffixes.txt"
 const ancash: Str = embed "../sample/lists/ancash.txt"
 const ayacucho: Str = embed "../sample/lists/ayacucho.txt"
 pub const cusco: Str = embed "../sample/lists/cusco.txt"
@@ -40,6 +44,8 @@ pub fn Folder.without(take self, start: Str) -> Folder {
   @files.retain((name, _) => not name.starts_with(start))
   self
 }
+
+// ## Running the server
 
 pub const token = "0123456789abcdef"
 
@@ -80,6 +86,8 @@ pub fn Folder.expect_refusal(self, logged: [Str]) {
   })
 }
 
+// ## Settings and signals
+
 test "a shutdown tells an idle client, and doesn't wait for it" {
   with_server(() => {
     expect send("reader", "STATUS") == "210 up"
@@ -90,8 +98,6 @@ test "a shutdown tells an idle client, and doesn't wait for it" {
     expect write_bytes("reader", "", 1s).bytes().starts_with("421 ")
   })
 }
-
-// ## Editor mode
 
 test "with no editors set, nobody can edit" {
   sample().install(() => {
