@@ -3,6 +3,7 @@
 
 PROGRAM is the server's path, and PORT is a free port. WORDS sets the size of each of the four lists.
 """
+import itertools
 import os
 import random
 import shutil
@@ -16,6 +17,9 @@ PORT = int(os.environ["PORT"])
 WORDS = int(os.environ.get("WORDS", 25_000))
 TOKEN = "0123456789abcdef"
 SAMPLE = Path(__file__).resolve().parent.parent / "sample"
+
+# All the checks share one data folder, whose entries are numbered in the order of their saves.
+entry_numbers = itertools.count(1)
 
 
 class Client:
@@ -45,6 +49,12 @@ class Client:
         assert self.ask("XENTRY cusco")[0].startswith("380 ")
         stuffed = ["." + line if line.startswith(".") else line for line in text]
         return self.ask(f"word: {word}", "class: noun", "source: Ana", "", *stuffed, ".")
+
+    def save(self):
+        """Saves the last entry, and returns its number."""
+        number = next(entry_numbers)
+        assert self.ask("XSAVE")[0] == f"281 saved as entry {number}"
+        return number
 
 
 def timed(label, work):
@@ -153,7 +163,7 @@ def save_largest_entry(word, text):
     assert [editor.line()[:3], editor.line()[:3]] == ["380", "501"]
 
     assert editor.enter(word, text)[0].startswith("280 ")
-    assert editor.ask("XSAVE")[0] == "281 saved as entry 1"
+    editor.save()
 
 
 def check_most_meanings():
@@ -163,7 +173,7 @@ def check_most_meanings():
     meanings = [chr(0x4E00 + at) for at in range(500)]
     for _ in range(101):
         editor.enter("zy", [",".join(meanings)] + ["x" * 1_000] * 63)
-        assert editor.ask("XSAVE")[0].startswith("281 ")
+        editor.save()
 
     status, texts = timed("largest XFIND", lambda: Client().ask("XFIND * synonym zykuna"))
     assert status.startswith("250 ok, but cut") and len(texts) == 100
@@ -171,7 +181,7 @@ def check_most_meanings():
     assert all(text[-len(reasons) :] == reasons for text in texts)
 
     editor.enter("zx", [" ".join(meanings)])
-    assert editor.ask("XSAVE")[0].startswith("281 ")
+    editor.save()
     longest = " ".join(meanings[200:250])
     assert Client().ask(f'MATCH * meaning "{longest}"') == ("250 ok", [['cusco "zx"']])
 
@@ -192,7 +202,7 @@ def check_punctuation(words):
     marked = "(" * 98 + "wasi" + "." * 98
     status, [preview] = timed("preview of the most marks", lambda: editor.enter(marked, ["a cry"]))
     assert status == "250 ok" and 'cusco "wasi" "casa; house"' in preview
-    assert editor.ask("XSAVE")[0].startswith("281 ")
+    number = editor.save()
     answer = timed("the most marks", lambda: client.ask(f"MATCH cusco spelling {marked}"))
     assert answer == ("250 ok", [[f'cusco "{marked}"', 'cusco "wasi"']])
 
@@ -201,7 +211,7 @@ def check_punctuation(words):
         assert timed("a trimmed headword", lambda: client.ask(f"MATCH cusco spelling {word}")) == answer
         status, texts = timed("its definition", lambda: client.ask(f"DEFINE cusco {word}"))
         assert status == "250 ok" and texts[0][0] == marked
-        assert texts[0][-3:] == ["Added entry: 104", "Match: wasi", "  wasi: the headword"]
+        assert texts[0][-3:] == [f"Added entry: {number}", "Match: wasi", "  wasi: the headword"]
     status, [preview] = timed("its preview", lambda: editor.enter(marked[1:-1], ["a cry"]))
     assert status == "250 ok" and f'cusco "{marked}" "a cry"' in preview
 
