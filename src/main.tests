@@ -9,7 +9,7 @@ with scenarios
 // ## The editors' files
 
 pub const spellings: Str = embed "../sample/spellings.txt"
-const suffixes: Str = embed "../sample/suffixes.txt"
+pub const suffixes: Str = embed "../sample/suffixes.txt"
 const ancash: Str = embed "../sample/lists/ancash.txt"
 const ayacucho: Str = embed "../sample/lists/ayacucho.txt"
 pub const cusco: Str = embed "../sample/lists/cusco.txt"

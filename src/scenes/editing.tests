@@ -41,6 +41,26 @@ test "a preview says which entries a new one could be confused with, and why" {
   })
 }
 
+test "a preview shows the first 60 characters of a definition's first line, in quotes" {
+  with_server(() => {
+    sign_in("ana")
+    _ = add("cusco", entry_of("inti", `el "sol" ` + "a".repeat(70) + "\nsun"))
+    preview = enter("ana", entry_of("ente"))
+    expect preview.starts_with("180 1 entries ")
+    expect preview.lines()[1] == `cusco "inti" "el \"sol\" ` + "a".repeat(51) + `"`
+  })
+}
+
+test "signing in again discards the entry that hasn't been saved" {
+  with_server(() => {
+    sign_in("ana")
+    expect enter("ana", entry_of("inti")).starts_with("280 ")
+    sign_in("ana")
+    expect send("ana", "XSAVE").starts_with("581 ")
+    expect send("ana", "DEFINE cusco inti") == "552 no match"
+  })
+}
+
 test "only an editor's latest whole entry can be saved" {
   with_server(() => {
     sign_in("ana")

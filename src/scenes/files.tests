@@ -1,7 +1,7 @@
 // Reading the editors' files at startup.
-import server/scenarios { checkpoint, start }
+import server/scenarios { checkpoint, close, start }
 import ../fixtures { word_list }
-import ../main { cusco, sample, sample_with_rows, spellings, with_server }
+import ../main { arguments, cusco, sample, sample_with_rows, spellings, suffixes, with_server }
 import ./client { add, defined, entry_of, matched, raw, send, sign_in }
 
 with scenarios
@@ -44,6 +44,33 @@ test "files whose lines end with CR LF are read" {
   })
 }
 
+test "a byte order mark is ignored, and so is any other file in lists/, or a hidden one" {
+  var folder = sample()
+  for _, edit contents in folder.files { contents = concat(["\u{feff}", contents]) }
+  folder.with_file("lists/notes.md", "junk").with_file("lists/.draft.txt", "junk").serve(() => {
+    expect send("reader", "SHOW DB").lines().map(line => line.cut(' ').0)
+      == ["110", "ancash", "ayacucho", "cusco", ".", "250"]
+
+    // This is the Greek question mark, which is another encoding of the semicolon.
+    expect matched("* . huasipi\u{37e}") == [`ayacucho "wasi"`, `cusco "wasi"`]
+  })
+}
+
+test "the server starts with no word lists, and finds nothing" {
+  sample().install(() => {
+    for name in ["ancash", "ayacucho", "cusco"] { scenarios.remove_file("sample/lists/{name}.txt") }
+    start(arguments)
+    expect send("reader", "SHOW DB").starts_with("554 ")
+    for request in ["DEFINE * wasi", "DEFINE ! wasi", "XFIND ! synonym wasi"] {
+      expect send("reader", request) == "552 no match"
+    }
+  })
+}
+
+test "a missing table stops the server, and the log names its file" {
+  sample().without("suffixes.txt").expect_refusal(["suffixes.txt"])
+}
+
 test "an ending and a headword may be written with a hyphen, as a suffix and a root may" {
   rows = """
     suffix | 95 | -ri  | noun | noun | not -kuna | and
@@ -77,5 +104,26 @@ test "an added entry follows new tables, and outlasts its word list" {
     scenarios.write_file("sample/spellings.txt", "swap | nt nd | voiced after n in the north")
     start([])
     expect defined("* indi") == [`"inti" cusco`]
+  })
+}
+
+test "an added entry takes no suffixes while its class is gone" {
+  rows = "classes | adjective\nsuffix | 95 | -ña | adjective | adjective | | already"
+  sample_with_rows(suffix_rows: rows).serve(() => {
+    sign_in("ana")
+    expect add("cusco", entry_of("sumaq", class: "adjective")) == 1
+    expect matched("cusco . sumaqña") == [`cusco "sumaq"`]
+
+    close("reader")
+    scenarios.write_file("sample/suffixes.txt", suffixes)
+    since = checkpoint()
+    start([])
+    expect since.was_logged("added entry 1 takes no suffixes, since its class is gone")
+    expect matched("cusco . somaq") == [`cusco "sumaq"`] and matched("cusco . sumaqña") == []
+
+    close("reader")
+    scenarios.write_file("sample/suffixes.txt", suffixes + rows)
+    start([])
+    expect matched("cusco . sumaqña") == [`cusco "sumaq"`]
   })
 }

@@ -94,6 +94,20 @@ test "a meaning as long as a line can be saved, and is only shared whole" {
   })
 }
 
+test "ties go by the headword as it's written, except that a lookup by meaning ignores its case" {
+  with_server(() => {
+    sign_in("ana")
+    for word in ["cuca", "Kuka"] { _ = add("cusco", entry_of(word, "coca")) }
+    for request in ["spelling khukha", "root khukhata"] {
+      expect matched("cusco {request}") == [`cusco "Kuka"`, `cusco "cuca"`]
+    }
+
+    for request in ["meaning coca", "synonym kuka"] {
+      expect matched("cusco {request}") == [`cusco "cuca"`, `cusco "Kuka"`]
+    }
+  })
+}
+
 // ## XFIND
 
 test "anyone may ask for the entries themselves, and is told what each shares, and with what" {

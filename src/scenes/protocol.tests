@@ -44,6 +44,20 @@ test "OPTION MIME puts a header before each text, for that client alone" {
   })
 }
 
+test "after OPTION MIME, each text of XFIND has the header, and so does a preview" {
+  header = "Content-Type: text/plain; charset=utf-8\nContent-Transfer-Encoding: 8bit\n\n"
+  with_server(() => {
+    _ = send("ana", "OPTION MIME")
+    definitions = send("ana", "XFIND * meaning agua").split_text("\n151 ").list()[1..]
+    expect definitions.size == 3
+    expect definitions.all(each => (each.cut('\n').1 else "").starts_with(header))
+
+    sign_in("ana")
+    expect enter("ana", entry_of("kella"))
+      .starts_with("180 1 entries could be confused with it\n{header}")
+  })
+}
+
 test "dictionaries are listed by name, and each describes itself" {
   with_server(() => {
     expect send("reader", "SHOW DB") == """

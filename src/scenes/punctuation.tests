@@ -147,6 +147,18 @@ test "a headword's own punctuation doesn't hide it, except by `exact` and `prefi
   })
 }
 
+test "a headword keeps its marks if its root is found, except by `spelling`, which has no roots" {
+  with_server(() => {
+    sign_in("ana")
+    _ = add("cusco", entry_of("¡tusuy!", class: "verb", fields: ["root: tusu"]))
+    by_root = "Match: tusu-y\n  tusu: the root\n  -y: infinitive"
+    expect explained("cusco tusuy") == by_root
+    expect explained("cusco ¡tusuy!") == "Match: ¡tusuy!\n  ¡tusuy!: the headword\n{by_root}"
+    expect matched("cusco spelling tusuy") == [`cusco "¡tusuy!"`]
+    expect matched("cusco exact tusuy") == []
+  })
+}
+
 test "a root takes suffixes without its punctuation, after a restart too, until it's removed" {
   with_server(() => {
     sign_in("ana")
