@@ -1,7 +1,8 @@
 // Searches for the ways that a word can be made from one entry.
+import ./bases { Base, Head, Taken }
 import ./breakdowns { Breakdown, Grammar, Lexeme, Piece, Proposal }
-import ./punctuation { Opening }
-import ./spellings { Spellings, Step }
+import ./punctuation { Marks, Opening }
+import ./spellings { Spellings }
 
 // A long word can have far too many breakdowns to list.
 pub const max_breakdowns = 5
@@ -15,47 +16,49 @@ pub const max_breakdowns = 5
 pub fn breakdowns_of(grammar: Grammar, lexeme: Lexeme, word: Str) -> List<Breakdown> {
   claim every found in result { breakdowns.rebuilds(grammar, lexeme, word, found.parts) }
 
-  var best = best_ways(grammar, lexeme, word, :as_written)
-  if best.is_empty() and (has_marks(lexeme.headword) or has_marks(lexeme.root)) {
-    best = best_ways(grammar, lexeme, word, :trimmed)
-  }
-
+  best = as_written_or_else_trimmed(
+    [lexeme.headword, lexeme.root],
+    taken => best_ways(grammar, lexeme, word, taken),
+  )
   best.first_items(max_breakdowns + 1).map(way => {
     breakdowns.verify(grammar, lexeme, word, way.parts)
       else panic("the search broke the tables' rules")
   })
 }
 
-// The fewest swaps by which the word spells a form, with or without the punctuation around it. The
-// form only loses its own punctuation if the word doesn't spell it as it's written.
-pub fn fewest_swaps(table: Spellings, word: Str, form: Str) -> Int? {
-  for taken in [Taken.as_written, Taken.trimmed] {
-    counts = punctuation.openings(word)
-      .flat_map(opening => spelled(table, opening, form, taken).map(way => way.parts.swaps()))
-    if not counts.is_empty() { return counts.min() }
-  }
+// The fewest swaps by which the word spells a headword, with or without the punctuation around
+// either.
+pub fn fewest_swaps(table: Spellings, word: Str, headword: Str) -> Int? {
+  counts = as_written_or_else_trimmed([headword], taken => {
+    base = Base(headword, taken)
+    punctuation.openings(word)
+      .flat_map(opening => without_suffixes(table, opening, base).map(way => way.parts.swaps()))
+  })
 
-  none
+  counts.min()
 }
 
-// How a headword or a root is taken. If it's trimmed, it may lose any of its outer marks.
-type Taken = as_written | trimmed
+// An entry's bases only lose their own marks if the search finds nothing with them as written.
+fn as_written_or_else_trimmed<T: Owned>(keys: [Str], search: fn(Taken) -> List<T>) -> List<T> {
+  found = search(:as_written)
+  if not found.is_empty() { return found }
+  if keys.any(key => punctuation.word_alone(key) != key) { search(:trimmed) } else { [] }
+}
 
-fn has_marks(form: Str) -> Bool { punctuation.word_alone(form) != form }
+// A way to make the word, with some of the punctuation around it.
+data Way { parts: Proposal, kept: KeptMarks }
 
-// A way to make a stretch of the word, which has `marks_before` bytes of the punctuation before the
-// word, and `size` bytes in all. `form_marks` has the bytes of punctuation that a trimmed headword
-// or root keeps, before it and after it.
-data Way { parts: Proposal, form_marks: (Size, Size), marks_before: Size, size: Size }
+// Of two ways that are equally close, the one that keeps fewer marks is better. The entry's marks
+// are dropped before the word's.
+data KeptMarks { of_entry: Marks, of_word: Marks }
 
-// Lower keeps fewer marks.
-fn Way.marks(self) -> ((Size, Size), Size, Size) { (@form_marks, @marks_before, @size) }
+KeptMarks is Ordered
 
 fn best_ways(grammar: Grammar, lexeme: Lexeme, word: Str, taken: Taken) -> List<Way> {
   var best = List<Way>()
   for opening in punctuation.openings(word) {
     best.append(whole_ways(grammar, lexeme, opening, taken))
-    best.sort_by(way => (way.parts.rank(), way.marks()))
+    best.sort_by(way => (way.parts.rank(), way.kept))
     best = best_few(best, _ => true)
   }
 
@@ -72,7 +75,7 @@ fn best_few(sorted: [Way], test: fn(Way) -> Bool) -> List<Way> {
     if edit chains.first_where(each => sorted[each[0]].parts.has_suffixes_of(way.parts))
         is some(chain) {
       is_wanted = chain.size <= max_breakdowns
-        and sorted[chain[0]].marks() == way.marks()
+        and sorted[chain[0]].kept == way.kept
         and not chain.any(earlier => sorted[earlier].parts.has_steps_of(way.parts))
       if is_wanted { chain.push(at) }
     } else {
@@ -88,50 +91,39 @@ fn best_few(sorted: [Way], test: fn(Way) -> Bool) -> List<Way> {
 fn whole_ways(grammar: Grammar, lexeme: Lexeme, opening: Opening, taken: Taken) -> List<Way> {
   var ways = List<Way>()
   if lexeme.headword != lexeme.root {
-    ways = spelled(grammar.spellings, opening, lexeme.headword, taken)
+    ways = without_suffixes(grammar.spellings, opening, Base(lexeme.headword, taken))
   }
 
-  for _, roots in bases(grammar.spellings, opening, lexeme.root, taken)
-      .group_by(way => way.form_marks) {
-    ways.append(on_root(grammar, lexeme.class, opening, roots))
+  heads = Base(lexeme.root, taken).heads_of(grammar.spellings, opening.text)
+  for of_entry, roots in heads.group_by(head => head.kept) {
+    for size, found in take on_root(grammar, lexeme.class, opening.text, roots) {
+      of_word = opening.marks_in_first(size) else continue
+      for way in take found {
+        ways.push(Way { ..way, kept: KeptMarks { of_entry, of_word } })
+      }
+    }
   }
 
   ways
 }
 
-// The ways in which the word is a spelling of the form, with no suffix.
-fn spelled(table: Spellings, opening: Opening, form: Str, taken: Taken) -> List<Way> {
-  bases(table, opening, form, taken).filter(way => way.size >= opening.word_end)
+fn without_suffixes(table: Spellings, opening: Opening, base: Base) -> List<Way> {
+  base.heads_of(table, opening.text).filter_map(head => {
+    kept = KeptMarks { of_entry: head.kept, of_word: try opening.marks_in_first(head.size) }
+    Way { parts: Proposal { base: head.steps }, kept }
+  })
 }
 
-// Each start of the opening that's a spelling of the form.
-fn bases(table: Spellings, opening: Opening, form: Str, taken: Taken) -> List<Way> {
-  forms: List<Opening> = match taken {
-    :as_written => [Opening { text: form, word_start: 0, word_end: form.size }]
-    :trimmed => punctuation.openings(form)
+// Goes through the word from left to right. Item n of the result has the ways to make its first n
+// bytes. `roots` all spell the same root.
+fn on_root(grammar: Grammar, class: Str, word: Str, roots: [Head]) -> List<List<Way>> {
+  root = spellings.listed(roots[0].steps)
+  var ending_at = List.filled(word.size + 1, List<Way>())
+  kept = KeptMarks { of_entry: Marks {}, of_word: Marks {} }
+  for head in roots {
+    ending_at[head.size].push(Way { parts: Proposal { base: head.steps }, kept })
   }
 
-  table
-    .candidates(opening.text, start => forms.any(each => each.text.starts_with(start)))
-    .filter_map(((size, listed)) => {
-      own = try forms.first_where(
-        each => each.word_end <= listed.size and each.text.starts_with(listed)
-      )
-      Way {
-        parts: Proposal { base: try table.relate(opening.text[..size], listed) },
-        form_marks: (own.word_start, listed.size - own.word_end),
-        marks_before: opening.word_start,
-        size,
-      }
-    })
-}
-
-// Goes through the opening from left to right, and returns the ways that reach the word's end.
-// `roots` all spell the same root.
-fn on_root(grammar: Grammar, class: Str, opening: Opening, roots: [Way]) -> List<Way> {
-  (word, root) = (opening.text, spellings.listed(roots[0].parts.base))
-  var ending_at = List.filled(word.size + 1, List<Way>())
-  for way in roots { ending_at[way.size].push(way) }
   for start in 1..word.size {
     if ending_at[start].is_empty() { continue }
     var stems = replace(edit ending_at[start], [])
@@ -146,7 +138,6 @@ fn on_root(grammar: Grammar, class: Str, opening: Opening, roots: [Way]) -> List
       for edit way in ways {
         way.parts.pieces.reserve_exact(1)  // A long word has many ways, so none has spare room.
         way.parts.pieces.push(piece)
-        way.size += size
       }
 
       ending_at[start + size].append(ways)
@@ -155,7 +146,7 @@ fn on_root(grammar: Grammar, class: Str, opening: Opening, roots: [Way]) -> List
     ending_at[start] = stems
   }
 
-  ending_at[opening.word_end..].flat_map(ways => ways)
+  ending_at
 }
 
 // Each suffix that `rest` could begin with, and how many of its bytes that takes.

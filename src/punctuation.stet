@@ -23,9 +23,24 @@ pub fn word_alone(key: Str) -> Str {
   key[start..end]
 }
 
+// How many bytes of punctuation come before a word, and after it. They're compared in that order.
+pub data Marks { before: Size = 0, after: Size = 0 }
+
+pub Marks is Ordered
+
+pub fn marks_around(key: Str) -> Marks {
+  (start, end) = bounds(key)
+  Marks { before: start, after: key.size - end }
+}
+
 // A key, less some of the marks before its word. What's looked up may end anywhere in the text from
 // `word_end` on.
 pub data Opening { text: Str, word_start: Size, word_end: Size }
+
+// The marks in the text's first `size` bytes, or none if those stop short of the word's end.
+pub fn Opening.marks_in_first(self, size: Size) -> Marks? {
+  Marks { before: @word_start, after: try Size.of(size - @word_end) }
+}
 
 // Those that keep the fewest marks come first.
 pub fn openings(key: Str) -> List<Opening> {
