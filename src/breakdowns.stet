@@ -4,6 +4,9 @@ import ./punctuation
 import ./spellings { as_listed, as_written, listed, Spellings, Step, written }
 import ./suffixes { Stem, Suffix, Suffixes }
 
+// A long word can have far too many breakdowns to list.
+pub const max_breakdowns = 5
+
 pub data Grammar { spellings: Spellings, suffixes: Suffixes }
 
 // An entry's class, and the keys of its headword and root.
@@ -15,6 +18,14 @@ pub data Piece { suffix: Suffix, steps: List<Step> }
 // `base` spells the entry's root, or if there are no pieces, its root or its headword. That
 // may have lost some of the punctuation around it.
 pub data Proposal { base: List<Step>, pieces: List<Frozen<Piece>> = [] }
+
+pub fn Proposal.followed_by(self, piece: Frozen<Piece>) -> Proposal {
+  var pieces = List<Frozen<Piece>>()
+  pieces.reserve_exact(@pieces.size + 1)  // A long word has many proposals, so none has spare room.
+  pieces.extend(@pieces)
+  pieces.push(piece)
+  Proposal { base: @base, pieces }
+}
 
 pub fn Proposal.swaps(self) -> Int {
   spellings.count_swaps(@base) + @pieces.sum(piece => spellings.count_swaps(piece.steps))

@@ -1,7 +1,6 @@
 // Says why a word led to an entry. The caller's spelling is on the left of each `~`, and the
 // editors' is on the right.
-import ./breakdowns { Breakdown, Grammar, Lexeme, Piece, Proposal }
-import ./peeling { max_breakdowns }
+import ./breakdowns { Breakdown, Grammar, Lexeme, max_breakdowns, Piece, Proposal }
 import ./punctuation
 import ./spellings { as_listed, as_written, listed, Spellings, Step, written }
 

@@ -1,11 +1,10 @@
 // Searches for the ways that a word can be made from one entry.
-import ./bases { Base, Head, Taken }
-import ./breakdowns { Breakdown, Grammar, Lexeme, Piece, Proposal }
+import ./bases { Base, Taken }
+import ./breakdowns { Breakdown, Grammar, Lexeme, max_breakdowns, Proposal }
 import ./punctuation { Marks, Opening }
+import ./shortlist { Shortlist }
 import ./spellings { Spellings }
-
-// A long word can have far too many breakdowns to list.
-pub const max_breakdowns = 5
+import ./suffix_search
 
 // The best come first, and no two would be explained in the same words. If there are over
 // `max_breakdowns`, the result has just one more than that.
@@ -58,33 +57,27 @@ fn best_ways(grammar: Grammar, lexeme: Lexeme, word: Str, taken: Taken) -> List<
   var best = List<Way>()
   for opening in punctuation.openings(word) {
     best.append(whole_ways(grammar, lexeme, opening, taken))
-    best.sort_by(way => (way.parts.rank(), way.kept))
-    best = best_few(best, _ => true)
+    best = best_few(best)
   }
 
   best
 }
 
-// The first ways that pass a test, less copies, and less those that have an earlier one's suffixes
-// but keep other marks. It counts chains of suffixes, and stops at one more than can be shown,
-// since all the ways of one chain may yet lose to one that keeps other marks.
-fn best_few(sorted: [Way], test: fn(Way) -> Bool) -> List<Way> {
-  var chains = List<List<Size>>()  // For each chain, the positions of its ways.
-  for at, way in sorted {
-    if not test(way) { continue }
-    if edit chains.first_where(each => sorted[each[0]].parts.has_suffixes_of(way.parts))
-        is some(chain) {
-      is_wanted = chain.size <= max_breakdowns
-        and sorted[chain[0]].kept == way.kept
-        and not chain.any(earlier => sorted[earlier].parts.has_steps_of(way.parts))
-      if is_wanted { chain.push(at) }
-    } else {
-      chains.push([at])
-      if chains.size > max_breakdowns { break }
-    }
+// The best come first, and each chain of suffixes only has those that keep the marks of its best.
+fn best_few(take ways: List<Way>) -> List<Way> {
+  ways.sort_by(way => (way.parts.rank(), way.kept))
+  var few = List<Way>(), best = Shortlist()
+  for way in ways {
+    if best.is_full() { break }
+    if few.any(better => way.yields_to(better)) { continue }
+    if best.admit(way.parts) { few.push(way) }
   }
 
-  chains.flat_map(chain => chain).sorted().map(at => sorted[at])
+  few
+}
+
+fn Way.yields_to(self, better: Way) -> Bool {
+  @kept != better.kept and @parts.has_suffixes_of(better.parts)
 }
 
 // The ways to make the word, with any of the punctuation after it.
@@ -96,10 +89,10 @@ fn whole_ways(grammar: Grammar, lexeme: Lexeme, opening: Opening, taken: Taken) 
 
   heads = Base(lexeme.root, taken).heads_of(grammar.spellings, opening.text)
   for of_entry, roots in heads.group_by(head => head.kept) {
-    for size, found in take on_root(grammar, lexeme.class, opening.text, roots) {
+    for size, found in take suffix_search.on_root(grammar, lexeme.class, opening.text, roots) {
       of_word = opening.marks_in_first(size) else continue
-      for way in take found {
-        ways.push(Way { ..way, kept: KeptMarks { of_entry, of_word } })
+      for parts in take found {
+        ways.push(Way { parts, kept: KeptMarks { of_entry, of_word } })
       }
     }
   }
@@ -112,57 +105,4 @@ fn without_suffixes(table: Spellings, opening: Opening, base: Base) -> List<Way>
     kept = KeptMarks { of_entry: head.kept, of_word: try opening.marks_in_first(head.size) }
     Way { parts: Proposal { base: head.steps }, kept }
   })
-}
-
-// Goes through the word from left to right. Item n of the result has the ways to make its first n
-// bytes. `roots` all spell the same root.
-fn on_root(grammar: Grammar, class: Str, word: Str, roots: [Head]) -> List<List<Way>> {
-  root = spellings.listed(roots[0].steps)
-  var ending_at = List.filled(word.size + 1, List<Way>())
-  kept = KeptMarks { of_entry: Marks {}, of_word: Marks {} }
-  for head in roots {
-    ending_at[head.size].push(Way { parts: Proposal { base: head.steps }, kept })
-  }
-
-  for start in 1..word.size {
-    if ending_at[start].is_empty() { continue }
-    var stems = replace(edit ending_at[start], [])
-    stems.sort_by(stem => stem.parts.rank())
-    for (size, piece) in pieces_at_start(grammar, word[start..]) {
-      // What may come later depends only on this piece, so only its best few stems can be among the
-      // best in the end. Dropping the others keeps the work from growing exponentially.
-      var ways = best_few(
-        stems,
-        stem => piece.suffix.may_follow(breakdowns.stem_after(class, root, stem.parts.pieces)),
-      )
-      for edit way in ways {
-        way.parts.pieces.reserve_exact(1)  // A long word has many ways, so none has spare room.
-        way.parts.pieces.push(piece)
-      }
-
-      ending_at[start + size].append(ways)
-    }
-
-    ending_at[start] = stems
-  }
-
-  ending_at
-}
-
-// Each suffix that `rest` could begin with, and how many of its bytes that takes.
-fn pieces_at_start(grammar: Grammar, rest: Str) -> List<(Size, Frozen<Piece>)> {
-  var pieces = List<(Size, Frozen<Piece>)>()
-  for (size, form) in grammar.spellings.candidates(
-    rest,
-    start => grammar.suffixes.has_prefix(start),
-  ) {
-    positions = grammar.suffixes.positions_of(form)
-    if positions.is_empty() { continue }
-    steps = grammar.spellings.relate(rest[..size], form) else continue
-    for at in positions {
-      pieces.push((size, Frozen.of(Piece { suffix: grammar.suffixes.all[at], steps })))
-    }
-  }
-
-  pieces
 }
