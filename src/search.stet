@@ -36,23 +36,32 @@ pub fn find(library: Library, dictionary: Str, key: Str) -> List<Hit> {
     best_rank <= hit.rank and hit.rank == hit.breakdowns[0].parts.rank()
   }
 
-  var hits = List<Hit>(), tried = Set<EntryId>()
-  for form in forms_to_try(library, dictionary, key) {
-    for (id, entry) in library.with_form(dictionary, form) {
-      invariant every hit in hits { hit.is_for(library.lexicon.grammar, key) }
-      invariant every hit in hits {
-        best_rank <= hit.rank and hit.rank == hit.breakdowns[0].parts.rank()
-      }
-
-      if not tried.add(id) { continue }
-      found = peeling.breakdowns_of(library.lexicon.grammar, entry.lexeme(), key)
-      best = found.first() else continue
-      hits.push(Hit { id, entry, breakdowns: found, rank: best.parts.rank() })
+  var hits = List<Hit>()
+  for (id, entry) in take entries_to_try(library, dictionary, key) {
+    invariant every hit in hits { hit.is_for(library.lexicon.grammar, key) }
+    invariant every hit in hits {
+      best_rank <= hit.rank and hit.rank == hit.breakdowns[0].parts.rank()
     }
+
+    found = peeling.breakdowns_of(library.lexicon.grammar, entry.lexeme(), key)
+    best = found.first() else continue
+    hits.push(Hit { id, entry, breakdowns: found, rank: best.parts.rank() })
   }
 
   hits.sort_by(hit => (hit.rank, hit.entry.headword[..]))
   hits
+}
+
+// Each entry whose headword or root might be spelled by a start of the word.
+fn entries_to_try(library: Library, dictionary: Str, key: Str) -> List<(EntryId, Entry)> {
+  var found = List<(EntryId, Entry)>(), seen = Set<EntryId>()
+  for form in forms_to_try(library, dictionary, key) {
+    for (id, entry) in take library.with_form(dictionary, form) {
+      if seen.add(id) { found.push((id, entry)) }
+    }
+  }
+
+  found
 }
 
 fn forms_to_try(library: Library, dictionary: Str, key: Str) -> List<Text> {
@@ -90,10 +99,13 @@ pub fn matches(library: Library, dictionary: Str, strategy: Strategy, key: Str) 
   }
 }
 
+// Only the headword counts here, and it has no suffixes.
 fn by_spelling(library: Library, dictionary: Str, key: Str) -> List<Match> {
   table = library.lexicon.grammar.spellings
-  var spelled = by_root(library, dictionary, key).filter_map(found => {
-    Match { ..found, rank: (try peeling.fewest_swaps(table, key, words.key(found.headword)), 0) }
+  headwords = entries_to_try(library, dictionary, key).map(((_, entry)) => entry.headword)
+  var spelled = distinct(headwords).filter_map(headword => {
+    swaps = try peeling.fewest_swaps(table, key, words.key(headword))
+    Match { headword, rank: (swaps, 0) }
   })
 
   spelled.sort_by(found => (found.rank, found.headword[..]))
