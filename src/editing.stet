@@ -12,7 +12,7 @@ import ./lexicon { Lexicon }
 import ./library { Library }
 import ./record { Mistake }
 import ./reply { Reply }
-import ./state { database }
+import ./state { storage }
 import ./wire
 
 // One connection's editor mode. Only `sign_in` creates it.
@@ -63,7 +63,7 @@ pub fn Editor.run(
 pub fn Editor.discard(edit self) { @draft = none }
 
 fn Editor.preview(edit self, lexicon: Lexicon, entry: Entry) -> Reply {
-  saved = database.state()
+  saved = storage.state()
   (draft, answer) = cores.compute(
     () => drafts.preview(Library { lexicon, added: saved.added }, entry)
   ) else fail Rejection.unavailable
@@ -79,7 +79,7 @@ fn Editor.save(edit self, lexicon: Lexicon) -> Reply {
   }
 
   draft = @draft else fail Rejection.no_draft
-  outcome = database.change(
+  outcome = storage.change(
     rules.no_caller(),
     (state, _) => draft.save(lexicon.grammar, edit state.added),
   ) catch e {
@@ -93,7 +93,7 @@ fn Editor.save(edit self, lexicon: Lexicon) -> Reply {
 }
 
 fn Editor.remove(self, number: Int) -> Reply {
-  was_there = database.change(rules.no_caller(), (state, _) => state.added.remove(number)) catch e {
+  was_there = storage.change(rules.no_caller(), (state, _) => state.added.remove(number)) catch e {
     fail report(e)
   }
 

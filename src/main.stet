@@ -14,7 +14,7 @@ import ./drafts
 import ./editing
 import ./entries
 import ./loading
-import ./state { database }
+import ./state { storage }
 import ./talk
 
 // There's no way round the claims on a connection: only it makes a change, and only a previewed
@@ -44,9 +44,9 @@ fn main() {
   }
 
   data: Path = options.data?.path() else "data"
-  with saved_state.Store = database.open_in(data, saved_state.Options {}) {
-    loading.warn_of_stranded_entries(setup.lexicon, database.state().added)
-    database.upkeep().run(() => serve(options.listen, setup))
+  with saved_state.Store = storage.open_in(data, saved_state.Options {}) {
+    loading.warn_of_stranded_entries(setup.lexicon, storage.state().added)
+    storage.upkeep().run(() => serve(options.listen, setup))
   }
 }
 

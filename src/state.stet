@@ -7,7 +7,7 @@ pub data State { added: Shelf = Shelf() }
 
 pub State is store.Tables
 
-pub const database = saved_state.Database<State>.new()
+pub const storage = saved_state.Database<State>.new()
 
 pub State is saved_state.Stored {
   fn rules(before: State, after: State, edit tx: saved_state.Tx) {

@@ -14,7 +14,7 @@ import ./lexicon { Lexicon }
 import ./library { Library }
 import ./queries
 import ./reply { Part, Reply }
-import ./state { database }
+import ./state { storage }
 import ./wire
 
 const mime_header =
@@ -119,7 +119,7 @@ fn Session.run(
 
 // Runs a query on the entries that are saved now. Other clients are served during a long one.
 fn look_up(lexicon: Lexicon, query: pure fn(Library) -> Reply fails Rejection) -> Reply {
-  saved = database.state()
+  saved = storage.state()
   cores.compute(() => query(Library { lexicon, added: saved.added }))
     else fail Rejection.unavailable
 }
