@@ -20,8 +20,16 @@ pub type Command =
   | sign_in(token: Text)
   | editing(EditorCommand)
 
-// `database` is none if it isn't UTF-8.
-pub type EditorCommand = enter(database: Text?) | preview | save | remove(number: Int)
+pub type EditorCommand =
+  | enter(Target)
+  | preview
+  | save
+  | remove(number: Int)
+  | stray_period  // An entry's closing period, where a command was expected.
+
+// What follows XENTRY. It's never a reason to refuse the line itself, since an entry may already be
+// on its way behind it.
+pub type Target = database(Text) | not_one_parameter | not_utf8
 
 pub table Rejection | status: Str {
   unavailable       | "420 server temporarily unavailable"
@@ -41,13 +49,12 @@ pub table Rejection | status: Str {
 }
 
 pub fn parse(line: [u8]) -> Command fails Rejection {
+  if line == "." { return :editing(:stray_period) }
   start = line.trim_start()
   verb = start.trim_end().cut_in(blanks).0.utf8() else fail Rejection.bad_parameters
   name = verb.lower_ascii()
   rest = start[verb.size..]
-
-  // A bad name is refused after the entry has been read, in case the client has already sent it.
-  if name == "xentry" { return :editing(:enter(database_to_enter(rest))) }
+  if name == "xentry" { return :editing(:enter(parse_target(rest))) }
 
   given = split_parameters(rest)
   if name == "client" { return :client }  // The rest is free text, whose quotes needn't match.
@@ -91,10 +98,9 @@ pub fn parse(line: [u8]) -> Command fails Rejection {
   }
 }
 
-// Anything but one whole parameter gives a name that no dictionary has.
-fn database_to_enter(rest: [u8]) -> Text? {
-  given = split_parameters(rest) catch _ { return none }
-  if given is some([database]) { database } else { "" }
+fn parse_target(rest: [u8]) -> Target {
+  given = split_parameters(rest) catch _ { return :not_utf8 }
+  if given is some([database]) { :database(database) } else { :not_one_parameter }
 }
 
 const blanks = ascii_set(" \t")

@@ -35,7 +35,7 @@ test "space around a command is ignored, unless it's escaped" {
 test "CLIENT and XENTRY put up with an unfinished parameter, but only XENTRY with one that isn't UTF-8" {
   for rest in [`"ñ`, `'ñ`, `ñ\`] {
     expect parse("CLIENT {rest}") == :client
-    expect parse("XENTRY {rest}") == :editing(:enter(""))
+    expect parse("XENTRY {rest}") == :editing(:enter(:not_one_parameter))
   }
 
   for start in ["", "HELLO ", "AUTH ", "CLIENT ", `CLIENT "`] {
@@ -43,7 +43,7 @@ test "CLIENT and XENTRY put up with an unfinished parameter, but only XENTRY wit
   }
 
   for start in ["XENTRY ", `XENTRY a "`] {
-    expect parse(concat([start, [0xff]])) == :editing(:enter(none))
+    expect parse(concat([start, [0xff]])) == :editing(:enter(:not_utf8))
   }
 }
 
@@ -117,7 +117,8 @@ fn expect_to_arrive(bytes: [u8], styles: [Style]) {
   ]
   illegal = Outcome.refused(:bad_parameters)
   text: Text = bytes.utf8() else {
-    later = Outcome.parsed(:editing(:enter(none)))  // It's refused once its entry has been read.
+    // It's refused once its entry has been read.
+    later = Outcome.parsed(:editing(:enter(:not_utf8)))
     expect outcomes == [illegal, illegal, illegal, illegal, illegal, later, illegal, illegal]
     return
   }
@@ -129,7 +130,7 @@ fn expect_to_arrive(bytes: [u8], styles: [Style]) {
     :parsed(:show_info(text)),
     :parsed(:client),
     :parsed(:sign_in(text)),
-    :parsed(:editing(:enter(text))),
+    :parsed(:editing(:enter(:database(text)))),
     if is_word { :parsed(:define("*", text)) } else { illegal },
     if is_word { :parsed(:match_word("!", :prefix, text)) } else { illegal },
   ]

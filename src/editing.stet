@@ -5,7 +5,7 @@ import server/auth_throttle
 import server/config
 import server/listener
 import server/rules
-import ./command { EditorCommand, Rejection }
+import ./command { EditorCommand, Rejection, Target }
 import ./drafts { Draft }
 import ./entries { Entry }
 import ./lexicon { Lexicon }
@@ -31,6 +31,13 @@ pub fn sign_in(edit connection: listener.Connection, tokens: config.Tokens, toke
   }
 }
 
+// What a client that isn't in editor mode is told, at once. No entry is read from such a client.
+pub table refusal_for_reader(request: EditorCommand) -> Rejection {
+  :enter(:not_utf8) => :bad_parameters
+  :stray_period     => :unknown_command
+  else              => :not_an_editor
+}
+
 pub fn Editor.run(
   edit self,
   edit connection: listener.Connection,
@@ -43,9 +50,9 @@ pub fn Editor.run(
   }
 
   match request {
-    :enter(name) => {
-      @discard()  // If this entry is refused, an XSAVE mustn't save the one before.
-      entry = receive_entry(edit connection, lexicon, name) catch Mistake(mistake) {
+    :enter(target) => {
+      @draft = none  // If this entry is refused, an XSAVE mustn't save the one before.
+      entry = receive_entry(edit connection, lexicon, target) catch Mistake(mistake) {
         return reply.status("580 line {mistake.line}: {mistake.problem}")
       }
 
@@ -57,10 +64,13 @@ pub fn Editor.run(
       @save(lexicon)
     }
     :remove(number) => @remove(number)
+    :stray_period => {
+      // An entry was sent and not read whole, so the draft is an earlier one, or just a part of it.
+      @draft = none
+      fail Rejection.unknown_command
+    }
   }
 }
-
-pub fn Editor.discard(edit self) { @draft = none }
 
 fn Editor.preview(edit self, lexicon: Lexicon, entry: Entry) -> Reply {
   saved = storage.state()
@@ -108,17 +118,18 @@ fn report(failure: error.Error) -> Rejection {
 }
 
 // Nothing is refused until the closing period, so that an entry's lines are never run as commands.
-fn receive_entry(edit connection: listener.Connection, lexicon: Lexicon, given: Text?) -> Entry {
+fn receive_entry(edit connection: listener.Connection, lexicon: Lexicon, target: Target) -> Entry {
   // Unless the connection has ended, reading stops at a line with only a period.
   claim if not fails listener.EndReason(_) { last receive_line returned some(".") }
 
   connection.send("380 send the entry, and end with a line that has only a period\r\n")
-  name = given else {
+  if target is :not_utf8 {
     skip_entry(edit connection)
     fail Rejection.bad_parameters
   }
 
   lines = receive_lines(edit connection)
+  :database(name) = target else fail Rejection.unknown_database
   dictionary = lexicon.dictionary(name) else fail Rejection.unknown_database
   found = record.parse(lines.map(line => wire.unstuff(line)), 1)
 

@@ -57,9 +57,6 @@ pub fn handle_connection(edit connection: listener.Connection, setup: Setup) {
 
     answer = session.run(edit connection, setup, command.parse(line)) catch Rejection(rejection) {
       if rejection is :wrong_token | :unavailable { session.is_over = true }
-
-      // An entry was sent and not read whole, so the draft is an earlier one, or just a part of it.
-      if line == "." and edit session.editor is some(editor) { editor.discard() }
       reply.status(rejection.status)
     }
 
@@ -104,10 +101,7 @@ fn Session.run(
       reply.status("230 editor mode")
     }
     :editing(edit_request) => {
-      edit editor = @editor else {
-        fail if edit_request is :enter(none) { Rejection.bad_parameters } else { :not_an_editor }
-      }
-
+      edit editor = @editor else fail editing.refusal_for_reader(edit_request)
       editor.run(edit connection, lexicon, edit_request)
     }
     :quit => {

@@ -65,6 +65,20 @@ test "an entry that's cut short by a period that wasn't doubled isn't saved" {
   })
 }
 
+test "a stray period is an unknown command, and only discards an entry if it's alone on its line" {
+  unknown = "500 syntax error, command not recognized"
+  with_server(() => {
+    expect send("reader", ".") == unknown
+
+    sign_in("ana")
+    _ = enter("ana", entry_of("inti"))
+    for line in [" .", ". ", ".."] { expect send("ana", line) == unknown }
+    expect send("ana", "XPREVIEW").starts_with("280 ")
+    expect send("ana", ".") == unknown
+    expect send("ana", "XPREVIEW").starts_with("581 ")
+  })
+}
+
 type Slip = junk_in_command(at: u8, picks: [u8; 2]) | long_command | undoubled_period(at: u8)
 
 test "whatever slip an entry is sent with, XSAVE saves all of that entry or nothing" (slip: Slip) {
