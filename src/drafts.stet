@@ -1,10 +1,11 @@
 // An editor's new entry, and the preview of what it could be confused with.
 import ./breakdowns { Grammar }
 import ./confusions { Confusion }
-import ./entries { Entry, Shelf }
+import ./entries { Entry }
 import ./explaining
 import ./library { Library }
 import ./reply { Reply }
+import ./shelf { Shelf }
 import ./wire { quote }
 
 // Enough of a definition to tell two entries with one headword apart.

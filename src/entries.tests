@@ -39,20 +39,3 @@ test "`meanings:` is used in place of the definition's line, and needs a letter 
     expect entry_of("{head}meanings:{value}\n\nhut") fails Mistake { line: 3, .. }
   }
 }
-
-test "a change may add or remove an entry, but not put one under a number that has been used" {
-  (house, road) =
-    (entry_of("word: wasi\nclass: noun\n\nhouse"), entry_of("word: ñan\nclass: noun\n\nroad"))
-  var before = Shelf()
-  _ = before.add(house)
-  _ = before.remove(before.add(road))
-
-  var fair = copy before
-  _ = fair.add(road)
-  _ = fair.remove(1)
-  expect fair.only_adds_after(before)
-
-  var edited = copy before
-  edited.entries.put(each(1, 2), road)
-  expect not edited.only_adds_after(before)
-}

@@ -1,6 +1,7 @@
 // Everything that a search looks through: the word lists, and what editors have added to them.
-import ./entries { Entry, Shelf }
+import ./entries { Entry }
 import ./lexicon { Lexicon }
+import ./shelf { Shelf }
 
 pub data Library { lexicon: read Lexicon, added: read Shelf }
 

@@ -5,6 +5,7 @@ import ./queries
 import ./record
 import ./reply { Part }
 import ./search { Strategy }
+import ./shelf { Shelf }
 
 // A text that was pasted with invisible characters in it. `^` marks each place where one might go.
 data Paste { picks: [u8?; 7] }

@@ -2,9 +2,9 @@
 import io
 import server/config
 import ./breakdowns { Grammar }
-import ./entries { Shelf }
 import ./lexicon { Lexicon }
 import ./record { Mistake }
+import ./shelf { Shelf }
 import ./spellings
 import ./suffixes
 

@@ -12,8 +12,8 @@ import server/listener
 import server/saved_state
 import ./drafts
 import ./editing
-import ./entries
 import ./loading
+import ./shelf
 import ./state { storage }
 import ./talk
 
@@ -21,7 +21,7 @@ import ./talk
 // draft adds an entry that isn't in a file.
 claim never uses saved_state.Database.change except [talk.handle_connection]
 claim never uses drafts.Draft.save except [editing.Editor.save]
-claim never uses entries.Shelf.add except [drafts.Draft.save]
+claim never uses shelf.Shelf.add except [drafts.Draft.save]
 
 data Options is cli.Cli {
   listen: net.Address,  // where clients connect (DICT's usual port is 2628)

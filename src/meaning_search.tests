@@ -1,9 +1,9 @@
 // Drawn entries, and a slow model of lookups by meaning. The model reads the drawn words
 // themselves, and shares no code with the parser, the index or the search.
 import ./drawn_lexicon { Punctuation, Tables, trimmings, Word }
-import ./entries { Shelf }
 import ./queries
 import ./reply { Part, Reply }
+import ./shelf { Shelf }
 
 // `same` ignores case and encoding, and `loose` also acute accents and diaereses.
 table Term  | written: Str | same: Str | loose: Str {

@@ -2,8 +2,9 @@ import ./drawn_lexicon {
   Form, has_a_word, Hyphens, Punctuation, Reading, Repeat, Slot, SuffixRow, SwapRow, Tables,
   trimmings, Word,
 }
-import ./entries { Entry, Shelf }
+import ./entries { Entry }
 import ./fixtures { lexicon_of, noun_record, word_list }
+import ./shelf { Shelf }
 
 fn add_numbered_words(edit lexicon: Lexicon, name: Str, count: Size) {
   lexicon.add_list(

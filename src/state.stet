@@ -1,7 +1,7 @@
 // The entries that editors have added, which are all that the server saves.
 import server/saved_state
 import server/store
-import ./entries { Shelf }
+import ./shelf { Shelf }
 
 pub data State { added: Shelf = Shelf() }
 

@@ -1,8 +1,9 @@
 // Generated word lists, for the tests that compare a search with trying every entry.
-import ./entries { Entry, Shelf }
+import ./entries { Entry }
 import ./fixtures { lexicon_of, word_list }
 import ./lexicon { Lexicon }
 import ./library { Library }
+import ./shelf { Shelf }
 
 // A suffix and a swap use the colon, and only headwords and roots use the other mark.
 pub table Letter | text: Str {
