@@ -8,6 +8,7 @@ import server/rules
 import ./command { EditorCommand, Rejection, Target }
 import ./drafts { Draft }
 import ./entries { Entry }
+import ./entry_parsing
 import ./lexicon { Lexicon }
 import ./library { Library }
 import ./record { Mistake }
@@ -134,7 +135,12 @@ fn receive_entry(edit connection: listener.Connection, lexicon: Lexicon, target:
   found = record.parse(lines.map(line => wire.unstuff(line)), 1)
 
   // The list's own source isn't a default here, since this entry didn't come from it.
-  entries.parse(found, lexicon.grammar.suffixes.classes, dictionary.name, default_source: none)
+  entry_parsing.parse(
+    found,
+    lexicon.grammar.suffixes.classes,
+    dictionary.name,
+    default_source: none,
+  )
 }
 
 fn receive_lines(edit connection: listener.Connection) -> List<Text> {

@@ -1,6 +1,7 @@
 // What the editors supply as files. It's read once, when the server starts.
 import ./breakdowns { Grammar }
 import ./entries { Entry }
+import ./entry_parsing
 import ./listing { Listing }
 import ./record { Mistake, Record }
 
@@ -37,10 +38,10 @@ pub fn Lexicon.add_list(edit self, name: Str, contents: Str) {
   var described: Dictionary? = none, listed = List<Entry>()
   record.parse_file(contents, found => {
     if described is some(dictionary) {
-      listed.push(entries.parse(found, @grammar.suffixes.classes, name, dictionary.source))
+      listed.push(entry_parsing.parse(found, @grammar.suffixes.classes, name, dictionary.source))
     } else {
       described = parse_description(name, found)
-      entries.check_no_entry_in_text(found)
+      entry_parsing.check_no_entry_in_text(found)
     }
   })
 

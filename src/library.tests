@@ -1,4 +1,5 @@
 import ./drafts
+import ./entry_parsing
 import ./fixtures { invisibles, lexicon_of, without_invisibles, word_list }
 import ./meaning_search
 import ./queries
@@ -84,7 +85,7 @@ fn replies(tables: Paste, lists: Paste, client: Paste) -> List<Text> {
 
   for head in heads {
     sent = client.of("{head}\n\ntext")
-    entry = entries.parse(record.parse(sent.lines(), 1), ["noun", "verb"], "list", "S")
+    entry = entry_parsing.parse(record.parse(sent.lines(), 1), ["noun", "verb"], "list", "S")
     parts.append(drafts.preview(library, entry).1)
   }
 
