@@ -31,10 +31,22 @@ pub fn Entry.lexeme(self) -> Lexeme {
   }
 }
 
+// The kinds of key that find an entry: its forms, and the rows and the tails of its meanings. A
+// word list and the shelf each have an index for each kind.
+pub type KeyKind = form | row | tail
+
+pub fn Entry.each_key(self, add: fn(KeyKind, Str)) {
+  for form in @forms() { add(:form, form) }
+  for meaning in @meanings() {
+    add(:row, meaning.row)
+    for tail in meaning.tails() { add(:tail, tail) }
+  }
+}
+
 // The keys of the headword and the root. One that has punctuation is also here as its word alone,
 // by which a lookup finds it, and less each run of its first marks, so that whatever is left of it
 // begins a form.
-pub fn Entry.forms(self) -> List<Text> {
+fn Entry.forms(self) -> List<Text> {
   Lexeme { headword, root, .. } = @lexeme()
   var forms = List<Text>()
   for key in [headword, root] {

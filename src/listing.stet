@@ -2,40 +2,42 @@
 //
 // This does for a list what a Shelf does for added entries. A Shelf that isn't in the store gets
 // slower with each key that it holds, and meanings have too many keys for that.
-import ./entries { Entry }
+import ./entries { Entry, KeyKind }
 import ./meanings
 
-pub type Listing { pub readonly entries: List<Entry>, forms: Index, rows: Index, tails: Index }
+// `indexes` has one for each kind of key.
+pub type Listing { pub readonly entries: List<Entry>, indexes: List<Index> }
 
 pub fn Listing.new(take all: List<Entry>) -> Listing {
-  var forms = Index {}, rows = Index {}, tails = Index {}
+  var indexes = KeyKind.all.map(_ => Index {})
   for number, entry in all {
-    for form in entry.forms() { forms.add(form, number) }
-    for meaning in entry.meanings() {
-      rows.add(meaning.row, number)
-      for tail in meaning.tails() { tails.add(tail, number) }
-    }
+    entry.each_key((kind, key) => indexes[Int(kind)].add(key, number))
   }
 
-  Listing { entries: all, forms: forms.sorted(), rows: rows.sorted(), tails: tails.sorted() }
+  for edit index in indexes { index.sort() }
+  Listing { entries: all, indexes }
 }
 
-pub fn Listing.with_form(self, key: Str) -> List<Int> { @forms.with_key(key) }
+fn Listing.index(self, kind: KeyKind) -> read Index { @indexes[Int(kind)] }
+
+pub fn Listing.with_form(self, key: Str) -> List<Int> { @index(:form).with_key(key) }
 
 // Visits the entries in the order of their forms, for as long as `visit` returns true.
 pub fn Listing.scan_prefix(self, prefix: Str, visit: fn(Int, Entry) -> Bool) {
-  for slot in @forms.with_prefix(prefix) {
+  for slot in @index(:form).with_prefix(prefix) {
     if not visit(slot.number, @entries[slot.number]) { return }
   }
 }
 
-pub fn Listing.has_prefix(self, prefix: Str) -> Bool { not @forms.with_prefix(prefix).is_empty() }
-
-pub fn Listing.with_phrase(self, row: Str) -> List<Int> {
-  @tails.with_prefix(meanings.start_of_tail(row)).map(slot => slot.number)
+pub fn Listing.has_prefix(self, prefix: Str) -> Bool {
+  not @index(:form).with_prefix(prefix).is_empty()
 }
 
-pub fn Listing.with_meaning(self, row: Str) -> List<Int> { @rows.with_key(row) }
+pub fn Listing.with_phrase(self, row: Str) -> List<Int> {
+  @index(:tail).with_prefix(meanings.start_of_tail(row)).map(slot => slot.number)
+}
+
+pub fn Listing.with_meaning(self, row: Str) -> List<Int> { @index(:row).with_key(row) }
 
 // The keys are end to end in one buffer, which saves an allocation for each.
 data Index { keys: List<u8> = [], slots: List<Slot> = [] }
@@ -50,8 +52,9 @@ fn Index.add(edit self, key: Str, number: Int) {
 fn Index.key(self, slot: Slot) -> [u8] { @keys[slot.start..slot.end] }
 
 // The lookups need this order. Equal keys stay in the order of their numbers.
-fn Index.sorted(take self) -> Index {
-  Index { slots: @slots.sorted_by(slot => @key(slot)), keys: take @keys }
+fn Index.sort(edit self) {
+  keys = @keys
+  @slots.sort_by(slot => keys[slot.start..slot.end])
 }
 
 fn Index.with_prefix(self, prefix: Str) -> [Slot] {

@@ -5,18 +5,18 @@ import ./meanings
 
 // Each key begins with the entry's dictionary.
 data Indexes {
-  forms: store.Index<(Text, Text)>,  // its forms
-  tails: store.Index<(Text, Text)>,  // the tails of its meanings
-  rows: store.Index<(Text, Text)>,   // the rows of its meanings
+  forms: store.Index<(Text, Text)>,
+  tails: store.Index<(Text, Text)>,
+  rows: store.Index<(Text, Text)>,
 }
 
 Indexes is store.Indexes<Int, Entry> {
   fn add_keys(edit self, _number: Int, entry: Entry) {
-    for form in entry.forms() { @forms.add((entry.dictionary, form)) }
-    for meaning in entry.meanings() {
-      @rows.add((entry.dictionary, meaning.row))
-      for tail in meaning.tails() { @tails.add((entry.dictionary, tail)) }
-    }
+    entry.each_key((kind, key) => match kind {
+      :form => @forms.add((entry.dictionary, key))
+      :row => @rows.add((entry.dictionary, key))
+      :tail => @tails.add((entry.dictionary, key))
+    })
   }
 }
 
