@@ -1,12 +1,13 @@
 import ./drafts
 import ./entry_parsing
 import ./fixtures { invisibles, lexicon_of, without_invisibles, word_list }
+import ./meaning_queries
 import ./meaning_search
-import ./queries
 import ./record
 import ./reply { Part }
 import ./search { Strategy }
 import ./shelf { Shelf }
+import ./word_queries
 
 // A text that was pasted with invisible characters in it. `^` marks each place where one might go.
 data Paste { picks: [u8?; 7] }
@@ -73,13 +74,13 @@ fn replies(tables: Paste, lists: Paste, client: Paste) -> List<Text> {
 
   var parts = List<Part>()
   for word in asked.map(each => client.of(each)) {
-    parts.append(queries.define(library, "*", word))
+    parts.append(word_queries.define(library, "*", word))
     for strategy in Strategy.all {
-      parts.append(queries.match_word(library, "*", strategy, word))
+      parts.append(word_queries.match_word(library, "*", strategy, word))
     }
 
     for strategy in meaning_search.Strategy.all {
-      parts.append(queries.find_entries(library, "*", strategy, word))
+      parts.append(meaning_queries.find_entries(library, "*", strategy, word))
     }
   }
 
@@ -127,7 +128,7 @@ test "an entry that was saved with invisible characters is found without them" {
   _ = added.add(Entry { ..blank, headword, root, text: "to sleep" })
   library = Library { lexicon, added }
 
-  texts = queries.define(library, "list", "puñuni").filter_map(part => copy part.text)
+  texts = word_queries.define(library, "list", "puñuni").filter_map(part => copy part.text)
   expect texts.size == 2 and texts.any(text => text.starts_with("{headword}\nto sleep\n"))
   new = Entry { ..blank, headword: "puñuni", root: "puñuni", class: "noun" }
   expect drafts.preview(library, new).1[0].status == "180 2 entries could be confused with it"

@@ -1,7 +1,7 @@
 // Drawn entries, and a slow model of lookups by meaning. The model reads the drawn words
 // themselves, and shares no code with the parser, the index or the search.
 import ./drawn_lexicon { Punctuation, Tables, trimmings, Word }
-import ./queries
+import ./meaning_queries
 import ./reply { Part, Reply }
 import ./shelf { Shelf }
 
@@ -207,8 +207,8 @@ fn World.with_library(self, check: fn(Library)) {
 fn expect_replies(library: Library, strategy: Strategy, word: Str, given: [Given]) {
   for database in ["*", "!", "second"] {
     expected = from(database, given)
-    expect queries.match_meaning(library, database, strategy, word) == as_match(expected)
-    expect queries.find_entries(library, database, strategy, word) == as_xfind(expected)
+    expect meaning_queries.match_meaning(library, database, strategy, word) == as_match(expected)
+    expect meaning_queries.find_entries(library, database, strategy, word) == as_xfind(expected)
   }
 }
 
@@ -249,7 +249,8 @@ test "if my entry is given as a synonym of yours, yours is given as a synonym of
 }
 
 fn is_given(library: Library, synonym: Known, of: Known) -> Bool {
-  parts = queries.find_entries(library, synonym.entry.dictionary, :synonym, of.entry.headword)
+  parts =
+    meaning_queries.find_entries(library, synonym.entry.dictionary, :synonym, of.entry.headword)
   parts.any(part => {
     lines = (part.text else "").lines()
     lines.first() == synonym.entry.headword and lines.has("Shared with: {of.name()}")

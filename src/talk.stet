@@ -12,10 +12,12 @@ import ./drafts { Draft }
 import ./editing { Editor }
 import ./lexicon { Lexicon }
 import ./library { Library }
-import ./queries
+import ./meaning_queries
 import ./reply { Part, Reply }
+import ./show_queries
 import ./state { storage }
 import ./wire
+import ./word_queries
 
 const mime_header =
   "Content-Type: text/plain; charset=utf-8\r\n" + "Content-Transfer-Encoding: 8bit\r\n\r\n"
@@ -78,17 +80,17 @@ fn Session.run(
 ) -> Reply {
   lexicon = setup.lexicon
   match request {
-    :define(name, word) => look_up(lexicon, library => queries.define(library, name, word))
+    :define(name, word) => look_up(lexicon, library => word_queries.define(library, name, word))
     :match_word(name, strategy, word) =>
-      look_up(lexicon, library => queries.match_word(library, name, strategy, word))
+      look_up(lexicon, library => word_queries.match_word(library, name, strategy, word))
     :match_meaning(name, strategy, word) =>
-      look_up(lexicon, library => queries.match_meaning(library, name, strategy, word))
+      look_up(lexicon, library => meaning_queries.match_meaning(library, name, strategy, word))
     :find(name, strategy, word) =>
-      look_up(lexicon, library => queries.find_entries(library, name, strategy, word))
-    :show_strategies => queries.show_strategies()
-    :show_databases => queries.show_databases(lexicon)
-    :show_info(name) => queries.show_info(lexicon, name)
-    :show_server => queries.show_server()
+      look_up(lexicon, library => meaning_queries.find_entries(library, name, strategy, word))
+    :show_strategies => show_queries.show_strategies()
+    :show_databases => show_queries.show_databases(lexicon)
+    :show_info(name) => show_queries.show_info(lexicon, name)
+    :show_server => show_queries.show_server()
     :client => reply.status("250 ok")
     :status => reply.status("210 up")
     :help => reply.with_text("113 help text follows", help.trim_end())

@@ -1,0 +1,86 @@
+// The replies to lookups by meaning: XFIND, and MATCH by `meaning` and `synonym`.
+import ./entries { Entry }
+import ./lexicon { Dictionary }
+import ./library { Library }
+import ./meaning_search { max_entries, Query, Strategy }
+import ./reply { Part, Reply }
+import ./results { ending, entry_part, Found, list_matches, search_in }
+
+pub fn match_meaning(library: Library, database: Str, strategy: Strategy, word: Str) -> Reply {
+  query = meaning_search.query_for(library, strategy, word)
+  list_matches(library.lexicon, database, name => meaning_search.matches(library, name, query))
+}
+
+pub fn find_entries(library: Library, database: Str, strategy: Strategy, word: Str) -> Reply {
+  // Each text that's sent is of an entry that the search found for this very word.
+  claim if succeeds {
+    every part in result {
+      if part.text is not none {
+        any dictionary in library.lexicon.dictionaries {
+          is_met_in(library, dictionary, meaning_search.query_for(library, strategy, word), part)
+        }
+      }
+    }
+  }
+
+  query = meaning_search.query_for(library, strategy, word)
+  lists = search_in(library.lexicon, database, dictionary => entries_in(library, dictionary, query))
+  kept = lists.map(list => copy list.first_items(max_entries))
+  definitions = kept.flat_map(parts => parts)
+  prove every list in lists {
+    every part in list {
+      any dictionary in library.lexicon.dictionaries { is_met_in(library, dictionary, query, part) }
+    }
+  }
+
+  prove every list in kept {
+    every part in list {
+      any dictionary in library.lexicon.dictionaries { is_met_in(library, dictionary, query, part) }
+    }
+  }
+
+  prove every part in definitions {
+    any dictionary in library.lexicon.dictionaries { is_met_in(library, dictionary, query, part) }
+  }
+
+  if definitions.is_empty() { return reply.status("552 no match") }
+  reply.status("150 {definitions.size} definitions retrieved")
+    + definitions
+    + [ending(lists, max_entries)]
+}
+
+// If there are over `max_entries`, the result has just one more than that.
+fn entries_in(library: Library, dictionary: Dictionary, query: Query) -> Found<Part> {
+  claim every part in result.items { is_met_in(library, dictionary, query, part) }
+
+  // These are the search's first hits, in its order, so none that's left out is closer.
+  claim result.items.size == min(meaning_search.find(library, dictionary.name, query).size, 101)
+  claim every at, part in result.items {
+    hit = meaning_search.find(library, dictionary.name, query)[at]
+    gives_entry(query, library.entry(dictionary.name, hit.id), part)
+  }
+
+  hits = meaning_search.find(library, dictionary.name, query)
+  Found {
+    items: hits.first_items(max_entries + 1).map(hit => {
+      entry = library.entry(dictionary.name, hit.id)
+      entry_part(dictionary, hit.id, entry, query.explain(entry))
+    }),
+    closest: hits.first()?.rank,
+  }
+}
+
+// ## What a reader is given, as the claims state it
+
+// The text begins with the entry's own spelling, lines and source, and ends with why it matched.
+spec fn gives_entry(query: Query, entry: Entry, part: Part) -> Bool {
+  part.text is some(text)
+    and text.starts_with("{entry.headword}\n{entry.text}\n\nSource: {entry.source}\n")
+    and text.ends_with("\n".bytes + query.explain(entry).map(line => line.bytes).join("\n"))
+}
+
+spec fn is_met_in(library: Library, dictionary: Dictionary, query: Query, part: Part) -> Bool {
+  any hit in meaning_search.find(library, dictionary.name, query) {
+    gives_entry(query, library.entry(dictionary.name, hit.id), part)
+  }
+}

@@ -1,0 +1,84 @@
+// What lookups by word and by meaning share: choosing the dictionaries, and laying out their
+// results.
+import ./breakdowns { best_rank, Rank }
+import ./command { Rejection }
+import ./entries { Entry }
+import ./lexicon { Dictionary, Lexicon }
+import ./library { EntryId }
+import ./reply { Part, Reply }
+import ./search { Match, max_matches }
+import ./wire { quote }
+
+// What one dictionary has for a word, and the rank of its closest match, if it has any.
+pub data Found<T> { items: List<T>, closest: Rank? }
+
+// Returns a list for each dictionary that answers. `*` stands for every dictionary, and `!` for the
+// first of those that have the closest match.
+pub inline fn search_in<T: Copy + Owned>(
+  lexicon: Lexicon,
+  database: Str,
+  find: pure fn(Dictionary) -> Found<T>,
+) -> List<List<T>> {
+  if database is not "*" | "!" {
+    return [find(lexicon.dictionary(database) else fail Rejection.unknown_database).items]
+  }
+
+  if database == "*" {
+    return lexicon.dictionaries.map(dictionary => find(dictionary).items)
+  }
+
+  var best = Found<T> { items: [], closest: none }
+  for at, dictionary in lexicon.dictionaries {
+    invariant (best.closest is none and best.items.is_empty())
+      or any done in lexicon.dictionaries[..at] { identical(best, find(done)) }
+
+    // Each search so far has returned, which the prover doesn't take for granted.
+    invariant every done in lexicon.dictionaries[..at] {
+      not (if find(done) returns _ { false })
+    }
+
+    invariant every done in lexicon.dictionaries[..at] {
+      if find(done).closest is some(other) { best.closest is some(rank) and rank <= other }
+    }
+
+    found = find(dictionary)
+    rank = found.closest else continue
+    if best.closest is some(to_beat) and to_beat <= rank { continue }
+    best = found
+    if rank == best_rank { break }
+  }
+
+  [best.items]
+}
+
+pub fn list_matches(lexicon: Lexicon, database: Str, find: pure fn(Str) -> List<Match>) -> Reply {
+  lists = search_in(lexicon, database, dictionary => {
+    matches = find(dictionary.name)
+    Found {
+      items: matches.map(each => "{dictionary.name} {quote(each.headword)}"),
+      closest: matches.map(each => each.rank).min(),
+    }
+  })
+
+  lines = lists.flat_map(list => copy list.first_items(max_matches))
+  if lines.is_empty() { return reply.status("552 no match") }
+  [
+    Part { status: "152 {lines.size} matches found", text: lines.join("\n") },
+    ending(lists, max_matches),
+  ]
+}
+
+// The last line of a reply that has up to `limit` items from each list.
+pub fn ending<T>(lists: [List<T>], limit: Int) -> Part {
+  is_cut = lists.any(list => list.size > limit)
+  Part { status: if is_cut { "250 ok, but cut to {limit} for each dictionary" } else { "250 ok" } }
+}
+
+// What the server adds comes after the last blank line, so a client can tell it from the text.
+pub fn entry_part(dictionary: Dictionary, id: EntryId, entry: Entry, reasons: [Text]) -> Part {
+  var text =
+    "{entry.headword}\n{entry.text}\n\nSource: {entry.source}\nRegion: {dictionary.region}\n"
+  if id is :added(number) { text.add("Added entry: {number}\n") }
+  text.add(reasons.join("\n"))
+  Part { status: "151 {quote(entry.headword)} {dictionary.name} {quote(dictionary.title)}", text }
+}

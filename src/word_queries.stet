@@ -1,0 +1,128 @@
+// The replies to lookups by word: DEFINE, and MATCH by spelling, by root and the like.
+import ./breakdowns { best_rank, Rank }
+import ./explaining
+import ./lexicon { Dictionary, Lexicon }
+import ./library { Library }
+import ./reply { Part, Reply }
+import ./results { entry_part, Found, list_matches, search_in }
+import ./search { Hit, Strategy }
+import ./words
+
+pub fn define(library: Library, database: Str, word: Str) -> Reply {
+  // Each text that's sent is of an entry that the search found for this very word.
+  claim if succeeds {
+    every part in result {
+      if part.text is some(text) {
+        any dictionary in library.lexicon.dictionaries {
+          any hit in search.find(library, dictionary.name, words.key(word)) {
+            tells_of(library.lexicon, hit, text)
+          }
+        }
+      }
+    }
+  }
+
+  // Whatever match any dictionary has, `!` gives one that's at least as close.
+  claim if succeeds and database == "!" {
+    every dictionary in library.lexicon.dictionaries {
+      every hit in search.find(library, dictionary.name, words.key(word)) {
+        any chosen in library.lexicon.dictionaries {
+          gives_match(library, chosen, words.key(word), result, hit.rank)
+        }
+      }
+    }
+  }
+
+  key = words.key(word)
+  lists =
+    search_in(library.lexicon, database, dictionary => definitions_in(library, dictionary, key))
+  definitions = lists.flat_map(parts => parts)
+  prove every list in lists {
+    every part in list {
+      any dictionary in library.lexicon.dictionaries { is_found_in(library, dictionary, key, part) }
+    }
+  }
+
+  prove every part in definitions {
+    any dictionary in library.lexicon.dictionaries { is_found_in(library, dictionary, key, part) }
+  }
+
+  prove every dictionary in library.lexicon.dictionaries {
+    every hit in search.find(library, dictionary.name, key) { best_rank <= hit.rank }
+  }
+
+  prove if database == "!" {
+    every dictionary in library.lexicon.dictionaries {
+      every hit in search.find(library, dictionary.name, key) {
+        any chosen in library.lexicon.dictionaries {
+          gives_match(library, chosen, key, lists[0], hit.rank)
+        }
+      }
+    }
+  }
+
+  if definitions.is_empty() { return reply.status("552 no match") }
+  reply.status("150 {definitions.size} definitions retrieved")
+    + definitions
+    + reply.status("250 ok")
+}
+
+fn definitions_in(library: Library, dictionary: Dictionary, key: Str) -> Found<Part> {
+  claim every part in result.items { is_found_in(library, dictionary, key, part) }
+  claim every hit in search.find(library, dictionary.name, key) {
+    result.closest is some(rank) and best_rank <= rank <= hit.rank
+  }
+
+  claim if result.closest is some(rank) {
+    gives_match(library, dictionary, key, result.items, rank)
+  }
+
+  hits = search.find(library, dictionary.name, key)
+  Found {
+    items: hits.map(hit => definition(library.lexicon, dictionary, hit)),
+    closest: hits.map(hit => hit.rank).min(),
+  }
+}
+
+fn definition(lexicon: Lexicon, dictionary: Dictionary, hit: Hit) -> Part {
+  claim result.text is some(text) and tells_of(lexicon, hit, text)
+
+  reasons = explaining.explain(lexicon.grammar.spellings, hit.entry.lexeme(), hit.breakdowns)
+  entry_part(dictionary, hit.id, hit.entry, reasons)
+}
+
+pub fn match_word(library: Library, database: Str, strategy: Strategy, word: Str) -> Reply {
+  key = words.key(word)
+  list_matches(library.lexicon, database, name => search.matches(library, name, strategy, key))
+}
+
+// ## What a reader is given, as the claims state it
+
+// The text begins with the entry's own spelling, lines and source, and ends with the explanation.
+spec fn tells_of(lexicon: Lexicon, hit: Hit, text: [u8]) -> Bool {
+  entry = hit.entry
+  explanation = explaining.explanation(lexicon.grammar.spellings, entry.lexeme(), hit.breakdowns)
+  text.starts_with("{entry.headword}\n{entry.text}\n\nSource: {entry.source}\n")
+    and text.ends_with("\n".bytes + explanation.join("\n"))
+}
+
+spec fn is_found_in(library: Library, dictionary: Dictionary, key: Str, part: Part) -> Bool {
+  part.text is some(text) and any hit in search.find(library, dictionary.name, key) {
+    tells_of(library.lexicon, hit, text)
+  }
+}
+
+// One of the parts defines a match of this dictionary's that's at least as close as `rank`.
+spec fn gives_match(
+  library: Library,
+  dictionary: Dictionary,
+  key: Str,
+  parts: [Part],
+  rank: Rank,
+) -> Bool {
+  any hit in search.find(library, dictionary.name, key) {
+    hit.rank <= rank and any part in parts {
+      part.text is some(text) and tells_of(library.lexicon, hit, text)
+    }
+  }
+}
