@@ -69,7 +69,7 @@ fn list_confusions(library: Library, entry: Entry) -> Reply {
   for at, dictionary in library.lexicon.dictionaries {
     invariant every done in library.lexicon.dictionaries[..at] {
       every confusion in confusions.find(library, done.name, entry.lexeme()) {
-        any block in blocks { tells_of(block, library.lexicon.grammar, entry, confusion) }
+        any block in blocks { warns_of(block, library.lexicon.grammar, entry, confusion) }
       }
     }
 
@@ -87,7 +87,7 @@ fn list_confusions(library: Library, entry: Entry) -> Reply {
 }
 
 fn describe(library: Library, new: Entry, confusion: Confusion) -> Text {
-  claim tells_of(result, library.lexicon.grammar, new, confusion)
+  claim warns_of(result, library.lexicon.grammar, new, confusion)
 
   existing = confusion.existing
   gloss = existing.text.trim().cut('\n').0.first_chars(max_gloss_chars)
@@ -107,12 +107,12 @@ fn describe(library: Library, new: Entry, confusion: Confusion) -> Text {
 
 spec fn shows(answer: Reply, grammar: Grammar, new: Entry, confusion: Confusion) -> Bool {
   answer.first()?.text is some(text) and any block: Text {
-    text.contains(block) and tells_of(block, grammar, new, confusion)
+    text.contains(block) and warns_of(block, grammar, new, confusion)
   }
 }
 
 // The block begins by naming the existing entry, and ends by explaining the breakdown.
-spec fn tells_of(block: [u8], grammar: Grammar, new: Entry, confusion: Confusion) -> Bool {
+spec fn warns_of(block: [u8], grammar: Grammar, new: Entry, confusion: Confusion) -> Bool {
   existing = confusion.existing
   found = if confusion.direction is :new_finds_existing { existing } else { new }
   explanation = explaining.explanation(grammar.spellings, found.lexeme(), [confusion.breakdown])

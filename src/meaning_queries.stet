@@ -17,7 +17,12 @@ pub fn find_entries(library: Library, database: Str, strategy: Strategy, word: S
     every part in result {
       if part.text is not none {
         any dictionary in library.lexicon.dictionaries {
-          is_met_in(library, dictionary, meaning_search.query_for(library, strategy, word), part)
+          is_hit_by_meaning(
+            library,
+            dictionary,
+            meaning_search.query_for(library, strategy, word),
+            part,
+          )
         }
       }
     }
@@ -29,18 +34,24 @@ pub fn find_entries(library: Library, database: Str, strategy: Strategy, word: S
   definitions = kept.flat_map(parts => parts)
   prove every list in lists {
     every part in list {
-      any dictionary in library.lexicon.dictionaries { is_met_in(library, dictionary, query, part) }
+      any dictionary in library.lexicon.dictionaries {
+        is_hit_by_meaning(library, dictionary, query, part)
+      }
     }
   }
 
   prove every list in kept {
     every part in list {
-      any dictionary in library.lexicon.dictionaries { is_met_in(library, dictionary, query, part) }
+      any dictionary in library.lexicon.dictionaries {
+        is_hit_by_meaning(library, dictionary, query, part)
+      }
     }
   }
 
   prove every part in definitions {
-    any dictionary in library.lexicon.dictionaries { is_met_in(library, dictionary, query, part) }
+    any dictionary in library.lexicon.dictionaries {
+      is_hit_by_meaning(library, dictionary, query, part)
+    }
   }
 
   if definitions.is_empty() { return reply.status("552 no match") }
@@ -51,7 +62,7 @@ pub fn find_entries(library: Library, database: Str, strategy: Strategy, word: S
 
 // If there are over `max_entries`, the result has just one more than that.
 fn entries_in(library: Library, dictionary: Dictionary, query: Query) -> Found<Part> {
-  claim every part in result.items { is_met_in(library, dictionary, query, part) }
+  claim every part in result.items { is_hit_by_meaning(library, dictionary, query, part) }
 
   // These are the search's first hits, in its order, so none that's left out is closer.
   claim result.items.size == min(meaning_search.find(library, dictionary.name, query).size, 101)
@@ -72,14 +83,19 @@ fn entries_in(library: Library, dictionary: Dictionary, query: Query) -> Found<P
 
 // ## What a reader is given, as the claims state it
 
-// The text begins with the entry's own spelling, lines and source, and ends with why it matched.
+// The part has the entry, and says which of its meanings match.
 spec fn gives_entry(query: Query, entry: Entry, part: Part) -> Bool {
   part.text is some(text)
-    and text.starts_with("{entry.headword}\n{entry.text}\n\nSource: {entry.source}\n")
-    and text.ends_with("\n".bytes + query.explain(entry).map(line => line.bytes).join("\n"))
+    and results.lays_out(text, entry, query.explain(entry).map(line => line.bytes))
 }
 
-spec fn is_met_in(library: Library, dictionary: Dictionary, query: Query, part: Part) -> Bool {
+// The part gives one of this dictionary's entries that have a matching meaning.
+spec fn is_hit_by_meaning(
+  library: Library,
+  dictionary: Dictionary,
+  query: Query,
+  part: Part,
+) -> Bool {
   any hit in meaning_search.find(library, dictionary.name, query) {
     gives_entry(query, library.entry(dictionary.name, hit.id), part)
   }

@@ -1,5 +1,4 @@
-// What lookups by word and by meaning share: choosing the dictionaries, and laying out their
-// results.
+// What the lookups by word and by meaning share: choosing dictionaries, and laying out replies.
 import ./breakdowns { best_rank, Rank }
 import ./command { Rejection }
 import ./entries { Entry }
@@ -81,4 +80,10 @@ pub fn entry_part(dictionary: Dictionary, id: EntryId, entry: Entry, reasons: [T
   if id is :added(number) { text.add("Added entry: {number}\n") }
   text.add(reasons.join("\n"))
   Part { status: "151 {quote(entry.headword)} {dictionary.name} {quote(dictionary.title)}", text }
+}
+
+// The text begins with the entry's own spelling, lines and source, and ends with the reasons.
+pub spec fn lays_out(text: [u8], entry: Entry, reasons: [List<u8>]) -> Bool {
+  text.starts_with("{entry.headword}\n{entry.text}\n\nSource: {entry.source}\n")
+    and text.ends_with("\n".bytes + reasons.join("\n"))
 }

@@ -15,7 +15,7 @@ pub fn define(library: Library, database: Str, word: Str) -> Reply {
       if part.text is some(text) {
         any dictionary in library.lexicon.dictionaries {
           any hit in search.find(library, dictionary.name, words.key(word)) {
-            tells_of(library.lexicon, hit, text)
+            defines(library.lexicon, hit, text)
           }
         }
       }
@@ -39,12 +39,16 @@ pub fn define(library: Library, database: Str, word: Str) -> Reply {
   definitions = lists.flat_map(parts => parts)
   prove every list in lists {
     every part in list {
-      any dictionary in library.lexicon.dictionaries { is_found_in(library, dictionary, key, part) }
+      any dictionary in library.lexicon.dictionaries {
+        is_hit_by_word(library, dictionary, key, part)
+      }
     }
   }
 
   prove every part in definitions {
-    any dictionary in library.lexicon.dictionaries { is_found_in(library, dictionary, key, part) }
+    any dictionary in library.lexicon.dictionaries {
+      is_hit_by_word(library, dictionary, key, part)
+    }
   }
 
   prove every dictionary in library.lexicon.dictionaries {
@@ -68,7 +72,7 @@ pub fn define(library: Library, database: Str, word: Str) -> Reply {
 }
 
 fn definitions_in(library: Library, dictionary: Dictionary, key: Str) -> Found<Part> {
-  claim every part in result.items { is_found_in(library, dictionary, key, part) }
+  claim every part in result.items { is_hit_by_word(library, dictionary, key, part) }
   claim every hit in search.find(library, dictionary.name, key) {
     result.closest is some(rank) and best_rank <= rank <= hit.rank
   }
@@ -85,7 +89,7 @@ fn definitions_in(library: Library, dictionary: Dictionary, key: Str) -> Found<P
 }
 
 fn definition(lexicon: Lexicon, dictionary: Dictionary, hit: Hit) -> Part {
-  claim result.text is some(text) and tells_of(lexicon, hit, text)
+  claim result.text is some(text) and defines(lexicon, hit, text)
 
   reasons = explaining.explain(lexicon.grammar.spellings, hit.entry.lexeme(), hit.breakdowns)
   entry_part(dictionary, hit.id, hit.entry, reasons)
@@ -98,17 +102,17 @@ pub fn match_word(library: Library, database: Str, strategy: Strategy, word: Str
 
 // ## What a reader is given, as the claims state it
 
-// The text begins with the entry's own spelling, lines and source, and ends with the explanation.
-spec fn tells_of(lexicon: Lexicon, hit: Hit, text: [u8]) -> Bool {
-  entry = hit.entry
-  explanation = explaining.explanation(lexicon.grammar.spellings, entry.lexeme(), hit.breakdowns)
-  text.starts_with("{entry.headword}\n{entry.text}\n\nSource: {entry.source}\n")
-    and text.ends_with("\n".bytes + explanation.join("\n"))
+// The text has the hit's entry, and explains its breakdowns.
+spec fn defines(lexicon: Lexicon, hit: Hit, text: [u8]) -> Bool {
+  explanation =
+    explaining.explanation(lexicon.grammar.spellings, hit.entry.lexeme(), hit.breakdowns)
+  results.lays_out(text, hit.entry, explanation)
 }
 
-spec fn is_found_in(library: Library, dictionary: Dictionary, key: Str, part: Part) -> Bool {
+// The part defines one of the entries that the word leads to in this dictionary.
+spec fn is_hit_by_word(library: Library, dictionary: Dictionary, key: Str, part: Part) -> Bool {
   part.text is some(text) and any hit in search.find(library, dictionary.name, key) {
-    tells_of(library.lexicon, hit, text)
+    defines(library.lexicon, hit, text)
   }
 }
 
@@ -122,7 +126,7 @@ spec fn gives_match(
 ) -> Bool {
   any hit in search.find(library, dictionary.name, key) {
     hit.rank <= rank and any part in parts {
-      part.text is some(text) and tells_of(library.lexicon, hit, text)
+      part.text is some(text) and defines(library.lexicon, hit, text)
     }
   }
 }
