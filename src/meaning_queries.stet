@@ -2,13 +2,20 @@
 import ./entries { Entry }
 import ./lexicon { Dictionary }
 import ./library { Library }
-import ./meaning_search { max_entries, Query, Strategy }
+import ./meaning_search { Distance, max_entries, no_distance, Query, Strategy }
 import ./reply { Part, Reply }
-import ./results { ending, entry_part, Found, list_matches, search_in }
+import ./results { ending, entry_part, Found, list_matches, match_line, search_in }
 
 pub fn match_meaning(library: Library, database: Str, strategy: Strategy, word: Str) -> Reply {
   query = meaning_search.query_for(library, strategy, word)
-  list_matches(library.lexicon, database, name => meaning_search.matches(library, name, query))
+  list_matches(search_in(library.lexicon, database, no_distance, dictionary => {
+    hits = meaning_search.find(library, dictionary.name, query)
+    headwords = Set.of(hits.map(hit => hit.headword[..])).keys()
+    Found {
+      items: headwords.map(headword => match_line(dictionary, headword)),
+      closest: hits.first()?.distance,
+    }
+  }))
 }
 
 pub fn find_entries(library: Library, database: Str, strategy: Strategy, word: Str) -> Reply {
@@ -29,7 +36,12 @@ pub fn find_entries(library: Library, database: Str, strategy: Strategy, word: S
   }
 
   query = meaning_search.query_for(library, strategy, word)
-  lists = search_in(library.lexicon, database, dictionary => entries_in(library, dictionary, query))
+  lists = search_in(
+    library.lexicon,
+    database,
+    no_distance,
+    dictionary => entries_in(library, dictionary, query),
+  )
   kept = lists.map(list => copy list.first_items(max_entries))
   definitions = kept.flat_map(parts => parts)
   prove every list in lists {
@@ -61,7 +73,7 @@ pub fn find_entries(library: Library, database: Str, strategy: Strategy, word: S
 }
 
 // If there are over `max_entries`, the result has just one more than that.
-fn entries_in(library: Library, dictionary: Dictionary, query: Query) -> Found<Part> {
+fn entries_in(library: Library, dictionary: Dictionary, query: Query) -> Found<Part, Distance> {
   claim every part in result.items { is_hit_by_meaning(library, dictionary, query, part) }
 
   // These are the search's first hits, in its order, so none that's left out is closer.
@@ -77,7 +89,7 @@ fn entries_in(library: Library, dictionary: Dictionary, query: Query) -> Found<P
       entry = library.entry(dictionary.name, hit.id)
       entry_part(dictionary, hit.id, entry, query.explain(entry))
     }),
-    closest: hits.first()?.rank,
+    closest: hits.first()?.distance,
   }
 }
 

@@ -1,10 +1,9 @@
 // Finds entries by what they mean.
-import ./breakdowns { Rank }
 import ./entries { Entry }
 import ./library { EntryId, Library }
 import ./meanings { Meaning }
 import ./punctuation
-import ./search { Match }
+import ./search
 import ./wire { quote }
 import ./words
 
@@ -57,19 +56,24 @@ fn closest_hits(library: Library, key: Str) -> List<search.Hit> {
   hits.filter(hit => hit.rank == closest)
 }
 
-// How close an entry is, if it matches. As with a breakdown, none is closer than `best_rank`.
-fn Query.rank(self, entry: Entry) -> Rank? {
+// How far an entry is from what was asked, so lower is closer. For a phrase, it's the position of
+// the entry's best `Fit`. For synonyms, it's how many of the starts' meanings the entry lacks.
+pub type Distance = Int
+
+pub const no_distance: Distance = 0
+
+// Returns none if the entry doesn't match.
+fn Query.distance(self, entry: Entry) -> Distance? {
   claim (result is not none) == any meaning in entry.meanings() { @is_met_by(meaning) }
 
   match self {
     :phrase(row) => {
       fits = entry.meanings().filter_map(meaning => meaning.fit(row))
-      (try fits.map(fit => Int(fit)).min(), 0)
+      fits.map(fit => Int(fit)).min()
     }
     :synonyms(_, rows) => {
-      // The more meanings it shares, the fewer it lacks.
       shared = entry.meanings().count(meaning => rows.has(meaning.row))
-      if shared == 0 { none } else { (rows.size - shared, 0) }
+      if shared == 0 { none } else { rows.size - shared }
     }
   }
 }
@@ -103,28 +107,31 @@ pub spec fn Query.meaning_lines(self, entry: Entry) -> [List<u8>] {
 }
 
 // A common word matches much of a dictionary, so a hit doesn't hold its whole entry.
-pub data Hit { id: EntryId, headword: Text, key: Text, rank: Rank }
+pub data Hit { id: EntryId, headword: Text, key: Text, distance: Distance }
 
 // Every entry that matches, with the closest first.
 pub fn find(library: Library, dictionary: Str, query: Query) -> List<Hit> {
-  claim every hit in result { query.rank(library.entry(dictionary, hit.id)) == hit.rank }
+  claim every hit in result {
+    query.distance(library.entry(dictionary, hit.id)) == hit.distance
+  }
+
   claim every id in candidates(library, dictionary, query) {
-    if query.rank(library.entry(dictionary, id)) is not none {
+    if query.distance(library.entry(dictionary, id)) is not none {
       any hit in result { hit.id == id }
     }
   }
 
   claim every later in 0..result.size {
-    every earlier in 0..later { result[earlier].rank <= result[later].rank }
+    every earlier in 0..later { result[earlier].distance <= result[later].distance }
   }
 
   var hits = candidates(library, dictionary, query).filter_map(id => {
     entry = library.entry(dictionary, id)
-    rank = try query.rank(entry)
-    Hit { id, headword: entry.headword, key: words.key(entry.headword), rank }
+    distance = try query.distance(entry)
+    Hit { id, headword: entry.headword, key: words.key(entry.headword), distance }
   })
 
-  hits.sort_by(hit => (hit.rank, hit.key[..], hit.id.position()))
+  hits.sort_by(hit => (hit.distance, hit.key[..], hit.id.position()))
   hits
 }
 
@@ -135,10 +142,4 @@ fn candidates(library: Library, dictionary: Str, query: Query) -> List<EntryId> 
   }
 
   Set.of(found).keys()
-}
-
-// The different headwords that match, with the closest first.
-pub fn matches(library: Library, dictionary: Str, query: Query) -> List<Match> {
-  hits = find(library, dictionary, query)
-  search.distinct_matches(hits.map(hit => Match { headword: hit.headword, rank: hit.rank }))
 }

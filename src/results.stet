@@ -1,22 +1,23 @@
 // What the lookups by word and by meaning share: choosing dictionaries, and laying out replies.
-import ./breakdowns { best_rank, Rank }
 import ./command { Rejection }
 import ./entries { Entry }
 import ./lexicon { Dictionary, Lexicon }
 import ./library { EntryId }
 import ./reply { Part, Reply }
-import ./search { Match, max_matches }
+import ./search { max_matches }
 import ./wire { quote }
 
-// What one dictionary has for a word, and the rank of its closest match, if it has any.
-pub data Found<T> { items: List<T>, closest: Rank? }
+// What one dictionary has for a word, and how far its closest match is, if it has any. That's a
+// `Rank` for a lookup by word, and a `Distance` for one by meaning.
+pub data Found<T, D> { items: List<T>, closest: D? }
 
 // Returns a list for each dictionary that answers. `*` stands for every dictionary, and `!` for the
-// first of those that have the closest match.
-pub inline fn search_in<T: Copy + Owned>(
+// first of those that have the closest match. No match can be closer than `perfect`.
+pub inline fn search_in<T: Copy + Owned, D: Ordered + Equal + Plain>(
   lexicon: Lexicon,
   database: Str,
-  find: pure fn(Dictionary) -> Found<T>,
+  perfect: D,
+  find: pure fn(Dictionary) -> Found<T, D>,
 ) -> List<List<T>> {
   if database is not "*" | "!" {
     return [find(lexicon.dictionary(database) else fail Rejection.unknown_database).items]
@@ -26,7 +27,7 @@ pub inline fn search_in<T: Copy + Owned>(
     return lexicon.dictionaries.map(dictionary => find(dictionary).items)
   }
 
-  var best = Found<T> { items: [], closest: none }
+  var best = Found<T, D> { items: [], closest: none }
   for at, dictionary in lexicon.dictionaries {
     invariant (best.closest is none and best.items.is_empty())
       or any done in lexicon.dictionaries[..at] { identical(best, find(done)) }
@@ -37,28 +38,25 @@ pub inline fn search_in<T: Copy + Owned>(
     }
 
     invariant every done in lexicon.dictionaries[..at] {
-      if find(done).closest is some(other) { best.closest is some(rank) and rank <= other }
+      if find(done).closest is some(other) { best.closest is some(own) and own <= other }
     }
 
     found = find(dictionary)
-    rank = found.closest else continue
-    if best.closest is some(to_beat) and to_beat <= rank { continue }
+    closest = found.closest else continue
+    if best.closest is some(to_beat) and to_beat <= closest { continue }
     best = found
-    if rank == best_rank { break }
+    if closest == perfect { break }
   }
 
   [best.items]
 }
 
-pub fn list_matches(lexicon: Lexicon, database: Str, find: pure fn(Str) -> List<Match>) -> Reply {
-  lists = search_in(lexicon, database, dictionary => {
-    matches = find(dictionary.name)
-    Found {
-      items: matches.map(each => "{dictionary.name} {quote(each.headword)}"),
-      closest: matches.map(each => each.rank).min(),
-    }
-  })
+pub fn match_line(dictionary: Dictionary, headword: Str) -> Text {
+  "{dictionary.name} {quote(headword)}"
+}
 
+// The reply to MATCH, from each dictionary's lines.
+pub fn list_matches(lists: [List<Text>]) -> Reply {
   lines = lists.flat_map(list => copy list.first_items(max_matches))
   if lines.is_empty() { return reply.status("552 no match") }
   [

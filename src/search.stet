@@ -112,16 +112,13 @@ fn by_spelling(library: Library, dictionary: Str, key: Str) -> List<Match> {
   spelled
 }
 
-fn by_root(library: Library, dictionary: Str, key: Str) -> List<Match> {
-  hits = find(library, dictionary, key)
-  distinct_matches(hits.map(hit => Match { headword: hit.entry.headword, rank: hit.rank }))
-}
-
 // Of the entries that share a headword, the closest comes first, and gives the rank.
-pub fn distinct_matches(all: [Match]) -> List<Match> {
+fn by_root(library: Library, dictionary: Str, key: Str) -> List<Match> {
   var found = List<Match>(), seen = Set<Text>()
-  for each in all {
-    if seen.add(each.headword) { found.push(each) }
+  for hit in find(library, dictionary, key) {
+    if seen.add(hit.entry.headword) {
+      found.push(Match { headword: hit.entry.headword, rank: hit.rank })
+    }
   }
 
   found

@@ -4,7 +4,7 @@ import ./explaining
 import ./lexicon { Dictionary, Lexicon }
 import ./library { Library }
 import ./reply { Part, Reply }
-import ./results { entry_part, Found, list_matches, search_in }
+import ./results { entry_part, Found, list_matches, match_line, search_in }
 import ./search { Hit, Strategy }
 import ./words
 
@@ -34,8 +34,12 @@ pub fn define(library: Library, database: Str, word: Str) -> Reply {
   }
 
   key = words.key(word)
-  lists =
-    search_in(library.lexicon, database, dictionary => definitions_in(library, dictionary, key))
+  lists = search_in(
+    library.lexicon,
+    database,
+    best_rank,
+    dictionary => definitions_in(library, dictionary, key),
+  )
   definitions = lists.flat_map(parts => parts)
   prove every list in lists {
     every part in list {
@@ -71,7 +75,7 @@ pub fn define(library: Library, database: Str, word: Str) -> Reply {
     + reply.status("250 ok")
 }
 
-fn definitions_in(library: Library, dictionary: Dictionary, key: Str) -> Found<Part> {
+fn definitions_in(library: Library, dictionary: Dictionary, key: Str) -> Found<Part, Rank> {
   claim every part in result.items { is_hit_by_word(library, dictionary, key, part) }
   claim every hit in search.find(library, dictionary.name, key) {
     result.closest is some(rank) and best_rank <= rank <= hit.rank
@@ -97,7 +101,13 @@ fn definition(lexicon: Lexicon, dictionary: Dictionary, hit: Hit) -> Part {
 
 pub fn match_word(library: Library, database: Str, strategy: Strategy, word: Str) -> Reply {
   key = words.key(word)
-  list_matches(library.lexicon, database, name => search.matches(library, name, strategy, key))
+  list_matches(search_in(library.lexicon, database, best_rank, dictionary => {
+    matches = search.matches(library, dictionary.name, strategy, key)
+    Found {
+      items: matches.map(each => match_line(dictionary, each.headword)),
+      closest: matches.map(each => each.rank).min(),
+    }
+  }))
 }
 
 // ## What a reader is given, as the claims state it
