@@ -44,27 +44,9 @@ pub fn find_entries(library: Library, database: Str, strategy: Strategy, word: S
   )
   kept = lists.map(list => copy list.first_items(max_entries))
   definitions = kept.flat_map(parts => parts)
-  prove every list in lists {
-    every part in list {
-      any dictionary in library.lexicon.dictionaries {
-        is_hit_by_meaning(library, dictionary, query, part)
-      }
-    }
-  }
-
-  prove every list in kept {
-    every part in list {
-      any dictionary in library.lexicon.dictionaries {
-        is_hit_by_meaning(library, dictionary, query, part)
-      }
-    }
-  }
-
-  prove every part in definitions {
-    any dictionary in library.lexicon.dictionaries {
-      is_hit_by_meaning(library, dictionary, query, part)
-    }
-  }
+  prove every list in lists { are_hits_by_meaning(library, query, list) }
+  prove every list in kept { are_hits_by_meaning(library, query, list) }
+  prove are_hits_by_meaning(library, query, definitions)
 
   if definitions.is_empty() { return reply.status("552 no match") }
   reply.status("150 {definitions.size} definitions retrieved")
@@ -110,5 +92,13 @@ spec fn is_hit_by_meaning(
 ) -> Bool {
   any hit in meaning_search.find(library, dictionary.name, query) {
     gives_entry(query, library.entry(dictionary.name, hit.id), part)
+  }
+}
+
+spec fn are_hits_by_meaning(library: Library, query: Query, parts: [Part]) -> Bool {
+  every part in parts {
+    any dictionary in library.lexicon.dictionaries {
+      is_hit_by_meaning(library, dictionary, query, part)
+    }
   }
 }

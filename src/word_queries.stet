@@ -41,20 +41,8 @@ pub fn define(library: Library, database: Str, word: Str) -> Reply {
     dictionary => definitions_in(library, dictionary, key),
   )
   definitions = lists.flat_map(parts => parts)
-  prove every list in lists {
-    every part in list {
-      any dictionary in library.lexicon.dictionaries {
-        is_hit_by_word(library, dictionary, key, part)
-      }
-    }
-  }
-
-  prove every part in definitions {
-    any dictionary in library.lexicon.dictionaries {
-      is_hit_by_word(library, dictionary, key, part)
-    }
-  }
-
+  prove every list in lists { are_hits_by_word(library, key, list) }
+  prove are_hits_by_word(library, key, definitions)
   prove every dictionary in library.lexicon.dictionaries {
     every hit in search.find(library, dictionary.name, key) { best_rank <= hit.rank }
   }
@@ -123,6 +111,14 @@ spec fn defines(lexicon: Lexicon, hit: Hit, text: [u8]) -> Bool {
 spec fn is_hit_by_word(library: Library, dictionary: Dictionary, key: Str, part: Part) -> Bool {
   part.text is some(text) and any hit in search.find(library, dictionary.name, key) {
     defines(library.lexicon, hit, text)
+  }
+}
+
+spec fn are_hits_by_word(library: Library, key: Str, parts: [Part]) -> Bool {
+  every part in parts {
+    any dictionary in library.lexicon.dictionaries {
+      is_hit_by_word(library, dictionary, key, part)
+    }
   }
 }
 
