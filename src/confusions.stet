@@ -42,6 +42,7 @@ pub fn find(library: Library, dictionary: Str, new: Lexeme) -> List<Confusion> {
 
   var found = List<Confusion>(), tried = Set<EntryId>()
   for hit in search.find(library, dictionary, new.headword) {
+    // A hit's breakdowns make the new headword from the hit's entry.
     invariant every confusion in found { confusion.is_with(library.lexicon.grammar, new) }
 
     _ = tried.add(hit.id)
@@ -56,6 +57,7 @@ pub fn find(library: Library, dictionary: Str, new: Lexeme) -> List<Confusion> {
     invariant every confusion in found { confusion.is_with(library.lexicon.grammar, new) }
 
     library.scan_prefix(dictionary, start, (id, entry) => {
+      // `between` only gives a confusion that's with the new entry.
       invariant every confusion in found { confusion.is_with(library.lexicon.grammar, new) }
 
       if tried.add(id) and between(library.lexicon.grammar, new, entry) is some(confusion) {

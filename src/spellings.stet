@@ -272,6 +272,7 @@ fn Spellings.next_steps(self, rest: Str) -> List<(Str, Str)> {
 
   for group in @groups {
     for w, written in group.spellings {
+      // Each earlier spelling that `rest` begins with has been paired with the others in its row.
       invariant every one in group.spellings[..w] { has_swaps(steps, rest, one, group.spellings) }
 
       if not rest.starts_with(written) { continue }
