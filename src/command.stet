@@ -27,8 +27,8 @@ pub type EditorCommand =
   | remove(number: Int)
   | stray_period  // An entry's closing period, where a command was expected.
 
-// What follows XENTRY. It's never a reason to refuse the line itself, since an entry may already be
-// on its way behind it.
+// What follows XENTRY. A bad one isn't refused here, since an editor's entry may already be on its
+// way behind it, and has to be read first.
 pub type Target = database(Text) | not_one_parameter | not_utf8
 
 pub table Rejection | status: Str {

@@ -1,10 +1,10 @@
 // Picks the few proposals that could be among those that a reader is shown.
 import ./breakdowns { max_breakdowns, Proposal }
 
-// It has to be offered proposals with the best first. It admits one more chain of suffixes than can
-// be shown, and one more proposal for each chain, so that a reader can be told that there are
-// others. Chains are counted apart, since all of one chain may yet give way to a closer proposal
-// that has the same suffixes and keeps other marks.
+// Offer it proposals with the best first, until it's full. It takes one more chain of suffixes than
+// can be shown, and one more proposal for each chain, so that a reader can be told that there are
+// others. It counts chains, since all of one chain may yet yield to a closer proposal that has the
+// same suffixes and keeps other marks.
 pub type Shortlist { chains: List<Chain> = [] }
 
 // The admitted proposals that have the same suffixes.
